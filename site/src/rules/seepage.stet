@@ -5,7 +5,10 @@ import ./plot { Plot }
 pub type Outlet = tile(Tile) | drain | brook
 pub data Share { from: Tile, to: Outlet, drops: Int }
 
-pub fn total(shares: [Share]) -> Int { shares.sum(share => share.drops) }
+// The drops that these shares bring to a tile.
+pub fn received(shares: [Share], tile: Tile) -> Int {
+  shares.sum(share => if share.to == :tile(tile) { share.drops } else { 0 })
+}
 
 // Where one rain takes a tile's seepage. It's halved between the two tiles below, with an odd drop
 // going left, unless a terrace turns it all to one side or a drain takes it away.

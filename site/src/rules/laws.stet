@@ -1,0 +1,91 @@
+// Two laws of the hillside as a whole. Nothing in this file runs.
+import ./garden { Garden, outflow, seepage_of_first }
+import ./hill { Tile, height_of, tile_count }
+import ./seepage { Share, received, shares_from }
+
+// No drop appears or vanishes. After a rain, the soil holds what it held before, plus what the peat
+// and the chalk gave, less what went down a drain or into the brook.
+pub proof fn every_drop_is_accounted_for(garden: Garden) {
+  claim garden.after_rain().plots.sum(plot => plot.held)
+    == garden.plots.sum(plot => plot.held + plot.piece_strength()) - lost(garden.seepage())
+
+  first_tiles_balance(garden, tile_count)
+  shares_arrive_or_are_lost(garden.seepage())
+}
+
+// Whatever is done beside a tile or below it, the rain leaves that tile the same.
+pub proof fn only_higher_ground_matters(one: Garden, other: Garden, tile: Tile) {
+  require one.rains == other.rains and one.plots[tile] == other.plots[tile]
+  require agree_above(one, other, tile)
+  claim one.after_rain().plots[tile] == other.after_rain().plots[tile]
+
+  same_drops_arrive(one, other, tile, tile_count)
+}
+
+spec fn lost(shares: [Share]) -> Int {
+  shares.sum(share => if share.to is :tile(_) { 0 } else { share.drops })
+}
+
+spec fn agree_above(one: Garden, other: Garden, tile: Tile) -> Bool {
+  every higher in 0..tile_count {
+    if height_of(higher) > height_of(tile) { one.plots[higher] == other.plots[higher] }
+  }
+}
+
+// The first law is proved by taking in one more tile at a time.
+
+spec fn received_by_first(shares: [Share], count: Int) -> Int {
+  shares.sum(share => if share.to is :tile(to) and to < count { share.drops } else { 0 })
+}
+
+proof fn first_tiles_balance(garden: Garden, count: Int) {
+  require 0 <= count <= tile_count
+  claim garden.after_rain().plots[..count].sum(plot => plot.held)
+    == garden.plots[..count].sum(plot => plot.held + plot.piece_strength())
+      - garden.plots[..count].sum(outflow)
+      + received_by_first(garden.seepage(), count)
+
+  if count > 0 {
+    first_tiles_balance(garden, count - 1)
+    one_more_tile(garden.seepage(), count - 1)
+  }
+}
+
+proof fn one_more_tile(shares: [Share], tile: Tile) {
+  claim received_by_first(shares, tile + 1)
+    == received_by_first(shares, tile) + received(shares, tile)
+
+  if shares.size > 0 { one_more_tile(shares[..shares.size - 1], tile) }
+}
+
+proof fn shares_arrive_or_are_lost(shares: [Share]) {
+  claim received_by_first(shares, tile_count) + lost(shares) == shares.sum(share => share.drops)
+
+  if shares.size > 0 { shares_arrive_or_are_lost(shares[..shares.size - 1]) }
+}
+
+// For the second law, each tile either is higher, and so is the same in both gardens, or sends
+// nothing to this one.
+proof fn same_drops_arrive(one: Garden, other: Garden, tile: Tile, count: Int) {
+  require 0 <= count <= tile_count and agree_above(one, other, tile)
+  claim arriving(seepage_of_first(one, count), tile)
+    == arriving(seepage_of_first(other, count), tile)
+
+  if count == 0 { return }
+  last = count - 1
+  same_drops_arrive(one, other, tile, last)
+  one_more_sender(one, tile, last)
+  one_more_sender(other, tile, last)
+}
+
+proof fn one_more_sender(garden: Garden, tile: Tile, sender: Tile) {
+  spec sent = shares_from(sender, garden.plots[sender])
+  claim arriving(seepage_of_first(garden, sender + 1), tile)
+    == arriving(seepage_of_first(garden, sender), tile) + arriving(sent, tile)
+  claim if height_of(sender) <= height_of(tile) { arriving(sent, tile) == 0 }
+}
+
+// This is `received` for proofs, where a sum can't overflow.
+spec fn arriving(shares: [Share], tile: Tile) -> Int {
+  shares.sum(share => if share.to == :tile(tile) { share.drops } else { 0 })
+}

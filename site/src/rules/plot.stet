@@ -30,6 +30,8 @@ pub data Plot {
   terrace: Side? = none,
 }
 
+pub fn Plot.is_bare(self) -> Bool { @piece is none and @terrace is none }
+
 pub fn Plot.soil_reading(self) -> Int { @held / @soil.buffer }
 
 pub fn Plot.piece_strength(self) -> Int {
@@ -38,3 +40,13 @@ pub fn Plot.piece_strength(self) -> Int {
 
 // What the cabbage juice shows, which is also how many drops the next rain carries off.
 pub fn Plot.reading(self) -> Int { @soil_reading() + @piece_strength() }
+
+// A bush that's dug up loses its buds.
+pub fn Plot.with_piece(self, piece: Piece?) -> Plot {
+  if piece == @piece { self } else { Plot { ..self, piece, flower: none } }
+}
+
+// New soil is neutral.
+pub fn Plot.with_soil(self, soil: Soil) -> Plot {
+  if soil == @soil { self } else { Plot { ..self, soil, held: 0 } }
+}

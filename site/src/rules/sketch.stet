@@ -1,12 +1,17 @@
-// Reads the little drawings in which gardens are written down. A drawing has a word for each tile.
-// They're all in the source, so a wrong one is a bug.
+// Reads the shorthand in which gardens, wishes and plans are written down. It's all in the source,
+// so a wrong word is a bug.
 import ./garden { Garden }
-import ./hill { Side }
+import ./calendar { rains_a_year }
+import ./game { Move }
+import ./hill { Side, tile_named }
+import ./request { Visit, Wish }
+import ./shade { Shade }
+import ./tool { Tool }
 import ./plot { Piece, Plot }
 
-// Each letter of a word adds something to its tile. The soils are `.` for sand, `:` for loam and
-// `#` for clay. `B`, `P`, `C` and `D` are a bush, peat, chalk and a drain, and `O` is a boulder.
-// `<` and `>` are terraces that spill that way.
+// A drawing has a word for each tile, and each letter adds something to it. The soils are `.` for
+// sand, `:` for loam and `#` for clay. `B`, `P`, `C` and `D` are a bush, peat, chalk and a drain,
+// and `O` is a boulder. `<` and `>` are terraces that spill that way.
 pub fn garden_from(drawing: Str) -> Garden {
   Garden { plots: drawing.words().list().map(plot_from) }
 }
@@ -30,4 +35,39 @@ fn plot_from(word: Str) -> Plot {
   }
 
   plot
+}
+
+// A drawn garden that has stood for long enough to be in flower when the gardener arrives.
+pub fn grown(drawing: Str) -> Garden {
+  var garden = garden_from(drawing)
+  for _ in 0..8 * rains_a_year { garden = garden.after_rain() }
+  Garden { ..garden, rains: 0 }
+}
+
+// Reads wishes such as "blue D3 D4, pink D5".
+pub fn visit_after(years: Int, wishes: Str) -> Visit {
+  var visit = Visit { years, wishes: [] }
+  for phrase in wishes.split(',') {
+    words = phrase.words().list()
+    shade = Shade.from_name(words[0]) else panic("a wish has an unknown shade")
+    for name in words[1..] { visit.wishes.push(Wish { tile: tile_named(name), shade }) }
+  }
+
+  visit
+}
+
+// Reads a plan such as "peat C3, terrace C3 D4, rain 4".
+pub fn moves_from(plan: Str) -> List<Move> {
+  var moves = List<Move>()
+  for phrase in plan.split(',') {
+    words = phrase.words().list()
+    if words[0] == "rain" {
+      moves.grow_by(words[1].to_int() else panic("a plan has to count its rains"), :rain)
+    } else {
+      tool = Tool.from_name(words[0]) else panic("a plan has an unknown tool")
+      for name in words[1..] { moves.push(:use(tool, tile_named(name))) }
+    }
+  }
+
+  moves
 }

@@ -1,0 +1,114 @@
+// One attempt at a request: the moves that are allowed, and how the visitor judges the result.
+import json { Json }
+import ./garden { Garden }
+import ./hill { Tile }
+import ./request { Request, Visit, Wish }
+import ./seepage { Share }
+import ./shade { shade_for }
+import ./tool { Tool }
+
+pub type Move = use(Tool, Tile) | rain
+pub Move is Json
+
+pub type Refusal = game_over | not_in_shed | none_left | fixed | nothing_to_do
+pub type Verdict = pleased | disappointed
+
+pub type Game {
+  pub readonly request: Request,
+  pub readonly garden: Garden,
+  pub readonly visits_granted: Size = 0,
+  pub readonly verdict: Verdict? = none,
+}
+
+pub fn Game.new(request: Request) -> Game { Game { request, garden: request.garden } }
+
+// Only moves are ever saved, so a saved game can't hold anything that the rules wouldn't allow.
+// A move that's refused, as one from another version of the page might be, is passed over.
+pub fn replay(request: Request, moves: [Move]) -> Game {
+  var game = Game(request)
+  for move in moves {
+    _ = game.play(move) catch Refusal(_) { continue }
+  }
+
+  game
+}
+
+pub fn Game.play(edit self, move: Move) {
+  match move {
+    :use(tool, tile) => @use(tool, tile)
+    :rain => @rain()
+  }
+}
+
+// What the next rain will carry, and the garden that it will leave.
+pub data Forecast { shares: List<Share>, garden: Garden }
+
+pub fn Game.forecast(self) -> Forecast {
+  Forecast { shares: @garden.seepage(), garden: @garden.after_rain() }
+}
+
+fn Game.rain(edit self) {
+  claim succeeds == (old @verdict is none)
+
+  // The forecast comes true.
+  claim if succeeds { @garden == (old self).forecast().garden } else { identical(self, old self) }
+
+  if @verdict is not none { fail Refusal.game_over }
+  @garden = @garden.after_rain()
+
+  visit = @visit() else return
+  if visit.rains() != @garden.rains { return }
+  if visit.is_granted_by(@garden) {
+    @visits_granted += 1
+    if @visits_granted == @request.visits.size { @verdict = Verdict.pleased }
+  } else {
+    @verdict = Verdict.disappointed
+  }
+}
+
+fn Game.use(edit self, tool: Tool, tile: Tile) {
+  claim if fails { identical(self, old self) }
+  claim @garden.rains == old @garden.rains
+  claim every other, plot in old @garden.plots { other == tile or @garden.plots[other] == plot }
+
+  if @verdict is not none { fail Refusal.game_over }
+  if not @request.tools().has(tool) { fail Refusal.not_in_shed }
+
+  fixed = @request.fixed(tile)
+  before = @garden.plots[tile]
+  after = tool.used_on(before, fixed)
+  if fixed.piece == :boulder { fail Refusal.fixed }
+  if fixed.piece is not none and after.piece != fixed.piece { fail Refusal.fixed }
+  if fixed.terrace is not none and after.terrace != fixed.terrace { fail Refusal.fixed }
+  if after == before {
+    fail if fixed.is_bare() { Refusal.nothing_to_do } else { Refusal.fixed }
+  }
+
+  if not tool.is_on(before) and @left(tool) == 0 { fail Refusal.none_left }
+
+  @garden.plots[tile] = after
+}
+
+// How many more may be placed, or none if there's no limit.
+pub fn Game.left(self, tool: Tool) -> Int? {
+  (_, allowed) = try @request.shed.first_where(((stocked, _)) => stocked == tool)
+  at_first = @request.garden.plots.count(plot => tool.is_on(plot))
+  allowed + at_first - @garden.plots.count(plot => tool.is_on(plot))
+}
+
+// The visit that's being prepared for, or the one that ended the game.
+pub fn Game.visit(self) -> Visit? {
+  @request.visits.get(min(@visits_granted, @request.visits.size - 1))
+}
+
+// Whether the buds that the visitor will see have already set.
+pub fn Game.are_buds_final(self) -> Bool {
+  @visit() is some(visit) and @garden.rains >= visit.rains() - 1
+}
+
+// Whether a wish has the right buds or, until those set, a bush in the right soil.
+pub fn Game.is_on_course(self, wish: Wish) -> Bool {
+  plot = @garden.plots[wish.tile]
+  if @are_buds_final() { return plot.flower == wish.shade }
+  plot.piece == :bush and shade_for(plot.reading()) == wish.shade
+}

@@ -1,0 +1,99 @@
+import ./hill { tile_named }
+import ./plot { Plot }
+import ./sketch { grown, moves_from, visit_after }
+
+const hillside = grown("""
+            .   .   .   .C>
+          .   .   .   .   .B
+        .   .   .   .   .   .
+      .O  .   .   .   .   .   .
+    .   .   .B  .   .   .   .   .
+  .   .   .   .   .   .   .   .   .
+  """)
+
+const two_summers = Request {
+  garden: hillside,
+  shed: [(:bush, 1), (:peat, 1), (:chalk, 1), (:terrace, 1)],
+  visits: [visit_after(1, "blue E3 E4"), visit_after(2, "pink E3")],
+}
+
+fn after(plan: Str) -> Game { replay(two_summers, moves_from(plan)) }
+
+fn Game.at(self, name: Str) -> Plot { @garden.plots[tile_named(name)] }
+
+fn refusal(plan: Str) -> Refusal? {
+  var game = Game(two_summers)
+  for move in moves_from(plan) {
+    game.play(move) catch refused { return refused }
+  }
+
+  none
+}
+
+test "a piece is placed, swapped and taken back" {
+  expect after("peat D3").at("D3").piece == :peat and after("peat D3").left(:peat) == 0
+  expect after("peat D3, chalk D3").at("D3").piece == :chalk
+  expect after("peat D3, chalk D3").left(:peat) == 1
+  expect after("peat D3 D3").at("D3").is_bare()
+  expect after("peat D3, terrace D3, trowel D3").at("D3").is_bare()
+}
+
+test "the last terrace can still be turned, and then leveled" {
+  expect after("terrace D3").at("D3").terrace == :left
+  expect after("terrace D3 D3").at("D3").terrace == :right
+  expect after("terrace D3 D3 D3").at("D3").is_bare()
+}
+
+test "what was on the hill stays there" {
+  expect refusal("chalk A4") == :fixed and refusal("terrace A4") == :fixed
+  expect refusal("peat B5") == :fixed and refusal("trowel B5") == :fixed
+  expect refusal("terrace D1") == :fixed
+  expect after("terrace B5, trowel B5").at("B5") == hillside.plots[tile_named("B5")]
+}
+
+test "a move is refused for its own reason" {
+  expect refusal("peat D3 D4") == :none_left
+  expect refusal("drain D3") == :not_in_shed and refusal("clay D3") == :not_in_shed
+  expect refusal("trowel D3") == :nothing_to_do
+  expect refusal("rain 5") == :game_over and refusal("rain 4, peat D3") == :game_over
+}
+
+test "a visitor is pleased only when every wish of every visit is granted" {
+  expect after("peat D3, rain 3").verdict is none
+  expect after("peat D3, rain 4").verdict == :disappointed
+  expect after("peat D3, bush E4, rain 4").verdict is none
+  expect after("peat D3, bush E4, rain 8").verdict == :disappointed
+  expect after("peat D3, bush E4, rain 4, chalk D3, rain 4").verdict == :pleased
+}
+
+test "a bush that's planted or replanted after budding has no flowers that summer" {
+  expect after("peat D3, rain 2, bush E4, rain 2").at("E4").flower == :blue
+  expect after("peat D3, rain 3, bush E4, rain 1").at("E4").flower is none
+  expect after("peat D3, bush E4, rain 3, bush E4 E4, rain 1").at("E4").flower is none
+}
+
+test "a wish is on course by its soil, and then by its buds" {
+  wish = Wish { tile: tile_named("E4"), shade: :blue }
+  expect not after("peat D3, rain 1").is_on_course(wish)
+  expect after("peat D3, rain 1, bush E4").is_on_course(wish)
+  expect after("peat D3, rain 2, bush E4").is_on_course(wish)
+  expect not after("peat D3, rain 3, bush E4").is_on_course(wish)
+}
+
+test "in a free garden anything goes, and new soil is neutral" {
+  game = replay(Request { garden: hillside }, moves_from("trowel A4, clay B5, peat A1 A2 A3"))
+  expect game.at("A4").is_bare() and game.at("A3").piece == :peat
+  expect game.at("B5") == Plot { soil: :clay, piece: :bush, flower: :pink }
+}
+
+test "no tool overdraws the shed or shifts what was there" (steps: List<(Tool, Tile)>) {
+  game = replay(two_summers, steps.map(((tool, tile)) => Move.use(tool, tile)))
+  for (tool, allowed) in two_summers.shed {
+    expect game.left(tool) is some(left) and 0 <= left <= allowed
+  }
+
+  for tile, plot in hillside.plots {
+    expect plot.piece is none or game.garden.plots[tile].piece == plot.piece
+    expect plot.terrace is none or game.garden.plots[tile].terrace == plot.terrace
+  }
+}

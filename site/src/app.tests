@@ -1,10 +1,9 @@
-import test_tabs { css, open_tab, wait }
+import test_tabs { open_tab, wait }
+import ./helpers { painted_shades, painted_soils }
 
-test "each tile is drawn in its own soil" with test_tabs {
+test "each tile is drawn in its own soil, and each bush in its own shade" with test_tabs {
   tab = open_tab("/")
   wait(100ms)
-  sand = tab.color_at(css("#hillside"), 450.0, 208.0)
-  loam = tab.color_at(css("#hillside"), 350.0, 208.0)
-  expect (sand.r, sand.g, sand.b) == (0xec, 0xd9, 0xa4)
-  expect (loam.r, loam.g, loam.b) == (0x97, 0x76, 0x4f)
+  expect painted_soils(tab, "A2 C1 F1") == "sand loam clay"
+  expect painted_shades(tab, "B1 D1 D4 D7 B5") == "blue sky lilac blush pink"
 }

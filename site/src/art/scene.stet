@@ -4,6 +4,9 @@ import ../rules/garden { Garden }
 import ./countryside { paint_countryside }
 import ./ground { paint_ground }
 import ./layout { center_of }
+import ../rules/calendar { Season }
+import ../rules/plot { Plot }
+import ./pieces { paint_piece, paint_terrace }
 import ./pen { Pen, placed }
 import ./stamps { Stamps, one_tile, whole_picture }
 
@@ -20,4 +23,24 @@ pub fn paint_land(pen: Pen, edit stamps: Stamps, garden: Garden) {
       stamps.press(pen, name, one_tile, sheet => paint_ground(sheet, plot.soil, season, seed))
     })
   }
+}
+
+pub fn paint_plots(pen: Pen, edit stamps: Stamps, garden: Garden) {
+  for tile, plot in garden.plots {
+    placed(pen, center_of(tile), () => {
+      press_terrace(pen, edit stamps, plot)
+      press_piece(pen, edit stamps, plot, garden.season(), tile % variations)
+    })
+  }
+}
+
+fn press_terrace(pen: Pen, edit stamps: Stamps, plot: Plot) {
+  side = plot.terrace else return
+  stamps.press(pen, "terrace {side.name}", one_tile, sheet => paint_terrace(sheet, side))
+}
+
+fn press_piece(pen: Pen, edit stamps: Stamps, plot: Plot, season: Season, seed: Int) {
+  piece = plot.piece else return
+  name = "{piece.name} {plot.flower?.name else ""} {season.name} {seed}"
+  stamps.press(pen, name, one_tile, sheet => paint_piece(sheet, plot, season, seed))
 }

@@ -1,7 +1,7 @@
 // The canvas.
 import browser
 import ../art/layout { picture_height, picture_width }
-import ../art/scene { paint_land }
+import ../art/scene { paint_land, paint_plots }
 import ../art/stamps { Stamps }
 import ../rules/visitors { own_hill }
 
@@ -23,6 +23,7 @@ fn animate(canvas: HTMLCanvasElement) {
     }
 
     paint_land(pen, edit stamps, own_hill.garden)
+    paint_plots(pen, edit stamps, own_hill.garden)
   }
 }
 

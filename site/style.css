@@ -1,6 +1,44 @@
 @import "stet/look";
 
-/* The build works out the page's colors from this one. `stet doc PAGE-PARTS.look` has the other settings, and the classes. */
-@palette { color: #2a5bd7 }
+@palette { color: #4a5cc5; gray: warm }
 
-#hillside { width: 1000px }
+:root {
+  --font-heading: "Iowan Old Style", "Palatino Linotype", Palatino, Georgia, "Liberation Serif", serif;
+  --radius: 0.7rem;
+}
+
+body { background: light-dark(#f7f2e7, #1c1b24) }
+
+/* The hill is as large as it can be while the tools under it stay in the window. */
+.page {
+  display: grid;
+  grid-template-columns: minmax(0, max(41rem, (100dvh - 11.4rem) * 4 / 3)) 22rem;
+  justify-content: center;
+  align-items: start;
+  gap: 0.6rem 1.1rem;
+  padding: 0.6rem 1rem;
+}
+
+.page > header {
+  display: flex;
+  grid-column: 1 / -1;
+  align-items: center;
+  gap: 0.3rem;
+}
+
+h1 { margin: 0 auto 0 0; font-size: 1.75rem }
+
+h1 em {
+  background: linear-gradient(90deg, #4670e6, #9a6ad0, #e2448f);
+  background-clip: text;
+  color: transparent;
+}
+
+.stage { position: relative; container: stage / inline-size }
+.almanac { display: flex; justify-content: space-between; align-items: center; gap: 0.5rem; margin: 0.75rem 0 }
+.toasts { --toasts-inset: auto 1rem 1rem auto }
+
+@media (width < 58rem) {
+  .page { grid-template-columns: minmax(0, 48rem); padding: 0.5rem }
+  h1 { font-size: 1.25rem }
+}

@@ -1,5 +1,22 @@
+import widgets/dialog
+import widgets/toasts
+import widgets/tooltips
+import ./views/almanac { Calendar, Weather }
 import ./views/hillside { Hillside }
+import ./views/shed { Shed }
 
 view Page() {
-  <main><Hillside/></main>
+  <div class="page">
+    <header>
+      <h1>"The " <em>"Hydrangea"</em> " Hillside"</h1>
+    </header>
+    <main class="stage">
+      <Hillside/>
+      <div class="almanac"><Calendar/><Weather/></div>
+      <Shed/>
+    </main>
+    <dialog.ConfirmDialog/>
+    <toasts.ToastList/>
+    <tooltips.Tooltips/>
+  </div>
 }

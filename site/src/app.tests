@@ -1,9 +1,64 @@
-import test_tabs { open_tab, wait }
-import ./helpers { painted_shades, painted_soils }
+import test_tabs { css }
+import ./helpers { caption, open_page, painted_shades, painted_soils, rain, settle, use_tool }
 
-test "each tile is drawn in its own soil, and each bush in its own shade" with test_tabs {
-  tab = open_tab("/")
-  wait(100ms)
+with test_tabs
+
+test "each tile is drawn in its own soil, and each bush in its own shade" {
+  tab = open_page()
+  settle()
   expect painted_soils(tab, "A2 C1 F1") == "sand loam clay"
   expect painted_shades(tab, "B1 D1 D4 D7 B5") == "blue sky lilac blush pink"
+}
+
+test "a new bush is only leaves until it has budded" {
+  tab = open_page()
+  use_tool(tab, "Bush", "B3")
+  use_tool(tab, "Chalk wall", "A2")
+  settle()
+  expect painted_shades(tab, "B3") == "leaves"
+  expect caption(tab, "B3") == "B3: a young bush on sand"
+  rain(tab, 4)
+  settle()
+  expect tab.is_visible("Summer, year 2")
+  expect painted_shades(tab, "B3") == "pink"
+}
+
+test "a terrace turns and levels as its tool says" {
+  tab = open_page()
+  for ending in [", terraced to the left", ", terraced to the right", ""] {
+    use_tool(tab, "Terrace", "D3")
+    expect caption(tab, "D3") == "D3: a peat bed on loam{ending}"
+  }
+}
+
+test "moves outlast a reload, and can still be undone" {
+  tab = open_page()
+  use_tool(tab, "Clay", "B3")
+  rain(tab, 1)
+  tab.reload()
+  expect tab.is_visible("Autumn, year 1")
+  tab.click("Undo")
+  expect tab.is_visible("Summer, year 1") and caption(tab, "B3") == "B3: bare clay"
+  tab.click("Undo")
+  expect tab.is_disabled("Undo") and caption(tab, "B3") == "B3: bare sand"
+}
+
+test "starting over asks first" {
+  tab = open_page()
+  rain(tab, 2)
+  tab.click("Start over")
+  tab.click("Cancel")
+  expect tab.is_visible("Winter, year 1")
+  tab.click("Start over")
+  tab.click("Clear it")
+  expect tab.is_visible("Summer, year 1")
+}
+
+test "two tabs tend the same garden" {
+  first = open_page()
+  second = open_page()
+  use_tool(first, "Drain", "B3")
+  rain(second, 1)
+  rain(first, 1)
+  expect second.is_visible("Winter, year 1") and caption(second, "B3") == "B3: a drain in sand"
 }

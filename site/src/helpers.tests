@@ -1,5 +1,5 @@
 // Ways for a page test to point at the hill, and to read back what's painted there.
-import test_tabs { BrowserTab, css, wait }
+import test_tabs { BrowserTab, css, open_tab, wait }
 import ./art/layout { Point, at, center_of, picture_width }
 import ./rules/hill { tile_named }
 
@@ -8,6 +8,39 @@ pub fn hillside() -> Text { css("#hillside") }
 // Where a point near a tile's center is, in the canvas's pixels.
 pub fn spot(tab: BrowserTab, tile: Str, offset: Point = Point {}) -> Point {
   (center_of(tile_named(tile)) + offset) * (tab.bounding_box(hillside()).width / picture_width)
+}
+
+// The picture is painted a few times a second, which is enough to read it back.
+pub fn open_page() -> BrowserTab {
+  tab = open_tab("/")
+  tab.set_frame_rate(2)
+  tab
+}
+
+// Waits for the picture to catch up, and for any shower to pass.
+pub fn settle() { wait(3s) }
+
+pub fn hover_tile(tab: BrowserTab, tile: Str) {
+  point = spot(tab, tile)
+  tab.point_at(hillside(), point.x, point.y)
+}
+
+pub fn use_tool(tab: BrowserTab, tool: Str, tiles: Str) {
+  tab.click(css(".tool", showing: tool))
+  for tile in tiles.words() {
+    hover_tile(tab, tile)
+    tab.pointer_down()
+    tab.pointer_up()
+  }
+}
+
+pub fn rain(tab: BrowserTab, seasons: Int) {
+  for _ in 0..seasons { tab.click("Let it rain") }
+}
+
+pub fn caption(tab: BrowserTab, tile: Str) -> Text {
+  hover_tile(tab, tile)
+  tab.texts(css("figcaption")).join("")
 }
 
 // Which of some named colors is nearest to the average of a few pixels on a tile.

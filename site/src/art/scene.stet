@@ -3,17 +3,34 @@ import browser
 import ../rules/garden { Garden }
 import ./countryside { paint_countryside }
 import ./ground { paint_ground }
-import ./layout { center_of }
+import ./layout { center_of, outline }
+import ../rules/hill { Tile }
 import ../rules/calendar { Season }
 import ../rules/plot { Plot }
 import ./pieces { paint_piece, paint_terrace }
-import ./pen { Pen, placed }
+import ./pen { Pen, line, placed }
 import ./stamps { Stamps, one_tile, whole_picture }
 
 // Neighbors look different, though only this many of each thing are ever painted.
 const variations = 3
 
-pub fn paint_land(pen: Pen, edit stamps: Stamps, garden: Garden) {
+pub data Scene { garden: Garden, cursor: Tile? }
+
+pub fn paint_scene(pen: Pen, edit stamps: Stamps, scene: Scene) {
+  paint_land(pen, edit stamps, scene.garden)
+  if scene.cursor is some(tile) {
+    placed(
+      pen,
+      center_of(tile),
+      size: 0.94,
+      () => line(pen, outline, 4.0, "#fff3a8", is_closed: true),
+    )
+  }
+
+  paint_plots(pen, edit stamps, scene.garden)
+}
+
+fn paint_land(pen: Pen, edit stamps: Stamps, garden: Garden) {
   season = garden.season()
   stamps.press(pen, season.name, whole_picture, sheet => paint_countryside(sheet, season))
   for tile, plot in garden.plots {
@@ -25,7 +42,7 @@ pub fn paint_land(pen: Pen, edit stamps: Stamps, garden: Garden) {
   }
 }
 
-pub fn paint_plots(pen: Pen, edit stamps: Stamps, garden: Garden) {
+fn paint_plots(pen: Pen, edit stamps: Stamps, garden: Garden) {
   for tile, plot in garden.plots {
     placed(pen, center_of(tile), () => {
       press_terrace(pen, edit stamps, plot)

@@ -1,12 +1,33 @@
-// The canvas.
+// The canvas, and the pointer on it.
 import browser
-import ../art/layout { picture_height, picture_width }
-import ../art/scene { paint_land, paint_plots }
+import ../art/layout { at, picture_height, picture_width, tile_under }
+import ../art/scene { Scene, paint_scene }
 import ../art/stamps { Stamps }
-import ../rules/visitors { own_hill }
+import ../rules/hill { Tile }
+import ../state
+import ../words
+
+live scene = Scene { garden: state.game.garden, cursor: state.cursor }
 
 pub view Hillside() {
-  <canvas id="hillside" aria-label="The hillside" on.mount={await animate(element)}></canvas>
+  <figure>
+    <canvas
+      id="hillside"
+      aria-label="The hillside"
+      class.on-tile={state.cursor is not none}
+      on.mount={await animate(element)}
+      on.pointermove={state.point_at(tile_of(event))}
+      on.pointerleave={state.point_at(none)}
+      on.click={if tile_of(event) is some(tile) { state.work_on(tile) }}
+    ></canvas>
+    <figcaption aria-live="polite">
+      if state.cursor is some(tile) { {words.tile(state.game.garden, tile)} }
+    </figcaption>
+  </figure>
+}
+
+fn tile_of(event: PointerEvent) -> Tile? {
+  tile_under(at(event.x, event.y) * (picture_width / event.width))
 }
 
 fn animate(canvas: HTMLCanvasElement) {
@@ -22,8 +43,7 @@ fn animate(canvas: HTMLCanvasElement) {
       pen.scale(scale, scale)
     }
 
-    paint_land(pen, edit stamps, own_hill.garden)
-    paint_plots(pen, edit stamps, own_hill.garden)
+    paint_scene(pen, edit stamps, @scene)
   }
 }
 

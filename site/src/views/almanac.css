@@ -1,0 +1,17 @@
+.calendar h2 { margin: 0; font-size: 1.15rem; white-space: nowrap }
+
+.weather {
+  display: grid;
+  grid-template-columns: 1fr auto auto;
+  gap: 0.35rem;
+}
+
+.rain { grid-column: 1 / -1; min-height: 2.7rem; font-size: 1.05rem }
+
+/* Where there's room, both sit in the corners of the sky. */
+@container stage (width > 40rem) {
+  .calendar, .weather { position: absolute; top: 0.9rem }
+  .calendar { left: 1.1rem; color: #22304f }
+  .calendar h2 { font-size: 1.5rem }
+  .weather { right: 0.9rem }
+}

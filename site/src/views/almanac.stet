@@ -1,0 +1,54 @@
+// The date, and the buttons that move it.
+import icons { Icon }
+import widgets/dialog
+import ../state
+import ../words
+
+pub view Calendar() {
+  <div class="calendar">
+    <h2 aria-live="polite">{words.date(state.game.garden.rains)}</h2>
+  </div>
+}
+
+pub view Weather() {
+  <div class="weather">
+    <button
+      class="primary rain"
+      data-tip="Go on to the next season"
+      disabled={state.game.verdict is not none}
+      on.click={state.let_it_rain()}
+    >
+      <Icon name={icons.cloud_rain}/>"Let it rain"
+    </button>
+    <button
+      class="icon"
+      aria-label="Undo"
+      data-tip="Undo"
+      disabled={state.diary.is_empty()}
+      on.click={state.undo()}
+    >
+      <Icon name={icons.undo_2}/>
+    </button>
+    <button
+      class="icon"
+      aria-label="Start over"
+      data-tip="Start over"
+      disabled={state.diary.is_empty()}
+      on.click={await offer_to_start_over()}
+    >
+      <Icon name={icons.rotate_ccw}/>
+    </button>
+  </div>
+}
+
+fn offer_to_start_over() {
+  detail = "It goes back to how you found it, and that can't be undone."
+  if await dialog.confirm(
+    "Start this garden over?",
+    detail: detail,
+    accept: "Clear it",
+    is_destructive: true,
+  ) {
+    state.start_over()
+  }
+}

@@ -1,0 +1,28 @@
+figure { position: relative; margin: 0 }
+
+canvas {
+  display: block;
+  width: 100%;
+  aspect-ratio: 4 / 3;
+  border-radius: 1.1rem;
+  box-shadow: 0 0.4rem 1.4rem #2b24401f;
+  touch-action: manipulation;
+  -webkit-tap-highlight-color: transparent;
+}
+
+canvas.on-tile { cursor: pointer }
+
+figcaption {
+  position: absolute;
+  inset: auto 0 1.4%;
+  width: fit-content;
+  margin: auto;
+  padding: 0.15rem 0.8rem;
+  border-radius: 1rem;
+  background: #1f2a3ccc;
+  color: white;
+  font-size: 0.85rem;
+  pointer-events: none;
+}
+
+canvas:not(.on-tile) + figcaption { opacity: 0 }

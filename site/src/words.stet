@@ -1,0 +1,63 @@
+// How the page says things.
+import ./rules/calendar { rains_a_year, season_after }
+import ./rules/game { Refusal }
+import ./rules/garden { Garden }
+import ./rules/hill { Tile, tile_name }
+import ./rules/plot { Plot }
+import ./rules/tool { Tool }
+
+pub fn date(rains: Int) -> Text {
+  "{season_after(rains).label}, year {rains / rains_a_year + 1}"
+}
+
+expect [0, 3, 4].map(date) == ["Summer, year 1", "Spring, year 1", "Summer, year 2"]
+
+pub table tool_name(tool: Tool) -> Str {
+  :bush    => "Bush"
+  :peat    => "Peat bed"
+  :chalk   => "Chalk wall"
+  :drain   => "Drain"
+  :terrace => "Terrace"
+  :trowel  => "Trowel"
+  :sand    => "Sand"
+  :loam    => "Loam"
+  :clay    => "Clay"
+}
+
+pub table tool_use(tool: Tool) -> Str {
+  :bush    => "A bush takes its color from its own soil as spring arrives, and flowers in summer."
+  :peat    => "A peat bed sends 24 drops of acid downhill in every rain. Acid makes blue."
+  :chalk   => "A chalk wall sends 24 drops of lime downhill in every rain. Lime makes pink."
+  :drain   => "A drain swallows all that seeps into its tile."
+  :terrace => "A terrace spills everything to the left. Click it again for the right, and again to level it."
+  :trowel  => "The trowel takes back whatever you've put on a tile."
+  :sand    => "Sand changes at once, and forgets at once."
+  :loam    => "Loam goes half of the way each season."
+  :clay    => "Clay changes slowly, and remembers for years."
+}
+
+pub table refusal(reason: Refusal) -> Str {
+  :game_over     => "This visit is over. Undo, or start over, to go on gardening here."
+  :not_in_shed   => "That isn't in the shed."
+  :none_left     => "You have none left. Click one that you've placed to take it back."
+  :fixed         => "That was here before you, and has to stay."
+  :nothing_to_do => "There's nothing to change there."
+}
+
+// Such as "C4: a blue bush on clay, terraced to the left".
+pub fn tile(garden: Garden, which: Tile) -> Text {
+  plot = garden.plots[which]
+  terrace = if plot.terrace is some(side) { ", terraced to the {side.name}" } else { "" }
+  "{tile_name(which)}: {standing_on(plot)} {plot.soil.name}{terrace}"
+}
+
+fn standing_on(plot: Plot) -> Text {
+  match plot.piece {
+    none => "bare"
+    some(:bush) => "a {plot.flower?.name else "young"} bush on"
+    some(:peat) => "a peat bed on"
+    some(:chalk) => "a chalk wall on"
+    some(:drain) => "a drain in"
+    some(:boulder) => "a boulder on"
+  }
+}

@@ -26,6 +26,7 @@ body { background: light-dark(#f7f2e7, #1c1b24) }
   gap: 0.3rem;
 }
 
+h2, h3 { font-family: var(--font-heading) }
 h1 { margin: 0 auto 0 0; font-size: 1.75rem }
 
 h1 em {
@@ -36,7 +37,15 @@ h1 em {
 
 .stage { position: relative; container: stage / inline-size }
 .almanac { display: flex; justify-content: space-between; align-items: center; gap: 0.5rem; margin: 0.75rem 0 }
+aside { display: grid; gap: 0.7rem; font-size: 0.87rem }
+aside .card { padding: 1rem; border-radius: 1.1rem }
 .toasts { --toasts-inset: auto 1rem 1rem auto }
+
+.blue { --shade: #406de7 }
+.sky { --shade: #8ed1f5 }
+.lilac { --shade: #ba94e1 }
+.blush { --shade: #fcbfc9 }
+.pink { --shade: #ee4f99 }
 
 @media (width < 58rem) {
   .page { grid-template-columns: minmax(0, 48rem); padding: 0.5rem }

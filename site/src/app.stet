@@ -4,17 +4,24 @@ import widgets/tooltips
 import ./views/almanac { Calendar, Weather }
 import ./views/hillside { Hillside }
 import ./views/shed { Shed }
+import ./state
+import ./views/guest_book { GuestBook }
+import ./views/visitor_card { OwnHillCard, VisitorCard }
 
 view Page() {
   <div class="page">
     <header>
       <h1>"The " <em>"Hydrangea"</em> " Hillside"</h1>
+      <GuestBook/>
     </header>
     <main class="stage">
       <Hillside/>
       <div class="almanac"><Calendar/><Weather/></div>
       <Shed/>
     </main>
+    <aside>
+      if state.visitor is some(visitor) { <VisitorCard visitor={visitor}/> } else { <OwnHillCard/> }
+    </aside>
     <dialog.ConfirmDialog/>
     <toasts.ToastList/>
     <tooltips.Tooltips/>

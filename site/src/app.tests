@@ -1,17 +1,19 @@
 import test_tabs { css }
-import ./helpers { caption, open_page, painted_shades, painted_soils, rain, settle, use_tool }
+import ./helpers {
+  caption, open_garden, open_page, painted_shades, painted_soils, rain, settle, use_tool,
+}
 
 with test_tabs
 
 test "each tile is drawn in its own soil, and each bush in its own shade" {
-  tab = open_page()
+  tab = open_garden("own hill")
   settle()
   expect painted_soils(tab, "A2 C1 F1") == "sand loam clay"
   expect painted_shades(tab, "B1 D1 D4 D7 B5") == "blue sky lilac blush pink"
 }
 
 test "a new bush is only leaves until it has budded" {
-  tab = open_page()
+  tab = open_garden("own hill")
   use_tool(tab, "Bush", "B3")
   use_tool(tab, "Chalk wall", "A2")
   settle()
@@ -24,7 +26,7 @@ test "a new bush is only leaves until it has budded" {
 }
 
 test "a terrace turns and levels as its tool says" {
-  tab = open_page()
+  tab = open_garden("own hill")
   for ending in [", terraced to the left", ", terraced to the right", ""] {
     use_tool(tab, "Terrace", "D3")
     expect caption(tab, "D3") == "D3: a peat bed on loam{ending}"
@@ -32,7 +34,7 @@ test "a terrace turns and levels as its tool says" {
 }
 
 test "moves outlast a reload, and can still be undone" {
-  tab = open_page()
+  tab = open_garden("own hill")
   use_tool(tab, "Clay", "B3")
   rain(tab, 1)
   tab.reload()
@@ -44,7 +46,7 @@ test "moves outlast a reload, and can still be undone" {
 }
 
 test "starting over asks first" {
-  tab = open_page()
+  tab = open_garden("own hill")
   rain(tab, 2)
   tab.click("Start over")
   tab.click("Cancel")
@@ -55,7 +57,7 @@ test "starting over asks first" {
 }
 
 test "two tabs tend the same garden" {
-  first = open_page()
+  first = open_garden("own hill")
   second = open_page()
   use_tool(first, "Drain", "B3")
   rain(second, 1)

@@ -17,6 +17,13 @@ pub fn open_page() -> BrowserTab {
   tab
 }
 
+pub fn open_garden(title: Str) -> BrowserTab {
+  tab = open_page()
+  tab.click("Visitors")
+  tab.click(css("dialog button", showing: title))
+  tab
+}
+
 // Waits for the picture to catch up, and for any shower to pass.
 pub fn settle() { wait(3s) }
 

@@ -5,36 +5,67 @@ import widgets/toasts
 import ./rules/game { Move, replay }
 import ./rules/hill { Tile }
 import ./rules/tool { Tool }
-import ./rules/visitors { own_hill }
+import ./rules/visitors { Visitor, own_hill, visitors }
 import ./words
 
-// Each garden has a diary of the moves that were made in it, under the garden's title.
-data Notebook { diaries: Map<Text, List<Move>> = Map() }
+pub const own_title = "Your own hill"
+
+// A garden is known by its title, and has a diary of the moves that were made in it.
+data Notebook {
+  open: Text? = none,
+  diaries: Map<Text, List<Move>> = Map(),
+  pleased: List<Text> = [],
+}
+
 Notebook is Json
 
 live notebook = storage.slot("hydrangea-hillside", Notebook {})
-live title = "Your own hill"
 
+pub live title = @notebook.value.open else visitors[0].title
+pub live visitor = visitors.first_where(it => it.title == @title)
 pub live diary = @notebook.value.diaries.get(@title) else []
-pub live game = replay(own_hill, @diary)
+pub live game = replay(@visitor?.request else own_hill, @diary)
+pub live pleased = @notebook.value.pleased
 
-pub var hand = Tool.bush
+// The next one who hasn't been pleased, going round to any who were skipped.
+pub live next_visitor: Visitor? = {
+  here = visitors.find_where(it => it.title == @title) else 0
+  (visitors[here..] + visitors[..here]).first_where(it => not @pleased.has(it.title))
+}
+
+// Another tab can open a garden whose shed doesn't have what was picked up.
+var picked: Tool? = none
+live tools = @game.request.tools()
+pub live hand = @tools.first_where(tool => tool == @picked) else @tools[0]
 
 // The tile that the pointer is on.
 pub var cursor: Tile? = none
 
-pub fn pick_up(tool: Tool) { @hand = tool }
+pub fn pick_up(tool: Tool) { @picked = tool }
 pub fn point_at(tile: Tile?) { @cursor = tile }
 pub fn work_on(tile: Tile) { play(:use(@hand, tile)) }
 pub fn let_it_rain() { play(:rain) }
 pub fn undo() { keep_moves(max(@diary.size - 1, 0)) }
 pub fn start_over() { keep_moves(0) }
 
+// Goes back to before the first rain, and keeps what had been placed by then.
+pub fn rewind() { keep_moves(@diary.find(:rain) else @diary.size) }
+
+pub fn open(garden_title: Str) {
+  page = Text(garden_title)
+  @notebook.change(it => it.open = copy page)
+  @picked = none
+}
+
 fn play(move: Move) {
   var next = copy @game
   next.play(move) catch refusal { return toasts.show(words.refusal(refusal), duration: 3s) }
   page = @title
-  @notebook.change(it => it.diaries.get_or_insert(page, []).push(move))
+  has_pleased = next.verdict == :pleased
+  @notebook.change(it => {
+    it.diaries.get_or_insert(page, []).push(move)
+    if has_pleased and not it.pleased.has(page) { it.pleased.push(page) }
+  })
 }
 
 fn keep_moves(count: Int) {

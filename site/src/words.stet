@@ -1,6 +1,8 @@
 // How the page says things.
 import ./rules/calendar { rains_a_year, season_after }
-import ./rules/game { Refusal }
+import ./rules/game { Game, Refusal }
+import ./rules/request { Visit }
+import ./rules/shade { Shade }
 import ./rules/garden { Garden }
 import ./rules/hill { Tile, tile_name }
 import ./rules/plot { Plot }
@@ -59,5 +61,62 @@ fn standing_on(plot: Plot) -> Text {
     some(:chalk) => "a chalk wall on"
     some(:drain) => "a drain in"
     some(:boulder) => "a boulder on"
+  }
+}
+
+// Such as "blue at D3, D4; pink at D5".
+pub fn wishes(visit: Visit) -> Text {
+  Shade.all
+    .filter_map(shade => {
+      names = visit.wishes.filter(wish => wish.shade == shade).map(wish => tile_name(wish.tile))
+      if names.is_empty() { none } else { some("{shade.name} at {names.join(", ")}") }
+    })
+    .join("; ")
+}
+
+// How one of the request's visits is going.
+pub fn progress(game: Game, index: Size) -> Text {
+  if index < game.visits_granted { return "Granted" }
+  if index > game.visits_granted { return "The visit after" }
+
+  wished = game.request.visits[index].wishes
+  count = "{wished.count(wish => game.is_on_course(wish))} of {wished.size}"
+  if game.verdict is not none { return "{count} bloomed as asked" }
+  if game.are_buds_final() {
+    "{count} budded as asked"
+  } else {
+    "{count} planted in the right soil"
+  }
+}
+
+// What a disappointed visitor found.
+pub fn shortfall(game: Game) -> Text {
+  visit = game.visit() else return ""
+  missed = visit.wishes.filter(wish => not game.is_on_course(wish))
+  first = missed.first() else return ""
+  plot = game.garden.plots[first.tile]
+  found = match plot.flower {
+    some(shade) => "it bloomed {shade.name}"
+    none if plot.piece == :bush => "it was planted too late to bud"
+    none => "it has no bush"
+  }
+
+  others = if missed.size > 1 {
+    " {(missed.size - 1).with_noun("other", "others")} missed too."
+  } else {
+    ""
+  }
+
+  "{tile_name(first.tile)} was to be {first.shade.name}, but {found}.{others}"
+}
+
+// What the calendar says is coming.
+pub fn outlook(game: Game) -> Text {
+  if game.verdict is not none { return "Your visitor is here" }
+  match game.garden.season() {
+    :summer => "Buds set in 3 rains"
+    :autumn => "Buds set in 2 rains"
+    :winter => "Buds set after this rain"
+    :spring => "The buds have set"
   }
 }

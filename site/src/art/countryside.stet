@@ -36,8 +36,8 @@ pub fn paint_countryside(pen: Pen, season: Season) {
   var rng = random.new(3)
   shade_downward(pen, 0.0, colors.sky, 300.0, colors.horizon)
   pen.fill_rect(0, 0, picture_width, picture_height)
-  for radius in [78.0, 56.0, 40.0] { dot(pen, at(140.0, 92.0), radius, "#fffbe633") }
-  dot(pen, at(140.0, 92.0), 28.0, "#fffbe6")
+  for radius in [78.0, 56.0, 40.0] { dot(pen, at(905.0, 200.0), radius, "#fffbe633") }
+  dot(pen, at(905.0, 200.0), 28.0, "#fffbe6")
 
   paint_ridge(pen, 232.0, 1.0, "{colors.downs}66")
   paint_ridge(pen, 305.0, 3.4, "{colors.downs}99")

@@ -8,16 +8,18 @@ import ../rules/hill { Tile }
 import ../rules/calendar { Season }
 import ../rules/plot { Plot }
 import ./pieces { paint_piece, paint_terrace }
+import ../rules/game { Game }
+import ./labels { paint_wishes }
 import ./pen { Pen, line, placed }
 import ./stamps { Stamps, one_tile, whole_picture }
 
 // Neighbors look different, though only this many of each thing are ever painted.
 const variations = 3
 
-pub data Scene { garden: Garden, cursor: Tile? }
+pub data Scene { game: Game, cursor: Tile? }
 
 pub fn paint_scene(pen: Pen, edit stamps: Stamps, scene: Scene) {
-  paint_land(pen, edit stamps, scene.garden)
+  paint_land(pen, edit stamps, scene.game.garden)
   if scene.cursor is some(tile) {
     placed(
       pen,
@@ -27,7 +29,13 @@ pub fn paint_scene(pen: Pen, edit stamps: Stamps, scene: Scene) {
     )
   }
 
-  paint_plots(pen, edit stamps, scene.garden)
+  paint_plots(pen, edit stamps, scene.game.garden)
+  paint_wishes(pen, scene.game, lettering(pen))
+}
+
+// Writing is enlarged on a small screen, so that it can still be read.
+fn lettering(pen: Pen) -> F64 {
+  if pen.canvas.client_width < 600 { 1.6 } else { 1.05 }
 }
 
 fn paint_land(pen: Pen, edit stamps: Stamps, garden: Garden) {

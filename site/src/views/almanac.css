@@ -1,4 +1,10 @@
 .calendar h2 { margin: 0; font-size: 1.15rem; white-space: nowrap }
+.calendar p { margin: 0; font-size: 0.85rem }
+
+.seasons { display: flex; margin-top: 0.3rem; font-size: 0.75rem }
+.seasons span { display: grid; padding: 0.22em; border-radius: 50% }
+.seasons .past { opacity: 0.35 }
+.seasons .now { background: #4a5cc5; color: white }
 
 .weather {
   display: grid;
@@ -13,5 +19,6 @@
   .calendar, .weather { position: absolute; top: 0.9rem }
   .calendar { left: 1.1rem; color: #22304f }
   .calendar h2 { font-size: 1.5rem }
+  .seasons { font-size: 0.95rem }
   .weather { right: 0.9rem }
 }

@@ -1,13 +1,41 @@
 // The date, and the buttons that move it.
 import icons { Icon }
 import widgets/dialog
+import ../rules/calendar { season_after }
 import ../state
 import ../words
 
 pub view Calendar() {
   <div class="calendar">
     <h2 aria-live="polite">{words.date(state.game.garden.rains)}</h2>
+    <p>{words.outlook(state.game)}</p>
+    if state.game.request.visits.last() is some(last) {
+      <div class="seasons" aria-hidden="true">
+        for rains in 0..=last.rains() {
+          <span
+            class.past={rains < state.game.garden.rains}
+            class.now={rains == state.game.garden.rains}
+            data-tip={words.date(rains)}
+          >
+            <SeasonIcon rains={rains}/>
+          </span>
+        }
+      </div>
+    }
   </div>
+}
+
+view SeasonIcon(rains: Int) {
+  if state.game.request.visits.any(visit => visit.rains() == rains) {
+    <Icon name={icons.award}/>
+  } else {
+    match season_after(rains) {
+      :summer => <Icon name={icons.sun}/>
+      :autumn => <Icon name={icons.leaf}/>
+      :winter => <Icon name={icons.snowflake}/>
+      :spring => <Icon name={icons.sprout}/>
+    }
+  }
 }
 
 pub view Weather() {

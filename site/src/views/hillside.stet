@@ -7,7 +7,7 @@ import ../rules/hill { Tile }
 import ../state
 import ../words
 
-live scene = Scene { garden: state.game.garden, cursor: state.cursor }
+live scene = Scene { game: state.game, cursor: state.cursor }
 
 pub view Hillside() {
   <figure>
@@ -47,8 +47,8 @@ fn animate(canvas: HTMLCanvasElement) {
   }
 }
 
-// A pixel of canvas for each of the screen's, within what's sensible to keep in memory.
+// Stamps land between pixels, so a coarse screen gets a finer canvas to keep the petals sharp.
 fn sharp_scale(canvas: HTMLCanvasElement) -> F64 {
-  (F64(canvas.client_width) * window.device_pixel_ratio).round().clamp(200.0, 2400.0)
-    / picture_width
+  pixels = F64(canvas.client_width) * max(window.device_pixel_ratio, 1.75)
+  pixels.round().clamp(200.0, 2200.0) / picture_width
 }

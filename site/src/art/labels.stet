@@ -1,0 +1,44 @@
+// Writing on the picture.
+import browser
+import ../rules/game { Game }
+import ./bush { petal_color }
+import ./layout { Point, at, center_of }
+import ./pen { Pen, block, dot, line, placed }
+
+pub const ink = "#241f38"
+
+// Each tile that the visitor cares about has a plant label, which is ticked while it's on course.
+pub fn paint_wishes(pen: Pen, game: Game, lettering: F64) {
+  visit = game.visit() else return
+  for wish in visit.wishes {
+    is_deep = wish.shade is :blue | :pink
+    paper = petal_color(wish.shade, lighter: if is_deep { -12.0 } else { 0.0 })
+    placed(pen, center_of(wish.tile) + at(0.0, 23.0), size: lettering, () => {
+      width = paint_tag(pen, wish.shade.name, paper, if is_deep { "#ffffff" } else { ink })
+      if game.is_on_course(wish) { paint_tick(pen, at(width / 2.0 + 1.0, -6.0)) }
+    })
+  }
+}
+
+// Returns the tag's width.
+pub fn paint_tag(pen: Pen, text: Str, paper: Str, text_color: Str) -> ignorable F64 {
+  pen.font = "bold 13px system-ui, sans-serif"
+  width = max(pen.measure_text(text).width + 12.0, 20.0)
+  block(pen, at(-width / 2.0 - 1.5, -11.0), width + 3.0, 22.0, "#ffffff", rounding: 11.0)
+  block(pen, at(-width / 2.0, -9.5), width, 19.0, paper, rounding: 9.5)
+  pen.fill_style = text_color
+  pen.text_align = :center
+  pen.fill_text(text, 0, 4.5)
+  width
+}
+
+fn paint_tick(pen: Pen, center: Point) {
+  dot(pen, center, 9.0, "#ffffff")
+  dot(pen, center, 7.5, "#22884a")
+  line(
+    pen,
+    [center + at(-3.5, 0.0), center + at(-1.0, 3.0), center + at(3.5, -2.5)],
+    2.0,
+    "#ffffff",
+  )
+}

@@ -1,0 +1,78 @@
+import test_tabs { css, role }
+import ../helpers {
+  caption, nearest_color, open_garden, open_page, painted_shades, rain, settle, use_tool,
+}
+import ../art/layout { at }
+
+with test_tabs
+
+test "the first visitor is pleased by following the advice" {
+  tab = open_page()
+  use_tool(tab, "Peat bed", "D4")
+  for (outlook, progress) in [
+    ("Buds set in 3 rains", "0 of 3 planted in the right soil"),
+    ("Buds set in 2 rains", "2 of 3 planted in the right soil"),
+    ("Buds set after this rain", "2 of 3 planted in the right soil"),
+    ("The buds have set", "3 of 3 budded as asked"),
+  ] {
+    expect tab.is_visible(outlook) and tab.texts(css(".visit span")) == [progress]
+    rain(tab, 1)
+  }
+
+  settle()
+  expect painted_shades(tab, "E4 E5 F5") == "blue blue blue"
+  expect tab.is_visible("A rosette for you") and tab.is_disabled("Let it rain")
+  expect tab.texts(css(".score")) == ["1/12"]
+  tab.click("Next visitor")
+  expect tab.is_visible("Soft edges") and tab.is_visible("Summer, year 1")
+}
+
+test "a disappointed visitor says why, and going back keeps the opening moves" {
+  tab = open_garden("Soft edges")
+  use_tool(tab, "Chalk wall", "D3")
+  use_tool(tab, "Bush", "E3 E4")
+  rain(tab, 4)
+  expect tab.is_visible("E3 was to be blush, but it bloomed pink. 2 others missed too.")
+  expect tab.is_visible("1 of 4 bloomed as asked") and tab.texts(css(".score")) == ["0/12"]
+  tab.click("Back to the first summer")
+  expect tab.is_visible("Summer, year 1") and caption(tab, "D3") == "D3: a chalk wall on sand"
+  expect tab.texts(css(".tool b")) == ["2 left", "0 left"]
+}
+
+test "a refused move is explained, and leaves nothing to undo" {
+  tab = open_page()
+  use_tool(tab, "Peat bed", "E4")
+  expect tab.has_text(css(".toast"), "has to stay") and tab.is_disabled("Undo")
+  use_tool(tab, "Peat bed", "D4 C3")
+  expect tab.has_text(css(".toast"), "none left") and caption(tab, "C3") == "C3: bare loam"
+  use_tool(tab, "Peat bed", "D4 C3")
+  expect caption(tab, "C3") == "C3: a peat bed on loam"
+}
+
+test "a rosette is won once, and kept" {
+  tab = open_page()
+  use_tool(tab, "Peat bed", "D4")
+  rain(tab, 4)
+  tab.click("Undo")
+  expect tab.texts(css(".score")) == ["1/12"]
+  rain(tab, 1)
+  tab.reload()
+  tab.click("Visitors")
+  expect tab.count(css(".rosette")) == 1
+}
+
+test "the labels move on to the second visit once the first is granted" {
+  tab = open_garden("Two weddings")
+  papers = [("blue", 0x1a4bd1), ("pink", 0xe81779), ("sand", 0xecd9a4)]
+  expect tab.is_visible(role(:img, "pink at D4, E4, E5"))
+  expect tab.is_visible(role(:img, "blue at D4, E4, E5"))
+  use_tool(tab, "Drain", "B2")
+  use_tool(tab, "Terrace", "B4 C4")
+  settle()
+  expect nearest_color(tab, "D4", [at(0.0, 31.0)], papers) == "pink"
+  rain(tab, 4)
+  settle()
+  expect nearest_color(tab, "D4", [at(0.0, 31.0)], papers) == "blue"
+  expect tab.texts(css(".visit p"))
+    == ["Summer, year 2 Granted", "Summer, year 3 0 of 3 planted in the right soil"]
+}

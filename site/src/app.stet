@@ -5,6 +5,7 @@ import ./views/almanac { Calendar, Weather }
 import ./views/hillside { Hillside }
 import ./views/shed { Shed }
 import ./state
+import ./views/tester_card { TesterCard }
 import ./views/guest_book { GuestBook }
 import ./views/visitor_card { OwnHillCard, VisitorCard }
 
@@ -21,6 +22,7 @@ view Page() {
     </main>
     <aside>
       if state.visitor is some(visitor) { <VisitorCard visitor={visitor}/> } else { <OwnHillCard/> }
+      <TesterCard/>
     </aside>
     <dialog.ConfirmDialog/>
     <toasts.ToastList/>

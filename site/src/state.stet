@@ -33,17 +33,26 @@ pub live next_visitor: Visitor? = {
   (visitors[here..] + visitors[..here]).first_where(it => not @pleased.has(it.title))
 }
 
+pub type Hand = tool(Tool) | tester
+
+pub live hands = @game.request.tools().map(tool => Hand.tool(tool)) + [Hand.tester]
+
 // Another tab can open a garden whose shed doesn't have what was picked up.
-var picked: Tool? = none
-live tools = @game.request.tools()
-pub live hand = @tools.first_where(tool => tool == @picked) else @tools[0]
+var picked: Hand? = none
+pub live hand = @hands.first_where(it => it == @picked) else @hands[0]
 
-// The tile that the pointer is on.
+// The tile that the pointer is on, and the one that the jar of cabbage juice stands on.
 pub var cursor: Tile? = none
+pub var tested: Tile? = none
 
-pub fn pick_up(tool: Tool) { @picked = tool }
+pub fn pick_up(choice: Hand) { @picked = choice }
 pub fn point_at(tile: Tile?) { @cursor = tile }
-pub fn work_on(tile: Tile) { play(:use(@hand, tile)) }
+pub fn test_soil(tile: Tile) { @tested = tile }
+
+pub fn work_on(tile: Tile) {
+  if @hand is :tool(tool) { play(:use(tool, tile)) } else { test_soil(tile) }
+}
+
 pub fn let_it_rain() { play(:rain) }
 pub fn undo() { keep_moves(max(@diary.size - 1, 0)) }
 pub fn start_over() { keep_moves(0) }
@@ -55,6 +64,7 @@ pub fn open(garden_title: Str) {
   page = Text(garden_title)
   @notebook.change(it => it.open = copy page)
   @picked = none
+  @tested = none
 }
 
 fn play(move: Move) {

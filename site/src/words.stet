@@ -120,3 +120,23 @@ pub fn outlook(game: Game) -> Text {
     :spring => "The buds have set"
   }
 }
+
+pub fn signed(drops: Int) -> Text {
+  if drops > 0 { "+{drops}" } else if drops < 0 { "−{-drops}" } else { "0" }
+}
+
+pub fn chemistry(reading: Int) -> Text {
+  if reading == 0 {
+    "Neutral"
+  } else {
+    "{if reading < 0 { "Acid" } else { "Lime" }} {signed(reading)}"
+  }
+}
+
+pub table readings_for(shade: Shade) -> Str {
+  :blue  => "−6 or less"
+  :sky   => "−5 to −2"
+  :lilac => "−1 to +1"
+  :blush => "+2 to +5"
+  :pink  => "+6 or more"
+}

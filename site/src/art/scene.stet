@@ -3,20 +3,21 @@ import browser
 import ../rules/garden { Garden }
 import ./countryside { paint_countryside }
 import ./ground { paint_ground }
-import ./layout { center_of, outline }
+import ./layout { at, center_of, outline }
 import ../rules/hill { Tile }
 import ../rules/calendar { Season }
 import ../rules/plot { Plot }
 import ./pieces { paint_piece, paint_terrace }
 import ../rules/game { Game }
 import ./labels { paint_wishes }
+import ./jar { juice_for, paint_jar }
 import ./pen { Pen, line, placed }
 import ./stamps { Stamps, one_tile, whole_picture }
 
 // Neighbors look different, though only this many of each thing are ever painted.
 const variations = 3
 
-pub data Scene { game: Game, cursor: Tile? }
+pub data Scene { game: Game, cursor: Tile?, tested: Tile? }
 
 pub fn paint_scene(pen: Pen, edit stamps: Stamps, scene: Scene) {
   paint_land(pen, edit stamps, scene.game.garden)
@@ -30,6 +31,11 @@ pub fn paint_scene(pen: Pen, edit stamps: Stamps, scene: Scene) {
   }
 
   paint_plots(pen, edit stamps, scene.game.garden)
+  if scene.tested is some(tile) {
+    juice = juice_for(scene.game.garden.plots[tile].reading())
+    placed(pen, center_of(tile) + at(-32.0, 2.0), size: 0.52, () => paint_jar(pen, juice))
+  }
+
   paint_wishes(pen, scene.game, lettering(pen))
 }
 

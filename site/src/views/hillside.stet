@@ -7,7 +7,7 @@ import ../rules/hill { Tile }
 import ../state
 import ../words
 
-live scene = Scene { game: state.game, cursor: state.cursor }
+live scene = Scene { game: state.game, cursor: state.cursor, tested: state.tested }
 
 pub view Hillside() {
   <figure>
@@ -19,6 +19,7 @@ pub view Hillside() {
       on.pointermove={state.point_at(tile_of(event))}
       on.pointerleave={state.point_at(none)}
       on.click={if tile_of(event) is some(tile) { state.work_on(tile) }}
+      on.contextmenu.prevent={if tile_of(event) is some(tile) { state.test_soil(tile) }}
     ></canvas>
     <figcaption aria-live="polite">
       if state.cursor is some(tile) { {words.tile(state.game.garden, tile)} }

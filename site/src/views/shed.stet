@@ -1,35 +1,49 @@
 // The row of tools under the hill.
 import browser
 import ../art/icons { paint_icon, paint_tool }
-import ../rules/tool { Tool }
-import ../state
+import ../art/jar { paint_jar }
+import ../art/pen { Pen }
+import ../state { Hand }
 import ../words
 
 pub view Shed() {
   <section class="shed" aria-label="Tools">
     <div class="tools">
-      for tool in state.game.request.tools() { <ToolButton tool={tool}/> }
+      for hand in state.hands key name_of(hand) { <ToolButton hand={hand}/> }
     </div>
-    <p>{words.tool_use(state.hand)}</p>
+    <p>
+      match state.hand {
+        :tool(tool) => "{words.tool_use(tool)}"
+        :tester => "Cabbage juice turns red in acid and green in lime. Testing is free."
+      }
+    </p>
   </section>
 }
 
-view ToolButton(tool: Tool) {
-  live left = state.game.left(tool)
+view ToolButton(hand: Hand) {
+  live left = if hand is :tool(tool) { state.game.left(tool) } else { none }
 
   <button
     class="plain tool"
     class.spent={@left == 0}
-    aria-pressed={state.hand == tool}
-    on.click={state.pick_up(tool)}
+    aria-pressed={state.hand == hand}
+    on.click={state.pick_up(hand)}
   >
     <canvas
       width="150"
       height="120"
       aria-hidden="true"
-      on.mount={paint_icon(element, pen => paint_tool(pen, tool))}
+      on.mount={paint_icon(element, pen => paint_hand(pen, hand))}
     ></canvas>
-    <span>{words.tool_name(tool)}</span>
+    <span>{name_of(hand)}</span>
     if @left is some(count) { <b>"{count}"<span class="sr-only">" left"</span></b> }
   </button>
+}
+
+pub fn name_of(hand: Hand) -> Text {
+  if hand is :tool(tool) { words.tool_name(tool) } else { "Tester" }
+}
+
+fn paint_hand(pen: Pen, hand: Hand) {
+  if hand is :tool(tool) { paint_tool(pen, tool) } else { paint_jar(pen, :purple) }
 }

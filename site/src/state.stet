@@ -25,6 +25,7 @@ pub live title = @notebook.value.open else visitors[0].title
 pub live visitor = visitors.first_where(it => it.title == @title)
 pub live diary = @notebook.value.diaries.get(@title) else []
 pub live game = replay(@visitor?.request else own_hill, @diary)
+pub live forecast = if @game.verdict is none { some(@game.forecast()) } else { none }
 pub live pleased = @notebook.value.pleased
 
 // The next one who hasn't been pleased, going round to any who were skipped.
@@ -45,6 +46,9 @@ pub live hand = @hands.first_where(it => it == @picked) else @hands[0]
 pub var cursor: Tile? = none
 pub var tested: Tile? = none
 
+pub var shows_forecast = false
+
+pub fn toggle_forecast() { @shows_forecast = not @shows_forecast }
 pub fn pick_up(choice: Hand) { @picked = choice }
 pub fn point_at(tile: Tile?) { @cursor = tile }
 pub fn test_soil(tile: Tile) { @tested = tile }

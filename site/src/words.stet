@@ -1,6 +1,6 @@
 // How the page says things.
 import ./rules/calendar { rains_a_year, season_after }
-import ./rules/game { Game, Refusal }
+import ./rules/game { Forecast, Game, Refusal }
 import ./rules/request { Visit }
 import ./rules/shade { Shade }
 import ./rules/garden { Garden }
@@ -139,4 +139,23 @@ pub table readings_for(shade: Shade) -> Str {
   :lilac => "−1 to +1"
   :blush => "+2 to +5"
   :pink  => "+6 or more"
+}
+
+// What the next rain will do to one tile.
+pub fn next_rain(forecast: Forecast, which: Tile) -> Text {
+  sent = forecast.shares.filter(share => share.from == which).map(share => match share.to {
+    :tile(lower) => "{signed(share.drops)} to {tile_name(lower)}"
+    :drain => "{signed(share.drops)} down the drain"
+    :brook => "{signed(share.drops)} to the brook"
+  })
+
+  plot = forecast.garden.plots[which]
+  sending = if sent.is_empty() { "" } else { "send {sent.join(" and ")}, then " }
+  budding = if forecast.garden.season() == :spring and plot.flower is some(shade) {
+    " and bud {shade.name}"
+  } else {
+    ""
+  }
+
+  "In the next rain it will {sending}read {signed(plot.reading())}{budding}."
 }

@@ -1,6 +1,7 @@
 // Writing on the picture.
 import browser
 import ../rules/game { Game }
+import ../rules/shade { Shade }
 import ./bush { petal_color }
 import ./layout { Point, at, center_of }
 import ./pen { Pen, block, dot, line, placed }
@@ -11,25 +12,29 @@ pub const ink = "#241f38"
 pub fn paint_wishes(pen: Pen, game: Game, lettering: F64) {
   visit = game.visit() else return
   for wish in visit.wishes {
-    is_deep = wish.shade is :blue | :pink
-    paper = petal_color(wish.shade, lighter: if is_deep { -12.0 } else { 0.0 })
     placed(pen, center_of(wish.tile) + at(0.0, 23.0), size: lettering, () => {
-      width = paint_tag(pen, wish.shade.name, paper, if is_deep { "#ffffff" } else { ink })
-      if game.is_on_course(wish) { paint_tick(pen, at(width / 2.0 + 1.0, -6.0)) }
+      paint_shade_tag(pen, wish.shade.name, wish.shade)
+      if game.is_on_course(wish) { paint_tick(pen, at(26.0, -6.0)) }
     })
   }
 }
 
-// Returns the tag's width.
-pub fn paint_tag(pen: Pen, text: Str, paper: Str, text_color: Str) -> ignorable F64 {
+pub fn paint_shade_tag(pen: Pen, text: Str, shade: Shade) {
+  if shade is :blue | :pink {
+    paint_tag(pen, text, petal_color(shade, lighter: -12.0), "#ffffff")
+  } else {
+    paint_tag(pen, text, petal_color(shade), ink)
+  }
+}
+
+pub fn paint_tag(pen: Pen, text: Str, paper: Str, text_color: Str, rim: Str = "#ffffff") {
   pen.font = "bold 13px system-ui, sans-serif"
   width = max(pen.measure_text(text).width + 12.0, 20.0)
-  block(pen, at(-width / 2.0 - 1.5, -11.0), width + 3.0, 22.0, "#ffffff", rounding: 11.0)
+  block(pen, at(-width / 2.0 - 1.5, -11.0), width + 3.0, 22.0, rim, rounding: 11.0)
   block(pen, at(-width / 2.0, -9.5), width, 19.0, paper, rounding: 9.5)
   pen.fill_style = text_color
   pen.text_align = :center
   pen.fill_text(text, 0, 4.5)
-  width
 }
 
 fn paint_tick(pen: Pen, center: Point) {

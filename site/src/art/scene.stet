@@ -8,7 +8,8 @@ import ../rules/hill { Tile }
 import ../rules/calendar { Season }
 import ../rules/plot { Plot }
 import ./pieces { paint_piece, paint_terrace }
-import ../rules/game { Game }
+import ../rules/game { Forecast, Game }
+import ./water { paint_forecast, paint_trickles }
 import ./labels { paint_wishes }
 import ./jar { juice_for, paint_jar }
 import ./pen { Pen, line, placed }
@@ -17,7 +18,13 @@ import ./stamps { Stamps, one_tile, whole_picture }
 // Neighbors look different, though only this many of each thing are ever painted.
 const variations = 3
 
-pub data Scene { game: Game, cursor: Tile?, tested: Tile? }
+pub data Scene {
+  game: Game,
+  forecast: Forecast?,
+  shows_forecast: Bool,
+  cursor: Tile?,
+  tested: Tile?,
+}
 
 pub fn paint_scene(pen: Pen, edit stamps: Stamps, scene: Scene) {
   paint_land(pen, edit stamps, scene.game.garden)
@@ -30,10 +37,15 @@ pub fn paint_scene(pen: Pen, edit stamps: Stamps, scene: Scene) {
     )
   }
 
+  if scene.forecast is some(forecast) { paint_trickles(pen, forecast.shares) }
   paint_plots(pen, edit stamps, scene.game.garden)
   if scene.tested is some(tile) {
     juice = juice_for(scene.game.garden.plots[tile].reading())
     placed(pen, center_of(tile) + at(-32.0, 2.0), size: 0.52, () => paint_jar(pen, juice))
+  }
+
+  if scene.shows_forecast and scene.forecast is some(forecast) {
+    paint_forecast(pen, forecast, lettering(pen))
   }
 
   paint_wishes(pen, scene.game, lettering(pen))

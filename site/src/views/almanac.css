@@ -12,6 +12,7 @@
   gap: 0.35rem;
 }
 
+.weather [aria-pressed="true"] { background: #fff3a8; color: #241f38 }
 .rain { grid-column: 1 / -1; min-height: 2.7rem; font-size: 1.05rem }
 
 /* Where there's room, both sit in the corners of the sky. */

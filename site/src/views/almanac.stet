@@ -49,6 +49,14 @@ pub view Weather() {
       <Icon name={icons.cloud_rain}/>"Let it rain"
     </button>
     <button
+      data-tip="Show each tile's reading after the next rain"
+      aria-pressed={state.shows_forecast}
+      disabled={state.forecast is none}
+      on.click={state.toggle_forecast()}
+    >
+      <Icon name={icons.telescope}/>"Forecast"
+    </button>
+    <button
       class="icon"
       aria-label="Undo"
       data-tip="Undo"

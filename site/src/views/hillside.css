@@ -15,14 +15,9 @@ canvas.on-tile { cursor: pointer }
 figcaption {
   position: absolute;
   inset: auto 0 1.4%;
-  width: fit-content;
-  margin: auto;
-  padding: 0.15rem 0.8rem;
-  border-radius: 1rem;
-  background: #1f2a3ccc;
-  color: white;
-  font-size: 0.85rem;
+  font-size: clamp(0.7rem, 2cqw, 0.9rem);
+  text-align: center;
   pointer-events: none;
 }
 
-canvas:not(.on-tile) + figcaption { opacity: 0 }
+span { padding: 0.2rem 0.8rem; border-radius: 1rem; background: #1f2a3ccc; color: white }

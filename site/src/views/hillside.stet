@@ -7,7 +7,13 @@ import ../rules/hill { Tile }
 import ../state
 import ../words
 
-live scene = Scene { game: state.game, cursor: state.cursor, tested: state.tested }
+live scene = Scene {
+  game: state.game,
+  forecast: state.forecast,
+  shows_forecast: state.shows_forecast,
+  cursor: state.cursor,
+  tested: state.tested,
+}
 
 pub view Hillside() {
   <figure>
@@ -22,7 +28,11 @@ pub view Hillside() {
       on.contextmenu.prevent={if tile_of(event) is some(tile) { state.test_soil(tile) }}
     ></canvas>
     <figcaption aria-live="polite">
-      if state.cursor is some(tile) { {words.tile(state.game.garden, tile)} }
+      if state.cursor is some(tile) {
+        <span>{words.tile(state.game.garden, tile)}</span>
+      } else if state.shows_forecast and state.forecast is some(forecast) {
+        <span>"The soil in {forecast.garden.season().name}, and the drops on their way"</span>
+      }
     </figcaption>
   </figure>
 }

@@ -45,6 +45,7 @@ view Result(tile: Tile) {
         " The soil alone reads {words.signed(@plot.soil_reading())}."
       }
     </p>
+    if state.forecast is some(forecast) { <p>{words.next_rain(forecast, tile)}</p> }
   </div>
 }
 

@@ -1,0 +1,55 @@
+// The seepage that the next rain will carry, in the color of the flowers that it makes.
+import browser
+import ../rules/game { Forecast }
+import ../rules/seepage { Share }
+import ../rules/shade { shade_for }
+import ../words
+import ./labels { ink, paint_shade_tag, paint_tag }
+import ./layout { Point, at, center_of }
+import ./pen { Pen, line, placed, shape }
+
+// The point that's some of the way along a share's course, from 0 to 1.
+fn along(share: Share, part: F64) -> Point {
+  start = center_of(share.from)
+  end = match share.to {
+    :tile(tile) => center_of(tile)
+    :brook => start + at(0.0, 110.0)
+    :drain => start
+  }
+
+  start + (end - start) * part
+}
+
+fn color_of(share: Share) -> Literal {
+  if share.drops < 0 { "#6aa5ff" } else { "#ff8fc0" }
+}
+
+fn width_of(share: Share) -> F64 { min(F64(share.drops.abs()).sqrt() * 1.4, 10.0) }
+
+pub fn paint_trickles(pen: Pen, shares: [Share]) {
+  for share in shares {
+    if share.to == :drain { continue }
+    line(pen, [along(share, 0.3), along(share, 0.72)], width_of(share), "{color_of(share)}d0")
+  }
+}
+
+// Each share's size, and the reading that each tile will have afterward.
+pub fn paint_forecast(pen: Pen, forecast: Forecast, lettering: F64) {
+  for share in forecast.shares {
+    if share.to == :drain { continue }
+    placed(
+      pen,
+      along(share, 0.5),
+      size: 0.85 * lettering,
+      () => paint_tag(pen, "{share.drops.abs()}", ink, "#ffffff", rim: color_of(share)),
+    )
+  }
+
+  for tile, plot in forecast.garden.plots {
+    reading = plot.reading()
+    if reading == 0 and plot.piece != :bush { continue }
+    placed(pen, center_of(tile) - at(0.0, 9.0), size: 1.25 * lettering, () => {
+      paint_shade_tag(pen, words.signed(reading), shade_for(reading))
+    })
+  }
+}

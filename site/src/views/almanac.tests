@@ -1,0 +1,53 @@
+import test_tabs { BrowserTab, css }
+import ../art/layout { at }
+import ../helpers { nearest_color, open_garden, painted_shades, rain, settle, use_tool }
+
+with test_tabs
+
+fn forecast_tags(tab: BrowserTab, tiles: Str) -> Text {
+  papers = [
+    ("blue", 0x1a4bd1), ("sky", 0x8ed1f5), ("lilac", 0xba94e1), ("blush", 0xfcbfc9),
+    ("pink", 0xe81779), ("none", 0xecd9a4),
+  ]
+  settle()
+  tiles.words().list().map(tile => nearest_color(tab, tile, [at(0.0, -19.0)], papers)).join(" ")
+}
+
+test "the forecast on the hill follows each move, and the bushes bud as it said" {
+  tab = open_garden("Dusk to dawn")
+  tab.click("Forecast")
+  expect forecast_tags(tab, "D1 D7 F2") == "none none lilac"
+  use_tool(tab, "Peat bed", "C1")
+  use_tool(tab, "Chalk wall", "C6")
+  expect forecast_tags(tab, "D1 D7 E1") == "blue pink none"
+  rain(tab, 2)
+  expect forecast_tags(tab, "F3 F4 F5 F6 F7") == "blue sky lilac blush pink"
+  tab.click("Forecast")
+  rain(tab, 2)
+  expect forecast_tags(tab, "D1") == "none"
+  expect painted_shades(tab, "F3 F4 F5 F6 F7") == "blue sky lilac blush pink"
+}
+
+test "the forecast for a tested tile comes true" {
+  tab = open_garden("Clay remembers")
+  use_tool(tab, "Peat bed", "B3")
+  use_tool(tab, "Tester", "C3")
+  for (forecast, outcome) in [
+    ("read −1", "Acid −1,"),
+    ("send −1 to D3, then read −2", "Acid −2,"),
+    ("send −1 to D3 and −1 to D4, then read −4 and bud sky", "Acid −4,"),
+    ("send −2 to D3 and −2 to D4, then read −5", "Acid −5,"),
+  ] {
+    expect tab.is_visible("In the next rain it will {forecast}.")
+    rain(tab, 1)
+    expect tab.has_text(css(".tester h3"), outcome)
+  }
+}
+
+test "there's no forecast once there'll be no more rain" {
+  tab = open_garden("Soft edges")
+  use_tool(tab, "Tester", "C3")
+  expect tab.has_text(css(".tester"), "In the next rain")
+  rain(tab, 4)
+  expect tab.is_disabled("Forecast") and not tab.has_text(css(".tester"), "In the next rain")
+}

@@ -1,6 +1,8 @@
-import test_tabs { css }
+import test_tabs { css, wait }
+import ./art/layout { at }
 import ./helpers {
-  caption, open_garden, open_page, painted_shades, painted_soils, rain, settle, use_tool,
+  caption, hover_tile, nearest_color, open_garden, open_page, painted_shades, painted_soils, rain,
+  settle, use_tool,
 }
 
 with test_tabs
@@ -63,4 +65,28 @@ test "two tabs tend the same garden" {
   rain(second, 1)
   rain(first, 1)
   expect second.is_visible("Winter, year 1") and caption(second, "B3") == "B3: a drain in sand"
+}
+
+test "a tool shows a ghost of what it would place, but only while there's one to place" {
+  tab = open_page()
+  colors = [("ghost", 0x636479), ("solid", 0x39569b), ("bare", 0x97764f)]
+  hover_tile(tab, "C3")
+  settle()
+  expect nearest_color(tab, "C3", [at(0.0, 9.0)], colors) == "ghost"
+  use_tool(tab, "Peat bed", "C3")
+  hover_tile(tab, "C4")
+  settle()
+  expect nearest_color(tab, "C3", [at(0.0, 9.0)], colors) == "solid"
+  expect nearest_color(tab, "C4", [at(0.0, 9.0)], colors) == "bare"
+}
+
+test "with animation on, hurried showers end in the right picture" {
+  set_time_limit(2m)
+  tab = open_page()
+  tab.set_reduced_motion(false)
+  rain(tab, 1)
+  use_tool(tab, "Peat bed", "D4")
+  rain(tab, 3)
+  wait(3s)
+  expect painted_shades(tab, "E4 F5 F9") == "blue sky pink"
 }

@@ -1,5 +1,5 @@
 // Ways for a page test to point at the hill, and to read back what's painted there.
-import test_tabs { BrowserTab, css, open_tab, wait }
+import test_tabs { BrowserTab, css, open_blank_tab, wait }
 import ./art/layout { Point, at, center_of, picture_width }
 import ./rules/hill { tile_named }
 
@@ -10,10 +10,12 @@ pub fn spot(tab: BrowserTab, tile: Str, offset: Point = Point {}) -> Point {
   (center_of(tile_named(tile)) + offset) * (tab.bounding_box(hillside()).width / picture_width)
 }
 
-// The picture is painted a few times a second, which is enough to read it back.
+// The picture is kept still, which makes it quick to paint and steady to read back.
 pub fn open_page() -> BrowserTab {
-  tab = open_tab("/")
-  tab.set_frame_rate(2)
+  tab = open_blank_tab()
+  tab.set_reduced_motion(true)
+  tab.set_frame_rate(4)
+  tab.visit("/")
   tab
 }
 
@@ -24,8 +26,8 @@ pub fn open_garden(title: Str) -> BrowserTab {
   tab
 }
 
-// Waits for the picture to catch up, and for any shower to pass.
-pub fn settle() { wait(3s) }
+// Waits for the picture to catch up.
+pub fn settle() { wait(1s) }
 
 pub fn hover_tile(tab: BrowserTab, tile: Str) {
   point = spot(tab, tile)

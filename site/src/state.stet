@@ -7,6 +7,7 @@ import ./rules/hill { Tile }
 import ./rules/tool { Tool }
 import ./rules/visitors { Visitor, own_hill, visitors }
 import ./words
+import ./rules/plot { Plot }
 
 pub const own_title = "Your own hill"
 
@@ -47,6 +48,13 @@ pub var cursor: Tile? = none
 pub var tested: Tile? = none
 
 pub var shows_forecast = false
+
+// What a click would add.
+pub live ghosts: List<(Tile, Plot)> = if (@hand, @cursor) is (:tool(tool), some(tile)) {
+  @game.preview(tool, tile)
+} else {
+  []
+}
 
 pub fn toggle_forecast() { @shows_forecast = not @shows_forecast }
 pub fn pick_up(choice: Hand) { @picked = choice }

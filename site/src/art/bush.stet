@@ -59,18 +59,18 @@ pub fn paint_bush(pen: Pen, flower: Shade?, season: Season, seed: Int) {
       paint_head(pen, shade, edit rng)
       if season == :autumn { dot(pen, Point {}, 14.0, "#c9a36a30") }
       if season == :winter {
-        dot(pen, Point {}, 14.5, "#c2a67f90")
-        oval(pen, at(0.0, -9.0), 12.5, 7.5, "#ffffff")
+        dot(pen, Point {}, 13.0, "#d8bd9470")
+        for x in [-6.0, 0.0, 6.0] { dot(pen, at(x, x.abs() / 2.0 - 12.0), 4.2, "#ffffff") }
       }
     })
   }
 }
 
 table head_size(season: Season) -> F64 {
-  :spring => 0.48
+  :spring => 0.54
   :summer => 1.0
   :autumn => 0.9
-  :winter => 0.64
+  :winter => 0.7
 }
 
 fn paint_leaves(pen: Pen, season: Season, edit rng: Rng) {

@@ -46,20 +46,19 @@ fn follow(pen: Pen, points: [Point]) {
 }
 
 // Paints with the origin moved to a point, and then puts the pen back as it was.
-pub fn placed(
-  pen: Pen,
-  origin: Point,
-  paint: fn(),
-  size: F64 = 1.0,
-  turn: F64 = 0.0,
-  opacity: F64 = 1.0,
-) {
-  if opacity <= 0.0 { return }
+pub fn placed(pen: Pen, origin: Point, paint: fn(), size: F64 = 1.0, turn: F64 = 0.0) {
   pen.save()
   pen.translate(origin.x, origin.y)
   pen.rotate(turn)
   pen.scale(size, size)
-  pen.global_alpha = pen.global_alpha * min(opacity, 1.0)
+  paint()
+  pen.restore()
+}
+
+pub fn faded(pen: Pen, opacity: F64, paint: fn()) {
+  if opacity <= 0.0 { return }
+  pen.save()
+  pen.global_alpha = min(opacity, 1.0)
   paint()
   pen.restore()
 }

@@ -1,12 +1,13 @@
 // The seepage that the next rain will carry, in the color of the flowers that it makes.
 import browser
+import math { pi }
 import ../rules/game { Forecast }
 import ../rules/seepage { Share }
 import ../rules/shade { shade_for }
 import ../words
 import ./labels { ink, paint_shade_tag, paint_tag }
 import ./layout { Point, at, center_of }
-import ./pen { Pen, line, placed, shape }
+import ./pen { Pen, dot, line, placed }
 
 // The point that's some of the way along a share's course, from 0 to 1.
 fn along(share: Share, part: F64) -> Point {
@@ -26,10 +27,24 @@ fn color_of(share: Share) -> Literal {
 
 fn width_of(share: Share) -> F64 { min(F64(share.drops.abs()).sqrt() * 1.4, 10.0) }
 
-pub fn paint_trickles(pen: Pen, shares: [Share]) {
+pub fn paint_trickles(pen: Pen, shares: [Share], seconds: F64) {
   for share in shares {
     if share.to == :drain { continue }
     line(pen, [along(share, 0.3), along(share, 0.72)], width_of(share), "{color_of(share)}d0")
+    bead = along(share, 0.3 + 0.42 * (0.55 * seconds + 0.37 * F64(share.from)).floor_mod(1.0))
+    dot(pen, bead, 0.8 + width_of(share) * 0.25, "#ffffffc0")
+  }
+}
+
+// In a shower, each share rolls down as one fat drop, and soaks in.
+pub fn paint_flood(pen: Pen, shares: [Share], progress: F64) {
+  part = min(progress / 0.8, 1.0)
+  for share in shares {
+    radius = (3.0 + 1.4 * width_of(share)) * max((pi * part).sin(), 0.0).sqrt()
+    center = along(share, part * part * (3.0 - 2.0 * part))
+    dot(pen, center, radius * 1.2, "#ffffff")
+    dot(pen, center, radius, color_of(share))
+    dot(pen, center - at(0.3, 0.35) * radius, radius * 0.28, "#ffffffc0")
   }
 }
 

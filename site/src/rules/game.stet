@@ -6,6 +6,7 @@ import ./request { Request, Visit, Wish }
 import ./seepage { Share }
 import ./shade { shade_for }
 import ./tool { Tool }
+import ./plot { Plot }
 
 pub type Move = use(Tool, Tile) | rain
 pub Move is Json
@@ -38,6 +39,14 @@ pub fn Game.play(edit self, move: Move) {
     :use(tool, tile) => @use(tool, tile)
     :rain => @rain()
   }
+}
+
+// What a tool would put on a tile that doesn't have one yet, if that's allowed.
+pub fn Game.preview(self, tool: Tool, tile: Tile) -> List<(Tile, Plot)> {
+  if tool.is_on(@garden.plots[tile]) { return [] }
+  var next = copy self
+  next.use(tool, tile) catch Refusal(_) { return [] }
+  next.garden.additions_to(@garden)
 }
 
 // What the next rain will carry, and the garden that it will leave.

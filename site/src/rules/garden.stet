@@ -73,3 +73,16 @@ fn soaked(take plot: Plot, drops: Int, is_budding: Bool) -> Plot {
   if is_budding and plot.piece == :bush { plot.flower = shade_for(plot.soil_reading()) }
   plot
 }
+
+// The pieces and terraces that this garden has and another hasn't, each on an otherwise bare plot.
+pub fn Garden.additions_to(self, other: Garden) -> List<(Tile, Plot)> {
+  var additions = List<(Tile, Plot)>()
+  for tile, plot in @plots {
+    var added = Plot {}
+    if plot.piece != other.plots[tile].piece { added.piece = plot.piece }
+    if plot.terrace != other.plots[tile].terrace { added.terrace = plot.terrace }
+    if not added.is_bare() { additions.push((tile, added)) }
+  }
+
+  additions
+}

@@ -1,6 +1,8 @@
 // The canvas, and the pointer on it.
 import browser
 import ../art/layout { at, picture_height, picture_width, tile_under }
+import ../art/motion { Motion }
+import ../art/pen { Pen }
 import ../art/scene { Scene, paint_scene }
 import ../art/stamps { Stamps }
 import ../rules/hill { Tile }
@@ -13,6 +15,7 @@ live scene = Scene {
   shows_forecast: state.shows_forecast,
   cursor: state.cursor,
   tested: state.tested,
+  ghosts: state.ghosts,
 }
 
 pub view Hillside() {
@@ -41,21 +44,32 @@ fn tile_of(event: PointerEvent) -> Tile? {
   tile_under(at(event.x, event.y) * (picture_width / event.width))
 }
 
+// For someone who prefers less motion, the picture is still, and is only painted when it changes.
 fn animate(canvas: HTMLCanvasElement) {
   pen = canvas.get_context("2d") else return
-  var stamps = Stamps(0.0)
+  var stamps = Stamps(0.0), motion = Motion(), shown = @scene
+  var last_frame = await Window.next_frame()
   loop {
-    _ = await Window.next_frame()
-    scale = sharp_scale(canvas)
-    if scale != stamps.scale {
-      stamps = Stamps(scale)
-      canvas.width = (picture_width * scale).round()
-      canvas.height = (picture_height * scale).floor()
-      pen.scale(scale, scale)
-    }
-
-    paint_scene(pen, edit stamps, @scene)
+    now = await Window.next_frame()
+    is_still = Window.matches_media("(prefers-reduced-motion: reduce)")
+    is_stale = fit(pen, edit stamps) or shown != @scene or motion != Motion()
+    if shown.game != @scene.game { motion.notice(shown.game, @scene.game) }
+    if is_still { motion = Motion() } else { motion.advance((now - last_frame) / 1000.0) }
+    if is_stale { paint_scene(pen, edit stamps, @scene, motion) }
+    shown = @scene
+    last_frame = now
   }
+}
+
+// Returns true if the canvas had to be resized, which wipes it.
+fn fit(pen: Pen, edit stamps: Stamps) -> Bool {
+  scale = sharp_scale(pen.canvas)
+  if scale == stamps.scale { return false }
+  stamps = Stamps(scale)
+  pen.canvas.width = (picture_width * scale).round()
+  pen.canvas.height = (picture_height * scale).floor()
+  pen.scale(scale, scale)
+  true
 }
 
 // Stamps land between pixels, so a coarse screen gets a finer canvas to keep the petals sharp.

@@ -1,0 +1,49 @@
+// What's moving. The game changes at once, and this only watches it, so no click ever has to wait
+// for an animation.
+import ../rules/game { Game }
+import ../rules/garden { Garden }
+import ../rules/hill { Tile }
+import ../rules/seepage { Share }
+
+const shower_seconds = 1.7
+const bounce_seconds = 0.35
+
+// A shower's progress runs from 0 to 1.
+pub data Shower { before: Garden, shares: List<Share>, progress: F64 = 0.0 }
+
+// The new season comes through in the second half of the shower.
+pub fn Shower.blend(self) -> F64 { (2.0 * @progress - 1.0).clamp(0.0, 1.0) }
+
+pub type Motion {
+  pub readonly seconds: F64 = 0.0,
+  pub readonly shower: Shower? = none,
+  last_placed: (Tile, F64)? = none,
+}
+
+pub fn Motion.new() -> Motion { Motion {} }
+
+pub fn Motion.advance(edit self, seconds: F64) {
+  @seconds += seconds
+  if edit @shower is some(shower) { shower.progress += seconds / shower_seconds }
+  if @shower is some(shower) and shower.progress >= 1.0 { @shower = none }
+}
+
+pub fn Motion.notice(edit self, before: Game, after: Game) {
+  @shower = none
+  if before.request != after.request { return }
+  if after.garden.rains == before.garden.rains + 1 {
+    @shower = Shower { before: before.garden, shares: before.garden.seepage() }
+  }
+
+  for tile, plot in after.garden.plots {
+    if plot.piece != before.garden.plots[tile].piece { @last_placed = (tile, @seconds) }
+  }
+}
+
+// A piece that has just been placed springs up, and overshoots a little.
+pub fn Motion.size_of(self, tile: Tile) -> F64 {
+  (placed, when) = @last_placed else return 1.0
+  if placed != tile { return 1.0 }
+  left = max(1.0 - (@seconds - when) / bounce_seconds, 0.0)
+  1.0 + left * left * (1.4 - 2.0 * left)
+}

@@ -113,6 +113,7 @@ pub fn shortfall(game: Game) -> Text {
 // What the calendar says is coming.
 pub fn outlook(game: Game) -> Text {
   if game.verdict is not none { return "Your visitor is here" }
+  if game.is_visiting_day() { return "Delighted, and coming back" }
   match game.garden.season() {
     :summer => "Buds set in 3 rains"
     :autumn => "Buds set in 2 rains"

@@ -9,12 +9,14 @@ import ./labels { paint_wishes }
 import ./layout { at, center_of, outline }
 import ./motion { Motion, Shower }
 import ./pen { Pen, faded, line, placed }
+import ./people { Look, paint_boat, paint_confetti }
 import ./plots { paint_ghost, paint_land, paint_pieces, paint_terraces }
 import ./stamps { Stamps }
 import ./water { paint_flood, paint_forecast, paint_trickles }
 
 pub data Scene {
   game: Game,
+  visitor: Look?,
   forecast: Forecast?,
   shows_forecast: Bool,
   cursor: Tile?,
@@ -30,6 +32,9 @@ pub fn paint_scene(pen: Pen, edit stamps: Stamps, scene: Scene, motion: Motion) 
   }
 
   paint_notes(pen, edit stamps, scene)
+  if scene.game.is_visiting_day() and scene.visitor is some(look) {
+    paint_visit(pen, scene.game, look, motion)
+  }
 }
 
 fn paint_fine_day(pen: Pen, edit stamps: Stamps, scene: Scene, motion: Motion) {
@@ -85,4 +90,19 @@ fn paint_notes(pen: Pen, edit stamps: Stamps, scene: Scene) {
   }
 
   paint_wishes(pen, scene.game, lettering)
+}
+
+// The boat glides in while the last shower passes.
+fn paint_visit(pen: Pen, game: Game, look: Look, motion: Motion) {
+  to_go = 1.0 - (motion.shower?.progress else 1.0)
+  mooring = at(200.0 - 300.0 * to_go * to_go, 697.0)
+  placed(
+    pen,
+    mooring,
+    turn: 0.03 * (1.5 * motion.seconds).sin(),
+    () => paint_boat(pen, look, game.verdict != :disappointed),
+  )
+  if game.verdict == :pleased {
+    faded(pen, motion.shower?.blend() else 1.0, () => paint_confetti(pen, motion.seconds))
+  }
 }

@@ -110,6 +110,10 @@ pub fn Game.visit(self) -> Visit? {
   @request.visits.get(min(@visits_granted, @request.visits.size - 1))
 }
 
+pub fn Game.is_visiting_day(self) -> Bool {
+  @request.visits.any(visit => visit.rains() == @garden.rains)
+}
+
 // Whether the buds that the visitor will see have already set.
 pub fn Game.are_buds_final(self) -> Bool {
   @visit() is some(visit) and @garden.rains >= visit.rains() - 1

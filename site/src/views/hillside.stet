@@ -3,6 +3,7 @@ import browser
 import ../art/layout { at, picture_height, picture_width, tile_under }
 import ../art/motion { Motion }
 import ../art/pen { Pen }
+import ../art/people { look_of }
 import ../art/scene { Scene, paint_scene }
 import ../art/stamps { Stamps }
 import ../rules/hill { Tile }
@@ -11,6 +12,7 @@ import ../words
 
 live scene = Scene {
   game: state.game,
+  visitor: state.visitor.map(look_of),
   forecast: state.forecast,
   shows_forecast: state.shows_forecast,
   cursor: state.cursor,

@@ -1,6 +1,6 @@
 // The row of tools under the hill.
 import browser
-import ../art/icons { paint_icon, paint_tool }
+import ../art/thumbnails { paint_thumbnail, paint_tool }
 import ../art/jar { paint_jar }
 import ../art/pen { Pen }
 import ../state { Hand }
@@ -33,7 +33,7 @@ view ToolButton(hand: Hand) {
       width="150"
       height="120"
       aria-hidden="true"
-      on.mount={paint_icon(element, pen => paint_hand(pen, hand))}
+      on.mount={paint_thumbnail(element, pen => paint_hand(pen, hand))}
     ></canvas>
     <span>{name_of(hand)}</span>
     if @left is some(count) { <b>"{count}"<span class="sr-only">" left"</span></b> }

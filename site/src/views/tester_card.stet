@@ -1,6 +1,6 @@
 // What the cabbage juice says about a tile, and the scale that turns a reading into a flower.
 import browser
-import ../art/icons { paint_icon }
+import ../art/thumbnails { paint_thumbnail }
 import ../art/jar { Juice, juice_for, paint_jar }
 import ../rules/hill { Tile }
 import ../rules/shade { Shade, shade_for }
@@ -54,6 +54,6 @@ view Jar(juice: Juice) {
     width="140"
     height="120"
     aria-hidden="true"
-    on.mount={paint_icon(element, pen => paint_jar(pen, juice))}
+    on.mount={paint_thumbnail(element, pen => paint_jar(pen, juice))}
   ></canvas>
 }

@@ -1,5 +1,6 @@
 .visitor { display: grid; gap: 0.65rem }
 header { display: flex; align-items: center; justify-content: start; gap: 0.75rem; margin: 0 }
+canvas { width: 4rem; border-radius: 50%; background: #d9e9f2 }
 h2 { font-size: 1.45rem }
 h2, h3, p { margin: 0 }
 

@@ -1,6 +1,9 @@
 // The visitor's request, how it's coming along, and what they made of it.
+import browser
 import icons { Icon }
+import ../art/thumbnails { paint_thumbnail }
 import ../art/layout { center_of }
+import ../art/people { look_of, paint_portrait }
 import ../rules/game { Verdict }
 import ../rules/hill { tile_count }
 import ../rules/request { Visit }
@@ -11,6 +14,13 @@ import ../words
 pub view VisitorCard(visitor: Visitor) {
   <section class="card visitor" aria-label="Request">
     <header>
+      <canvas
+        key={visitor.name}
+        width="140"
+        height="140"
+        aria-hidden="true"
+        on.mount={paint_thumbnail(element, pen => paint_portrait(pen, look_of(visitor), true))}
+      ></canvas>
       <hgroup><h2>{visitor.title}</h2><p>"for {visitor.name}"</p></hgroup>
     </header>
     <blockquote>"“{visitor.asks}”"</blockquote>

@@ -76,3 +76,14 @@ test "the labels move on to the second visit once the first is granted" {
   expect tab.texts(css(".visit p"))
     == ["Summer, year 2 Granted", "Summer, year 3 0 of 3 planted in the right soil"]
 }
+
+test "the visitor's boat is on the brook only during the visit" {
+  tab = open_page()
+  colors = [("hull", 0xfbf1dd), ("water", 0x68adc2)]
+  rain(tab, 3)
+  settle()
+  expect nearest_color(tab, "F2", [at(20.0, 103.0)], colors) == "water"
+  rain(tab, 1)
+  settle()
+  expect nearest_color(tab, "F2", [at(20.0, 103.0)], colors) == "hull"
+}

@@ -8,7 +8,7 @@ import ./pen { Pen, line, placed, shape }
 import ./pieces { paint_piece, paint_terrace }
 
 // Paints on a small canvas that's 100 units wide, with the origin in its middle.
-pub fn paint_icon(canvas: HTMLCanvasElement, paint: fn(Pen)) {
+pub fn paint_thumbnail(canvas: HTMLCanvasElement, paint: fn(Pen)) {
   pen = canvas.get_context("2d") else return
   size = at(F64(canvas.width), F64(canvas.height))
   placed(pen, size * 0.5, size: size.x / 100.0, () => paint(pen))

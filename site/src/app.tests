@@ -64,7 +64,7 @@ test "two tabs tend the same garden" {
   use_tool(first, "Drain", "B3")
   rain(second, 1)
   rain(first, 1)
-  expect second.is_visible("Winter, year 1") and caption(second, "B3") == "B3: a drain in sand"
+  expect second.is_visible("Winter, year 1") and caption(second, "B3") == "B3: a drain on sand"
 }
 
 test "a tool shows a ghost of what it would place, but only while there's one to place" {

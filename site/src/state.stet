@@ -3,6 +3,8 @@ import json { Json }
 import storage
 import widgets/toasts
 import ./rules/game { Move, replay }
+import ./answer
+import ./rules/garden { Garden }
 import ./rules/hill { Tile }
 import ./rules/tool { Tool }
 import ./rules/visitors { Visitor, own_hill, visitors }
@@ -49,13 +51,26 @@ pub var tested: Tile? = none
 
 pub var shows_forecast = false
 
-// What a click would add.
-pub live ghosts: List<(Tile, Plot)> = if (@hand, @cursor) is (:tool(tool), some(tile)) {
-  @game.preview(tool, tile)
+pub var shows_plan = false
+
+pub live planned: List<Garden> = if @visitor is some(guest) {
+  answer.layouts(guest.request, guest.plan)
 } else {
   []
 }
 
+// What the head gardener would add this season, and what a click would.
+pub live ghosts = {
+  var found = List<(Tile, Plot)>()
+  if @shows_plan and @game.verdict is none and @planned.get(@game.garden.rains) is some(layout) {
+    found.append(layout.additions_to(@game.garden))
+  }
+
+  if (@hand, @cursor) is (:tool(tool), some(tile)) { found.append(@game.preview(tool, tile)) }
+  found
+}
+
+pub fn toggle_plan() { @shows_plan = not @shows_plan }
 pub fn toggle_forecast() { @shows_forecast = not @shows_forecast }
 pub fn pick_up(choice: Hand) { @picked = choice }
 pub fn point_at(tile: Tile?) { @cursor = tile }
@@ -77,6 +92,7 @@ pub fn open(garden_title: Str) {
   @notebook.change(it => it.open = copy page)
   @picked = none
   @tested = none
+  @shows_plan = false
 }
 
 fn play(move: Move) {

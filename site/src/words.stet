@@ -5,7 +5,7 @@ import ./rules/request { Visit }
 import ./rules/shade { Shade }
 import ./rules/garden { Garden }
 import ./rules/hill { Tile, tile_name }
-import ./rules/plot { Plot }
+import ./rules/plot { Piece, Plot }
 import ./rules/tool { Tool }
 
 pub fn date(rains: Int) -> Text {
@@ -57,11 +57,16 @@ fn standing_on(plot: Plot) -> Text {
   match plot.piece {
     none => "bare"
     some(:bush) => "a {plot.flower?.name else "young"} bush on"
-    some(:peat) => "a peat bed on"
-    some(:chalk) => "a chalk wall on"
-    some(:drain) => "a drain in"
-    some(:boulder) => "a boulder on"
+    some(piece) => "a {piece_name(piece)} on"
   }
+}
+
+pub table piece_name(piece: Piece) -> Str {
+  :bush    => "bush"
+  :peat    => "peat bed"
+  :chalk   => "chalk wall"
+  :drain   => "drain"
+  :boulder => "boulder"
 }
 
 // Such as "blue at D3, D4; pink at D5".

@@ -10,6 +10,7 @@ import ../rules/request { Visit }
 import ../rules/visitors { Visitor }
 import ../state
 import ../words
+import ./hint { Hint }
 
 pub view VisitorCard(visitor: Visitor) {
   <section class="card visitor" aria-label="Request">
@@ -39,6 +40,7 @@ pub view VisitorCard(visitor: Visitor) {
         <p class="advice">{visitor.advice}</p>
       }
     </div>
+    if state.game.verdict != :pleased { <Hint/> }
   </section>
 }
 

@@ -1,0 +1,56 @@
+// Turns the head gardener's moves into advice for each season.
+import ./rules/game { Game, Move }
+import ./rules/garden { Garden }
+import ./rules/request { Request }
+import ./rules/hill { tile_name }
+import ./rules/plot { Plot }
+import ./words { date, piece_name }
+
+// The garden as a plan has it just before each rain, so the first is for the first summer.
+pub fn layouts(request: Request, plan: [Move]) -> List<Garden> {
+  var game = Game(request), gardens = List<Garden>()
+  for move in plan {
+    if move == :rain { gardens.push(game.garden) }
+    game.play(move) catch _ { panic("the head gardener broke a rule") }
+  }
+
+  gardens
+}
+
+// A line for each season in which a plan changes something.
+pub fn instructions(start: Garden, gardens: [Garden]) -> List<Text> {
+  var steps = List<Text>()
+  for rains, layout in gardens {
+    before = if rains == 0 { start } else { gardens[rains - 1] }
+    var tiles_by_job = Map<Text, List<Text>>()
+    for index, plot in layout.plots {
+      for job in jobs(before.plots[index], plot) {
+        tiles_by_job.get_or_insert(job, []).push(tile_name(index))
+      }
+    }
+
+    // Clearing comes first, since it frees the pieces that are needed elsewhere.
+    phrases = tiles_by_job
+      .map((job, names) => "{job} {names.join(", ")}")
+      .sorted_by(phrase => not phrase.starts_with("clear"))
+    if not phrases.is_empty() { steps.push("{date(rains)}: {phrases.join("; ")}.") }
+  }
+
+  steps
+}
+
+fn jobs(before: Plot, after: Plot) -> List<Text> {
+  var found = List<Text>()
+  is_cleared = (before.piece is not none and before.piece != after.piece)
+    or (before.terrace is not none and after.terrace is none)
+  if is_cleared { found.push("clear") }
+  if after.piece is some(piece) and (is_cleared or before.piece is none) {
+    found.push("{piece_name(piece)} at")
+  }
+
+  if after.terrace is some(side) and (is_cleared or before.terrace != side) {
+    found.push("terrace to the {side.name} at")
+  }
+
+  found
+}

@@ -1,0 +1,3 @@
+button { display: flex; align-items: center; gap: 0.3rem; justify-self: start; font-size: inherit }
+ol { margin: 0; padding-left: 1.2rem }
+li { margin: 0 0 0.2rem }

@@ -1,0 +1,45 @@
+import test_tabs { css }
+import ../art/layout { at }
+import ../helpers { nearest_color, open_garden, rain, settle, use_tool }
+
+with test_tabs
+
+test "following the answer word for word pleases the visitor" {
+  set_time_limit(2m)
+  tab = open_garden("Clay remembers")
+  tab.click("Stuck? Show an answer")
+  expect tab.texts(css(".plan li")) == [
+    "Summer, year 1: peat bed at B3.",
+    "Spring, year 1: clear B3; peat bed at D2.",
+    "Autumn, year 2: clear D2; peat bed at D6.",
+  ]
+  use_tool(tab, "Peat bed", "B3")
+  rain(tab, 3)
+  use_tool(tab, "Trowel", "B3")
+  use_tool(tab, "Peat bed", "D2")
+  rain(tab, 2)
+  use_tool(tab, "Peat bed", "D2 D6")
+  rain(tab, 3)
+  tab.click("Next visitor")
+  expect tab.is_visible("A change of heart") and tab.count(css(".plan")) == 0
+}
+
+test "the answer says which way each terrace spills" {
+  tab = open_garden("A blue stream")
+  tab.click("Stuck? Show an answer")
+  expect tab.is_visible(
+    "Summer, year 1: terrace to the right at A2, C3; terrace to the left at B3."
+  )
+}
+
+test "the ghosts are those of the present season" {
+  tab = open_garden("Clay remembers")
+  colors = [("ghost", 0x636479), ("bare", 0x97764f)]
+  tab.click("Stuck? Show an answer")
+  for expected in ["ghost bare", "bare ghost"] {
+    settle()
+    seen = ["B3", "D2"].map(tile => nearest_color(tab, tile, [at(0.0, 9.0)], colors))
+    expect seen.join(" ") == expected
+    rain(tab, 3)
+  }
+}

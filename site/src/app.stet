@@ -4,16 +4,19 @@ import widgets/tooltips
 import ./views/almanac { Calendar, Weather }
 import ./views/hillside { Hillside }
 import ./views/shed { Shed }
+import ./keys
 import ./state
+import ./views/help { Help }
 import ./views/tester_card { TesterCard }
 import ./views/guest_book { GuestBook }
 import ./views/visitor_card { OwnHillCard, VisitorCard }
 
 view Page() {
-  <div class="page">
+  <div class="page" on.keydown={keys.press_on_page(event)}>
     <header>
       <h1>"The " <em>"Hydrangea"</em> " Hillside"</h1>
       <GuestBook/>
+      <Help/>
     </header>
     <main class="stage">
       <Hillside/>

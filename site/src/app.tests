@@ -1,8 +1,8 @@
 import test_tabs { css, wait }
 import ./art/layout { at }
 import ./helpers {
-  caption, hover_tile, nearest_color, open_garden, open_page, painted_shades, painted_soils, rain,
-  settle, use_tool,
+  caption, hillside, hover_tile, nearest_color, open_garden, open_page, painted_shades,
+  painted_soils, rain, settle, use_tool,
 }
 
 with test_tabs
@@ -89,4 +89,25 @@ test "with animation on, hurried showers end in the right picture" {
   rain(tab, 3)
   wait(3s)
   expect painted_shades(tab, "E4 F5 F9") == "blue sky pink"
+}
+
+test "a visitor can be pleased with the keyboard alone" {
+  tab = open_garden("The twins")
+  tab.focus(hillside())
+  for key in "up up 2 enter left 1 space r r r r".words() { tab.press(key) }
+  expect tab.is_visible("A rosette for you")
+  for key in "ctrl+z f t down enter".words() { tab.press(key) }
+  expect tab.is_visible("Spring, year 1") and tab.attribute("Forecast", "aria-pressed") == "true"
+  expect tab.is_visible("Acid −12, and the juice is red")
+}
+
+test "a held key brings one rain, and none falls behind a dialog" {
+  tab = open_page()
+  tab.key_down("r")
+  tab.key_repeat("r")
+  tab.key_up("r")
+  tab.click("How to play")
+  tab.press("r")
+  tab.click("Close")
+  expect tab.is_visible("Autumn, year 1")
 }

@@ -7,6 +7,7 @@ import ../art/people { look_of }
 import ../art/scene { Scene, paint_scene }
 import ../art/stamps { Stamps }
 import ../rules/hill { Tile }
+import ../keys
 import ../state
 import ../words
 
@@ -24,9 +25,12 @@ pub view Hillside() {
   <figure>
     <canvas
       id="hillside"
-      aria-label="The hillside"
+      role="application"
+      aria-label="The hillside. The arrow keys choose a tile, and Enter uses your tool."
+      tabindex="0"
       class.on-tile={state.cursor is not none}
       on.mount={await animate(element)}
+      on.keydown={keys.press_on_hill(event)}
       on.pointermove={state.point_at(tile_of(event))}
       on.pointerleave={state.point_at(none)}
       on.click={if tile_of(event) is some(tile) { state.work_on(tile) }}

@@ -1,0 +1,68 @@
+// The keyboard: shortcuts for the whole page, and the arrow keys on the hill.
+import widgets/shortcuts { Command }
+import ./rules/hill { Row, Tile, place_of, row_of, row_width, tile_at, tile_named }
+import ./state { Hand }
+import ./views/shed { name_of }
+
+pub type Shortcut = rain | forecast | undo | pick_up(Hand)
+
+pub live commands: List<Command<Shortcut>> = {
+  var all: List<Command<Shortcut>> = [
+    Command { id: :rain, label: "Let it rain", keys: "r" },
+    Command { id: :forecast, label: "Forecast", keys: "f" },
+    Command { id: :undo, label: "Undo", keys: "mod+z" },
+  ]
+  for index, hand in state.hands {
+    keys = if hand == :tester { "t" } else { "{index + 1}" }
+    all.push(Command { id: :pick_up(hand), label: name_of(hand), keys })
+  }
+
+  all
+}
+
+var listener = shortcuts.Listener()
+
+pub fn press_on_page(event: KeyEvent) {
+  shortcut = @listener.press(event, @commands) else return
+  if event.repeat and shortcut != :undo { return }
+  match shortcut {
+    :rain => state.let_it_rain()
+    :forecast => state.toggle_forecast()
+    :undo => state.undo()
+    :pick_up(hand) => state.pick_up(hand)
+  }
+}
+
+pub fn press_on_hill(event: KeyEvent) {
+  if event.alt or event.ctrl or event.meta { return }
+  if event.key is "Enter" | " " {
+    if not event.repeat and state.cursor is some(tile) { state.work_on(tile) }
+  } else if event.key.starts_with("Arrow") {
+    state.point_at(
+      state.cursor.map(tile => stepped(tile, event.key) else tile) else tile_named("D4")
+    )
+  } else {
+    return
+  }
+
+  event.prevent_default()
+}
+
+// The rows are staggered, so Up and Down zigzag to keep to one column.
+fn stepped(tile: Tile, key: Str) -> Tile? {
+  (row, place) = (row_of(tile), place_of(tile))
+  match key {
+    "ArrowLeft" => tile_at(row, place - 1)
+    "ArrowRight" => tile_at(row, place + 1)
+    "ArrowDown" => tile_at(row + 1, place + row % 2)
+    else => {
+      above = try Row.of(row - 1)
+      tile_at(above, (place - above % 2).clamp(0, row_width(above) - 1))
+    }
+  }
+}
+
+test "Up undoes Down, and works from every row but the first" (tile: Tile) {
+  if stepped(tile, "ArrowDown") is some(lower) { expect stepped(lower, "ArrowUp") == tile }
+  expect (stepped(tile, "ArrowUp") is none) == (row_of(tile) == 0)
+}

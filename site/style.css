@@ -7,7 +7,7 @@
   --radius: 0.7rem;
 }
 
-body { background: light-dark(#f7f2e7, #1c1b24) }
+body { background: light-dark(#f7f2e7, #100e0c) }
 
 /* The hill is as large as it can be while the tools under it stay in the window. */
 .page {

@@ -2,7 +2,7 @@ import test_tabs { css, wait }
 import ./art/layout { at }
 import ./helpers {
   caption, hillside, hover_tile, nearest_color, open_garden, open_page, painted_shades,
-  painted_soils, rain, settle, use_tool,
+  painted_soils, rain, settle, spot, use_tool,
 }
 
 with test_tabs
@@ -110,4 +110,19 @@ test "a held key brings one rain, and none falls behind a dialog" {
   tab.press("r")
   tab.click("Close")
   expect tab.is_visible("Autumn, year 1")
+}
+
+test "it fits a phone, and a finger places a piece once" {
+  tab = open_garden("One blue note")
+  tab.resize(360, 740, pixel_ratio: 2.0)
+  expect not tab.overflows_horizontally(css("html"))
+  point = spot(tab, "D4")
+  tab.finger_down(hillside(), point.x, point.y)
+  tab.cancel_touch()
+  expect tab.is_disabled("Undo")
+  tab.finger_down(hillside(), point.x, point.y)
+  tab.finger_up()
+  settle()
+  expect painted_shades(tab, "D4 B1") == "leaves lilac"
+  expect tab.texts(css(".tool b"))[0] == "6 left"
 }

@@ -2,6 +2,7 @@
 import browser
 import random { Rng }
 import ../rules/calendar { Season }
+import ./labels { paint_row_signs }
 import ./layout { Point, at, picture_height, picture_width }
 import ./pen { Pen, block, dot, line, oval, placed, scatter, shape }
 
@@ -44,13 +45,14 @@ pub fn paint_countryside(pen: Pen, season: Season) {
   paint_hill(pen, colors, edit rng)
   placed(pen, at(520.0, 122.0), () => paint_cottage(pen, season))
   for (x, y, size) in [
-    (410.0, 126.0, 0.8), (632.0, 130.0, 0.62), (205.0, 240.0, 0.95), (118.0, 372.0, 1.15),
+    (410.0, 126.0, 0.8), (632.0, 130.0, 0.62), (196.0, 246.0, 0.9), (118.0, 372.0, 1.15),
     (812.0, 262.0, 1.1), (935.0, 452.0, 1.0),
   ] {
     placed(pen, at(x, y), size: size, () => paint_tree(pen, season, edit rng))
   }
 
   paint_brook(pen, colors, edit rng)
+  paint_row_signs(pen)
 }
 
 fn shade_downward(pen: Pen, top: F64, top_color: Str, bottom: F64, bottom_color: Str) {

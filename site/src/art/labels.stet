@@ -1,6 +1,7 @@
 // Writing on the picture.
 import browser
 import ../rules/game { Game }
+import ../rules/hill { place_of, tile_count, tile_name }
 import ../rules/shade { Shade }
 import ./bush { petal_color }
 import ./layout { Point, at, center_of }
@@ -9,12 +10,25 @@ import ./pen { Pen, block, dot, line, placed }
 pub const ink = "#241f38"
 
 // Each tile that the visitor cares about has a plant label, which is ticked while it's on course.
+// The labels come off a finished picture.
 pub fn paint_wishes(pen: Pen, game: Game, lettering: F64) {
+  if game.verdict == :pleased { return }
   visit = game.visit() else return
   for wish in visit.wishes {
     placed(pen, center_of(wish.tile) + at(0.0, 23.0), size: lettering, () => {
       paint_shade_tag(pen, wish.shade.name, wish.shade)
       if game.is_on_course(wish) { paint_tick(pen, at(26.0, -6.0)) }
+    })
+  }
+}
+
+// A stake at the start of each row has the letter that its tiles are named by.
+pub fn paint_row_signs(pen: Pen) {
+  for tile in 0..tile_count {
+    if place_of(tile) != 0 { continue }
+    placed(pen, center_of(tile) - at(68.0, 8.0), () => {
+      line(pen, [Point {}, at(0.0, 22.0)], 3.0, "#6c4f3a")
+      paint_tag(pen, tile_name(tile).first_bytes(1), "#e3c896", "#55402f", rim: "#8b6a45")
     })
   }
 }

@@ -55,7 +55,7 @@ pub fn paint_forecast(pen: Pen, forecast: Forecast, lettering: F64) {
     placed(
       pen,
       along(share, 0.5),
-      size: 0.85 * lettering,
+      size: 0.9 * lettering.sqrt(),
       () => paint_tag(pen, "{share.drops.abs()}", ink, "#ffffff", rim: color_of(share)),
     )
   }

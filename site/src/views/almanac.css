@@ -1,7 +1,8 @@
-.calendar h2 { margin: 0; font-size: 1.15rem; white-space: nowrap }
+.calendar h2 { margin: 0; font-size: 1.15rem }
 .calendar p { margin: 0; font-size: 0.85rem }
 
-.seasons { display: flex; margin-top: 0.3rem; font-size: 0.75rem }
+.seasons { display: flex; flex-wrap: wrap; margin-top: 0.3rem; font-size: 0.7rem }
+.seasons :global(svg) { width: 1.1em; height: 1.1em }
 .seasons span { display: grid; padding: 0.22em; border-radius: 50% }
 .seasons .past { opacity: 0.35 }
 .seasons .now { background: #4a5cc5; color: white }

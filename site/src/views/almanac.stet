@@ -39,7 +39,7 @@ view SeasonIcon(rains: Int) {
 }
 
 pub view Weather() {
-  <div class="weather">
+  <div class="weather light">
     <button
       class="primary rain"
       data-tip="Go on to the next season"

@@ -6,13 +6,9 @@ import ../keys
 pub view Help() {
   var is_open = false
 
-  <button
-    class="ghost icon"
-    aria-label="How to play"
-    data-tip="How to play"
-    on.click={@is_open = true}
-  >
+  <button class="ghost" aria-label="How to play" on.click={@is_open = true}>
     <Icon name={icons.book_open}/>
+    <span class="wide-only">"How to play"</span>
   </button>
   if @is_open {
     <dialog.Dialog class="help" aria-label="How the hillside works" on.close={@is_open = false}>

@@ -25,3 +25,8 @@ li {
 }
 
 li[aria-current="true"] { background: color-mix(in srgb, var(--shade) 30%, transparent) }
+
+/* Under the hill, a reading has to be next to the tools to be seen. */
+@media (width < 58rem) {
+  .in-hand { order: -1 }
+}

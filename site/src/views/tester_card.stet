@@ -10,7 +10,11 @@ import ../words
 pub view TesterCard() {
   live shade = state.tested.map(tile => shade_for(state.game.garden.plots[tile].soil_reading()))
 
-  <section class="card tester" aria-label="Soil test">
+  <section
+    class="card tester"
+    class.in-hand={state.hand == :tester and state.game.verdict is none}
+    aria-label="Soil test"
+  >
     <div class="result" aria-live="polite">
       if state.tested is some(tile) {
         <Result tile={tile}/>

@@ -49,5 +49,7 @@ aside .card { padding: 1rem; border-radius: 1.1rem }
 
 @media (width < 58rem) {
   .page { grid-template-columns: minmax(0, 48rem); padding: 0.5rem }
-  h1 { font-size: 1.25rem }
+  .page > header { gap: 0 }
+  .page > header > button { width: auto; min-width: 0; padding-inline: 0.55rem }
+  h1 { font-size: clamp(1rem, 4.4vw, 1.6rem) }
 }

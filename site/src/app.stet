@@ -6,6 +6,7 @@ import ./views/hillside { Hillside }
 import ./views/shed { Shed }
 import ./keys
 import ./state
+import ./views/postcard { Postcard }
 import ./views/help { Help }
 import ./views/tester_card { TesterCard }
 import ./views/guest_book { GuestBook }
@@ -17,6 +18,7 @@ view Page() {
       <h1>"The " <em>"Hydrangea"</em> " Hillside"</h1>
       <GuestBook/>
       <Help/>
+      <Postcard/>
     </header>
     <main class="stage">
       <Hillside/>

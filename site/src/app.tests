@@ -93,7 +93,7 @@ test "with animation on, hurried showers end in the right picture" {
 
 test "a visitor can be pleased with the keyboard alone" {
   tab = open_garden("The twins")
-  tab.focus(hillside())
+  tab.focus(css("[role=application]"))
   for key in "up up 2 enter left 1 space r r r r".words() { tab.press(key) }
   expect tab.is_visible("A rosette for you")
   for key in "ctrl+z f t down enter".words() { tab.press(key) }

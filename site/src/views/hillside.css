@@ -1,10 +1,11 @@
 figure { position: relative; margin: 0 }
+.frame { border-radius: 1.1rem }
 
 canvas {
   display: block;
   width: 100%;
   aspect-ratio: 4 / 3;
-  border-radius: 1.1rem;
+  border-radius: inherit;
   box-shadow: 0 0.4rem 1.4rem #2b24401f;
   touch-action: manipulation;
   -webkit-tap-highlight-color: transparent;

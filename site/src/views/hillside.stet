@@ -23,19 +23,15 @@ live scene = Scene {
 
 pub view Hillside() {
   <figure>
-    <canvas
-      id="hillside"
+    <div
+      class="frame"
       role="application"
       aria-label="The hillside. The arrow keys choose a tile, and Enter uses your tool."
       tabindex="0"
-      class.on-tile={state.cursor is not none}
-      on.mount={await animate(element)}
       on.keydown={keys.press_on_hill(event)}
-      on.pointermove={state.point_at(tile_of(event))}
-      on.pointerleave={state.point_at(none)}
-      on.click={if tile_of(event) is some(tile) { state.work_on(tile) }}
-      on.contextmenu.prevent={if tile_of(event) is some(tile) { state.test_soil(tile) }}
-    ></canvas>
+    >
+      <Picture/>
+    </div>
     <figcaption aria-live="polite">
       if state.cursor is some(tile) {
         <span>{words.tile(state.game.garden, tile)}</span>
@@ -44,6 +40,19 @@ pub view Hillside() {
       }
     </figcaption>
   </figure>
+}
+
+view Picture() {
+  <canvas
+    id="hillside"
+    role="presentation"
+    class.on-tile={state.cursor is not none}
+    on.mount={await animate(element)}
+    on.pointermove={state.point_at(tile_of(event))}
+    on.pointerleave={state.point_at(none)}
+    on.click={if tile_of(event) is some(tile) { state.work_on(tile) }}
+    on.contextmenu.prevent={if tile_of(event) is some(tile) { state.test_soil(tile) }}
+  ></canvas>
 }
 
 fn tile_of(event: PointerEvent) -> Tile? {

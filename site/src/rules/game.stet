@@ -62,6 +62,14 @@ fn Game.rain(edit self) {
   // The forecast comes true.
   claim if succeeds { @garden == (old self).forecast().garden } else { identical(self, old self) }
 
+  // A visitor only judges on the day, and is never let down by a garden that's as they asked.
+  claim if succeeds and @verdict is not none {
+    (old self).visit() is some(due)
+      and due.rains() == @garden.rains
+      and (@verdict == :pleased)
+        == (every wish in due.wishes { @garden.plots[wish.tile].flower == wish.shade })
+  }
+
   if @verdict is not none { fail Refusal.game_over }
   @garden = @garden.after_rain()
 

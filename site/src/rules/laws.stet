@@ -1,4 +1,4 @@
-// Two laws of the hillside as a whole. Nothing in this file runs.
+// Laws of the hillside as a whole. Nothing in this file runs.
 import ./garden { Garden, outflow, seepage_of_first }
 import ./hill { Tile, height_of, tile_count }
 import ./seepage { Share, received, shares_from }
@@ -20,6 +20,20 @@ pub proof fn only_higher_ground_matters(one: Garden, other: Garden, tile: Tile) 
   claim one.after_rain().plots[tile] == other.after_rain().plots[tile]
 
   same_drops_arrive(one, other, tile, tile_count)
+}
+
+// Through a rain, sand keeps nothing of what it held, and clay keeps at least seven eighths.
+pub proof fn sand_forgets_and_clay_remembers(garden: Garden, tile: Tile) {
+  spec before = garden.plots[tile]
+  spec kept = garden.after_rain().plots[tile].held - received(garden.seepage(), tile)
+  claim if before.soil == :sand { kept == 0 }
+  claim if before.soil == :clay and before.held >= 0 {
+    7 * before.held <= 8 * kept <= 8 * before.held
+  }
+
+  claim if before.soil == :clay and before.held <= 0 {
+    8 * before.held <= 8 * kept <= 7 * before.held
+  }
 }
 
 spec fn lost(shares: [Share]) -> Int {

@@ -126,3 +126,17 @@ test "it fits a phone, and a finger places a piece once" {
   expect painted_shades(tab, "D4 B1") == "leaves lilac"
   expect tab.texts(css(".tool b"))[0] == "6 left"
 }
+
+test "trickles run where the seepage will, and a terrace's wall stands on the other side" {
+  tab = open_garden("Deckchair stripes")
+  colors = [("acid", 0x6e97db), ("lime", 0xe485a8), ("wall", 0x989ea8), ("dry", 0x6d5035)]
+  for (tool, expected) in [
+    ("Peat bed", "acid acid"), ("Chalk wall", "lime lime"), ("Terrace", "lime wall"),
+    ("Terrace", "wall lime"), ("Trowel", "dry dry"),
+  ] {
+    use_tool(tab, tool, "A1")
+    settle()
+    seen = [-25.0, 25.0].map(x => nearest_color(tab, "A1", [at(x, 41.5)], colors))
+    expect seen.join(" ") == expected
+  }
+}

@@ -87,3 +87,10 @@ test "the visitor's boat is on the brook only during the visit" {
   settle()
   expect nearest_color(tab, "F2", [at(20.0, 103.0)], colors) == "hull"
 }
+
+test "the little map has each wish in its place and color" {
+  tab = open_garden("One blue note")
+  expect tab.count(css("circle.pink")) == 6
+  expect tab.attribute(css("circle.blue"), "cx") == "500"
+  expect tab.attribute(css("circle.blue"), "cy") == "431"
+}

@@ -18,11 +18,7 @@ pub fn Garden.seepage(self) -> List<Share> {
   }
 
   var shares = List<Share>()
-  for tile, plot in @plots {
-    invariant shares == seepage_of_first(self, tile)
-
-    shares.append(shares_from(tile, plot))
-  }
+  for tile, plot in @plots { shares.append(shares_from(tile, plot)) }
 
   shares
 }

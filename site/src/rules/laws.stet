@@ -10,6 +10,8 @@ pub proof fn every_drop_is_accounted_for(garden: Garden) {
     == garden.plots.sum(plot => plot.held + plot.piece_strength()) - lost(garden.seepage())
 
   first_tiles_balance(garden, tile_count)
+
+  // Whatever no tile received is what was lost.
   shares_arrive_or_are_lost(garden.seepage())
 }
 
@@ -78,8 +80,7 @@ proof fn shares_arrive_or_are_lost(shares: [Share]) {
   if shares.size > 0 { shares_arrive_or_are_lost(shares[..shares.size - 1]) }
 }
 
-// For the second law, each tile either is higher, and so is the same in both gardens, or sends
-// nothing to this one.
+// The second law is proved by taking in one more sender at a time.
 proof fn same_drops_arrive(one: Garden, other: Garden, tile: Tile, count: Int) {
   require 0 <= count <= tile_count and agree_above(one, other, tile)
   claim arriving(seepage_of_first(one, count), tile)
@@ -88,6 +89,8 @@ proof fn same_drops_arrive(one: Garden, other: Garden, tile: Tile, count: Int) {
   if count == 0 { return }
   last = count - 1
   same_drops_arrive(one, other, tile, last)
+
+  // The last sender either is higher, and so is the same in both gardens, or sends nothing here.
   one_more_sender(one, tile, last)
   one_more_sender(other, tile, last)
 }

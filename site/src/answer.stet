@@ -1,9 +1,9 @@
 // Turns the head gardener's moves into advice for each season.
 import ./rules/game { Game, Move }
 import ./rules/garden { Garden }
-import ./rules/request { Request }
 import ./rules/hill { tile_name }
 import ./rules/plot { Plot }
+import ./rules/request { Request }
 import ./words { date, piece_name }
 
 // The garden as a plan has it just before each rain, so the first is for the first summer.

@@ -1,15 +1,15 @@
 import widgets/dialog
 import widgets/toasts
 import widgets/tooltips
-import ./views/almanac { Calendar, Weather }
-import ./views/hillside { Hillside }
-import ./views/shed { Shed }
 import ./keys
 import ./state
-import ./views/postcard { Postcard }
-import ./views/help { Help }
-import ./views/tester_card { TesterCard }
+import ./views/almanac { Calendar, Weather }
 import ./views/guest_book { GuestBook }
+import ./views/help { Help }
+import ./views/hillside { Hillside }
+import ./views/postcard { Postcard }
+import ./views/shed { Shed }
+import ./views/tester_card { TesterCard }
 import ./views/visitor_card { OwnHillCard, VisitorCard }
 
 view Page() {

@@ -2,14 +2,14 @@
 import json { Json }
 import storage
 import widgets/toasts
-import ./rules/game { Move, replay }
 import ./answer
+import ./rules/game { Move, replay }
 import ./rules/garden { Garden }
 import ./rules/hill { Tile }
+import ./rules/plot { Plot }
 import ./rules/tool { Tool }
 import ./rules/visitors { Visitor, own_hill, visitors }
 import ./words
-import ./rules/plot { Plot }
 
 pub const own_title = "Your own hill"
 
@@ -50,9 +50,9 @@ pub var cursor: Tile? = none
 pub var tested: Tile? = none
 
 pub var shows_forecast = false
-
 pub var shows_plan = false
 
+// The head gardener's garden in each season.
 pub live planned: List<Garden> = if @visitor is some(guest) {
   answer.layouts(guest.request, guest.plan)
 } else {

@@ -1,11 +1,11 @@
 // How the page says things.
 import ./rules/calendar { rains_a_year, season_after }
 import ./rules/game { Forecast, Game, Refusal }
-import ./rules/request { Visit }
-import ./rules/shade { Shade }
 import ./rules/garden { Garden }
 import ./rules/hill { Tile, tile_name }
 import ./rules/plot { Piece, Plot }
+import ./rules/request { Visit }
+import ./rules/shade { Shade }
 import ./rules/tool { Tool }
 
 pub fn date(rains: Int) -> Text {
@@ -31,7 +31,7 @@ pub table tool_use(tool: Tool) -> Str {
   :peat    => "A peat bed sends 24 drops of acid downhill in every rain. Acid makes blue."
   :chalk   => "A chalk wall sends 24 drops of lime downhill in every rain. Lime makes pink."
   :drain   => "A drain swallows all that seeps into its tile."
-  :terrace => "A terrace spills everything to the left. Click it again for the right, and again to level it."
+  :terrace => "A terrace spills to the left. Click it again for the right, and again to level it."
   :trowel  => "The trowel takes back whatever you've put on a tile."
   :sand    => "Sand changes at once, and forgets at once."
   :loam    => "Loam goes half of the way each season."
@@ -122,7 +122,7 @@ pub fn outlook(game: Game) -> Text {
   match game.garden.season() {
     :summer => "Buds set in 3 rains"
     :autumn => "Buds set in 2 rains"
-    :winter => "Buds set after this rain"
+    :winter => "Buds set in the next rain"
     :spring => "The buds have set"
   }
 }

@@ -2,11 +2,11 @@
 import json { Json }
 import ./garden { Garden }
 import ./hill { Tile }
+import ./plot { Plot }
 import ./request { Request, Visit, Wish }
 import ./seepage { Share }
 import ./shade { shade_for }
 import ./tool { Tool }
-import ./plot { Plot }
 
 pub type Move = use(Tool, Tile) | rain
 pub Move is Json

@@ -1,13 +1,13 @@
 // Reads the shorthand in which gardens, wishes and plans are written down. It's all in the source,
 // so a wrong word is a bug.
-import ./garden { Garden }
 import ./calendar { rains_a_year }
 import ./game { Move }
+import ./garden { Garden }
 import ./hill { Side, tile_named }
+import ./plot { Piece, Plot }
 import ./request { Visit, Wish }
 import ./shade { Shade }
 import ./tool { Tool }
-import ./plot { Piece, Plot }
 
 // A drawing has a word for each tile, and each letter adds something to it. The soils are `.` for
 // sand, `:` for loam and `#` for clay. `B`, `P`, `C` and `D` are a bush, peat, chalk and a drain,

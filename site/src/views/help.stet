@@ -44,8 +44,8 @@ view Lessons() {
   </p>
   <h3>"Some soils remember"</h3>
   <p>
-    "One drop moves the reading of pale sand by one. Brown loam takes two drops, and red clay takes "
-    "eight, so clay is slow to change and slow to forget."
+    "One drop moves the reading of pale sand by one. Brown loam takes two drops, and red clay "
+    "takes eight, so clay is slow to change and slow to forget."
   </p>
   <h3>"Only spring counts"</h3>
   <p>

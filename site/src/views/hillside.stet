@@ -6,8 +6,8 @@ import ../art/pen { Pen }
 import ../art/people { look_of }
 import ../art/scene { Scene, paint_scene }
 import ../art/stamps { Stamps }
-import ../rules/hill { Tile }
 import ../keys
+import ../rules/hill { Tile }
 import ../state
 import ../words
 
@@ -67,7 +67,8 @@ fn animate(canvas: HTMLCanvasElement) {
   loop {
     now = await Window.next_frame()
     is_still = Window.matches_media("(prefers-reduced-motion: reduce)")
-    is_stale = fit(pen, edit stamps) or shown != @scene or motion != Motion()
+    has_moved = motion.seconds > 0.0
+    is_stale = fit(pen, edit stamps) or shown != @scene or has_moved
     if shown.game != @scene.game { motion.notice(shown.game, @scene.game) }
     if is_still { motion = Motion() } else { motion.advance((now - last_frame) / 1000.0) }
     if is_stale { paint_scene(pen, edit stamps, @scene, motion) }

@@ -1,8 +1,8 @@
 // The head gardener's notes, for someone who's stuck. While they're open, the hill shows ghosts of
 // the pieces that this season needs.
 import icons { Icon }
-import ../state
 import ../answer
+import ../state
 
 pub view Hint() {
   <button class="link" aria-expanded={state.shows_plan} on.click={state.toggle_plan()}>

@@ -1,8 +1,8 @@
 // The row of tools under the hill.
 import browser
-import ../art/thumbnails { paint_thumbnail, paint_tool }
 import ../art/jar { paint_jar }
 import ../art/pen { Pen }
+import ../art/thumbnails { paint_thumbnail, paint_tool }
 import ../state { Hand }
 import ../words
 

@@ -1,7 +1,7 @@
 // What the cabbage juice says about a tile, and the scale that turns a reading into a flower.
 import browser
-import ../art/thumbnails { paint_thumbnail }
 import ../art/jar { Juice, juice_for, paint_jar }
+import ../art/thumbnails { paint_thumbnail }
 import ../rules/hill { Tile }
 import ../rules/shade { Shade, shade_for }
 import ../state

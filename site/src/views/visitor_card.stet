@@ -1,9 +1,9 @@
 // The visitor's request, how it's coming along, and what they made of it.
 import browser
 import icons { Icon }
-import ../art/thumbnails { paint_thumbnail }
 import ../art/layout { center_of }
 import ../art/people { look_of, paint_portrait }
+import ../art/thumbnails { paint_thumbnail }
 import ../rules/game { Verdict }
 import ../rules/hill { tile_count }
 import ../rules/request { Visit }

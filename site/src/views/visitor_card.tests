@@ -12,7 +12,7 @@ test "the first visitor is pleased by following the advice" {
   for (outlook, progress) in [
     ("Buds set in 3 rains", "0 of 3 planted in the right soil"),
     ("Buds set in 2 rains", "2 of 3 planted in the right soil"),
-    ("Buds set after this rain", "2 of 3 planted in the right soil"),
+    ("Buds set in the next rain", "2 of 3 planted in the right soil"),
     ("The buds have set", "3 of 3 budded as asked"),
   ] {
     expect tab.is_visible(outlook) and tab.texts(css(".visit span")) == [progress]
@@ -53,7 +53,8 @@ test "a rosette is won once, and kept" {
   tab = open_page()
   use_tool(tab, "Peat bed", "D4")
   rain(tab, 4)
-  tab.click("Undo")
+  tab.press("ctrl+z")
+  expect tab.is_visible("Spring, year 1")
   expect tab.texts(css(".score")) == ["1/12"]
   rain(tab, 1)
   tab.reload()

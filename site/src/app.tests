@@ -140,3 +140,14 @@ test "trickles run where the seepage will, and a terrace's wall stands on the ot
     expect seen.join(" ") == expected
   }
 }
+
+test "leaves turn in autumn" {
+  tab = open_garden("Soft edges")
+  colors = [("green", 0x3f8248), ("gold", 0xa8823a)]
+  use_tool(tab, "Bush", "B3")
+  for expected in ["green", "gold"] {
+    settle()
+    expect nearest_color(tab, "B3", [at(12.0, -9.0), at(-12.0, -9.0)], colors) == expected
+    rain(tab, 1)
+  }
+}

@@ -21,8 +21,8 @@ fn along(share: Share, part: F64) -> Point {
   start + (end - start) * part
 }
 
-fn color_of(share: Share) -> Literal {
-  if share.drops < 0 { "#6aa5ff" } else { "#ff8fc0" }
+fn color_of(drops: Int) -> Literal {
+  if drops < 0 { "#6aa5ff" } else { "#ff8fc0" }
 }
 
 fn width_of(share: Share) -> F64 { min(F64(share.drops.abs()).sqrt() * 1.4, 10.0) }
@@ -30,7 +30,7 @@ fn width_of(share: Share) -> F64 { min(F64(share.drops.abs()).sqrt() * 1.4, 10.0
 pub fn paint_trickles(pen: Pen, shares: [Share], seconds: F64) {
   for share in shares {
     if share.to == :drain { continue }
-    line(pen, [along(share, 0.3), along(share, 0.72)], width_of(share), "{color_of(share)}d0")
+    line(pen, [along(share, 0.3), along(share, 0.72)], width_of(share), "{color_of(share.drops)}d0")
     bead = along(share, 0.3 + 0.42 * (0.55 * seconds + 0.37 * F64(share.from)).floor_mod(1.0))
     dot(pen, bead, 0.8 + width_of(share) * 0.25, "#ffffffc0")
   }
@@ -43,28 +43,42 @@ pub fn paint_flood(pen: Pen, shares: [Share], progress: F64) {
     radius = (3.0 + 1.4 * width_of(share)) * max((pi * part).sin(), 0.0).sqrt()
     center = along(share, part * part * (3.0 - 2.0 * part))
     dot(pen, center, radius * 1.2, "#ffffff")
-    dot(pen, center, radius, color_of(share))
+    dot(pen, center, radius, color_of(share.drops))
     dot(pen, center - at(0.3, 0.35) * radius, radius * 0.28, "#ffffffc0")
   }
 }
 
-// Each share's size, and the reading that each tile will have afterward.
-pub fn paint_forecast(pen: Pen, forecast: Forecast, lettering: F64) {
-  for share in forecast.shares {
-    if share.to == :drain { continue }
-    placed(
-      pen,
-      along(share, 0.5),
-      size: 0.9 * lettering.sqrt(),
-      () => paint_tag(pen, "{share.drops.abs()}", ink, "#ffffff", rim: color_of(share)),
-    )
+data Figure { spot: Point, text: Text, drops: Int }
+
+// How many drops cross each riser.
+fn share_figures(forecast: Forecast) -> List<Figure> {
+  forecast.shares.filter(share => share.to != :drain).map(share => Figure {
+    spot: along(share, 0.5),
+    text: "{share.drops.abs()}",
+    drops: share.drops,
+  })
+}
+
+// What each tile will read. A zero is only worth showing on a bush.
+fn reading_figures(forecast: Forecast) -> List<Figure> {
+  var figures = List<Figure>()
+  for tile, plot in forecast.garden.plots {
+    drops = plot.reading()
+    if drops == 0 and plot.piece != :bush { continue }
+    figures.push(Figure { spot: center_of(tile) - at(0.0, 9.0), text: words.signed(drops), drops })
   }
 
-  for tile, plot in forecast.garden.plots {
-    reading = plot.reading()
-    if reading == 0 and plot.piece != :bush { continue }
-    placed(pen, center_of(tile) - at(0.0, 9.0), size: 1.25 * lettering, () => {
-      paint_shade_tag(pen, words.signed(reading), shade_for(reading))
+  figures
+}
+
+pub fn paint_forecast(pen: Pen, forecast: Forecast, lettering: F64) {
+  for Figure { spot, text, drops } in share_figures(forecast) {
+    placed(pen, spot, size: 0.9 * lettering.sqrt(), () => {
+      paint_tag(pen, text, ink, "#ffffff", rim: color_of(drops))
     })
+  }
+
+  for Figure { spot, text, drops } in reading_figures(forecast) {
+    placed(pen, spot, size: 1.25 * lettering, () => paint_shade_tag(pen, text, shade_for(drops)))
   }
 }

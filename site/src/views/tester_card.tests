@@ -21,6 +21,9 @@ test "the tester reads any tile, and isn't a move" {
   }
 
   expect tab.is_disabled("Undo")
+  tab.click("Visitors")
+  tab.click("Garden your own hill")
+  expect tab.texts(css(".tester h3")) == ["Cabbage juice"]
 }
 
 test "a peat bed's own acid is told apart from the soil's" {

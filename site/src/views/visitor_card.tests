@@ -95,3 +95,13 @@ test "the little map has each wish in its place and color" {
   expect tab.attribute(css("circle.blue"), "cx") == "500"
   expect tab.attribute(css("circle.blue"), "cy") == "431"
 }
+
+test "only the labels that are on course have a tick" {
+  tab = open_page()
+  colors = [("tick", 0x22884a), ("none", 0x97764f)]
+  use_tool(tab, "Peat bed", "D3")
+  rain(tab, 2)
+  settle()
+  expect nearest_color(tab, "E4", [at(31.0, 21.0)], colors) == "tick"
+  expect nearest_color(tab, "E5", [at(31.0, 21.0)], colors) == "none"
+}

@@ -35,6 +35,18 @@ pub fn replay(request: Request, moves: [Move]) -> Game {
 }
 
 pub fn Game.play(edit self, move: Move) {
+  // The forecast comes true, if nothing more is placed.
+  claim if move == :rain and old @verdict is none {
+    succeeds and @garden == (old self).forecast().garden
+  }
+
+  // Only rain colors a bush.
+  claim if move != :rain {
+    every tile, plot in @garden.plots {
+      plot.flower is none or plot.flower == (old @garden).plots[tile].flower
+    }
+  }
+
   match move {
     :use(tool, tile) => @use(tool, tile)
     :rain => @rain()
@@ -59,8 +71,7 @@ pub fn Game.forecast(self) -> Forecast {
 fn Game.rain(edit self) {
   claim succeeds == (old @verdict is none)
 
-  // The forecast comes true.
-  claim if succeeds { @garden == (old self).forecast().garden } else { identical(self, old self) }
+  claim if fails { identical(self, old self) }
 
   // A visitor only judges on the day, and is never let down by a garden that's as they asked.
   claim if succeeds and @verdict is not none {

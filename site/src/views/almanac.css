@@ -11,6 +11,7 @@
   display: grid;
   grid-template-columns: 1fr auto auto;
   gap: 0.35rem;
+  background: none;
 }
 
 .weather [aria-pressed="true"] { background: #fff3a8; color: #241f38 }

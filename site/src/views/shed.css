@@ -23,7 +23,7 @@
   border: 1px solid var(--border);
   border-radius: 0.75rem;
   background: var(--card);
-  font-size: 0.76rem;
+  font-size: clamp(0.68rem, 1.5cqw, 0.8rem);
   font-weight: 600;
   white-space: nowrap;
   transition: translate 0.12s;

@@ -13,3 +13,9 @@ test "the forecast writes each share and each reading where it belongs" {
   expect written(reading_figures(forecast))
     == ["−24 at 350", "−9 at 300", "−9 at 400", "−1 at 250", "−1 at 350", "0 at 900"]
 }
+
+test "a share that's bound for the brook is written below the bottom row" {
+  sand = Request { garden: garden_from(". ".repeat(39)) }
+  expect share_figures(replay(sand, moves_from("chalk F2")).forecast())
+    == [Figure { spot: at(200.0, 652.0), text: "24", drops: 24 }]
+}

@@ -65,6 +65,8 @@ pub fn Game.preview(self, tool: Tool, tile: Tile) -> List<(Tile, Plot)> {
 pub data Forecast { shares: List<Share>, garden: Garden }
 
 pub fn Game.forecast(self) -> Forecast {
+  claim result.shares == @garden.seepage() and result.garden == @garden.after_rain()
+
   Forecast { shares: @garden.seepage(), garden: @garden.after_rain() }
 }
 

@@ -1,4 +1,5 @@
 // Laws of the hillside as a whole. Nothing in this file runs.
+import ./game { Game }
 import ./garden { Garden, outflow, seepage_of_first }
 import ./hill { Tile, height_of, tile_count }
 import ./seepage { Share, received, shares_from }
@@ -36,6 +37,22 @@ pub proof fn sand_forgets_and_clay_remembers(garden: Garden, tile: Tile) {
   claim if before.soil == :clay and before.held <= 0 {
     8 * before.held <= 8 * kept <= 7 * before.held
   }
+}
+
+// A gardener who adds up the forecast's shares finds nothing missing. Those from a tile come to its
+// reading, wherever they go, and those that reach it are just what its soil will gain.
+pub proof fn the_forecast_adds_up(game: Game, tile: Tile) {
+  spec forecast = game.forecast()
+  spec plot = game.garden.plots[tile]
+  claim leaving(forecast.shares, tile) == plot.reading()
+  claim forecast.garden.plots[tile].held
+    == plot.held - plot.soil_reading() + arriving(forecast.shares, tile)
+
+  each_tile_sends_once(game.garden, tile, tile_count)
+}
+
+spec fn leaving(shares: [Share], tile: Tile) -> Int {
+  shares.sum(share => if share.from == tile { share.drops } else { 0 })
 }
 
 spec fn lost(shares: [Share]) -> Int {
@@ -105,4 +122,25 @@ proof fn one_more_sender(garden: Garden, tile: Tile, sender: Tile) {
 // This is `received` for proofs, where a sum can't overflow.
 spec fn arriving(shares: [Share], tile: Tile) -> Int {
   shares.sum(share => if share.to == :tile(tile) { share.drops } else { 0 })
+}
+
+// The forecast's law is proved one sender at a time, too.
+proof fn each_tile_sends_once(garden: Garden, tile: Tile, count: Int) {
+  require 0 <= count <= tile_count
+
+  spec sent = shares_from(tile, garden.plots[tile])
+  claim leaving(seepage_of_first(garden, count), tile)
+    == if tile < count { leaving(sent, tile) } else { 0 }
+
+  if count > 0 {
+    each_tile_sends_once(garden, tile, count - 1)
+    only_the_sender_sends(garden, tile, count - 1)
+  }
+}
+
+proof fn only_the_sender_sends(garden: Garden, tile: Tile, sender: Tile) {
+  spec sent = shares_from(sender, garden.plots[sender])
+  claim leaving(seepage_of_first(garden, sender + 1), tile)
+    == leaving(seepage_of_first(garden, sender), tile) + leaving(sent, tile)
+  claim if sender != tile { leaving(sent, tile) == 0 }
 }

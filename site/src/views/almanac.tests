@@ -44,6 +44,17 @@ test "the forecast for a tested tile comes true" {
   }
 }
 
+test "the forecast tells of the shares that leave the hill" {
+  tab = open_garden("Something blue")
+  use_tool(tab, "Tester", "F1")
+  expect tab.is_visible("In the next rain it will send −6 to the brook, then read −6.")
+
+  drained = open_garden("Too much chalk")
+  use_tool(drained, "Drain", "B3")
+  use_tool(drained, "Tester", "B3")
+  expect drained.is_visible("In the next rain it will send +24 down the drain, then read +24.")
+}
+
 test "there's no forecast once there'll be no more rain" {
   tab = open_garden("Soft edges")
   use_tool(tab, "Tester", "C3")

@@ -35,6 +35,16 @@ test "a terrace turns and levels as its tool says" {
   }
 }
 
+test "a bush keeps its color while its terrace is turned" {
+  tab = open_garden("own hill")
+  for ending in [", terraced to the left", ", terraced to the right", ""] {
+    use_tool(tab, "Terrace", "B1")
+    settle()
+    expect caption(tab, "B1") == "B1: a blue bush on loam{ending}"
+    expect painted_shades(tab, "B1") == "blue"
+  }
+}
+
 test "moves outlast a reload, and can still be undone" {
   tab = open_garden("own hill")
   use_tool(tab, "Clay", "B3")

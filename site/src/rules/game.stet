@@ -47,9 +47,32 @@ pub fn Game.play(edit self, move: Move) {
     }
   }
 
+  // A bush keeps its color until it next buds, or is dug up.
+  claim every tile, plot in old @garden.plots {
+    if plot.piece == :bush and not can_change_bush(move, tile, @garden) {
+      @garden.plots[tile].piece == :bush and @garden.plots[tile].flower == plot.flower
+    }
+  }
+
+  // A tool wipes a color just when it changes what stands on that tile.
+  claim if move != :rain {
+    every tile, plot in old @garden.plots {
+      @garden.plots[tile].flower
+        == if @garden.plots[tile].piece == plot.piece { plot.flower } else { none }
+    }
+  }
+
   match move {
     :use(tool, tile) => @use(tool, tile)
     :rain => @rain()
+  }
+}
+
+// Whether a move is the rain that brings spring, or a tool that digs where a bush stands.
+pub spec fn can_change_bush(move: Move, bush: Tile, after: Garden) -> Bool {
+  match move {
+    :rain => after.season() == :spring
+    :use(tool, tile) => tile == bush and tool is :bush | :peat | :chalk | :drain | :trowel
   }
 }
 

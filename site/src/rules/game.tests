@@ -72,6 +72,15 @@ test "a bush that's planted or replanted after budding has no flowers that summe
   expect after("peat D3, bush E4, rain 3, bush E4 E4, rain 1").at("E4").flower is none
 }
 
+test "a bush keeps its color through terracing and new soil, and loses it when it's dug up" {
+  free = Request { garden: hillside }
+  kept = each("terrace B5", "terrace B5 B5", "terrace B5 B5 B5", "clay B5, loam B5, sand B5")
+  expect replay(free, moves_from(kept)).at("B5").flower == :pink
+  for dug in ["bush B5 B5", "trowel B5, bush B5", "peat B5, bush B5"] {
+    expect replay(free, moves_from(dug)).at("B5").flower is none
+  }
+}
+
 test "a wish is on course by its soil, and then by its buds" {
   wish = Wish { tile: tile_named("E4"), shade: :blue }
   expect not after("peat D3, rain 1").is_on_course(wish)

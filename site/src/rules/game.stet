@@ -1,5 +1,6 @@
 // One attempt at a request: the moves that are allowed, and how the visitor judges the result.
 import json { Json }
+import ./calendar { rains_a_year }
 import ./garden { Garden }
 import ./hill { Tile }
 import ./plot { Plot }
@@ -20,8 +21,33 @@ pub type Game {
   pub readonly visits_granted: Size = 0,
   pub readonly verdict: Verdict? = none,
 }
+  // A visitor is pleased just when every one of their visits has been granted.
+  claim @visits_granted <= @request.visits.size
+  claim (@verdict == :pleased) == (0 < @visits_granted and @visits_granted == @request.visits.size)
 
-pub fn Game.new(request: Request) -> Game { Game { request, garden: request.garden } }
+  // No visit's day passes without a judgment, and nobody is disappointed on any other day.
+  claim if @request.visits.get(@visits_granted) is some(next) {
+    if @verdict is none {
+      @garden.rains < day_of(next)
+    } else {
+      @garden.rains == day_of(next) and not is_as_asked(@garden, next)
+    }
+  } else {
+    @verdict != :disappointed
+  }
+
+pub spec fn day_of(visit: Visit) -> Int { visit.years * rains_a_year }
+
+pub spec fn is_as_asked(garden: Garden, visit: Visit) -> Bool {
+  every wish in visit.wishes { garden.plots[wish.tile].flower == wish.shade }
+}
+
+pub fn Game.new(request: Request) -> Game {
+  claim result.request == request and result.garden == request.garden
+  claim result.visits_granted == 0 and result.verdict is none
+
+  Game { request, garden: request.garden }
+}
 
 // Only moves are ever saved, so a saved game can't hold anything that the rules wouldn't allow.
 // A move that's refused, as one from another version of the page might be, is passed over.
@@ -61,6 +87,21 @@ pub fn Game.play(edit self, move: Move) {
         == if @garden.plots[tile].piece == plot.piece { plot.flower } else { none }
     }
   }
+
+  // A visit is granted just by the rain that brings its day, with every flower as asked.
+  claim @request == old @request
+  claim if move == :rain
+      and @request.visits.get(old @visits_granted) is some(due)
+      and @garden.rains == day_of(due)
+      and is_as_asked(@garden, due) {
+    @visits_granted == old @visits_granted + 1
+  } else {
+    @visits_granted == old @visits_granted
+  }
+
+  // A verdict is final, and a move that's refused changes nothing.
+  claim if old @verdict is not none { fails }
+  claim if fails { identical(self, old self) }
 
   match move {
     :use(tool, tile) => @use(tool, tile)
@@ -107,9 +148,10 @@ fn Game.rain(edit self) {
   }
 
   if @verdict is not none { fail Refusal.game_over }
+  awaited = @visit()
   @garden = @garden.after_rain()
 
-  visit = @visit() else return
+  visit = awaited else return
   if visit.rains() != @garden.rains { return }
   if visit.is_granted_by(@garden) {
     @visits_granted += 1

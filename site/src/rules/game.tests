@@ -66,6 +66,23 @@ test "a visitor is pleased only when every wish of every visit is granted" {
   expect after("peat D3, bush E4, rain 4, chalk D3, rain 4").verdict == :pleased
 }
 
+test "each of three visits is judged on its day, and only the last can please" {
+  visits = [visit_after(1, "blue E3"), visit_after(3, "pink E3"), visit_after(4, "blue E3")]
+  request = Request { ..two_summers, visits }
+  cases: List<(Text, Int, Verdict?)> = [
+    ("peat D3, rain 4", 1, none),
+    ("peat D3, rain 4, chalk D3, rain 7", 1, none),
+    ("peat D3, rain 12", 1, some(:disappointed)),
+    ("peat D3, rain 4, chalk D3, rain 8", 2, none),
+    ("peat D3, rain 4, chalk D3, rain 12", 2, some(:disappointed)),
+    ("peat D3, rain 4, chalk D3, rain 8, peat D3, rain 4", 3, some(:pleased)),
+  ]
+  for (plan, granted, verdict) in cases {
+    game = replay(request, moves_from(plan))
+    expect game.visits_granted == granted and game.verdict == verdict
+  }
+}
+
 test "a bush that's planted or replanted after budding has no flowers that summer" {
   expect after("peat D3, rain 2, bush E4, rain 2").at("E4").flower == :blue
   expect after("peat D3, rain 3, bush E4, rain 1").at("E4").flower is none

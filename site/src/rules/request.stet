@@ -19,6 +19,21 @@ pub fn Visit.is_granted_by(self, garden: Garden) -> Bool {
 
 // The shed has how many of each thing may be on the hill at once, beyond what was there.
 pub data Request { garden: Garden, shed: List<(Tool, Int)> = [], visits: List<Visit> = [] }
+  where garden.rains == 0 and are_in_order(visits)
+
+// A visit whose day had already passed would never be judged.
+fn are_in_order(visits: [Visit]) -> Bool {
+  claim result == every index, visit in visits {
+    visit.years > if index == 0 { 0 } else { visits[index - 1].years }
+  }
+
+  for index, visit in visits {
+    earlier = if index == 0 { 0 } else { visits[index - 1].years }
+    if visit.years <= earlier { return false }
+  }
+
+  true
+}
 
 // With nobody to please, the gardener has every tool, and may change anything.
 pub fn Request.is_free(self) -> Bool { @visits.is_empty() }

@@ -76,6 +76,7 @@ test "the labels move on to the second visit once the first is granted" {
   expect nearest_color(tab, "D4", [at(0.0, 31.0)], papers) == "blue"
   expect tab.texts(css(".visit p"))
     == ["Summer, year 2 Granted", "Summer, year 3 0 of 3 planted in the right soil"]
+  expect tab.is_visible("Delighted, and coming back") and tab.texts(css(".score")) == ["0/12"]
 }
 
 test "the visitor's boat is on the brook only during the visit" {

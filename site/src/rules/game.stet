@@ -1,12 +1,12 @@
 // One attempt at a request: the moves that are allowed, and how the visitor judges the result.
 import json { Json }
-import ./calendar { rains_a_year }
 import ./garden { Garden }
 import ./hill { Tile }
 import ./plot { Plot }
 import ./request { Request, Visit, Wish }
 import ./seepage { Share }
 import ./shade { shade_for }
+import ./terms { can_change_bush, day_of, has_room, is_as_asked, is_kept, spare, stock }
 import ./tool { Tool }
 
 pub type Move = use(Tool, Tile) | rain
@@ -36,11 +36,15 @@ pub type Game {
     @verdict != :disappointed
   }
 
-pub spec fn day_of(visit: Visit) -> Int { visit.years * rains_a_year }
+  // A visitor's hill never has more of a thing than it began with, plus what their shed held.
+  claim if not @request.visits.is_empty() {
+    every tool: Tool { spare(@request, @garden, tool) >= 0 }
+  }
 
-pub spec fn is_as_asked(garden: Garden, visit: Visit) -> Bool {
-  every wish in visit.wishes { garden.plots[wish.tile].flower == wish.shade }
-}
+  // What was on a visitor's hill stays there.
+  claim if not @request.visits.is_empty() {
+    every tile, first in @request.garden.plots { is_kept(first, @garden.plots[tile]) }
+  }
 
 pub fn Game.new(request: Request) -> Game {
   claim result.request == request and result.garden == request.garden
@@ -99,6 +103,19 @@ pub fn Game.play(edit self, move: Move) {
     @visits_granted == old @visits_granted
   }
 
+  // What the shed can spare goes on any tile that has room for it.
+  claim if move is :use(tool, tile) and old @verdict is none {
+    if has_room(old @garden.plots[tile], tool)
+      and stock(@request, tool) > 0
+      and spare(@request, old @garden, tool) > 0 { succeeds and tool.is_on(@garden.plots[tile]) }
+  }
+
+  // On a visitor's hill, the trowel always takes back all that the gardener put on a tile.
+  claim if move is :use(:trowel, tile) and old @verdict is none and not @request.visits.is_empty() {
+    @garden.plots[tile].piece == @request.garden.plots[tile].piece
+      and @garden.plots[tile].terrace == @request.garden.plots[tile].terrace
+  }
+
   // A verdict is final, and a move that's refused changes nothing.
   claim if old @verdict is not none { fails }
   claim if fails { identical(self, old self) }
@@ -106,14 +123,6 @@ pub fn Game.play(edit self, move: Move) {
   match move {
     :use(tool, tile) => @use(tool, tile)
     :rain => @rain()
-  }
-}
-
-// Whether a move is the rain that brings spring, or a tool that digs where a bush stands.
-pub spec fn can_change_bush(move: Move, bush: Tile, after: Garden) -> Bool {
-  match move {
-    :rain => after.season() == :spring
-    :use(tool, tile) => tile == bush and tool is :bush | :peat | :chalk | :drain | :trowel
   }
 }
 
@@ -186,6 +195,9 @@ fn Game.use(edit self, tool: Tool, tile: Tile) {
 
 // How many more may be placed, or none if there's no limit.
 pub fn Game.left(self, tool: Tool) -> Int? {
+  claim (result is none) == every (stocked, _) in @request.shed { stocked != tool }
+  claim if result is some(count) { count == spare(@request, @garden, tool) }
+
   (_, allowed) = try @request.shed.first_where(((stocked, _)) => stocked == tool)
   at_first = @request.garden.plots.count(plot => tool.is_on(plot))
   allowed + at_first - @garden.plots.count(plot => tool.is_on(plot))

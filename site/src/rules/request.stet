@@ -17,8 +17,11 @@ pub fn Visit.is_granted_by(self, garden: Garden) -> Bool {
   @wishes.all(wish => garden.plots[wish.tile].flower == wish.shade)
 }
 
+// The things that can be counted on the hill, and taken back.
+pub type Supply = Tool where it is :bush | :peat | :chalk | :drain | :terrace
+
 // The shed has how many of each thing may be on the hill at once, beyond what was there.
-pub data Request { garden: Garden, shed: List<(Tool, Int)> = [], visits: List<Visit> = [] }
+pub data Request { garden: Garden, shed: List<(Supply, Size)> = [], visits: List<Visit> = [] }
   where garden.rains == 0 and are_in_order(visits)
 
 // A visit whose day had already passed would never be judged.

@@ -16,6 +16,16 @@ pub table Tool.piece(self) -> Piece? {
 
 // Whether a plot has the thing that this tool places.
 pub fn Tool.is_on(self, plot: Plot) -> Bool {
+  // The shed's claims count by this, so it has its own.
+  claim result == match self {
+    :bush => plot.piece == :bush
+    :peat => plot.piece == :peat
+    :chalk => plot.piece == :chalk
+    :drain => plot.piece == :drain
+    :terrace => plot.terrace is not none
+    :trowel | :sand | :loam | :clay => false
+  }
+
   if self == :terrace {
     plot.terrace is not none
   } else {

@@ -1,0 +1,54 @@
+// The terms in which the game's claims are written. Nothing here runs, and it's kept apart from the
+// code that it judges so that one slip can't change both.
+import ./calendar { rains_a_year }
+import ./game { Move }
+import ./garden { Garden }
+import ./hill { Tile }
+import ./plot { Plot }
+import ./request { Request, Visit }
+import ./tool { Tool }
+
+// Whether a move is the rain that brings spring, or a tool that digs where a bush stands.
+pub spec fn can_change_bush(move: Move, bush: Tile, after: Garden) -> Bool {
+  match move {
+    :rain => after.season() == :spring
+    :use(tool, tile) => tile == bush and tool is :bush | :peat | :chalk | :drain | :trowel
+  }
+}
+
+pub spec fn day_of(visit: Visit) -> Int { visit.years * rains_a_year }
+
+pub spec fn is_as_asked(garden: Garden, visit: Visit) -> Bool {
+  every wish in visit.wishes { garden.plots[wish.tile].flower == wish.shade }
+}
+
+// How many of a thing the shed held when the work began.
+pub spec fn stock(request: Request, tool: Tool) -> Int {
+  (_, count) = request.shed.first_where(((stocked, _)) => stocked == tool) else return 0
+  count
+}
+
+// How many it holds now, which would be negative if it had been overdrawn.
+pub spec fn spare(request: Request, garden: Garden, tool: Tool) -> Int {
+  stock(request, tool) + on_hill(request.garden, tool) - on_hill(garden, tool)
+}
+
+pub spec fn on_hill(garden: Garden, tool: Tool) -> Int {
+  garden.plots.count(plot => tool.is_on(plot))
+}
+
+pub spec fn has_room(plot: Plot, tool: Tool) -> Bool {
+  match tool {
+    :bush | :peat | :chalk | :drain => plot.piece is none
+    :terrace => plot.terrace is none and plot.piece != :boulder
+    else => false
+  }
+}
+
+// Whether a tile still has what it began with. A boulder can't even be terraced.
+pub spec fn is_kept(first: Plot, now: Plot) -> Bool {
+  (first.piece is none or now.piece == first.piece)
+    and (first.terrace is none or now.terrace == first.terrace)
+    and (first.piece != :boulder or now.terrace == first.terrace)
+    and now.soil == first.soil
+}

@@ -85,7 +85,7 @@ pub fn progress(game: Game, index: Size) -> Text {
   if index > game.visits_granted { return "The visit after" }
 
   wished = game.request.visits[index].wishes
-  count = "{wished.count(wish => game.is_on_course(wish))} of {wished.size}"
+  count = "{wished.size - game.misses().size} of {wished.size}"
   if game.verdict is not none { return "{count} bloomed as asked" }
   if game.are_buds_final() {
     "{count} budded as asked"
@@ -96,8 +96,7 @@ pub fn progress(game: Game, index: Size) -> Text {
 
 // What a disappointed visitor found.
 pub fn shortfall(game: Game) -> Text {
-  visit = game.visit() else return ""
-  missed = visit.wishes.filter(wish => not game.is_on_course(wish))
+  missed = game.misses()
   first = missed.first() else return ""
   plot = game.garden.plots[first.tile]
   found = match plot.flower {

@@ -36,6 +36,13 @@ pub type Game {
     @verdict != :disappointed
   }
 
+  // A pleased visitor is standing in the garden that they last asked for.
+  claim if @verdict == :pleased {
+    @request.visits.last() is some(final)
+      and @garden.rains == day_of(final)
+      and is_as_asked(@garden, final)
+  }
+
   // A visitor's hill never has more of a thing than it began with, plus what their shed held.
   claim if not @request.visits.is_empty() {
     every tool: Tool { spare(@request, @garden, tool) >= 0 }
@@ -106,8 +113,10 @@ pub fn Game.play(edit self, move: Move) {
   // What the shed can spare goes on any tile that has room for it.
   claim if move is :use(tool, tile) and old @verdict is none {
     if has_room(old @garden.plots[tile], tool)
-      and stock(@request, tool) > 0
-      and spare(@request, old @garden, tool) > 0 { succeeds and tool.is_on(@garden.plots[tile]) }
+        and stock(@request, tool) > 0
+        and spare(@request, old @garden, tool) > 0 {
+      succeeds and tool.is_on(@garden.plots[tile])
+    }
   }
 
   // On a visitor's hill, the trowel always takes back all that the gardener put on a tile.
@@ -205,6 +214,13 @@ pub fn Game.left(self, tool: Tool) -> Int? {
 
 // The visit that's being prepared for, or the one that ended the game.
 pub fn Game.visit(self) -> Visit? {
+  claim result
+    == if @verdict == :pleased {
+      @request.visits.last()
+    } else {
+      @request.visits.get(@visits_granted)
+    }
+
   @request.visits.get(min(@visits_granted, @request.visits.size - 1))
 }
 
@@ -214,12 +230,39 @@ pub fn Game.is_visiting_day(self) -> Bool {
 
 // Whether the buds that the visitor will see have already set.
 pub fn Game.are_buds_final(self) -> Bool {
+  claim if @verdict is not none { result }
+  claim if @verdict is none {
+    result
+      == (@request.visits.get(@visits_granted) is some(next) and @garden.rains + 1 == day_of(next))
+  }
+
   @visit() is some(visit) and @garden.rains >= visit.rains() - 1
 }
 
 // Whether a wish has the right buds or, until those set, a bush in the right soil.
 pub fn Game.is_on_course(self, wish: Wish) -> Bool {
+  spec found = @garden.plots[wish.tile]
+  claim if @are_buds_final() {
+    result == (found.flower == wish.shade)
+  } else {
+    result == (found.piece == :bush and shade_for(found.soil_reading()) == wish.shade)
+  }
+
   plot = @garden.plots[wish.tile]
   if @are_buds_final() { return plot.flower == wish.shade }
   plot.piece == :bush and shade_for(plot.reading()) == wish.shade
+}
+
+// The wishes that aren't on course, which the count leaves out and a visitor complains of.
+pub fn Game.misses(self) -> List<Wish> {
+  // On the day, only the flowers count, whatever has become of the soil.
+  claim if @verdict is not none and @visit() is some(judged) {
+    result == judged.wishes.filter(wish => @garden.plots[wish.tile].flower != wish.shade)
+  }
+
+  // Nobody is disappointed without a reason to give.
+  claim if @verdict is some(verdict) { result.is_empty() == (verdict == :pleased) }
+
+  visit = @visit() else return []
+  visit.wishes.filter(wish => not @is_on_course(wish))
 }

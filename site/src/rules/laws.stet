@@ -2,6 +2,7 @@
 import ./game { Game }
 import ./garden { Garden, outflow, seepage_of_first }
 import ./hill { Tile, height_of, tile_count }
+import ./request { Wish }
 import ./seepage { Share, received, shares_from }
 
 // No drop appears or vanishes. After a rain, the soil holds what it held before, plus what the peat
@@ -49,6 +50,13 @@ pub proof fn the_forecast_adds_up(game: Game, tile: Tile) {
     == plot.held - plot.soil_reading() + arriving(forecast.shares, tile)
 
   each_tile_sends_once(game.garden, tile, tile_count)
+}
+
+// The ticks of the last spring don't mislead. If nothing more is placed, the flowers that the
+// visitor finds as they asked are just those that were ticked.
+pub proof fn the_last_ticks_come_true(game: Game, wish: Wish) {
+  require game.verdict is none and game.are_buds_final()
+  claim game.is_on_course(wish) == (game.forecast().garden.plots[wish.tile].flower == wish.shade)
 }
 
 spec fn leaving(shares: [Share], tile: Tile) -> Int {

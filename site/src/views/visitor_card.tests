@@ -106,3 +106,23 @@ test "only the labels that are on course have a tick" {
   expect nearest_color(tab, "E4", [at(31.0, 21.0)], colors) == "tick"
   expect nearest_color(tab, "E5", [at(31.0, 21.0)], colors) == "none"
 }
+
+test "on the day, the ticks, the count and the complaint follow the flowers and not the soil" {
+  set_time_limit(2m)
+  (budded_in, swapped_for, count, complaint, ticks) = each(
+    ("Peat bed", "Chalk wall", 6, "B2 was to be pink, but it bloomed blue. 3 others", "none tick"),
+    ("Chalk wall", "Peat bed", 4, "C2 was to be blue, but it bloomed pink. 5 others", "tick none"),
+  )
+  tab = open_garden("A sailor's jersey")
+  use_tool(tab, budded_in, "A2")
+  rain(tab, 7)
+  use_tool(tab, swapped_for, "A2")
+  rain(tab, 1)
+  settle()
+  expect tab.texts(css(".visit span")) == ["{count} of 10 bloomed as asked"]
+  expect tab.texts(css(".ending p")) == ["{complaint} missed too."]
+
+  colors = [("tick", 0x22884a), ("none", 0xecd9a4)]
+  expect ["B2", "C3"].map(tile => nearest_color(tab, tile, [at(31.0, 21.0)], colors)).join(" ")
+    == ticks
+}

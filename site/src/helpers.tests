@@ -21,9 +21,13 @@ pub fn open_page() -> BrowserTab {
 
 pub fn open_garden(title: Str) -> BrowserTab {
   tab = open_page()
+  turn_to(tab, title)
+  tab
+}
+
+pub fn turn_to(tab: BrowserTab, title: Str) {
   tab.click("Visitors")
   tab.click(css("dialog button", showing: title))
-  tab
 }
 
 // Waits for the picture to catch up.

@@ -29,9 +29,21 @@ pub fn Motion.advance(edit self, seconds: F64) {
 }
 
 pub fn Motion.notice(edit self, before: Game, after: Game) {
+  // Each rain brings a shower, which carries the shares that were forecast for it.
+  claim if after.request == before.request and after.garden == before.forecast().garden {
+    @shower is some(shower)
+      and shower.before == before.garden
+      and shower.shares == before.forecast().shares
+  }
+
+  // No shower shows a rain that didn't fall.
+  claim if @shower is some(shower) { shower.before.after_rain() == after.garden }
+
   @shower = none
   if before.request != after.request { return }
-  if after.garden.rains == before.garden.rains + 1 {
+
+  // A hidden tab has no frames, so it may have missed other moves as well as a rain.
+  if after.garden == before.garden.after_rain() {
     @shower = Shower { before: before.garden, shares: before.garden.seepage() }
   }
 

@@ -1,6 +1,8 @@
 import test_tabs { css }
+import ../answer
 import ../art/layout { at }
-import ../helpers { nearest_color, open_garden, rain, settle, use_tool }
+import ../helpers { nearest_color, open_garden, open_page, rain, settle, turn_to, use_tool }
+import ../rules/visitors { visitors }
 
 with test_tabs
 
@@ -22,6 +24,19 @@ test "following the answer word for word pleases the visitor" {
   rain(tab, 3)
   tab.click("Next visitor")
   expect tab.is_visible("A change of heart") and tab.count(css(".plan")) == 0
+}
+
+// answer.tests follows each of these.
+test "each visitor's card has their whole answer, even once the gardener has gone astray" {
+  set_time_limit(2m)
+  tab = open_page()
+  for visitor in visitors {
+    turn_to(tab, visitor.title)
+    use_tool(tab, tab.texts(css(".tool > span"))[0], "C1")
+    tab.click("Stuck? Show an answer")
+    planned = answer.layouts(visitor.request, visitor.plan)
+    expect tab.texts(css(".plan li")) == answer.instructions(visitor.request.garden, planned)
+  }
 }
 
 test "the answer says which way each terrace spills" {

@@ -99,6 +99,15 @@ pub fn Game.play(edit self, move: Move) {
     }
   }
 
+  // A tool takes no time and touches one tile, whose drops it leaves unless it brings new soil.
+  claim if move is :use(_, worked) {
+    @garden.rains == old @garden.rains and every tile, plot in old @garden.plots {
+      (tile == worked or @garden.plots[tile] == plot)
+        and @garden.plots[tile].held
+          == if @garden.plots[tile].soil == plot.soil { plot.held } else { 0 }
+    }
+  }
+
   // A visit is granted just by the rain that brings its day, with every flower as asked.
   claim @request == old @request
   claim if move == :rain

@@ -41,6 +41,7 @@ pub fn tile_at(row: Int, place: Int) -> Tile? {
 pub fn below(tile: Tile, side: Side) -> Tile? {
   claim if result is some(lower) { height_of(lower) == height_of(tile) - 1 }
   claim (result is none) == (height_of(tile) == 1)
+  claim if result is some(lower) { lower == tile + row_width(row_of(tile)) + Int(side) }
 
   tile_at(row_of(tile) + 1, place_of(tile) + if side == :right { 1 } else { 0 })
 }

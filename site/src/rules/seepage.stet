@@ -37,6 +37,20 @@ pub fn shares_from(from: Tile, plot: Plot) -> List<Share> {
     }
   }
 
+  // Seepage only leaves the hill down a drain, or off the bottom row.
+  claim every share in result {
+    (share.to == :drain) == (plot.piece == :drain)
+      and (share.to == :brook) == (plot.piece != :drain and height_of(from) == 1)
+  }
+
+  // Open ground halves it, and an odd drop goes left.
+  claim if plot.piece != :drain
+      and plot.terrace is none
+      and (below(from, :left), below(from, :right)) is (some(on_left), some(on_right)) {
+    received(result, on_left) == received(result, on_right) + plot.reading() % 2
+      and received(result, on_left) + received(result, on_right) == plot.reading()
+  }
+
   drops = plot.reading()
   if drops == 0 { return [] }
   if plot.piece == :drain { return [Share { from, to: :drain, drops }] }

@@ -5,6 +5,8 @@ pub type Shade = blue | sky | lilac | blush | pink
 pub fn shade_for(reading: Int) -> Shade {
   claim if result is :blue | :sky { reading < 0 }
   claim if result is :blush | :pink { reading > 0 }
+  claim (result == :blue) == (reading <= -6) and (result == :pink) == (reading >= 6)
+  claim (result == :lilac) == (-1 <= reading <= 1)
 
   match reading {
     -5..=-2 => :sky

@@ -1,5 +1,5 @@
 import test_tabs { BrowserTab, css }
-import ./helpers { caption, open_garden, open_page, rain, use_tool }
+import ./helpers { caption, open_garden, open_page, rain, turn_to, use_tool }
 import ./rules/sketch { moves_from }
 
 with test_tabs
@@ -22,6 +22,45 @@ test "a forged diary can't overdraw the shed" {
   forged.diaries["Something blue"] = moves_from("peat C3 C4")
   tab = open_saved(json.encode(forged))
   expect caption(tab, "C3") == "C3: a peat bed on loam" and caption(tab, "C4") == "C4: bare loam"
+}
+
+test "a refused move in a diary doesn't cost the moves after it" {
+  var stale = Notebook {}
+  stale.diaries["Something blue"] = moves_from("chalk C3, peat D4, rain 3")
+  tab = open_saved(json.encode(stale))
+  rain(tab, 1)
+  expect tab.is_visible("A rosette for you")
+}
+
+fn saved_notebook(tab: BrowserTab) -> Notebook {
+  json.decode<Notebook>(tab.stored(:local, "hydrangea-hillside") else panic("nothing was saved"))
+}
+
+test "undoing, going back and starting over cut just the open diary, each at its own place" {
+  var expected = Notebook { pleased: ["The twins"] }
+  expected.diaries[own_title] = moves_from("clay B3, rain 2")
+  expected.diaries["Something blue"] = moves_from("peat C3, rain 1, trowel C3, rain 3")
+  tab = open_saved(json.encode(expected))
+  for (buttons, kept) in [
+    ("Undo", moves_from("peat C3, rain 1, trowel C3, rain 2")),
+    ("Let it rain;Back to the first summer", moves_from("peat C3")),
+    ("Start over;Clear it", List<Move>()),
+  ] {
+    for button in buttons.split(';') { tab.click(button) }
+    expected.diaries["Something blue"] = kept
+    expect saved_notebook(tab) == expected
+  }
+}
+
+test "the next visitor is the one after this, going round to any who were skipped" {
+  for next in ["Two weddings", "Something blue"] {
+    var nearly = Notebook { open: "The twins" }
+    nearly.pleased = visitors[1..].map(it => it.title).filter(it => it != next)
+    nearly.diaries["The twins"] = moves_from("peat C3, chalk C4, rain 4")
+    tab = open_saved(json.encode(nearly))
+    tab.click("Next visitor")
+    expect tab.texts(css(".visitor h2")) == [next]
+  }
 }
 
 test "the last rosette leads to your own hill" {

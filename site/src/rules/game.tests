@@ -51,6 +51,14 @@ test "what was on the hill stays there" {
   expect after("terrace B5, trowel B5").at("B5") == hillside.plots[tile_named("B5")]
 }
 
+test "a preview has just what the click would add" {
+  game = after("peat D3")
+  (peat_bed, bush) = (tile_named("D3"), tile_named("E3"))
+  expect game.preview(:chalk, peat_bed) == [(peat_bed, Plot { piece: :chalk })]
+  expect game.preview(:terrace, bush) == [(bush, Plot { terrace: :left })]
+  expect game.preview(:chalk, bush).is_empty() and game.preview(:peat, peat_bed).is_empty()
+}
+
 test "a move is refused for its own reason" {
   expect refusal("peat D3 D4") == :none_left
   expect refusal("drain D3") == :not_in_shed and refusal("clay D3") == :not_in_shed

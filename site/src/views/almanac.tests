@@ -16,6 +16,7 @@ fn forecast_tags(tab: BrowserTab, tiles: Str) -> Text {
 test "the forecast on the hill follows each move, and the bushes bud as it said" {
   tab = open_garden("Dusk to dawn")
   tab.click("Forecast")
+  expect tab.texts(css("figcaption")) == ["The soil in autumn, and the drops on their way"]
   expect forecast_tags(tab, "D1 D7 F2") == "none none lilac"
   use_tool(tab, "Peat bed", "C1")
   use_tool(tab, "Chalk wall", "C6")

@@ -34,6 +34,18 @@ test "a peat bed's own acid is told apart from the soil's" {
   expect tab.is_visible("F3: a peat bed on loam. The soil alone reads −6.")
 }
 
+test "with peat on limy soil, the juice and the forecast count the peat, and the scale doesn't" {
+  tab = open_page()
+  juices = [("red", 0xd92f3f), ("green", 0x45a650), ("loam", 0x97764f)]
+  use_tool(tab, "Peat bed", "F7")
+  use_tool(tab, "Tester", "F7")
+  settle()
+  expect tab.is_visible("Acid −18, and the juice is red")
+  expect nearest_color(tab, "F7", [at(-33.0, 8.0)], juices) == "red"
+  expect tab.is_visible("In the next rain it will send −18 to the brook, then read −18.")
+  expect tab.texts(css(".tester [aria-current=true]")) == ["pink +6 or more"]
+}
+
 test "a right click leaves the jar on a tile, where it follows the seasons" {
   tab = open_page()
   juices = [("red", 0xd92f3f), ("purple", 0x6b3fa8), ("loam", 0x97764f)]

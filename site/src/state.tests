@@ -1,5 +1,5 @@
 import test_tabs { BrowserTab, css }
-import ./helpers { caption, open_garden, open_page, rain, turn_to, use_tool }
+import ./helpers { caption, open_garden, open_page, rain, use_tool }
 import ./rules/sketch { moves_from }
 
 with test_tabs

@@ -117,7 +117,7 @@ proof fn same_drops_arrive(one: Garden, other: Garden, tile: Tile, count: Int) {
 
   // The last sender either is higher, and so is the same in both gardens, or sends nothing here.
   one_more_sender(one, tile, last)
-  one_more_sender(other, tile, last)
+  one_more_sender(other, tile, last)  // That goes for each garden.
 }
 
 proof fn one_more_sender(garden: Garden, tile: Tile, sender: Tile) {
@@ -140,15 +140,5 @@ proof fn each_tile_sends_once(garden: Garden, tile: Tile, count: Int) {
   claim leaving(seepage_of_first(garden, count), tile)
     == if tile < count { leaving(sent, tile) } else { 0 }
 
-  if count > 0 {
-    each_tile_sends_once(garden, tile, count - 1)
-    only_the_sender_sends(garden, tile, count - 1)
-  }
-}
-
-proof fn only_the_sender_sends(garden: Garden, tile: Tile, sender: Tile) {
-  spec sent = shares_from(sender, garden.plots[sender])
-  claim leaving(seepage_of_first(garden, sender + 1), tile)
-    == leaving(seepage_of_first(garden, sender), tile) + leaving(sent, tile)
-  claim if sender != tile { leaving(sent, tile) == 0 }
+  if count > 0 { each_tile_sends_once(garden, tile, count - 1) }
 }

@@ -31,32 +31,56 @@ It's written in Stet, whose pages are experimental. It has only been tried in Ch
 ## What's proved
 
 These hold for every garden, short of numbers that overflow 64 bits. The claims are in
-site/src/rules.
+site/src/rules, but for the shower's, which are in site/src/art/motion.stet. Each proof stops at the
+values that the page is given. None covers the words or the pixels that it makes of them.
 
 - **Seepage never travels uphill.** Each share goes to a lower tile, a drain or the brook, and
   nothing beside or below a tile changes what a rain does to it.
 - **The whole-number shares add up to what left the tile,** and each tile gains exactly the shares
   that were sent to it. Over the whole hill, a rain adds only what the peat and chalk give, and
   loses only what reaches a drain or the brook. In these sums, acid and lime cancel.
-- **A bush takes its color from its own soil at budding time.** No other rain and no tool gives it
-  one. Acid soil never makes blush or pink, and limy soil never makes sky or blue.
+- **A bush takes its color from its own soil at budding time,** by the readings above, and keeps it
+  until it next buds or is dug up. No other rain and no tool gives it one, and neither a terrace nor
+  new soil wipes it.
 - **The forecast matches the coming season.** If the next move is a rain, it leaves exactly the
-  garden that was forecast. Both come from one function, and the claim keeps them from parting.
+  garden that was forecast. The forecast's shares are that rain's own. Those from a tile add up to
+  its reading, counting any that go down a drain or into the brook.
+- Open ground halves its seepage between the two tiles below, and an odd drop goes left. No tile
+  receives anything from a drain, or through a terrace's wall. Only the bottom row feeds the brook.
 - Through a rain, sand keeps nothing of what it held, and clay keeps at least seven eighths.
-- No tile receives anything from a drain, or through a terrace's wall.
-- When a rain brings a verdict, it's the day of the visit, and the visitor is pleased just if every
-  flower of that visit is as they asked.
+- Each visit is judged on its day, unless an earlier one disappointed, and is granted just if every
+  flower is as asked. A visitor is pleased just when all of their visits have been granted, and
+  disappointed by the first that isn't. No move is allowed after a verdict.
+- Until the last spring before a visit, a label is on course if its bush stands in the right soil.
+  From then on only its color counts, and the next rain doesn't change that. A visitor's list of
+  misses has just the flowers that aren't as asked, and is never empty if they're disappointed.
+- After any moves on a visitor's hill, the shed isn't overdrawn, its counts are right, and the
+  pieces, terraces and soil that were there still are. What the shed can spare goes on any tile with
+  room for it, and the trowel takes it back.
+- A tool changes at most one tile, and a move that's refused changes nothing.
+- A shower is given the shares that were forecast for its rain, and only starts if that rain leads
+  from the garden that was last shown to the new one.
+
+## What's checked as it runs
+
+A request has to begin in the first summer, with its visits after that and in order. That's checked
+whenever one is made, and the proofs about visits rely on it.
 
 ## What's only tested
 
-- Which two tiles are below each one, the even halving, the readings at which the shades change,
-  and the order of the seasons.
-- That every visitor can be pleased, that none is pleased by bushes and rain alone, and that a
-  verdict comes when it's due.
-- That the shed can't be overdrawn, and that what was on the hill can't be moved.
-- All of the page: its words, keys, touch, undo and saving, and that it shows the forecast and the
-  flowers that the rules gave it. Tests read colors back from the canvas. The forecast's numbers are
-  checked just before they're painted, and the scenery was checked by eye, in screenshots.
+- The strength of peat and chalk, how fast loam changes, clay's exact pace, and that autumn comes
+  before winter.
+- That every visitor can be pleased, and that none is pleased by bushes and rain alone.
+- That each of the twelve written answers, followed to the letter, pleases its visitor with no move
+  refused.
+- The order in which a terrace turns, that a second click takes a piece back, the ghost of what a
+  tool would place, the reason that's given for a refusal, and that your own hill allows anything.
+- That a saved diary replays to the same garden, and that going back in one garden leaves the others
+  and your rosettes alone.
+- All of the page: its words, keys, touch, undo and saving, and that it shows the forecast, flowers,
+  ticks, count and complaint that the rules gave it. Tests read colors back from the canvas, and
+  watch a shower's drops roll downhill frame by frame. The forecast's numbers are checked just
+  before they're painted, and the scenery was checked by eye, in screenshots.
 
 ## The code
 

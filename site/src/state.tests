@@ -52,6 +52,40 @@ test "undoing, going back and starting over cut just the open diary, each at its
   }
 }
 
+// A tab that's frozen, or in the back/forward cache, doesn't hear what other tabs save.
+fn save_unheard(tab: BrowserTab, saved: Notebook) {
+  tab.store(:local, "hydrangea-hillside", json.encode(saved), is_heard: false)
+}
+
+test "Undo in a tab that has fallen behind catches up, and costs no moves" {
+  tab = open_garden("own hill")
+  rain(tab, 1)
+  var newer = saved_notebook(tab)
+  newer.diaries[own_title] = moves_from("rain 1, clay B3 C3, rain 4")
+  save_unheard(tab, newer)
+  tab.click("Undo")
+  expect saved_notebook(tab) == newer
+  expect tab.is_visible("Autumn, year 2") and tab.has_text(css(".toast"), "another tab")
+  tab.click("Undo")
+  expect tab.is_visible("Summer, year 2")
+}
+
+test "a tab that has fallen behind wins a rosette just when it pleases the visitor" {
+  for (shown, missed, score) in [
+    ("peat D4", "peat D4, rain 3", "1/12"),
+    ("peat D4, rain 3", "peat C3, rain 3", "0/12"),
+  ] {
+    var saved = Notebook {}
+    saved.diaries["Something blue"] = moves_from(shown)
+    tab = open_saved(json.encode(saved))
+    saved.diaries["Something blue"] = moves_from(missed)
+    save_unheard(tab, saved)
+    while not tab.is_disabled("Let it rain") { rain(tab, 1) }
+    expect tab.texts(css(".score")) == [score]
+    tab.close()
+  }
+}
+
 test "the next visitor is the one after this, going round to any who were skipped" {
   for next in ["Two weddings", "Something blue"] {
     var nearly = Notebook { open: "The twins" }

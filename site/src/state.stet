@@ -1,11 +1,11 @@
 // What the page knows, and the ways that it changes.
-import json { Json }
 import storage
 import widgets/toasts
 import ./answer
 import ./rules/game { Move, replay }
 import ./rules/garden { Garden }
 import ./rules/hill { Tile }
+import ./rules/notebook { Notebook }
 import ./rules/plot { Plot }
 import ./rules/tool { Tool }
 import ./rules/visitors { Visitor, own_hill, visitors }
@@ -13,21 +13,12 @@ import ./words
 
 pub const own_title = "Your own hill"
 
-// A garden is known by its title, and has a diary of the moves that were made in it.
-data Notebook {
-  open: Text? = none,
-  diaries: Map<Text, List<Move>> = Map(),
-  pleased: List<Text> = [],
-}
-
-Notebook is Json
-
 live notebook = storage.slot("hydrangea-hillside", Notebook {})
 
 pub live title = @notebook.value.open else visitors[0].title
 pub live visitor = visitors.first_where(it => it.title == @title)
-pub live diary = @notebook.value.diaries.get(@title) else []
-pub live game = replay(@visitor?.request else own_hill, @diary)
+pub live diary = @notebook.value.diary(@title)
+pub live game = replay(@visitor?.request else own_hill, @diary.moves)
 pub live forecast = if @game.verdict is none { some(@game.forecast()) } else { none }
 pub live pleased = @notebook.value.pleased
 
@@ -81,11 +72,11 @@ pub fn work_on(tile: Tile) {
 }
 
 pub fn let_it_rain() { play(:rain) }
-pub fn undo() { keep_moves(max(@diary.size - 1, 0)) }
+pub fn undo() { keep_moves(max(@diary.moves.size - 1, 0)) }
 pub fn start_over() { keep_moves(0) }
 
 // Goes back to before the first rain, and keeps what had been placed by then.
-pub fn rewind() { keep_moves(@diary.find(:rain) else @diary.size) }
+pub fn rewind() { keep_moves(@diary.moves.find(:rain) else @diary.moves.size) }
 
 pub fn open(garden_title: Str) {
   page = Text(garden_title)
@@ -98,15 +89,12 @@ pub fn open(garden_title: Str) {
 fn play(move: Move) {
   var next = copy @game
   next.play(move) catch refusal { return toasts.show(words.refusal(refusal), duration: 3s) }
-  page = @title
+  seen = @diary
   has_pleased = next.verdict == :pleased
-  @notebook.change(it => {
-    it.diaries.get_or_insert(page, []).push(move)
-    if has_pleased and not it.pleased.has(page) { it.pleased.push(page) }
-  })
+  _ = @notebook.change(it => it.add_move(seen, move, has_pleased))
 }
 
-fn keep_moves(count: Int) {
-  page = @title
-  @notebook.change(it => it.diaries.get_or_insert(page, []).truncate(count))
+fn keep_moves(count: Size) {
+  seen = @diary
+  _ = @notebook.change(it => it.keep_moves(seen, count))
 }

@@ -1,3 +1,4 @@
+import json
 import test_tabs { BrowserTab, css }
 import ./helpers { caption, open_garden, open_page, rain, use_tool }
 import ./rules/sketch { moves_from }

@@ -91,10 +91,14 @@ fn play(move: Move) {
   next.play(move) catch refusal { return toasts.show(words.refusal(refusal), duration: 3s) }
   seen = @diary
   has_pleased = next.verdict == :pleased
-  _ = @notebook.change(it => it.add_move(seen, move, has_pleased))
+  if not @notebook.change(it => it.add_move(seen, move, has_pleased)) { tell_of_other_tab() }
 }
 
 fn keep_moves(count: Size) {
   seen = @diary
-  _ = @notebook.change(it => it.keep_moves(seen, count))
+  if not @notebook.change(it => it.keep_moves(seen, count)) { tell_of_other_tab() }
+}
+
+fn tell_of_other_tab() {
+  toasts.show("That garden has changed in another tab. Have another look, and try again.")
 }

@@ -31,6 +31,7 @@ pub fn Notebook.add_move(edit self, seen: Diary, move: Move, has_pleased: Bool) 
   claim every title in @pleased { title == seen.title or (old @pleased).has(title) }
   claim are_others_kept(old self, self, seen.title)
 
+  if @diary(seen.title) != seen { return false }
   @diaries.get_or_insert(seen.title, []).push(move)
   if has_pleased and not @pleased.has(seen.title) { @pleased.push(seen.title) }
   true
@@ -46,6 +47,7 @@ pub fn Notebook.keep_moves(edit self, seen: Diary, count: Size) -> Bool {
 
   claim @pleased == old @pleased and are_others_kept(old self, self, seen.title)
 
+  if @diary(seen.title) != seen { return false }
   @diaries.get_or_insert(seen.title, []).truncate(count)
   true
 }

@@ -2,7 +2,7 @@ import test_tabs { css, wait }
 import ./art/layout { at }
 import ./helpers {
   caption, hillside, hover_tile, nearest_color, open_garden, open_page, painted_shades,
-  painted_soils, rain, settle, spot, use_tool,
+  painted_soils, rain, settle, spot, turn_to, use_tool,
 }
 
 with test_tabs
@@ -66,6 +66,18 @@ test "starting over asks first" {
   tab.click("Start over")
   tab.click("Clear it")
   expect tab.is_visible("Summer, year 1")
+}
+
+test "starting over spares a garden that another tab opens while the question is up" {
+  set_time_limit(2m)
+  first = open_garden("own hill")
+  rain(first, 2)
+  turn_to(first, "The twins")
+  rain(first, 1)
+  first.click("Start over")
+  _ = open_garden("own hill")
+  first.click("Clear it")
+  expect first.is_visible("Your own hill") and first.is_visible("Winter, year 1")
 }
 
 test "two tabs tend the same garden" {

@@ -3,7 +3,7 @@ import widgets/toasts
 import widgets/tooltips
 import ./keys
 import ./state
-import ./views/almanac { Calendar, Weather }
+import ./views/almanac { Calendar, Weather, agrees_to_clear }
 import ./views/guest_book { GuestBook }
 import ./views/help { Help }
 import ./views/hillside { Hillside }
@@ -11,6 +11,9 @@ import ./views/postcard { Postcard }
 import ./views/shed { Shed }
 import ./views/tester_card { TesterCard }
 import ./views/visitor_card { OwnHillCard, VisitorCard }
+
+// A garden is only cleared if it's the very one that the gardener agreed to clear.
+claim before state.start_over(cleared) { agrees_to_clear(cleared) returned true }
 
 view Page() {
   <div class="page" on.keydown={keys.press_on_page(event)}>

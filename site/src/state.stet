@@ -5,7 +5,7 @@ import ./answer
 import ./rules/game { Move, replay }
 import ./rules/garden { Garden }
 import ./rules/hill { Tile }
-import ./rules/notebook { Notebook }
+import ./rules/notebook { Diary, Notebook }
 import ./rules/plot { Plot }
 import ./rules/tool { Tool }
 import ./rules/visitors { Visitor, own_hill, visitors }
@@ -72,11 +72,13 @@ pub fn work_on(tile: Tile) {
 }
 
 pub fn let_it_rain() { play(:rain) }
-pub fn undo() { keep_moves(max(@diary.moves.size - 1, 0)) }
-pub fn start_over() { keep_moves(0) }
+pub fn undo() { keep_moves(@diary, max(@diary.moves.size - 1, 0)) }
+pub fn start_over(seen: Diary) { keep_moves(seen, 0) }
 
 // Goes back to before the first rain, and keeps what had been placed by then.
-pub fn rewind() { keep_moves(@diary.moves.find(:rain) else @diary.moves.size) }
+pub fn rewind() {
+  keep_moves(@diary, @diary.moves.find(:rain) else @diary.moves.size)
+}
 
 pub fn open(garden_title: Str) {
   page = Text(garden_title)
@@ -94,8 +96,7 @@ fn play(move: Move) {
   if not @notebook.change(it => it.add_move(seen, move, has_pleased)) { tell_of_other_tab() }
 }
 
-fn keep_moves(count: Size) {
-  seen = @diary
+fn keep_moves(seen: Diary, count: Size) {
   if not @notebook.change(it => it.keep_moves(seen, count)) { tell_of_other_tab() }
 }
 

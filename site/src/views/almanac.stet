@@ -2,6 +2,7 @@
 import icons { Icon }
 import widgets/dialog
 import ../rules/calendar { season_after }
+import ../rules/notebook { Diary }
 import ../state
 import ../words
 
@@ -78,13 +79,14 @@ pub view Weather() {
 }
 
 fn offer_to_start_over() {
-  detail = "It goes back to how you found it, and that can't be undone."
-  if await dialog.confirm(
-    "Start this garden over?",
-    detail: detail,
+  if await agrees_to_clear(state.diary) { state.start_over(state.diary) }
+}
+
+pub fn agrees_to_clear(diary: Diary) -> Bool {
+  await dialog.confirm(
+    "Start “{diary.title}” over?",
+    detail: "It goes back to how you found it, and that can't be undone.",
     accept: "Clear it",
     is_destructive: true,
-  ) {
-    state.start_over()
-  }
+  )
 }

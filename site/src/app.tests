@@ -76,8 +76,21 @@ test "starting over spares a garden that another tab opens while the question is
   rain(first, 1)
   first.click("Start over")
   _ = open_garden("own hill")
+  expect first.is_visible("Start “The twins” over?")
   first.click("Clear it")
   expect first.is_visible("Your own hill") and first.is_visible("Winter, year 1")
+  turn_to(first, "The twins")
+  expect first.is_visible("Summer, year 1")
+}
+
+test "starting over spares moves that another tab makes while the question is up" {
+  set_time_limit(2m)
+  first = open_garden("own hill")
+  rain(first, 1)
+  first.click("Start over")
+  rain(open_page(), 1)
+  first.click("Clear it")
+  expect first.is_visible("Winter, year 1") and first.has_text(css(".toast"), "another tab")
 }
 
 test "two tabs tend the same garden" {

@@ -79,7 +79,9 @@ pub view Weather() {
 }
 
 fn offer_to_start_over() {
-  if await agrees_to_clear(state.diary) { state.start_over(state.diary) }
+  // Another tab can open a different garden while the question is up.
+  diary = state.diary
+  if await agrees_to_clear(diary) { state.start_over(diary) }
 }
 
 pub fn agrees_to_clear(diary: Diary) -> Bool {

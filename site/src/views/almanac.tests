@@ -29,6 +29,20 @@ test "the forecast on the hill follows each move, and the bushes bud as it said"
   expect painted_shades(tab, "F3 F4 F5 F6 F7") == "blue sky lilac blush pink"
 }
 
+test "on a phone, the labels leave the forecast's shares showing" {
+  set_time_limit(2m)
+  tab = open_garden("A sailor's jersey")
+  use_tool(tab, "Peat bed", "A2")
+  rain(tab, 1)
+  tab.click("Forecast")
+  tab.resize(360, 740, pixel_ratio: 3.0)
+  settle()
+
+  // This is the paper just beside the top of the 6 that B2 sends to C3.
+  papers = [("share", 0x241f38), ("label", 0xe81779), ("rim", 0xffffff)]
+  expect nearest_color(tab, "B2", [at(18.0, 37.0)], papers) == "share"
+}
+
 test "the forecast for a tested tile comes true" {
   tab = open_garden("Clay remembers")
   use_tool(tab, "Peat bed", "B3")

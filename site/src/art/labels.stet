@@ -5,17 +5,18 @@ import ../rules/hill { place_of, tile_count, tile_name }
 import ../rules/shade { Shade }
 import ./bush { petal_color }
 import ./layout { Point, at, center_of }
+import ./lettering { Setting, tag_height }
 import ./pen { Pen, block, dot, line, placed }
 
 pub const ink = "#241f38"
 
 // Each tile that the visitor cares about has a plant label, which is ticked while it's on course.
 // The labels come off a finished picture.
-pub fn paint_wishes(pen: Pen, game: Game, lettering: F64) {
+pub fn paint_wishes(pen: Pen, game: Game, label: Setting) {
   if game.verdict == :pleased { return }
   visit = game.visit() else return
   for wish in visit.wishes {
-    placed(pen, center_of(wish.tile) + at(0.0, 23.0), size: lettering, () => {
+    placed(pen, center_of(wish.tile) + at(0.0, label.drop), size: label.size, () => {
       paint_shade_tag(pen, wish.shade.name, wish.shade)
       if game.is_on_course(wish) { paint_tick(pen, at(26.0, -6.0)) }
     })
@@ -44,8 +45,11 @@ pub fn paint_shade_tag(pen: Pen, text: Str, shade: Shade) {
 pub fn paint_tag(pen: Pen, text: Str, paper: Str, text_color: Str, rim: Str = "#ffffff") {
   pen.font = "bold 13px system-ui, sans-serif"
   width = max(pen.measure_text(text).width + 12.0, 20.0)
-  block(pen, at(-width / 2.0 - 1.5, -11.0), width + 3.0, 22.0, rim, rounding: 11.0)
-  block(pen, at(-width / 2.0, -9.5), width, 19.0, paper, rounding: 9.5)
+  for (inset, color) in [(0.0, rim), (1.5, paper)] {
+    half = at(width / 2.0 + 1.5 - inset, tag_height / 2.0 - inset)
+    block(pen, half * -1.0, 2.0 * half.x, 2.0 * half.y, color, rounding: half.y)
+  }
+
   pen.fill_style = text_color
   pen.text_align = :center
   pen.fill_text(text, 0, 4.5)

@@ -7,6 +7,7 @@ import ./air { paint_breeze, paint_clouds_and_ripples, paint_rain }
 import ./jar { juice_for, paint_jar }
 import ./labels { paint_wishes }
 import ./layout { at, center_of, outline }
+import ./lettering { lettering_for }
 import ./motion { Motion, Shower }
 import ./pen { Pen, faded, line, placed }
 import ./people { Look, paint_boat, paint_confetti }
@@ -83,13 +84,10 @@ fn paint_notes(pen: Pen, edit stamps: Stamps, scene: Scene) {
     placed(pen, center_of(tile) + at(-32.0, 2.0), size: 0.52, () => paint_jar(pen, juice))
   }
 
-  // Writing is enlarged on a small screen, so that it can still be read.
-  lettering = if pen.canvas.client_width < 600 { 1.6 } else { 1.05 }
-  if scene.shows_forecast and scene.forecast is some(forecast) {
-    paint_forecast(pen, forecast, lettering)
-  }
-
-  paint_wishes(pen, scene.game, lettering)
+  shown = if scene.shows_forecast { scene.forecast } else { none }
+  lettering = lettering_for(pen.canvas.client_width, shown is not none)
+  if shown is some(forecast) { paint_forecast(pen, forecast, lettering) }
+  paint_wishes(pen, scene.game, lettering.label)
 }
 
 // The boat glides in while the last shower passes.

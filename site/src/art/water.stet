@@ -7,6 +7,7 @@ import ../rules/shade { shade_for }
 import ../words
 import ./labels { ink, paint_shade_tag, paint_tag }
 import ./layout { Point, at, center_of }
+import ./lettering { Lettering }
 import ./pen { Pen, dot, line, placed }
 
 // The point that's some of the way along a share's course, from 0 to 1.
@@ -65,20 +66,22 @@ fn reading_figures(forecast: Forecast) -> List<Figure> {
   for tile, plot in forecast.garden.plots {
     drops = plot.reading()
     if drops == 0 and plot.piece != :bush { continue }
-    figures.push(Figure { spot: center_of(tile) - at(0.0, 9.0), text: words.signed(drops), drops })
+    figures.push(Figure { spot: center_of(tile), text: words.signed(drops), drops })
   }
 
   figures
 }
 
-pub fn paint_forecast(pen: Pen, forecast: Forecast, lettering: F64) {
+pub fn paint_forecast(pen: Pen, forecast: Forecast, lettering: Lettering) {
   for Figure { spot, text, drops } in share_figures(forecast) {
-    placed(pen, spot, size: 0.9 * lettering.sqrt(), () => {
+    placed(pen, spot, size: lettering.share_size, () => {
       paint_tag(pen, text, ink, "#ffffff", rim: color_of(drops))
     })
   }
 
   for Figure { spot, text, drops } in reading_figures(forecast) {
-    placed(pen, spot, size: 1.25 * lettering, () => paint_shade_tag(pen, text, shade_for(drops)))
+    placed(pen, spot + at(0.0, lettering.reading.drop), size: lettering.reading.size, () => {
+      paint_shade_tag(pen, text, shade_for(drops))
+    })
   }
 }

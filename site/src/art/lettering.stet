@@ -9,12 +9,22 @@ pub data Setting { drop: F64, size: F64 }
 // A share's tag is always halfway along its course.
 pub data Lettering { reading: Setting, label: Setting, share_size: F64 }
 
-// Writing is enlarged on a small screen, so that it can still be read.
+const plain = Lettering {
+  reading: Setting { drop: -9.0, size: 1.3 },
+  label: Setting { drop: 23.0, size: 1.05 },
+  share_size: 0.92,
+}
+
+const enlarged = Lettering {
+  reading: Setting { drop: -13.5, size: 1.8 },
+  label: Setting { drop: 16.5, size: 1.6 },
+  share_size: 1.14,
+}
+
+// Writing is enlarged on a small screen, so that it can still be read. A label then steps up to
+// make room for the forecast's shares, and otherwise stays clear of the flowers.
 pub fn lettering_for(canvas_width: Int, shows_forecast: Bool) -> Lettering {
-  size = if canvas_width < 600 { 1.6 } else { 1.05 }
-  Lettering {
-    reading: Setting { drop: -9.0, size: 1.25 * size },
-    label: Setting { drop: 23.0, size },
-    share_size: 0.9 * size.sqrt(),
-  }
+  if canvas_width >= 600 { return plain }
+  if shows_forecast { return enlarged }
+  Lettering { ..enlarged, label: Setting { ..enlarged.label, drop: plain.label.drop } }
 }

@@ -58,3 +58,12 @@ test "the ghosts are those of the present season" {
     rain(tab, 3)
   }
 }
+
+test "another tab's choice of visitor doesn't give their answer away" {
+  set_time_limit(2m)
+  first = open_page()
+  first.click("Stuck? Show an answer")
+  expect first.count(css(".plan")) == 1
+  _ = open_garden("One blue note")
+  expect first.is_visible("One blue note") and first.count(css(".plan")) == 0
+}

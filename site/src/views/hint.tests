@@ -1,7 +1,9 @@
+import json
 import test_tabs { css }
 import ../answer
 import ../art/layout { at }
 import ../helpers { nearest_color, open_garden, open_page, rain, settle, turn_to, use_tool }
+import ../rules/notebook { Notebook }
 import ../rules/visitors { visitors }
 
 with test_tabs
@@ -66,4 +68,30 @@ test "another tab's choice of visitor doesn't give their answer away" {
   expect first.count(css(".plan")) == 1
   _ = open_garden("One blue note")
   expect first.is_visible("One blue note") and first.count(css(".plan")) == 0
+}
+
+type Arrival = guest_book | heard_from_another_tab | found_on_saving
+
+test "however a garden comes to be open, its answer waits to be asked for" {
+  set_time_limit(2m)
+  tab = open_page()
+  colors = [("ghost", 0x636479), ("bare", 0x97764f)]
+  tab.click("Stuck? Show an answer")
+  elsewhere = json.encode(Notebook { open: "Clay remembers" })
+  match each(Arrival.all) {
+    :guest_book => turn_to(tab, "Clay remembers")
+    :heard_from_another_tab => tab.store(:local, "hydrangea-hillside", elsewhere)
+    :found_on_saving => {
+      tab.store(:local, "hydrangea-hillside", elsewhere, is_heard: false)
+      rain(tab, 1)
+    }
+  }
+
+  tab.hover("Let it rain")
+  for (plans, expected) in [(0, "bare"), (1, "ghost")] {
+    settle()
+    expect tab.is_visible("Clay remembers") and tab.count(css(".plan")) == plans
+    expect nearest_color(tab, "B3", [at(0.0, 9.0)], colors) == expected
+    tab.click(css(".visitor [aria-expanded]"))
+  }
 }

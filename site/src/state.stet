@@ -41,7 +41,10 @@ pub var cursor: Tile? = none
 pub var tested: Tile? = none
 
 pub var shows_forecast = false
-pub var shows_plan = false
+
+// The garden whose answer was asked for. Another tab can open one whose answer wasn't.
+var plan_asked_for: Text? = none
+pub live shows_plan = @plan_asked_for == @title
 
 // The head gardener's garden in each season.
 pub live planned: List<Garden> = if @visitor is some(guest) {
@@ -61,7 +64,7 @@ pub live ghosts = {
   found
 }
 
-pub fn toggle_plan() { @shows_plan = not @shows_plan }
+pub fn toggle_plan() { @plan_asked_for = if @shows_plan { none } else { some(@title) } }
 pub fn toggle_forecast() { @shows_forecast = not @shows_forecast }
 pub fn pick_up(choice: Hand) { @picked = choice }
 pub fn point_at(tile: Tile?) { @cursor = tile }
@@ -85,7 +88,7 @@ pub fn open(garden_title: Str) {
   @notebook.change(it => it.open = copy page)
   @picked = none
   @tested = none
-  @shows_plan = false
+  @plan_asked_for = none
 }
 
 fn play(move: Move) {

@@ -1,7 +1,9 @@
-import test_tabs { becomes_true }
+import test_tabs { BrowserTab, becomes_true, css }
 import ../helpers { open_page, settle }
 
-test "a postcard is a PNG that's named for its garden" with test_tabs {
+with test_tabs
+
+test "a postcard is a PNG that's named for its garden" {
   tab = open_page()
   settle()
   tab.click("Save a postcard")
@@ -9,4 +11,25 @@ test "a postcard is a PNG that's named for its garden" with test_tabs {
   card = tab.downloads()[0]
   expect card.name == "Something blue.png"
   expect card.body.be32(16) == 1500 and card.body.be32(20) == 1250
+}
+
+// Takes some steps, and returns the picture that they download.
+fn postcard_from(tab: BrowserTab, steps: fn()) -> List<u8> {
+  earlier = tab.downloads().size
+  steps()
+  expect becomes_true(10s, () => tab.downloads().size > earlier)
+  tab.downloads()[earlier].body
+}
+
+test "a postcard that's saved by keyboard has no cursor or ghost on it" {
+  set_time_limit(2m)
+  tab = open_page()
+  settle()
+  clean = postcard_from(tab, () => tab.click("Save a postcard"))
+  tab.press_in(css("[role=application]"), "up")
+  settle()
+  tab.press("shift+tab")
+  settle()
+  is_clean = postcard_from(tab, () => tab.press("enter")) == clean
+  expect is_clean
 }

@@ -1,5 +1,5 @@
 import test_tabs { BrowserTab, becomes_true, css }
-import ../helpers { open_page, settle }
+import ../helpers { hillside, hover_tile, open_page, settle, spot }
 
 with test_tabs
 
@@ -32,4 +32,43 @@ test "a postcard that's saved by keyboard has no cursor or ghost on it" {
   settle()
   is_clean = postcard_from(tab, () => tab.press("enter")) == clean
   expect is_clean
+}
+
+type Device = mouse | finger | keyboard
+
+test "whatever pointed at the hill, and whatever saves it, the postcard is the same" {
+  set_time_limit(2m)
+  tab = open_page()
+  settle()
+  clean = postcard_from(tab, () => tab.click("Save a postcard"))
+  point = spot(tab, "C3")
+  var spoiled = List<(Device, Device)>()
+  for pointer in Device.all {
+    for saver in Device.all {
+      match pointer {
+        :mouse => {
+          hover_tile(tab, "C3")
+          settle()
+          tab.hover(css("h1"))
+        }
+        :finger => {
+          tab.finger_down(hillside(), point.x, point.y)
+          settle()
+          tab.cancel_touch()
+        }
+        :keyboard => tab.press_in(css("[role=application]"), "up")
+      }
+
+      settle()
+      card = postcard_from(tab, () => match saver {
+        :mouse => tab.click("Save a postcard")
+        :finger => tab.tap("Save a postcard")
+        :keyboard => tab.press_in("Save a postcard", "enter")
+      })
+
+      if card != clean { spoiled.push((pointer, saver)) }
+    }
+  }
+
+  expect spoiled == []
 }

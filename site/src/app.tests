@@ -136,6 +136,18 @@ test "a visitor can be pleased with the keyboard alone" {
   expect tab.is_visible("Acid −12, and the juice is red")
 }
 
+test "the keyboard's cursor goes when it leaves the hill, and comes back where it was" {
+  tab = open_page()
+  tab.focus(css("[role=application]"))
+  for (keys, expected) in [
+    ("up left", "D3: bare loam"), ("tab", ""), ("shift+tab up", "D3: bare loam"),
+    ("left", "D2: bare loam"),
+  ] {
+    for key in keys.words() { tab.press(key) }
+    expect tab.texts(css("figcaption")).join("") == expected
+  }
+}
+
 test "a held key brings one rain, and none falls behind a dialog" {
   tab = open_page()
   tab.key_down("r")

@@ -33,14 +33,16 @@ pub fn press_on_page(event: KeyEvent) {
   }
 }
 
+// The cursor is put away when the hill loses the focus, and an arrow key brings it back here.
+var last_reached = tile_named("D4")
+
 pub fn press_on_hill(event: KeyEvent) {
   if event.alt or event.ctrl or event.meta { return }
   if event.key is "Enter" | " " {
     if not event.repeat and state.cursor is some(tile) { state.work_on(tile) }
   } else if event.key.starts_with("Arrow") {
-    state.point_at(
-      state.cursor.map(tile => stepped(tile, event.key) else tile) else tile_named("D4")
-    )
+    if state.cursor is some(tile) { @last_reached = stepped(tile, event.key) else tile }
+    state.point_at(@last_reached)
   } else {
     return
   }

@@ -29,6 +29,7 @@ pub view Hillside() {
       aria-label="The hillside. The arrow keys choose a tile, and Enter uses your tool."
       tabindex="0"
       on.keydown={keys.press_on_hill(event)}
+      on.blur={state.point_at(none)}
     >
       <Picture/>
     </div>

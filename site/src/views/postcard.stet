@@ -21,6 +21,9 @@ pub view Postcard() {
 }
 
 fn save() {
+  // The hill may have lost its cursor to this very press, and not been painted since.
+  _ = await Window.next_frame()
+
   hillside = document.element("canvas#hillside")
   card = document.create_element("canvas")
   card.width = picture_width + 2 * border

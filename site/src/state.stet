@@ -64,7 +64,10 @@ pub live ghosts = {
   found
 }
 
-pub fn toggle_plan() { @plan_asked_for = if @shows_plan { none } else { some(@title) } }
+pub fn toggle_plan() {
+  @plan_asked_for = if @shows_plan { none } else { some(@title) }
+}
+
 pub fn toggle_forecast() { @shows_forecast = not @shows_forecast }
 pub fn pick_up(choice: Hand) { @picked = choice }
 pub fn point_at(tile: Tile?) { @cursor = tile }

@@ -36,8 +36,12 @@ pub fn Motion.notice(edit self, before: Game, after: Game) {
       and shower.shares == before.forecast().shares
   }
 
-  // No shower shows a rain that didn't fall.
-  claim if @shower is some(shower) { shower.before.after_rain() == after.garden }
+  // No shower shows a rain that didn't fall, or starts from a garden that wasn't shown.
+  claim if @shower is some(shower) {
+    shower.before == before.garden
+      and shower.before.after_rain() == after.garden
+      and shower.shares == before.forecast().shares
+  }
 
   @shower = none
   if before.request != after.request { return }

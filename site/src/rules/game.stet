@@ -269,6 +269,11 @@ pub fn Game.misses(self) -> List<Wish> {
     result == judged.wishes.filter(wish => @garden.plots[wish.tile].flower != wish.shade)
   }
 
+  // Until then, the count agrees with the ticks.
+  claim if @visit() is some(awaited) {
+    result == awaited.wishes.filter(wish => not @is_on_course(wish))
+  }
+
   // Nobody is disappointed without a reason to give.
   claim if @verdict is some(verdict) { result.is_empty() == (verdict == :pleased) }
 

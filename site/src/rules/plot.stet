@@ -35,6 +35,9 @@ pub fn Plot.is_bare(self) -> Bool { @piece is none and @terrace is none }
 pub fn Plot.soil_reading(self) -> Int { @held / @soil.buffer }
 
 pub fn Plot.piece_strength(self) -> Int {
+  // Only peat gives acid, and only chalk gives lime. The laws of the hill count by this.
+  claim (result < 0) == (@piece == :peat) and (result > 0) == (@piece == :chalk)
+
   if @piece is some(piece) { piece.strength } else { 0 }
 }
 

@@ -13,7 +13,9 @@ import ./views/tester_card { TesterCard }
 import ./views/visitor_card { OwnHillCard, VisitorCard }
 
 // A garden is only cleared if it's the very one that the gardener agreed to clear.
-claim before state.start_over(cleared) { agrees_to_clear(cleared) returned true }
+claim before state.start_over(cleared) {
+  agrees_to_clear(cleared) returned true and dialog.confirm returned true
+}
 
 view Page() {
   <div class="page" on.keydown={keys.press_on_page(event)}>

@@ -17,6 +17,20 @@ It's written in Stet, whose pages are experimental. It has only been tried in Ch
     stet test --thorough --scripts    # needs Node 22.15 or later, and Chromium
     stet release                      # writes the site to site/dist
 
+## Open questions for the owner
+
+The spec doesn't settle these.
+
+1. **Should "Back to the first summer" ask first, as "Start over" does?** It erases every move from
+   the first rain on, even a visit that was granted, and Undo can't bring them back. There's no Redo.
+2. **Should the player be told when their saved gardens can't be read?** One damaged move starts a
+   new game with no gardens, no rosettes and no message. The old text is kept in the browser, under
+   "hydrangea-hillside.unread". Only an edit by hand, or another version of the page, could cause it.
+3. **Should the last winter's ticks go by the forecast?** They go by the soil as it is, and the buds
+   set after one more rain. So "8 of 8 planted in the right soil" can become "6 of 8 budded as
+   asked" with nothing placed, and the right answer to *A sailor's jersey* shows 3 of 10.
+4. **Should each tab have its own garden open?** Opening a garden in one tab opens it in all of them.
+
 ## How the garden works
 
 - Soil holds whole drops, of acid (below zero) or lime (above). A tile's reading is what it holds,
@@ -27,12 +41,15 @@ It's written in Stet, whose pages are experimental. It has only been tried in Ch
 - As spring arrives, a bush buds blue (−6 or less), sky, lilac (−1 to +1), blush or pink (+6 or
   more). One that's planted later has no flowers until the next year.
 - A visitor comes in a set summer, and every label has to match. What was on their hill stays there.
+- A tab that has missed another tab's moves in a garden refuses the next change to it, catches up,
+  and says so.
 
 ## What's proved
 
 These hold for every garden, short of numbers that overflow 64 bits. The claims are in
-site/src/rules, but for the shower's, which are in site/src/art/motion.stet. Each proof stops at the
-values that the page is given. None covers the words or the pixels that it makes of them.
+site/src/rules, but for the shower's, in site/src/art/motion.stet, and the one about starting over,
+in site/src/app.stet. Each proof stops at the values that the page is given. None covers the words
+or the pixels that it makes of them.
 
 - **Seepage never travels uphill.** Each share goes to a lower tile, a drain or the brook, and
   nothing beside or below a tile changes what a rain does to it.
@@ -52,14 +69,19 @@ values that the page is given. None covers the words or the pixels that it makes
   flower is as asked. A visitor is pleased just when all of their visits have been granted, and
   disappointed by the first that isn't. No move is allowed after a verdict.
 - Until the last spring before a visit, a label is on course if its bush stands in the right soil.
-  From then on only its color counts, and the next rain doesn't change that. A visitor's list of
-  misses has just the flowers that aren't as asked, and is never empty if they're disappointed.
+  From then on only its color counts, and the next rain doesn't change that. The misses that are
+  counted are just the labels that aren't on course, and a disappointed visitor always has one.
 - After any moves on a visitor's hill, the shed isn't overdrawn, its counts are right, and the
   pieces, terraces and soil that were there still are. What the shed can spare goes on any tile with
   room for it, and the trowel takes it back.
 - A tool changes at most one tile, and a move that's refused changes nothing.
 - A shower is given the shares that were forecast for its rain, and only starts if that rain leads
   from the garden that was last shown to the new one.
+- Saving a move, or going back, changes a garden's diary only if it's still as the player saw it.
+  Neither touches another garden's diary, or takes a rosette away. That the page passes on the diary
+  that it showed, and the right rosette, is only tested.
+- "Start over" clears only the garden that was asked about, and only after a yes. This one relies on
+  Stet's experimental model of a page.
 
 ## What's checked as it runs
 
@@ -75,8 +97,11 @@ whenever one is made, and the proofs about visits rely on it.
   refused.
 - The order in which a terrace turns, that a second click takes a piece back, the ghost of what a
   tool would place, the reason that's given for a refusal, and that your own hill allows anything.
-- That a saved diary replays to the same garden, and that going back in one garden leaves the others
-  and your rosettes alone.
+- That a saved diary replays to the same garden, and how far Undo and "Back to the first summer" go.
+  Two tabs that save within a few milliseconds of each other can still lose a move, since a browser
+  has no lock on its storage. No test covers that.
+- That an answer only shows once it's asked for, that a postcard has no cursor on it once you've left
+  the hill, and that labels don't cover the forecast's numbers, even on a phone.
 - All of the page: its words, keys, touch, undo and saving, and that it shows the forecast, flowers,
   ticks, count and complaint that the rules gave it. Tests read colors back from the canvas, and
   watch a shower's drops roll downhill frame by frame. The forecast's numbers are checked just
@@ -84,8 +109,9 @@ whenever one is made, and the proofs about visits rely on it.
 
 ## The code
 
-In site/src, rules/ has the garden and the game, with no vars or views. state.stet keeps a diary of
-moves for each garden, and replays it. art/ paints the canvas, and views/ has the markup around it.
+In site/src, rules/ has the garden, the game and the notebook, with no vars or views. The notebook
+has a diary of moves for each garden, which state.stet saves and replays. art/ paints the canvas,
+and views/ has the markup around it.
 
 The page uses Stet's look, icons, dialogs, toasts, tooltips and shortcuts. It leaves out three parts
 that might have fitted:

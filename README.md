@@ -29,7 +29,6 @@ The spec doesn't settle these.
 3. **Should the last winter's ticks go by the forecast?** They go by the soil as it is, and the buds
    set after one more rain. So "8 of 8 planted in the right soil" can become "6 of 8 budded as
    asked" with nothing placed, and the right answer to *A sailor's jersey* shows 3 of 10.
-4. **Should each tab have its own garden open?** Opening a garden in one tab opens it in all of them.
 
 ## How the garden works
 
@@ -41,8 +40,16 @@ The spec doesn't settle these.
 - As spring arrives, a bush buds blue (−6 or less), sky, lilac (−1 to +1), blush or pink (+6 or
   more). One that's planted later has no flowers until the next year.
 - A visitor comes in a set summer, and every label has to match. What was on their hill stays there.
-- A tab that has missed another tab's moves in a garden refuses the next change to it, catches up,
-  and says so.
+- The forecast has a figure for every share, even one that goes down a drain.
+- While an answer or a complaint is showing, the tiles that it names have their names on the hill.
+  A postcard leaves them off.
+- All tabs keep the same garden open. One that has missed another's moves in a garden refuses the
+  next change to it, catches up, and says so.
+
+## Titles are permanent
+
+Players' gardens and rosettes are saved by title, and have to open in every later version. So never
+change a visitor's title, or "Your own hill", even to mend a spelling.
 
 ## What's proved
 

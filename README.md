@@ -49,7 +49,9 @@ The spec doesn't settle these.
 ## Titles are permanent
 
 Players' gardens and rosettes are saved by title, and have to open in every later version. So never
-change a visitor's title, or "Your own hill", even to mend a spelling.
+change a visitor's title, or "Your own hill", even to mend a spelling. site/src/saves.tests opens a
+real save with all thirteen gardens in it, and fails if a title has changed. When you add a garden,
+add a new save beside that one.
 
 ## What's proved
 

@@ -25,6 +25,13 @@ pub fn open_garden(title: Str) -> BrowserTab {
   tab
 }
 
+pub fn open_saved(text: Str) -> BrowserTab {
+  tab = open_page()
+  tab.store(:local, "hydrangea-hillside", text)
+  tab.reload()
+  tab
+}
+
 pub fn turn_to(tab: BrowserTab, title: Str) {
   tab.click("Visitors")
   tab.click(css("dialog button", showing: title))

@@ -1,16 +1,9 @@
 import json
 import test_tabs { BrowserTab, css }
-import ./helpers { caption, open_garden, open_page, rain, use_tool }
+import ./helpers { caption, open_garden, open_page, open_saved, rain, use_tool }
 import ./rules/sketch { moves_from }
 
 with test_tabs
-
-fn open_saved(text: Str) -> BrowserTab {
-  tab = open_page()
-  tab.store(:local, "hydrangea-hillside", text)
-  tab.reload()
-  tab
-}
 
 test "a damaged notebook starts a new game" {
   tab = open_saved(`{"diaries":{"Something blue":[{"use":["peat",39]}]}}`)

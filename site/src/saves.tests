@@ -1,0 +1,51 @@
+// Players have saves like this one in their browsers. If a test here fails, the change would lose
+// their gardens or rosettes, so take it back, and leave the save and these tests as they are.
+import codec
+import json
+import sha256 { sha256 }
+import test_tabs { css }
+import ./helpers { caption, open_saved }
+import ./rules/game { Game }
+import ./rules/notebook { Notebook }
+import ./rules/visitors { own_hill, visitors }
+import ./state { own_title }
+
+// The page wrote this in January 2027, when every visitor had been pleased and then the player's
+// own hill had had a turn of each tool.
+const old_save: [u8] = embed "saves/2027-01.json"
+
+// Otherwise, replacing a title in every file would pass.
+test "players' saves are at stake: the old save is still just as the page wrote it" {
+  expect codec.hex(sha256(old_save))
+    == "78ef096cd5a78266f744906a3d8828256c98e391f78c330c8b767c9b2b52d166"
+}
+
+test "players' saves are at stake: titles are permanent, and each still takes its own moves" {
+  for title, moves in json.decode<Notebook>(old_save.utf8_lossy()).diaries {
+    visitor = visitors.first_where(it => it.title == title)
+    expect (visitor?.title else own_title) == title
+
+    var game = Game(visitor?.request else own_hill)
+    for move in moves { game.play(move) }
+    expect visitor is none or game.verdict == :pleased
+  }
+}
+
+test "players' saves are at stake: an old one opens with every move and rosette" with test_tabs {
+  set_time_limit(2m)
+  tab = open_saved(old_save.utf8_lossy())
+  expect tab.texts(css(".score")) == ["12/12"]
+  for index, year in [2, 2, 2, 2, 2, 2, 2, 3, 3, 3, 3, 3] {
+    tab.click("Visitors")
+    tab.click(css(".guest:nth-child({index + 1})"))
+    expect tab.is_visible("Summer, year {year}") and tab.is_visible("A rosette for you")
+  }
+
+  tab.click("Go to your own hill")
+  expect tab.is_visible("Autumn, year 2")
+  expect ["A2", "A3", "B3", "C3", "C4", "D3", "F1", "F9"].map(tile => caption(tab, tile)) == [
+    "A2: a peat bed on sand", "A3: a chalk wall on sand", "B3: a lilac bush on clay",
+    "C3: a drain on sand", "C4: bare sand, terraced to the right", "D3: bare loam",
+    "F1: a lilac bush on sand", "F9: a lilac bush on loam",
+  ]
+}

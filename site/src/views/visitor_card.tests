@@ -1,4 +1,4 @@
-import test_tabs { css, role }
+import test_tabs { BrowserTab, css, role }
 import ../helpers {
   caption, nearest_color, open_garden, open_page, painted_shades, rain, settle, use_tool,
 }
@@ -125,4 +125,73 @@ test "on the day, the ticks, the count and the complaint follow the flowers and 
   colors = [("tick", 0x22884a), ("none", 0xecd9a4)]
   expect ["B2", "C3"].map(tile => nearest_color(tab, tile, [at(31.0, 21.0)], colors)).join(" ")
     == ticks
+}
+
+fn counts(tab: BrowserTab) -> Text { tab.texts(css(".visit span")).join("; ") }
+
+// Those of these tiles whose labels have a tick.
+fn ticked(tab: BrowserTab, tiles: Str) -> Text {
+  colors = [("tick", 0x22884a), ("none", 0xecd9a4)]
+  settle()
+  names = tiles.words().list()
+  names.filter(tile => nearest_color(tab, tile, [at(31.0, 21.0)], colors) == "tick").join(" ")
+}
+
+test "the last winter's ticks follow each placement and Undo, and then come true" {
+  set_time_limit(2m)
+  labels = "D3 D4 D5 E3 E4 E5 E6 F5"
+  tab = open_garden("The twins")
+  if each(false, true) { tab.click("Forecast") }
+  use_tool(tab, "Peat bed", "C3")
+  use_tool(tab, "Chalk wall", "C4")
+  rain(tab, 2)
+  expect (ticked(tab, labels), counts(tab)) == (labels, "8 of 8 will bud as asked")
+  use_tool(tab, "Peat bed", "C3")
+  expect (ticked(tab, labels), counts(tab)) == ("D5 E3 E4 E5 E6 F5", "6 of 8 will bud as asked")
+  tab.click("Undo")
+  expect (ticked(tab, labels), counts(tab)) == (labels, "8 of 8 will bud as asked")
+  use_tool(tab, "Peat bed", "C3")
+  rain(tab, 1)
+  expect (ticked(tab, labels), counts(tab)) == ("D5 E3 E4 E5 E6 F5", "6 of 8 budded as asked")
+}
+
+test "the right answer has every tick in its last winter" {
+  set_time_limit(2m)
+  labels = "B2 B3 C2 C3 C4 D3 D4 E3 E4 E5"
+  tab = open_garden("A sailor's jersey")
+  for (tool, rains) in [("Peat bed", 4), ("Chalk wall", 1), ("Peat bed", 1)] {
+    use_tool(tab, tool, "A2")
+    rain(tab, rains)
+  }
+
+  expect counts(tab) == "8 of 10 will bud as asked"
+  expect ticked(tab, labels) == "C2 C3 C4 D3 D4 E3 E4 E5"
+  use_tool(tab, "Chalk wall", "A2")
+  expect counts(tab) == "10 of 10 will bud as asked" and ticked(tab, labels) == labels
+}
+
+test "an earlier winter goes by the soil as it is" {
+  tab = open_garden("A sailor's jersey")
+  use_tool(tab, "Chalk wall", "A2")
+  rain(tab, 2)
+  expect counts(tab) == "2 of 10 planted in the right soil"
+}
+
+test "in the last winter, the right soil isn't ticked until it has a bush" {
+  tab = open_garden("Soft edges")
+  use_tool(tab, "Chalk wall", "B3")
+  rain(tab, 2)
+  expect counts(tab) == "0 of 4 will bud as asked"
+  use_tool(tab, "Bush", "E4")
+  expect counts(tab) == "1 of 4 will bud as asked" and ticked(tab, "E3 E4 E5 E6") == "E4"
+}
+
+test "each of two visits has its own last winter" {
+  tab = open_garden("Two weddings")
+  use_tool(tab, "Drain", "B2")
+  use_tool(tab, "Terrace", "B4 C4")
+  rain(tab, 2)
+  expect counts(tab) == "3 of 3 will bud as asked; The visit after"
+  rain(tab, 4)
+  expect counts(tab) == "Granted; 0 of 3 will bud as asked"
 }

@@ -43,6 +43,9 @@ pub type Game {
       and is_as_asked(@garden, final)
   }
 
+  // Only a bush has flowers.
+  claim every plot in @garden.plots { plot.flower is none or plot.piece == :bush }
+
   // A visitor's hill never has more of a thing than it began with, plus what their shed held.
   claim if not @request.visits.is_empty() {
     every tool: Tool { spare(@request, @garden, tool) >= 0 }

@@ -4,6 +4,7 @@ import ./garden { Garden, outflow, seepage_of_first }
 import ./hill { Tile, height_of, tile_count }
 import ./request { Wish }
 import ./seepage { Share, received, shares_from }
+import ./terms { day_of }
 
 // No drop appears or vanishes. After a rain, the soil holds what it held before, plus what the peat
 // and the chalk gave, less what went down a drain or into the brook.
@@ -57,6 +58,15 @@ pub proof fn the_forecast_adds_up(game: Game, tile: Tile) {
 pub proof fn the_last_ticks_come_true(game: Game, wish: Wish) {
   require game.verdict is none and game.are_buds_final()
   claim game.is_on_course(wish) == (game.forecast().garden.plots[wish.tile].flower == wish.shade)
+}
+
+// Nor do those of the last winter, which is the last chance to change them.
+pub proof fn the_last_winters_ticks_come_true(game: Game, wish: Wish) {
+  require game.verdict is none
+  require game.visit() is some(awaited) and game.garden.rains + 2 == day_of(awaited)
+
+  spec on_the_day = game.garden.after_rain().after_rain()
+  claim game.is_on_course(wish) == (on_the_day.plots[wish.tile].flower == wish.shade)
 }
 
 spec fn leaving(shares: [Share], tile: Tile) -> Int {

@@ -22,7 +22,9 @@ pub type Supply = Tool where it is :bush | :peat | :chalk | :drain | :terrace
 
 // The shed has how many of each thing may be on the hill at once, beyond what was there.
 pub data Request { garden: Garden, shed: List<(Supply, Size)> = [], visits: List<Visit> = [] }
-  where garden.rains == 0 and are_in_order(visits)
+  where garden.rains == 0
+    and are_in_order(visits)
+    and garden.plots.all(plot => plot.flower is none or plot.piece == :bush)
 
 // A visit whose day had already passed would never be judged.
 fn are_in_order(visits: [Visit]) -> Bool {

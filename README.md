@@ -26,9 +26,6 @@ The spec doesn't settle these.
 2. **Should the player be told when their saved gardens can't be read?** One damaged move starts a
    new game with no gardens, no rosettes and no message. The old text is kept in the browser, under
    "hydrangea-hillside.unread". Only an edit by hand, or another version of the page, could cause it.
-3. **Should the last winter's ticks go by the forecast?** They go by the soil as it is, and the buds
-   set after one more rain. So "8 of 8 planted in the right soil" can become "6 of 8 budded as
-   asked" with nothing placed, and the right answer to *A sailor's jersey* shows 3 of 10.
 
 ## How the garden works
 
@@ -77,9 +74,12 @@ or the pixels that it makes of them.
 - Each visit is judged on its day, unless an earlier one disappointed, and is granted just if every
   flower is as asked. A visitor is pleased just when all of their visits have been granted, and
   disappointed by the first that isn't. No move is allowed after a verdict.
-- Until the last spring before a visit, a label is on course if its bush stands in the right soil.
-  From then on only its color counts, and the next rain doesn't change that. The misses that are
-  counted are just the labels that aren't on course, and a disappointed visitor always has one.
+- **The last winter's ticks come true.** In the last winter before a visit, a label is on course just
+  if it has a bush that the next rain will bud as asked. If nothing more is placed, those are exactly
+  the labels that the visitor finds right.
+- Before that winter, a label is on course if its bush stands in the right soil. After it only the
+  color counts, and the next rain doesn't change that. The misses that are counted are just the
+  labels that aren't on course, and a disappointed visitor always has one.
 - After any moves on a visitor's hill, the shed isn't overdrawn, its counts are right, and the
   pieces, terraces and soil that were there still are. What the shed can spare goes on any tile with
   room for it, and the trowel takes it back.
@@ -94,8 +94,8 @@ or the pixels that it makes of them.
 
 ## What's checked as it runs
 
-A request has to begin in the first summer, with its visits after that and in order. That's checked
-whenever one is made, and the proofs about visits rely on it.
+A request has to begin in the first summer, with its visits after that and in order, and with
+flowers only on bushes. That's checked whenever one is made, and the proofs about visits rely on it.
 
 ## What's only tested
 

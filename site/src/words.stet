@@ -89,6 +89,8 @@ pub fn progress(game: Game, index: Size) -> Text {
   if game.verdict is not none { return "{count} bloomed as asked" }
   if game.are_buds_final() {
     "{count} budded as asked"
+  } else if game.is_last_winter() {
+    "{count} will bud as asked"
   } else {
     "{count} planted in the right soil"
   }

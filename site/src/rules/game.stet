@@ -251,17 +251,33 @@ pub fn Game.are_buds_final(self) -> Bool {
   @visit() is some(visit) and @garden.rains >= visit.rains() - 1
 }
 
-// Whether a wish has the right buds or, until those set, a bush in the right soil.
+// Whether the next rain sets the buds that the visitor will see.
+pub fn Game.is_last_winter(self) -> Bool {
+  claim result
+    == (@request.visits.get(@visits_granted) is some(next) and @garden.rains + 2 == day_of(next))
+
+  @visit() is some(visit) and @garden.rains == visit.rains() - 2
+}
+
+// Whether a wish has the right buds, or in the last winter is about to. Before that, it only needs
+// a bush in the right soil.
 pub fn Game.is_on_course(self, wish: Wish) -> Bool {
   spec found = @garden.plots[wish.tile]
+  spec rained_on = @garden.after_rain().plots[wish.tile]
   claim if @are_buds_final() {
     result == (found.flower == wish.shade)
+  } else if @is_last_winter() {
+    result == (found.piece == :bush and shade_for(rained_on.soil_reading()) == wish.shade)
   } else {
     result == (found.piece == :bush and shade_for(found.soil_reading()) == wish.shade)
   }
 
   plot = @garden.plots[wish.tile]
   if @are_buds_final() { return plot.flower == wish.shade }
+  if @is_last_winter() {
+    return @garden.after_rain().plots[wish.tile].flower == wish.shade
+  }
+
   plot.piece == :bush and shade_for(plot.reading()) == wish.shade
 }
 

@@ -52,4 +52,10 @@ view Lessons() {
     "As spring arrives, each bush buds in the color of its own soil, and keeps that color for a "
     "year. Your visitor comes in summer, and hopes that every label has come true."
   </p>
+  <h3>"What a tick means"</h3>
+  <p>
+    "At first, a tick on a label means that its bush stands in the right soil today. In the last "
+    "winter before a visit, it means that the next rain will bud that bush as asked, if you change "
+    "nothing. From spring on, it means that it did."
+  </p>
 }

@@ -12,7 +12,7 @@ test "the first visitor is pleased by following the advice" {
   for (outlook, progress) in [
     ("Buds set in 3 rains", "0 of 3 planted in the right soil"),
     ("Buds set in 2 rains", "2 of 3 planted in the right soil"),
-    ("Buds set in the next rain", "2 of 3 planted in the right soil"),
+    ("Buds set in the next rain", "3 of 3 will bud as asked"),
     ("The buds have set", "3 of 3 budded as asked"),
   ] {
     expect tab.is_visible(outlook) and tab.texts(css(".visit span")) == [progress]
@@ -194,4 +194,10 @@ test "each of two visits has its own last winter" {
   expect counts(tab) == "3 of 3 will bud as asked; The visit after"
   rain(tab, 4)
   expect counts(tab) == "Granted; 0 of 3 will bud as asked"
+}
+
+test "How to play says what a tick means" {
+  tab = open_page()
+  tab.click("How to play")
+  expect tab.has_text(css("dialog"), "it means that the next rain will bud that bush as asked")
 }

@@ -64,6 +64,83 @@ test "Undo in a tab that has fallen behind catches up, and costs no moves" {
   expect tab.is_visible("Summer, year 2")
 }
 
+const first_wedding = "drain B2, terrace B4 C4, rain 4"
+
+// The parson has been pleased once, and is disappointed by what these moves make of his second
+// year.
+fn open_weddings(second_year: Str) -> BrowserTab {
+  var saved = Notebook { open: "Two weddings" }
+  saved.diaries["Two weddings"] = moves_from("{first_wedding}, {second_year}")
+  saved.diaries[own_title] = moves_from("rain 1, clay B3, rain 1")
+  open_saved(json.encode(saved))
+}
+
+test "going back asks before it erases a use of a tool" {
+  set_time_limit(2m)
+  tab = open_weddings("trowel B2, drain B4, rain 4")
+  before = saved_notebook(tab)
+  for is_closed in [false, true] {
+    tab.click("Back to the first summer")
+    expect tab.is_visible("Take “Two weddings” back to the first summer?")
+    expect tab.has_text(css("dialog"), "erases 2 uses of a tool")
+    if is_closed { tab.press("escape") } else { tab.click("Cancel") }
+    expect tab.count(css("dialog")) == 0 and saved_notebook(tab) == before
+    expect tab.texts(css(".calendar h2")) == ["Summer, year 3"] and tab.is_visible("Granted")
+  }
+
+  tab.click("Back to the first summer")
+  tab.click("Go back")
+  expect tab.texts(css(".calendar h2")) == ["Summer, year 1"]
+  expect ["B2", "B4", "C4"].map(tile => caption(tab, tile)) == [
+    "B2: a drain on sand",
+    "B4: bare sand, terraced to the left",
+    "C4: bare sand, terraced to the left",
+  ]
+}
+
+test "each click that changed a tile is one use, even if it was later taken back" {
+  set_time_limit(2m)
+  (clicks, uses) = each(("D3", "1 use"), ("D3 D3 D3", "3 uses"))
+  tab = open_weddings("rain 1")
+  use_tool(tab, "Terrace", clicks)
+  use_tool(tab, "Drain", "D5")
+  use_tool(tab, "Tester", "D5")
+  rain(tab, 3)
+  tab.click("Back to the first summer")
+  expect tab.has_text(css("dialog"), "erases {uses} of a tool")
+}
+
+test "going back doesn't ask if only rains would go" {
+  tab = open_weddings("rain 4")
+  expect tab.is_visible("Not quite")
+  tab.click("Back to the first summer")
+  expect tab.count(css("dialog")) == 0 and tab.texts(css(".calendar h2")) == ["Summer, year 1"]
+  expect saved_notebook(tab).diary("Two weddings").moves == moves_from("drain B2, terrace B4 C4")
+}
+
+test "going back spares a garden that another tab opens while the question is up" {
+  set_time_limit(2m)
+  first = open_weddings("trowel B2, rain 4")
+  first.click("Back to the first summer")
+  _ = open_garden("own hill")
+  var expected = saved_notebook(first)
+  expected.diaries["Two weddings"] = moves_from("drain B2, terrace B4 C4")
+  expect first.is_visible("Take “Two weddings” back to the first summer?")
+  first.click("Go back")
+  expect saved_notebook(first) == expected and first.is_visible("Your own hill")
+}
+
+test "going back is refused if another tab changes the garden while the question is up" {
+  set_time_limit(2m)
+  tab = open_weddings("trowel B2, rain 4")
+  tab.click("Back to the first summer")
+  var newer = saved_notebook(tab)
+  newer.diaries["Two weddings"] = moves_from("{first_wedding}, trowel B2, rain 3, drain B4")
+  tab.store(:local, "hydrangea-hillside", json.encode(newer), is_heard: each(true, false))
+  tab.click("Go back")
+  expect saved_notebook(tab) == newer and tab.has_text(css(".toast"), "another tab")
+}
+
 test "a tab that has fallen behind wins a rosette just when it pleases the visitor" {
   for (shown, missed, score) in [
     ("peat D4", "peat D4, rain 3", "1/12"),

@@ -2,6 +2,7 @@ import widgets/dialog
 import widgets/toasts
 import widgets/tooltips
 import ./keys
+import ./rules/notebook { Diary, Notebook }
 import ./state
 import ./views/almanac { Calendar, Weather, agrees_to_clear }
 import ./views/guest_book { GuestBook }
@@ -15,6 +16,18 @@ import ./views/visitor_card { OwnHillCard, VisitorCard }
 // A garden is only cleared if it's the very one that the gardener agreed to clear.
 claim before state.start_over(cleared) {
   agrees_to_clear(cleared) returned true and dialog.confirm returned true
+}
+
+// Except by Undo, no use of a tool is erased unless the gardener agreed.
+claim before state.go_back(seen, count) {
+  are_only_rains_after(seen, count)
+    or (dialog.confirm returned true and agrees_to_clear(seen) returned true)
+}
+
+claim never uses Notebook.keep_moves except [state.undo, state.go_back]
+
+spec fn are_only_rains_after(diary: Diary, count: Int) -> Bool {
+  every index, move in diary.moves { index < count or move == :rain }
 }
 
 view Page() {

@@ -79,11 +79,12 @@ pub fn work_on(tile: Tile) {
 
 pub fn let_it_rain() { play(:rain) }
 pub fn undo() { keep_moves(@diary, max(@diary.moves.size - 1, 0)) }
-pub fn start_over(seen: Diary) { keep_moves(seen, 0) }
+pub fn start_over(seen: Diary) { go_back(seen, 0) }
+pub fn go_back(seen: Diary, count: Size) { keep_moves(seen, count) }
 
 // Goes back to before the first rain, and keeps what had been placed by then.
 pub fn rewind() {
-  keep_moves(@diary, @diary.moves.find(:rain) else @diary.moves.size)
+  go_back(@diary, @diary.moves.find(:rain) else @diary.moves.size)
 }
 
 pub fn open(garden_title: Str) {

@@ -21,9 +21,7 @@ It's written in Stet, whose pages are experimental. It has only been tried in Ch
 
 The spec doesn't settle these.
 
-1. **Should "Back to the first summer" ask first, as "Start over" does?** It erases every move from
-   the first rain on, even a visit that was granted, and Undo can't bring them back. There's no Redo.
-2. **Should the player be told when their saved gardens can't be read?** One damaged move starts a
+1. **Should the player be told when their saved gardens can't be read?** One damaged move starts a
    new game with no gardens, no rosettes and no message. The old text is kept in the browser, under
    "hydrangea-hillside.unread". Only an edit by hand, or another version of the page, could cause it.
 
@@ -37,6 +35,8 @@ The spec doesn't settle these.
 - As spring arrives, a bush buds blue (−6 or less), sky, lilac (−1 to +1), blush or pink (+6 or
   more). One that's planted later has no flowers until the next year.
 - A visitor comes in a set summer, and every label has to match. What was on their hill stays there.
+- "Back to the first summer" keeps what was placed before the first rain. It asks first if that would
+  erase any use of a tool, which is a click that changed a tile, even one that was later taken back.
 - The forecast has a figure for every share, even one that goes down a drain.
 - While an answer or a complaint is showing, the tiles that it names have their names on the hill.
   A postcard leaves them off.
@@ -53,7 +53,7 @@ add a new save beside that one.
 ## What's proved
 
 These hold for every garden, short of numbers that overflow 64 bits. The claims are in
-site/src/rules, but for the shower's, in site/src/art/motion.stet, and the one about starting over,
+site/src/rules, but for the shower's, in site/src/art/motion.stet, and those about asking first,
 in site/src/app.stet. Each proof stops at the values that the page is given. None covers the words
 or the pixels that it makes of them.
 
@@ -89,8 +89,9 @@ or the pixels that it makes of them.
 - Saving a move, or going back, changes a garden's diary only if it's still as the player saw it.
   Neither touches another garden's diary, or takes a rosette away. That the page passes on the diary
   that it showed, and the right rosette, is only tested.
-- "Start over" clears only the garden that was asked about, and only after a yes. This one relies on
-  Stet's experimental model of a page.
+- "Start over" clears only the garden that was asked about, and only after a yes. **Except by Undo,
+  going back never erases a use of a tool without a yes** about that garden, as it then stood. These
+  two rely on Stet's experimental model of a page.
 
 ## What's checked as it runs
 
@@ -107,6 +108,7 @@ flowers only on bushes. That's checked whenever one is made, and the proofs abou
 - The order in which a terrace turns, that a second click takes a piece back, the ghost of what a
   tool would place, the reason that's given for a refusal, and that your own hill allows anything.
 - That a saved diary replays to the same garden, and how far Undo and "Back to the first summer" go.
+  So is the number of uses that its question gives, and that it doesn't ask when only rains would go.
   Two tabs that save within a few milliseconds of each other can still lose a move, since a browser
   has no lock on its storage. No test covers that.
 - That an answer only shows once it's asked for, that a postcard has no cursor on it once you've left

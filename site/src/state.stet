@@ -80,12 +80,9 @@ pub fn work_on(tile: Tile) {
 pub fn let_it_rain() { play(:rain) }
 pub fn undo() { keep_moves(@diary, max(@diary.moves.size - 1, 0)) }
 pub fn start_over(seen: Diary) { go_back(seen, 0) }
-pub fn go_back(seen: Diary, count: Size) { keep_moves(seen, count) }
 
-// Goes back to before the first rain, and keeps what had been placed by then.
-pub fn rewind() {
-  go_back(@diary, @diary.moves.find(:rain) else @diary.moves.size)
-}
+// Every way back but Undo comes through here, where a claim in app.stet says when it has to ask.
+pub fn go_back(seen: Diary, count: Size) { keep_moves(seen, count) }
 
 pub fn open(garden_title: Str) {
   page = Text(garden_title)

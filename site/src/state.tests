@@ -37,7 +37,7 @@ test "undoing, going back and starting over cut just the open diary, each at its
   tab = open_saved(json.encode(expected))
   for (buttons, kept) in [
     ("Undo", moves_from("peat C3, rain 1, trowel C3, rain 2")),
-    ("Let it rain;Back to the first summer", moves_from("peat C3")),
+    ("Let it rain;Back to the first summer;Go back", moves_from("peat C3")),
     ("Start over;Clear it", List<Move>()),
   ] {
     for button in buttons.split(';') { tab.click(button) }

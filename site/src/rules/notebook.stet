@@ -14,6 +14,21 @@ pub Notebook is Json
 
 pub data Diary { title: Text, moves: List<Move> }
 
+// How many moves were made before the first rain.
+pub fn Diary.opening_size(self) -> Size { @moves.find(:rain) else @moves.size }
+
+// How many uses of a tool come after the first moves. A click that changed nothing isn't a move.
+pub fn Diary.uses_after(self, count: Size) -> Size {
+  require count <= @moves.size
+  claim (result == 0) == are_only_rains_after(self, count)
+
+  @moves[count..].count(move => move is :use(_, _))
+}
+
+pub spec fn are_only_rains_after(diary: Diary, count: Int) -> Bool {
+  every index, move in diary.moves { index < count or move == :rain }
+}
+
 pub fn Notebook.diary(self, title: Str) -> Diary {
   claim result.title == title and result.moves == (@diaries.get(title) else [])
 

@@ -5,10 +5,35 @@ import ./rules/sketch { moves_from }
 
 with test_tabs
 
-test "a damaged notebook starts a new game" {
-  tab = open_saved(`{"diaries":{"Something blue":[{"use":["peat",39]}]}}`)
+const damaged = `{"diaries":{"Something blue":[{"use":["peat",39]}]}}`
+
+fn tells_of_loss(tab: BrowserTab) -> Bool {
+  tab.is_visible(
+    "Your saved gardens couldn't be read, so this is a new game. The old text is still kept in "
+      + "this browser."
+  )
+}
+
+fn is_still_kept(tab: BrowserTab, text: Str) -> Bool {
+  ["hydrangea-hillside", "hydrangea-hillside.unread"].any(key => tab.stored(:local, key) == text)
+}
+
+test "a damaged notebook starts a new game, and says so until the first move" {
+  tab = open_saved(damaged)
+  expect tells_of_loss(tab) and tab.texts(css(".score")) == ["0/12"]
   rain(tab, 1)
   expect tab.is_visible("Something blue") and tab.is_visible("Autumn, year 1")
+  expect not tells_of_loss(tab) and is_still_kept(tab, damaged)
+  tab.reload()
+  expect tab.is_visible("Autumn, year 1") and not tells_of_loss(tab)
+}
+
+test "a new player and a sound save hear of no loss" {
+  tab = open_page()
+  expect not tells_of_loss(tab)
+  rain(tab, 1)
+  tab.reload()
+  expect not tells_of_loss(tab)
 }
 
 test "a forged diary can't overdraw the shed" {

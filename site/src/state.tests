@@ -1,6 +1,6 @@
 import json
-import test_tabs { BrowserTab, css }
-import ./helpers { caption, open_garden, open_page, open_saved, rain, use_tool }
+import test_tabs { BrowserTab, css, wait }
+import ./helpers { caption, open_garden, open_page, open_saved, rain, turn_to, use_tool }
 import ./rules/sketch { moves_from }
 
 with test_tabs
@@ -26,6 +26,66 @@ test "a damaged notebook starts a new game, and says so until the first move" {
   expect not tells_of_loss(tab) and is_still_kept(tab, damaged)
   tab.reload()
   expect tab.is_visible("Autumn, year 1") and not tells_of_loss(tab)
+}
+
+type Discovery = on_loading | heard | on_moving | on_undoing | on_opening_a_garden
+
+test "whatever the damage, and however it's found, the player is told and the text is kept" {
+  set_time_limit(2m)
+  sound = `{"diaries":{"The twins":["rain"]},"pleased":["Soft edges"]}`
+  tab = open_page()
+  for text in ["", "[]", sound.first_bytes(30), sound.replace("rain", "snow")] {
+    for discovery in Discovery.all {
+      tab.store(:local, "hydrangea-hillside", sound)
+      expect tab.texts(css(".score")) == ["1/12"] and not tells_of_loss(tab)
+      tab.store(:local, "hydrangea-hillside.unread", none)
+      tab.store(:local, "hydrangea-hillside", text, is_heard: discovery == :heard)
+      match discovery {
+        :on_loading => tab.reload()
+        :heard => {}
+        :on_moving => rain(tab, 1)
+        :on_undoing => tab.press("ctrl+z")
+        :on_opening_a_garden => turn_to(tab, "Soft edges")
+      }
+
+      expect (discovery, tells_of_loss(tab), is_still_kept(tab, text)) == (discovery, true, true)
+    }
+  }
+}
+
+type Farewell = dismissal | rain | placement | move_in_another_tab
+
+test "only a dismissal or a move takes the word of a loss away, and then it stays away" {
+  set_time_limit(2m)
+  tab = open_saved(damaged)
+  use_tool(tab, "Tester", "C3")
+  use_tool(tab, "Peat bed", "E4")
+  tab.press("ctrl+z")
+  turn_to(tab, "Soft edges")
+  wait(30s)
+  tab.reload()
+  expect tells_of_loss(tab)
+  match each(Farewell.all) {
+    :dismissal => tab.click("Dismiss")
+    :rain => rain(tab, 1)
+    :placement => use_tool(tab, "Bush", "C3")
+    :move_in_another_tab => rain(open_page(), 1)
+  }
+
+  expect not tells_of_loss(tab)
+  tab.press("ctrl+z")
+  tab.reload()
+  expect not tells_of_loss(tab) and is_still_kept(tab, damaged)
+}
+
+test "the word of a loss can be the first thing to go, even if nothing can be saved" {
+  set_time_limit(2m)
+  tab = open_saved(damaged)
+  tab.set_storage_full(each(false, true))
+  expect tells_of_loss(tab)
+  tab.click(each("Dismiss", "Let it rain"))
+  turn_to(tab, "Soft edges")
+  expect not tells_of_loss(tab) and is_still_kept(tab, damaged)
 }
 
 test "a new player and a sound save hear of no loss" {

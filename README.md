@@ -17,14 +17,6 @@ It's written in Stet, whose pages are experimental. It has only been tried in Ch
     stet test --thorough --scripts    # needs Node 22.15 or later, and Chromium
     stet release                      # writes the site to site/dist
 
-## Open questions for the owner
-
-The spec doesn't settle these.
-
-1. **Should the player be told when their saved gardens can't be read?** One damaged move starts a
-   new game with no gardens, no rosettes and no message. The old text is kept in the browser, under
-   "hydrangea-hillside.unread". Only an edit by hand, or another version of the page, could cause it.
-
 ## How the garden works
 
 - Soil holds whole drops, of acid (below zero) or lime (above). A tile's reading is what it holds,
@@ -42,6 +34,11 @@ The spec doesn't settle these.
   A postcard leaves them off.
 - All tabs keep the same garden open. One that has missed another's moves in a garden refuses the
   next change to it, catches up, and says so.
+- A save that can't be read starts a new game, and the page says so until that's dismissed or the
+  first move is made. The message outlasts a reload or a change of garden, and goes in every tab at
+  once. The old text stays where it was until the next save, which moves it to
+  "hydrangea-hillside.unread". Only the latest such text is kept. A tab that was already open with
+  its gardens keeps them, saves them again at its next change, and has no message.
 
 ## Titles are permanent
 

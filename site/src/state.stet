@@ -86,7 +86,7 @@ pub fn go_back(seen: Diary, count: Size) { keep_moves(seen, count) }
 
 pub fn open(garden_title: Str) {
   page = Text(garden_title)
-  @notebook.change(it => it.open = copy page)
+  change_notebook(it => it.open = copy page)
   @picked = none
   @tested = none
   @plan_asked_for = none
@@ -97,13 +97,36 @@ fn play(move: Move) {
   next.play(move) catch refusal { return toasts.show(words.refusal(refusal), duration: 3s) }
   seen = @diary
   has_pleased = next.verdict == :pleased
-  if not @notebook.change(it => it.add_move(seen, move, has_pleased)) { tell_of_other_tab() }
+  has_seen_loss = @shows_loss
+  if not change_notebook(it => it.add_move(seen, move, has_pleased)) { return tell_of_other_tab() }
+  if has_seen_loss { dismiss_loss() }
 }
 
 fn keep_moves(seen: Diary, count: Size) {
-  if not @notebook.change(it => it.keep_moves(seen, count)) { tell_of_other_tab() }
+  if not change_notebook(it => it.keep_moves(seen, count)) { tell_of_other_tab() }
+}
+
+// Any save sets unreadable text aside, even text that this tab hadn't heard of. The slot then
+// forgets that there was any, so the notebook has to remember.
+fn change_notebook<R: Owned>(make_change: pure fn(edit Notebook) -> R) -> R {
+  @notebook.read_again()
+  if @is_newly_lost { @notebook.change(it => it.shows_loss = true) }
+  @notebook.change(make_change)
 }
 
 fn tell_of_other_tab() {
   toasts.show("That garden has changed in another tab. Have another look, and try again.")
 }
+
+// Unreadable text is no loss to a tab that still has a notebook, from before or yet to be saved.
+live is_newly_lost = @notebook.is_unreadable and @notebook.found is none
+live shows_loss = @is_newly_lost or @notebook.value.shows_loss
+
+task tell_of_loss {
+  run while @shows_loss
+
+  _ = await toasts.show_with_button(words.lost_save, "Got it", kind: :warning, duration: 0s)
+  dismiss_loss()
+}
+
+fn dismiss_loss() { change_notebook(it => it.shows_loss = false) }

@@ -5,6 +5,7 @@ import ./rules/sketch { moves_from }
 
 with test_tabs
 
+const sound = `{"diaries":{"The twins":["rain"]},"pleased":["Soft edges"]}`
 const damaged = `{"diaries":{"Something blue":[{"use":["peat",39]}]}}`
 
 fn tells_of_loss(tab: BrowserTab) -> Bool {
@@ -32,13 +33,11 @@ type Discovery = on_loading | heard | on_moving | on_undoing | on_opening_a_gard
 
 test "whatever the damage, and however it's found, the player is told and the text is kept" {
   set_time_limit(2m)
-  sound = `{"diaries":{"The twins":["rain"]},"pleased":["Soft edges"]}`
   tab = open_page()
   for text in ["", "[]", sound.first_bytes(30), sound.replace("rain", "snow")] {
     for discovery in Discovery.all {
-      tab.store(:local, "hydrangea-hillside", sound)
-      expect tab.texts(css(".score")) == ["1/12"] and not tells_of_loss(tab)
-      tab.store(:local, "hydrangea-hillside.unread", none)
+      for key in tab.stored_keys(:local) { tab.store(:local, key, none) }
+      expect not tells_of_loss(tab)
       tab.store(:local, "hydrangea-hillside", text, is_heard: discovery == :heard)
       match discovery {
         :on_loading => tab.reload()
@@ -51,6 +50,16 @@ test "whatever the damage, and however it's found, the player is told and the te
       expect (discovery, tells_of_loss(tab), is_still_kept(tab, text)) == (discovery, true, true)
     }
   }
+}
+
+test "a tab that still has the gardens saves them again, and doesn't call it a new game" {
+  tab = open_saved(sound)
+  tab.store(:local, "hydrangea-hillside", damaged, is_heard: each(true, false))
+  expect not tells_of_loss(tab)
+  rain(tab, 1)
+  tab.reload()
+  expect tab.texts(css(".score")) == ["1/12"] and saved_notebook(tab).diaries.has("The twins")
+  expect not tells_of_loss(tab) and is_still_kept(tab, damaged)
 }
 
 type Farewell = dismissal | rain | placement | move_in_another_tab
@@ -66,7 +75,7 @@ test "only a dismissal or a move takes the word of a loss away, and then it stay
   tab.reload()
   expect tells_of_loss(tab)
   match each(Farewell.all) {
-    :dismissal => tab.click("Dismiss")
+    :dismissal => tab.click("Got it")
     :rain => rain(tab, 1)
     :placement => use_tool(tab, "Bush", "C3")
     :move_in_another_tab => rain(open_page(), 1)
@@ -78,7 +87,7 @@ test "only a dismissal or a move takes the word of a loss away, and then it stay
   expect not tells_of_loss(tab) and is_still_kept(tab, damaged)
 }
 
-test "the word of a loss can be the first thing to go, even if nothing can be saved" {
+test "the word of a loss goes at the first press, even if nothing can be saved" {
   set_time_limit(2m)
   tab = open_saved(damaged)
   tab.set_storage_full(each(false, true))

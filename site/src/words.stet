@@ -46,6 +46,9 @@ pub table refusal(reason: Refusal) -> Str {
   :nothing_to_do => "There's nothing to change there."
 }
 
+pub const lost_save = "Your saved gardens couldn't be read, so this is a new game. The old text is "
+  + "still kept in this browser."
+
 // Such as "C4: a blue bush on clay, terraced to the left".
 pub fn tile(garden: Garden, which: Tile) -> Text {
   plot = garden.plots[which]

@@ -8,6 +8,8 @@ pub data Notebook {
   open: Text? = none,
   diaries: Map<Text, List<Move>> = Map(),
   pleased: List<Text> = [],
+  // This notebook took the place of one that couldn't be read, and the page is still saying so.
+  shows_loss: Bool = false,
 }
 
 pub Notebook is Json

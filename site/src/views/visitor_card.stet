@@ -89,8 +89,9 @@ view Ending(visitor: Visitor, verdict: Verdict) {
   </div>
 }
 
-// Goes back to before the first rain, and keeps what had been placed by then. It's an action so that
-// the question outlasts its button, which another tab can take away by changing the open garden.
+// Goes back to before the first rain, and keeps what had been placed by then. It's an action so
+// that the question outlasts its button, which another tab can take away by changing the open
+// garden.
 action offer_to_go_back() {
   skip if running
 

@@ -2,7 +2,7 @@ import test_tabs { BrowserTab, css, role }
 import ../helpers {
   caption, nearest_color, open_garden, open_page, painted_shades, rain, settle, use_tool,
 }
-import ../art/layout { at }
+import ../art/layout { Point, at }
 
 with test_tabs
 
@@ -200,4 +200,37 @@ test "How to play says what a tick means" {
   tab = open_page()
   tab.click("How to play")
   expect tab.has_text(css("dialog"), "it means that the next rain will bud that bush as asked")
+}
+
+// The corner of a mouth is up in a smile, and down in a frown. The face is `size` pixels to a unit.
+fn expression(tab: BrowserTab, canvas: Str, center: Point, size: F64) -> Text {
+  corners = [("smile", at(5.5, 13.7)), ("frown", at(5.5, 18.2))]
+  darkest = corners.min_by(((_, corner)) => {
+    point = center + corner * size
+    tab.color_at(canvas, point.x, point.y).g
+  })
+
+  (darkest else panic("a mouth has corners")).0
+}
+
+fn on_the_request(tab: BrowserTab) -> Text {
+  portrait = css(".visitor canvas")
+  width = tab.bounding_box(portrait).width
+  expression(tab, portrait, at(width, width) * 0.5, width / 100.0)
+}
+
+test "the portrait frowns with the parson, and smiles again when you go back" {
+  set_time_limit(2m)
+  tab = open_garden("Two weddings")
+  use_tool(tab, "Drain", "B2")
+  use_tool(tab, "Terrace", "B4 C4")
+  rain(tab, 4)
+  use_tool(tab, "Trowel", "B2")
+  use_tool(tab, "Drain", "B4")
+  expect on_the_request(tab) == "smile"
+  rain(tab, 4)
+  expect tab.is_visible("Not quite") and on_the_request(tab) == "frown"
+  tab.click("Back to the first summer")
+  tab.click("Go back")
+  expect on_the_request(tab) == "smile"
 }

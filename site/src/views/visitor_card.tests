@@ -1,8 +1,11 @@
+import json
 import test_tabs { BrowserTab, css, role }
 import ../helpers {
-  caption, nearest_color, open_garden, open_page, painted_shades, rain, settle, use_tool,
+  caption, hillside, nearest_color, open_garden, open_page, painted_shades, rain, settle, use_tool,
 }
-import ../art/layout { Point, at }
+import ../art/layout { Point, at, picture_width }
+import ../rules/notebook { Notebook }
+import ../rules/sketch { moves_from }
 
 with test_tabs
 
@@ -233,4 +236,31 @@ test "the portrait frowns with the parson, and smiles again when you go back" {
   tab.click("Back to the first summer")
   tab.click("Go back")
   expect on_the_request(tab) == "smile"
+}
+
+fn in_the_boat(tab: BrowserTab) -> Text {
+  settle()
+  scale = tab.bounding_box(hillside()).width / picture_width
+  expression(tab, hillside(), at(200.0, 663.0) * scale, 0.68 * scale)
+}
+
+test "at every kind of visit, however it came to be shown, both faces agree" {
+  set_time_limit(2m)
+  tab = open_page()
+  for (plan, face) in [
+    ("rain 4", "frown"),
+    ("drain B2, terrace B4 C4, rain 4", "smile"),
+    ("drain B2, terrace B4 C4, rain 8", "frown"),
+    (
+      "drain B2, terrace B4 C4, rain 4, trowel B2 C4, drain B4, terrace B2 B2 C3 C3, rain 4",
+      "smile",
+    ),
+  ] {
+    var saved = Notebook { open: "Two weddings" }
+    saved.diaries["Two weddings"] = moves_from(plan)
+    tab.store(:local, "hydrangea-hillside", json.encode(saved))
+    expect (plan, on_the_request(tab), in_the_boat(tab)) == (plan, face, face)
+    tab.reload()
+    expect (plan, on_the_request(tab), in_the_boat(tab)) == (plan, face, face)
+  }
 }

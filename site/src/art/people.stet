@@ -1,5 +1,6 @@
 // The visitors, who come up the brook by boat.
 import browser
+import ../rules/game { Verdict }
 import ../rules/shade { Shade }
 import ../rules/visitors { Visitor, visitors }
 import ./air { drifting }
@@ -31,7 +32,7 @@ pub fn look_of(visitor: Visitor) -> Look {
   Look.all[visitors.find_where(it => it.name == visitor.name) else panic("a stranger has come")]
 }
 
-pub fn paint_portrait(pen: Pen, look: Look, is_smiling: Bool) {
+pub fn paint_portrait(pen: Pen, look: Look, verdict: Verdict?) {
   oval(pen, at(0.0, 52.0), 34.0, 28.0, look.coat)
   shape(pen, [at(-12.0, 25.0), at(12.0, 25.0), at(0.0, 41.0)], "#fbf1dd")
   oval(pen, at(0.0, -3.0), 25.0, 24.0, look.hair)
@@ -41,7 +42,7 @@ pub fn paint_portrait(pen: Pen, look: Look, is_smiling: Bool) {
     dot(pen, at(side * 12.5, 11.0), 4.0, "#e8606040")
   }
 
-  curve = if is_smiling { -0.11 } else { 0.04 }
+  curve = if verdict == :disappointed { 0.04 } else { -0.11 }
   line(pen, [-6.0, -3.0, 0.0, 3.0, 6.0].map(x => at(x, 17.0 + curve * x * x)), 1.8, "#5e2a2a")
   paint_headwear(pen, look)
 }
@@ -73,9 +74,9 @@ fn paint_headwear(pen: Pen, look: Look) {
   }
 }
 
-pub fn paint_boat(pen: Pen, look: Look, is_smiling: Bool) {
+pub fn paint_boat(pen: Pen, look: Look, verdict: Verdict?) {
   oval(pen, at(0.0, 22.0), 72.0, 6.0, "#ffffff50")
-  placed(pen, at(0.0, -34.0), size: 0.68, () => paint_portrait(pen, look, is_smiling))
+  placed(pen, at(0.0, -34.0), size: 0.68, () => paint_portrait(pen, look, verdict))
   shape(pen, [at(-62.0, -3.0), at(70.0, -7.0), at(46.0, 22.0), at(-50.0, 22.0)], "#fbf1dd")
   line(pen, [at(-62.0, -3.0), at(70.0, -7.0)], 6.0, "#a8644c")
   line(pen, [at(-54.0, 11.0), at(54.0, 10.0)], 3.0, look.coat)

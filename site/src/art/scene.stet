@@ -98,7 +98,7 @@ fn paint_visit(pen: Pen, game: Game, look: Look, motion: Motion) {
     pen,
     mooring,
     turn: 0.03 * (1.5 * motion.seconds).sin(),
-    () => paint_boat(pen, look, game.verdict != :disappointed),
+    () => paint_boat(pen, look, game.verdict),
   )
   if game.verdict == :pleased {
     faded(pen, motion.shower?.blend() else 1.0, () => paint_confetti(pen, motion.seconds))

@@ -3,7 +3,7 @@ import browser
 import icons { Icon }
 import widgets/dialog
 import ../art/layout { center_of }
-import ../art/people { look_of, paint_portrait }
+import ../art/people { Look, look_of, paint_portrait }
 import ../art/thumbnails { paint_thumbnail }
 import ../rules/game { Verdict }
 import ../rules/hill { tile_count }
@@ -17,13 +17,7 @@ import ./hint { Hint }
 pub view VisitorCard(visitor: Visitor) {
   <section class="card visitor" aria-label="Request">
     <header>
-      <canvas
-        key={visitor.name}
-        width="140"
-        height="140"
-        aria-hidden="true"
-        on.mount={paint_thumbnail(element, pen => paint_portrait(pen, look_of(visitor), true))}
-      ></canvas>
+      <Portrait look={look_of(visitor)} verdict={state.game.verdict}/>
       <hgroup><h2>{visitor.title}</h2><p>"for {visitor.name}"</p></hgroup>
     </header>
     <blockquote>"“{visitor.asks}”"</blockquote>
@@ -44,6 +38,17 @@ pub view VisitorCard(visitor: Visitor) {
     </div>
     if state.game.verdict != :pleased { <Hint/> }
   </section>
+}
+
+// A canvas is painted when it appears, so its key has all that the picture depends on.
+view Portrait(look: Look, verdict: Verdict?) {
+  <canvas
+    key={(look, verdict)}
+    width="140"
+    height="140"
+    aria-hidden="true"
+    on.mount={paint_thumbnail(element, pen => paint_portrait(pen, look, verdict))}
+  ></canvas>
 }
 
 pub view OwnHillCard() {

@@ -29,7 +29,7 @@ It's written in Stet, whose pages are experimental. It has only been tried in Ch
 - A visitor comes in a set summer, and every label has to match. What was on their hill stays there.
 - "Back to the first summer" keeps what was placed before the first rain. It asks first if that would
   erase any use of a tool, which is a click that changed a tile, even one that was later taken back.
-- The forecast has a figure for every share, even one that goes down a drain.
+- The forecast has a figure for every share, even one that goes down a drain, as in "12 gone".
 - While an answer or a complaint is showing, the tiles that it names have their names on the hill.
   A postcard leaves them off.
 - All tabs keep the same garden open. One that has missed another's moves in a garden refuses the

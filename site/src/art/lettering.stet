@@ -6,7 +6,10 @@ pub const tag_height = 22.0
 // `drop` is how far a tag's middle is below its tile's center.
 pub data Setting { drop: F64, size: F64 }
 
-// A share's tag is always halfway along its course.
+// The tag of a share that a drain swallows hangs just under the grate. No label is ever there.
+pub const swallowed_drop = 32.0
+
+// Any other share's tag is halfway along its course.
 pub data Lettering { reading: Setting, label: Setting, share_size: F64 }
 
 const plain = Lettering {

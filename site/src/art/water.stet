@@ -7,7 +7,7 @@ import ../rules/shade { shade_for }
 import ../words
 import ./labels { ink, paint_shade_tag, paint_tag }
 import ./layout { Point, at, center_of }
-import ./lettering { Lettering }
+import ./lettering { Lettering, swallowed_drop }
 import ./pen { Pen, dot, line, placed }
 
 // The point that's some of the way along a share's course, from 0 to 1.
@@ -51,12 +51,15 @@ pub fn paint_flood(pen: Pen, shares: [Share], progress: F64) {
 
 data Figure { spot: Point, text: Text, drops: Int }
 
-// How many drops cross each riser.
+// How many drops cross each riser, or go down each drain.
 fn share_figures(forecast: Forecast) -> List<Figure> {
-  forecast.shares.filter(share => share.to != :drain).map(share => Figure {
-    spot: along(share, 0.5),
-    text: "{share.drops.abs()}",
-    drops: share.drops,
+  forecast.shares.map(share => {
+    (drops, middle) = (share.drops, along(share, 0.5))
+    if share.to == :drain {
+      Figure { spot: middle + at(0.0, swallowed_drop), text: "{drops.abs()} gone", drops }
+    } else {
+      Figure { spot: middle, text: "{drops.abs()}", drops }
+    }
   })
 }
 

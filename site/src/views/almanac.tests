@@ -43,6 +43,21 @@ test "on a phone, the labels leave the forecast's shares showing" {
   expect nearest_color(tab, "B2", [at(18.0, 37.0)], papers) == "share"
 }
 
+test "the forecast has a figure on a drain, on a phone too" {
+  set_time_limit(2m)
+  tab = open_garden("Two weddings")
+  use_tool(tab, "Drain", "B2")
+  use_tool(tab, "Terrace", "B4 C4")
+  rain(tab, 2)
+  tab.resize(each(1280, 360), 740, pixel_ratio: 3.0)
+  papers = [("figure", 0x241f38), ("bare", 0xecd9a4)]
+  for expected in ["bare", "figure"] {
+    settle()
+    expect nearest_color(tab, "B2", [at(-10.0, 26.0)], papers) == expected
+    tab.click("Forecast")
+  }
+}
+
 test "the forecast for a tested tile comes true" {
   tab = open_garden("Clay remembers")
   use_tool(tab, "Peat bed", "B3")

@@ -31,7 +31,7 @@ It's written in Stet, whose pages are experimental. It has only been tried in Ch
   erase any use of a tool, which is a click that changed a tile, even one that was later taken back.
 - The forecast has a figure for every share, even one that goes down a drain, as in "12 gone".
 - While an answer or a complaint is showing, the tiles that it names have their names on the hill.
-  A postcard leaves them off.
+  The forecast's reading on such a tile is smaller, and to one side. A postcard leaves the names off.
 - All tabs keep the same garden open. One that has missed another's moves in a garden refuses the
   next change to it, catches up, and says so.
 - A save that can't be read starts a new game, and the page says so until that's dismissed or the

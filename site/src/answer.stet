@@ -1,7 +1,7 @@
 // Turns the head gardener's moves into advice for each season.
 import ./rules/game { Game, Move }
 import ./rules/garden { Garden }
-import ./rules/hill { tile_name }
+import ./rules/hill { Tile, tile_count, tile_name }
 import ./rules/plot { Plot }
 import ./rules/request { Request }
 import ./words { date, piece_name }
@@ -37,6 +37,18 @@ pub fn instructions(start: Garden, gardens: [Garden]) -> List<Text> {
   }
 
   steps
+}
+
+// The tiles that those lines name.
+pub fn named_tiles(start: Garden, gardens: [Garden]) -> List<Tile> {
+  var tiles = List<Tile>()
+  for tile in 0..tile_count {
+    if gardens.any(layout => not jobs(start.plots[tile], layout.plots[tile]).is_empty()) {
+      tiles.push(tile)
+    }
+  }
+
+  tiles
 }
 
 fn jobs(before: Plot, after: Plot) -> List<Text> {

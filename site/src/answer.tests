@@ -50,3 +50,11 @@ test "following each written answer to the letter pleases its visitor, with no m
   while game.verdict is none { game.play(:rain) }
   expect game.verdict == :pleased
 }
+
+test "the tiles that get their names are just those that the answer's words name" {
+  visitor = visitors[each(0..visitors.size)]
+  (start, planned) = (visitor.request.garden, layouts(visitor.request, visitor.plan))
+  written = instructions(start, planned).join(" ")
+  expect named_tiles(start, planned).map(tile_name)
+    == List.filled_by(tile_count, tile => tile_name(tile)).filter(name => written.contains(name))
+}

@@ -92,3 +92,15 @@ pub fn painted_shades(tab: BrowserTab, tiles: Str) -> Text {
   heads = [at(0.0, -16.0), at(-13.0, 0.0), at(13.0, 0.0), at(-26.0, -14.0)]
   tiles.words().list().map(tile => nearest_color(tab, tile, heads, shades)).join(" ")
 }
+
+// Those of these tiles that have their names on them.
+pub fn painted_names(tab: BrowserTab, tiles: Str) -> Text {
+  settle()
+  names = tiles.words().list().filter(tile => {
+    point = spot(tab, tile, offset: at(-43.5, -15.0))
+    pixel = tab.color_at(hillside(), point.x, point.y)
+    pixel.r > 240 and pixel.g > 210 and pixel.b < 110
+  })
+
+  names.join(" ")
+}

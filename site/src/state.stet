@@ -64,6 +64,17 @@ pub live ghosts = {
   found
 }
 
+// The tiles that the visitor's card names, in an answer or a complaint.
+pub live named = {
+  var tiles = List<Tile>()
+  if @shows_plan and @game.verdict != :pleased {
+    tiles = answer.named_tiles(@game.request.garden, @planned)
+  }
+
+  if @game.complaint() is some(wish) and not tiles.has(wish.tile) { tiles.push(wish.tile) }
+  tiles
+}
+
 pub fn toggle_plan() {
   @plan_asked_for = if @shows_plan { none } else { some(@title) }
 }

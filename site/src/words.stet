@@ -101,8 +101,8 @@ pub fn progress(game: Game, index: Size) -> Text {
 
 // What a disappointed visitor found.
 pub fn shortfall(game: Game) -> Text {
+  first = game.complaint() else return ""
   missed = game.misses()
-  first = missed.first() else return ""
   plot = game.garden.plots[first.tile]
   found = match plot.flower {
     some(shade) => "it bloomed {shade.name}"

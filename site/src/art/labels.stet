@@ -1,7 +1,7 @@
 // Writing on the picture.
 import browser
 import ../rules/game { Game }
-import ../rules/hill { place_of, tile_count, tile_name }
+import ../rules/hill { Tile, place_of, tile_count, tile_name }
 import ../rules/shade { Shade }
 import ./bush { petal_color }
 import ./layout { Point, at, center_of }
@@ -30,6 +30,14 @@ pub fn paint_row_signs(pen: Pen) {
     placed(pen, center_of(tile) - at(68.0, 8.0), () => {
       line(pen, [Point {}, at(0.0, 22.0)], 3.0, "#6c4f3a")
       paint_tag(pen, tile_name(tile).first_bytes(1), "#e3c896", "#55402f", rim: "#8b6a45")
+    })
+  }
+}
+
+pub fn paint_names(pen: Pen, tiles: [Tile], name: Setting) {
+  for tile in tiles {
+    placed(pen, center_of(tile) + name.offset(), size: name.size, () => {
+      paint_tag(pen, tile_name(tile), "#ffe45c", ink, rim: "#55402f")
     })
   }
 }

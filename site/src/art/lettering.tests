@@ -6,7 +6,8 @@ import ./layout { Point, at, center_of }
 const writing_height = 12.0
 
 test "with the forecast on, no tag's paper reaches the writing on another" {
-  Lettering { reading, label, share_size } = lettering_for(each(200, 344, 599, 600, 2200), true)
+  Lettering { reading, label, share_size, name: _ } =
+    lettering_for(each(200, 344, 599, 600, 2200), true)
   one_row = center_of(tile_named("B1")).y - center_of(tile_named("A1")).y
   share = Setting { drop: one_row / 2.0, size: share_size }
   next_reading = Setting { ..reading, drop: reading.drop + one_row }
@@ -23,7 +24,7 @@ data Paper { what: Text, center: Point, width: F64, height: F64 }
 
 // The widths that are passed here are those of the widest writing in DejaVu Sans, a wide font.
 fn tag(what: Str, origin: Point, setting: Setting, writing_width: F64) -> Paper {
-  center = origin + at(0.0, setting.drop)
+  center = origin + setting.offset()
   Paper {
     what,
     center,
@@ -77,6 +78,28 @@ test "a drain's figure touches no other figure, and no label" {
     origin => figures(origin, lettering) + label_and_tick(origin, lettering.label)
   )
   expect touched_by(swallowed_tag(Point {}, lettering), others) == []
+}
+
+test "a name touches no label, figure or other name, and leaves room for its reading" {
+  shows_forecast = each(false, true)
+  lettering = lettering_for(each(200, 344, 599, 600, 2200), shows_forecast)
+  name = tag("D4", Point {}, lettering.name, 20.0)
+  var others = label_and_tick(Point {}, lettering.label)
+  for origin in neighbors {
+    others += label_and_tick(origin, lettering.label) + [tag("D4", origin, lettering.name, 20.0)]
+    if shows_forecast {
+      others += figures(origin, lettering) + [tag("−144", origin, reading_beside_name, 39.0)]
+    }
+  }
+
+  expect touched_by(name, others) == []
+  if shows_forecast {
+    reading = tag("−144", Point {}, reading_beside_name, 39.0)
+    expect not reading.touches(name)
+
+    // Its own tick may clip a corner of its paper, as it does that of any reading.
+    expect touched_by(reading, others).all(what => what == "tick")
+  }
 }
 
 test "no tile with a label can have a drain" {

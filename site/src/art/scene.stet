@@ -5,7 +5,7 @@ import ../rules/hill { Tile }
 import ../rules/plot { Plot }
 import ./air { paint_breeze, paint_clouds_and_ripples, paint_rain }
 import ./jar { juice_for, paint_jar }
-import ./labels { paint_wishes }
+import ./labels { paint_names, paint_wishes }
 import ./layout { at, center_of, outline }
 import ./lettering { lettering_for }
 import ./motion { Motion, Shower }
@@ -23,6 +23,7 @@ pub data Scene {
   cursor: Tile?,
   tested: Tile?,
   ghosts: List<(Tile, Plot)>,
+  named: List<Tile>,
 }
 
 pub fn paint_scene(pen: Pen, edit stamps: Stamps, scene: Scene, motion: Motion) {
@@ -86,8 +87,9 @@ fn paint_notes(pen: Pen, edit stamps: Stamps, scene: Scene) {
 
   shown = if scene.shows_forecast { scene.forecast } else { none }
   lettering = lettering_for(pen.canvas.client_width, shown is not none)
-  if shown is some(forecast) { paint_forecast(pen, forecast, lettering) }
+  if shown is some(forecast) { paint_forecast(pen, forecast, lettering, scene.named) }
   paint_wishes(pen, scene.game, lettering.label)
+  paint_names(pen, scene.named, lettering.name)
 }
 
 // The boat glides in while the last shower passes.

@@ -2,12 +2,13 @@
 import browser
 import math { pi }
 import ../rules/game { Forecast }
+import ../rules/hill { Tile }
 import ../rules/seepage { Share }
 import ../rules/shade { shade_for }
 import ../words
 import ./labels { ink, paint_shade_tag, paint_tag }
 import ./layout { Point, at, center_of }
-import ./lettering { Lettering, swallowed_drop }
+import ./lettering { Lettering, reading_beside_name, swallowed_drop }
 import ./pen { Pen, dot, line, placed }
 
 // The point that's some of the way along a share's course, from 0 to 1.
@@ -64,26 +65,27 @@ fn share_figures(forecast: Forecast) -> List<Figure> {
 }
 
 // What each tile will read. A zero is only worth showing on a bush.
-fn reading_figures(forecast: Forecast) -> List<Figure> {
-  var figures = List<Figure>()
+fn reading_figures(forecast: Forecast) -> List<(Tile, Figure)> {
+  var figures = List<(Tile, Figure)>()
   for tile, plot in forecast.garden.plots {
     drops = plot.reading()
     if drops == 0 and plot.piece != :bush { continue }
-    figures.push(Figure { spot: center_of(tile), text: words.signed(drops), drops })
+    figures.push((tile, Figure { spot: center_of(tile), text: words.signed(drops), drops }))
   }
 
   figures
 }
 
-pub fn paint_forecast(pen: Pen, forecast: Forecast, lettering: Lettering) {
+pub fn paint_forecast(pen: Pen, forecast: Forecast, lettering: Lettering, named: [Tile]) {
   for Figure { spot, text, drops } in share_figures(forecast) {
     placed(pen, spot, size: lettering.share_size, () => {
       paint_tag(pen, text, ink, "#ffffff", rim: color_of(drops))
     })
   }
 
-  for Figure { spot, text, drops } in reading_figures(forecast) {
-    placed(pen, spot + at(0.0, lettering.reading.drop), size: lettering.reading.size, () => {
+  for (tile, Figure { spot, text, drops }) in reading_figures(forecast) {
+    setting = if named.has(tile) { reading_beside_name } else { lettering.reading }
+    placed(pen, spot + setting.offset(), size: setting.size, () => {
       paint_shade_tag(pen, text, shade_for(drops))
     })
   }

@@ -12,7 +12,7 @@ test "the forecast writes each share and each reading where it belongs" {
   forecast = replay(loam, moves_from("peat A1, drain B2, bush F9, rain 1")).forecast()
   expect written(share_figures(forecast))
     == ["12 at 325", "12 at 375", "3 at 275", "3 at 325", "6 gone at 400"]
-  expect written(reading_figures(forecast))
+  expect written(reading_figures(forecast).map(((_, figure)) => figure))
     == ["−24 at 350", "−9 at 300", "−9 at 400", "−1 at 250", "−1 at 350", "0 at 900"]
 }
 

@@ -299,3 +299,10 @@ pub fn Game.misses(self) -> List<Wish> {
   visit = @visit() else return []
   visit.wishes.filter(wish => not @is_on_course(wish))
 }
+
+// The one miss that a disappointed visitor names.
+pub fn Game.complaint(self) -> Wish? {
+  claim (result is not none) == (@verdict == :disappointed)
+
+  if @verdict is none { none } else { @misses().first() }
+}

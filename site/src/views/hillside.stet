@@ -10,6 +10,7 @@ import ../keys
 import ../rules/hill { Tile }
 import ../state
 import ../words
+import ./postcard
 
 live scene = Scene {
   game: state.game,
@@ -19,6 +20,7 @@ live scene = Scene {
   cursor: state.cursor,
   tested: state.tested,
   ghosts: state.ghosts,
+  named: if postcard.is_posing { [] } else { state.named },
 }
 
 pub view Hillside() {

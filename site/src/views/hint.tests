@@ -2,7 +2,9 @@ import json
 import test_tabs { css }
 import ../answer
 import ../art/layout { at }
-import ../helpers { nearest_color, open_garden, open_page, rain, settle, turn_to, use_tool }
+import ../helpers {
+  nearest_color, open_garden, open_page, painted_names, rain, settle, turn_to, use_tool,
+}
 import ../rules/notebook { Notebook }
 import ../rules/visitors { visitors }
 
@@ -58,6 +60,47 @@ test "the ghosts are those of the present season" {
     seen = ["B3", "D2"].map(tile => nearest_color(tab, tile, [at(0.0, 9.0)], colors))
     expect seen.join(" ") == expected
     rain(tab, 3)
+  }
+}
+
+test "the tiles that an answer names have their names, for as long as it shows" {
+  set_time_limit(2m)
+  tiles = "B2 B3 C3 D2 D6 E2"
+  tab = open_garden("Clay remembers")
+  expect painted_names(tab, tiles) == ""
+  tab.click("Stuck? Show an answer")
+  expect painted_names(tab, tiles) == "B3 D2 D6"
+  rain(tab, 8)
+  expect tab.has_text(css(".ending"), "C3 was to be sky")
+  expect painted_names(tab, tiles) == "B3 C3 D2 D6"
+  tab.click("Hide the answer")
+  expect painted_names(tab, tiles) == "C3"
+  tab.click("Undo")
+  expect painted_names(tab, tiles) == ""
+}
+
+test "a name goes with its answer when the visitor is pleased" {
+  tab = open_page()
+  tab.click("Stuck? Show an answer")
+  use_tool(tab, "Peat bed", "D4")
+  rain(tab, 3)
+  expect painted_names(tab, "D4") == "D4"
+  rain(tab, 1)
+  expect tab.count(css(".plan")) == 0 and painted_names(tab, "D4") == ""
+}
+
+test "on a phone, a reading moves over for its tile's name" {
+  set_time_limit(2m)
+  tab = open_page()
+  use_tool(tab, "Peat bed", "D4")
+  tab.click("Forecast")
+  tab.resize(360, 740, pixel_ratio: 3.0)
+  papers = [("reading", 0x1a4bd1), ("name", 0xffe45c), ("peat", 0x2c1c12), ("loam", 0x97764f)]
+  for expected in ["reading reading", "name peat"] {
+    settle()
+    seen = [at(-31.0, -22.5), at(-10.0, -1.0)].map(it => nearest_color(tab, "D4", [it], papers))
+    expect seen.join(" ") == expected
+    tab.click(css(".visitor [aria-expanded]"))
   }
 }
 

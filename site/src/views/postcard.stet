@@ -9,6 +9,9 @@ const picture_width = 1400
 const picture_height = 1050
 const border = 50
 
+// The hill leaves off its tiles' names for the one frame that's copied.
+pub var is_posing = false
+
 pub view Postcard() {
   <button
     class="ghost icon"
@@ -21,8 +24,10 @@ pub view Postcard() {
 }
 
 fn save() {
-  // The hill may have lost its cursor to this very press, and not been painted since.
+  // The hill has to be painted again without the names, and any cursor that this press put away.
+  @is_posing = true
   _ = await Window.next_frame()
+  @is_posing = false
 
   hillside = document.element("canvas#hillside")
   card = document.create_element("canvas")

@@ -1,5 +1,5 @@
 import test_tabs { BrowserTab, becomes_true, css }
-import ../helpers { hillside, hover_tile, open_page, settle, spot }
+import ../helpers { hillside, hover_tile, open_page, painted_names, rain, settle, spot, use_tool }
 
 with test_tabs
 
@@ -32,6 +32,20 @@ test "a postcard that's saved by keyboard has no cursor or ghost on it" {
   settle()
   is_clean = postcard_from(tab, () => tab.press("enter")) == clean
   expect is_clean
+}
+
+test "a postcard has no names on it, and the hill gets them back" {
+  set_time_limit(2m)
+  tab = open_page()
+  use_tool(tab, "Peat bed", "D4")
+  rain(tab, 1)
+  tab.click("Forecast")
+  settle()
+  clean = postcard_from(tab, () => tab.click("Save a postcard"))
+  tab.click("Stuck? Show an answer")
+  expect painted_names(tab, "D4") == "D4"
+  is_clean = postcard_from(tab, () => tab.click("Save a postcard")) == clean
+  expect is_clean and painted_names(tab, "D4") == "D4"
 }
 
 type Device = mouse | finger | keyboard

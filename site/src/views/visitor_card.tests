@@ -1,7 +1,8 @@
 import json
 import test_tabs { BrowserTab, css, role }
 import ../helpers {
-  caption, hillside, nearest_color, open_garden, open_page, painted_shades, rain, settle, use_tool,
+  caption, hillside, nearest_color, open_garden, open_page, painted_names, painted_shades, rain,
+  settle, use_tool,
 }
 import ../art/layout { Point, at, picture_width }
 import ../rules/notebook { Notebook }
@@ -233,6 +234,7 @@ test "the portrait frowns with the parson, and smiles again when you go back" {
   expect on_the_request(tab) == "smile"
   rain(tab, 4)
   expect tab.is_visible("Not quite") and on_the_request(tab) == "frown"
+  expect tab.has_text(css(".ending"), "D4 was to be") and painted_names(tab, "D4 E4 E5") == "D4"
   tab.click("Back to the first summer")
   tab.click("Go back")
   expect on_the_request(tab) == "smile"

@@ -27,6 +27,8 @@ It's written in Stet, whose pages are experimental. It has only been tried in Ch
 - As spring arrives, a bush buds blue (−6 or less), sky, lilac (−1 to +1), blush or pink (+6 or
   more). One that's planted later has no flowers until the next year.
 - A visitor comes in a set summer, and every label has to match. What was on their hill stays there.
+- A label is ticked while it's on course: by today's soil at first, by the buds that the next rain
+  will set in the last winter before a visit, and by the buds themselves after that.
 - "Back to the first summer" keeps what was placed before the first rain. It asks first if that would
   erase any use of a tool, which is a click that changed a tile, even one that was later taken back.
 - The forecast has a figure for every share, even one that goes down a drain, as in "12 gone".
@@ -88,7 +90,8 @@ or the pixels that it makes of them.
   that it showed, and the right rosette, is only tested.
 - "Start over" clears only the garden that was asked about, and only after a yes. **Except by Undo,
   going back never erases a use of a tool without a yes** about that garden, as it then stood. These
-  two rely on Stet's experimental model of a page.
+  two rely on Stet's experimental model of a page, and on diaries being cut only by the notebook's
+  own `keep_moves`. That the question names the right garden and number of uses is only tested.
 
 ## What's checked as it runs
 
@@ -105,11 +108,16 @@ flowers only on bushes. That's checked whenever one is made, and the proofs abou
 - The order in which a terrace turns, that a second click takes a piece back, the ghost of what a
   tool would place, the reason that's given for a refusal, and that your own hill allows anything.
 - That a saved diary replays to the same garden, and how far Undo and "Back to the first summer" go.
-  So is the number of uses that its question gives, and that it doesn't ask when only rains would go.
   Two tabs that save within a few milliseconds of each other can still lose a move, since a browser
   has no lock on its storage. No test covers that.
-- That an answer only shows once it's asked for, that a postcard has no cursor on it once you've left
-  the hill, and that labels don't cover the forecast's numbers, even on a phone.
+- That going back doesn't ask when only rains would go.
+- That a save from January 2027 opens with every garden and rosette, and all that's said above of a
+  save that can't be read.
+- That an answer only shows once it's asked for, and that a postcard has no tiles' names on it, nor a
+  cursor once you've left the hill.
+- That labels don't cover the forecast's numbers, and that a drain's figure and a tile's name touch
+  nothing else that's written, even on a phone. That's worked out for DejaVu Sans, a wide font.
+- That the right tiles are named, and that the portrait has the same face as the visitor in the boat.
 - All of the page: its words, keys, touch, undo and saving, and that it shows the forecast, flowers,
   ticks, count and complaint that the rules gave it. Tests read colors back from the canvas, and
   watch a shower's drops roll downhill frame by frame. The forecast's numbers are checked just

@@ -7,8 +7,9 @@ of your own, with no limits.
 
 Pick a tool and click a tile, and click again to take a piece back. Then **let it rain** until the
 visitor comes. The **tester** reads any tile's chemistry, and the **forecast** shows the coming
-season. Any move can be undone, each visitor has an answer if you're stuck, and your gardens are
-saved in the browser. *How to play* lists the keys.
+season. You can go back to any season and rework it, and **Look ahead** shows what will bloom. Any
+change can be undone, each visitor has an answer if you're stuck, and your gardens are saved in the
+browser. *How to play* lists the keys.
 
 It's written in Stet, whose pages are experimental. It has only been tried in Chromium.
 
@@ -29,18 +30,51 @@ It's written in Stet, whose pages are experimental. It has only been tried in Ch
 - A visitor comes in a set summer, and every label has to match. What was on their hill stays there.
 - A label is ticked while it's on course: by today's soil at first, by the buds that the next rain
   will set in the last winter before a visit, and by the buds themselves after that.
-- "Back to the first summer" keeps what was placed before the first rain. It asks first if that would
-  erase any use of a tool, which is a click that changed a tile, even one that was later taken back.
 - The forecast has a figure for every share, even one that goes down a drain, as in "12 gone".
 - While an answer or a complaint is showing, the tiles that it names have their names on the hill.
   The forecast's reading on such a tile is smaller, and to one side. A postcard leaves the names off.
-- All tabs keep the same garden open. One that has missed another's moves in a garden refuses the
-  next change to it, catches up, and says so.
+- All tabs keep the same garden open, at the same season. One that has missed another's change to a
+  garden refuses the next change to it, catches up, and says so. Going to a season is never refused,
+  and catches up too.
 - A save that can't be read starts a new game, and the page says so until that's dismissed or the
-  first move is made. The message outlasts a reload or a change of garden, and goes in every tab at
+  first change is made. The message outlasts a reload or a change of garden, and goes in every tab at
   once. The old text stays where it was until the next save, which moves it to
   "hydrangea-hillside.unread". Only the latest such text is kept. A tab that was already open with
   its gardens keeps them, saves them again at its next change, and has no message.
+
+## Planning across the seasons
+
+These must always hold:
+
+- Each season shows exactly the garden that its uses and the earlier ones, less those that wait,
+  would make from a fresh start. A change never alters an earlier season, or erases another use.
+- If nothing more is changed, the awaited visit finds exactly the flowers that Look ahead showed.
+- Every older save opens at its last season, with the same gardens and rosettes, and Undo still
+  takes its moves back one by one.
+
+And these are the rules:
+
+- Each season that has been reached is a button on the strip, which shows it after its uses of tools
+  and keeps the later ones. "Let it rain" goes on to the next, kept or new, and "Back to the first
+  summer" only shows that one. Each garden remembers its season, even after a reload.
+- Your own hill's strip has the nine seasons around the one that's shown, and a list of its years.
+- A tool works in the season shown, after that season's other uses. A click that's refused isn't
+  kept. Any use can be struck out, even on a verdict's day, when tools don't work.
+- After a change, all that's later is replayed, and each use keeps its meaning. It places a piece or
+  soil, takes back one kind of piece, sets a terrace to one side, levels it, or clears its tile. As
+  a click does, placing a piece replaces any other that you had put there.
+- A use that would be refused, or change nothing, waits. It's skipped but kept, its list says why,
+  and the strip marks its season. All the uses from a disappointment on wait, and the seasons after
+  it are kept but can't be shown.
+- Visits are judged afresh. A rosette is won only when the last visit's day is shown with the
+  visitor pleased, and is never lost.
+- A change is a use, a striking out, or a rain into a new season. Undo takes back the latest, and
+  shows the season that it was made in. "Start over" asks, and then clears every season.
+- Look ahead shows the flowers that the awaited visit will find, given the kept uses, and the ticks
+  and counts then go by those. On your own hill it shows next summer's. Either way they're the
+  flowers as that summer arrives, before its own uses. A postcard has neither them nor their ticks.
+- Turning on Look ahead or the forecast turns the other off, and neither works on a verdict's day.
+  The forecast, and the ticks with Look ahead off, take no notice of later seasons' uses.
 
 ## Titles are permanent
 

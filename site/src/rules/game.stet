@@ -6,8 +6,11 @@ import ./plot { Plot }
 import ./request { Request, Visit, Wish }
 import ./seepage { Share }
 import ./shade { shade_for }
-import ./terms { can_change_bush, day_of, has_room, is_as_asked, is_kept, spare, stock }
+import ./terms {
+  can_change_bush, day_of, has_room, is_as_asked, is_as_meant, is_kept, spare, stock,
+}
 import ./tool { Tool }
+import ./use { Use, job_for }
 
 pub type Move = use(Tool, Tile) | rain
 pub Move is Json
@@ -145,6 +148,40 @@ pub fn Game.play(edit self, move: Move) {
     :use(tool, tile) => @use(tool, tile)
     :rain => @rain()
   }
+}
+
+// What a click would mean now.
+pub fn Game.use_for(self, tool: Tool, tile: Tile) -> Use {
+  Use { job: job_for(tool, @garden.plots[tile]), tile }
+}
+
+// Does what a use meant, by whatever clicks that now takes, so it's held to the rules of `play`.
+pub fn Game.carry_out(edit self, use: Use) {
+  spec before = old @garden.plots[use.tile]
+  claim if succeeds {
+    is_as_meant(use.job, before, @garden.plots[use.tile], @request.fixed(use.tile))
+      and @garden.plots[use.tile] != before
+  }
+
+  // It takes no time, and touches no other tile.
+  claim @request == old @request and @garden.rains == old @garden.rains
+  claim @visits_granted == old @visits_granted and @verdict == old @verdict
+  claim every tile, plot in old @garden.plots { tile == use.tile or @garden.plots[tile] == plot }
+
+  claim if old @verdict is not none { fails }
+  claim if fails { identical(self, old self) }
+
+  if @verdict is not none { fail Refusal.game_over }
+  if @has_done(use) { fail Refusal.nothing_to_do }
+  click = Move.use(use.job.tool(), use.tile)
+  @play(click)
+
+  // A terrace can be two clicks from the side that it was given.
+  if not @has_done(use) { @play(click) }
+}
+
+fn Game.has_done(self, use: Use) -> Bool {
+  use.job.is_done(@garden.plots[use.tile], @request.fixed(use.tile))
 }
 
 // What a tool would put on a tile that doesn't have one yet, if that's allowed.

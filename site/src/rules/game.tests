@@ -131,3 +131,52 @@ test "no tool overdraws the shed or shifts what was there" (steps: List<(Tool, T
     expect plot.terrace is none or game.garden.plots[tile].terrace == plot.terrace
   }
 }
+
+// The last click of `meant` is carried out in the garden that `plan` makes.
+fn carried_out(meant: Str, plan: Str) -> (Game, Refusal?) {
+  moves = moves_from(meant)
+  some(:use(tool, tile)) = moves.last() else panic("that doesn't end in a click")
+  use = replay(two_summers, moves[..moves.size - 1]).use_for(tool, tile)
+  var game = after(plan)
+  game.carry_out(use) catch refused { return (game, some(refused)) }
+  (game, none)
+}
+
+test "a use keeps its meaning, whatever has become of its tile" {
+  for (meant, plan, outcome) in [
+    ("peat D3", "chalk D3", "peat D3"),
+    ("peat D3 D3", "peat D3, terrace D3", "terrace D3"),
+    ("terrace D3", "terrace D3 D3", "terrace D3"),
+    ("terrace D3 D3", "rain 0", "terrace D3 D3"),
+    ("terrace D3 D3 D3", "terrace D3", "rain 0"),
+    ("peat D3, trowel D3", "chalk D3, terrace D3", "rain 0"),
+  ] {
+    expect carried_out(meant, plan) == (after(outcome), none)
+  }
+}
+
+test "a use that would be refused, or change nothing, says why and leaves the garden alone" {
+  for (meant, plan, reason) in [
+    ("peat D3", "peat D3", Refusal.nothing_to_do),
+    ("peat D3 D3", "rain 0", :nothing_to_do),
+    ("peat D3 D3", "chalk D3", :nothing_to_do),
+    ("terrace D3", "terrace D3", :nothing_to_do),
+    ("terrace D3 D3 D3", "rain 0", :nothing_to_do),
+    ("terrace B5, trowel B5", "rain 0", :nothing_to_do),
+    ("peat D3", "peat D4", :none_left),
+    ("terrace D3 D3", "terrace D4", :none_left),
+    ("peat D3", "peat D3, rain 4", :game_over),
+  ] {
+    expect carried_out(meant, plan) == (after(plan), some(reason))
+  }
+}
+
+test "a use does just what its click would" (clicks: List<(Tool, Tile)>, is_free: Bool) {
+  var clicked = Game(if is_free { Request { garden: hillside } } else { two_summers })
+  var used = copy clicked
+  for (tool, tile) in clicks {
+    _ = used.carry_out(used.use_for(tool, tile)) catch _ {}
+    _ = clicked.play(:use(tool, tile)) catch _ {}
+    expect used == clicked
+  }
+}

@@ -4,6 +4,7 @@
 //     A      0   1   2   3
 //     B    4   5   6   7   8
 //     C  9  10  11  12  13  14    and so on, down to row F.
+import json { Json }
 
 pub const row_count = 6
 pub const tile_count = 39
@@ -11,6 +12,7 @@ pub const tile_count = 39
 pub type Tile = Int where 0 <= it < tile_count
 pub type Row = Int where 0 <= it < row_count
 pub type Side = left | right
+pub Side is Json
 
 pub table row_of(tile: Tile) -> Row {
   0..=3   => 0

@@ -1,5 +1,6 @@
 // What's on one tile, and what's in its soil. Chemistry is counted in whole drops. Acid is negative
 // and lime is positive, so the two cancel when they're added.
+import json { Json }
 import ./hill { Side }
 import ./shade { Shade }
 
@@ -10,6 +11,8 @@ pub table Soil | buffer: Int {
   loam         | 2
   clay         | 8
 }
+
+pub Soil is Json
 
 // A piece's strength is how many drops it gives to each rain.
 pub table Piece | strength: Int {

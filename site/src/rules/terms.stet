@@ -7,6 +7,7 @@ import ./hill { Tile }
 import ./plot { Plot }
 import ./request { Request, Visit }
 import ./tool { Tool }
+import ./use { Job }
 
 // Whether a move is the rain that brings spring, or a tool that digs where a bush stands.
 pub spec fn can_change_bush(move: Move, bush: Tile, after: Garden) -> Bool {
@@ -42,6 +43,20 @@ pub spec fn has_room(plot: Plot, tool: Tool) -> Bool {
     :bush | :peat | :chalk | :drain => plot.piece is none
     :terrace => plot.terrace is none and plot.piece != :boulder
     else => false
+  }
+}
+
+// Whether a job did to a plot what it says, and no more. `fixed` is what has to stay there.
+pub spec fn is_as_meant(job: Job, before: Plot, after: Plot, fixed: Plot) -> Bool {
+  match job {
+    :place(tool) => after == Plot { ..before, piece: tool.piece(), flower: none }
+    :take_back(tool) =>
+      before.piece == tool.piece() and after == Plot { ..before, piece: none, flower: none }
+    :terrace(side) => after == Plot { ..before, terrace: side }
+    :level => after == Plot { ..before, terrace: none }
+    :clear =>
+      after == Plot { ..before, piece: fixed.piece, terrace: fixed.terrace, flower: after.flower }
+    :dig_in(soil) => after == Plot { ..before, soil, held: 0 }
   }
 }
 

@@ -1,0 +1,68 @@
+// The uses of tools in each season, and the changes that the gardener makes to them.
+import json { Json }
+import ./game { Game, Move }
+import ./request { Request }
+import ./use { Use }
+
+// A season is known by how many rains came before it. A `rain` here is one into a new season.
+pub type Change = add(season: Size, use: Use) | strike(season: Size, index: Size) | rain
+pub Change is Json
+
+pub type Schedule { pub readonly seasons: List<List<Use>> }
+  claim @seasons.size >= 1
+
+pub fn Schedule.new(changes: [Change]) -> Schedule {
+  var schedule = Schedule { seasons: [[]] }
+  for change in changes { schedule.apply(change) }
+  schedule
+}
+
+pub fn Schedule.last_season(self) -> Size { @seasons.size - 1 }
+
+// A season that hasn't been reached has none.
+pub fn Schedule.uses(self, season: Int) -> List<Use> { @seasons.get(season) else [] }
+
+// A change to a season or a use that isn't there, as a forged save might have, is passed over.
+pub fn Schedule.apply(edit self, change: Change) {
+  claim @last_season() == old @last_season() + if change == :rain { 1 } else { 0 }
+
+  // A use goes after its season's others, and no use goes but the one that's struck out.
+  claim every season: Int {
+    @uses(season) == match change {
+      :add(changed, use) if changed == season and season <= @last_season() =>
+        old @uses(season) + [use]
+      :strike(changed, index) if changed == season and index < old @uses(season).size =>
+        old @uses(season)[..index] + old @uses(season)[index + 1..]
+      else => old @uses(season)
+    }
+  }
+
+  match change {
+    :add(season, use) => if edit @seasons.get(season) is some(uses) { uses.push(use) }
+    :strike(season, index) => if edit @seasons.get(season) is some(uses) and index < uses.size {
+      _ = uses.remove(index)
+    }
+    :rain => @seasons.push([])
+  }
+}
+
+// Older saves have the clicks themselves, each of which was made in what was then the last season.
+pub fn changes_from(request: Request, moves: [Move]) -> List<Change> {
+  // Undo takes them back one by one.
+  claim result.size == moves.size
+  claim every index, move in moves { (result[index] == :rain) == (move == :rain) }
+
+  // What a click means depends only on what has been placed, which no rain moves.
+  var dry = Game(request), season: Size = 0, changes = List<Change>()
+  for move in moves {
+    if move is :use(tool, tile) {
+      changes.push(:add(season, dry.use_for(tool, tile)))
+      _ = dry.play(move) catch _ { continue }
+    } else {
+      changes.push(:rain)
+      season += 1
+    }
+  }
+
+  changes
+}

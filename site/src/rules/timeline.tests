@@ -1,0 +1,147 @@
+import ./game { Move, Verdict, replay }
+import ./garden { Garden }
+import ./hill { Tile, tile_named }
+import ./plot { Plot }
+import ./schedule { Change, changes_from }
+import ./sketch { moves_from }
+import ./tool { Tool }
+import ./use { Job }
+import ./visitors { own_hill, visitors }
+
+// A slow model of the rules, which shares nothing with the game but what a rain does to a garden.
+
+fn model_plot(job: Job, plot: Plot, fixed: Plot) -> Plot {
+  var after = copy plot
+  match job {
+    :place(tool) => after.piece = tool.piece()
+    :take_back(tool) => if plot.piece == tool.piece() { after.piece = none }
+    :terrace(side) => after.terrace = side
+    :level => after.terrace = none
+    :clear => after = Plot { ..plot, piece: fixed.piece, terrace: fixed.terrace }
+    :dig_in(soil) => after.soil = soil
+  }
+
+  if after.piece != plot.piece { after.flower = none }
+  if after.soil != plot.soil { after.held = 0 }
+  after
+}
+
+fn model_allows(request: Request, garden: Garden) -> Bool {
+  if request.visits.is_empty() { return true }
+  for tile, first in request.garden.plots {
+    now = garden.plots[tile]
+    if now.soil != first.soil or (first.piece is not none and now.piece != first.piece) {
+      return false
+    }
+
+    if (first.terrace is not none or first.piece == :boulder) and now.terrace != first.terrace {
+      return false
+    }
+  }
+
+  Tool.all.all(tool => {
+    stocked = request.shed.sum(((it, count)) => if it == tool { Int(count) } else { 0 })
+    garden.plots.count(plot => tool.is_on(plot))
+      <= request.garden.plots.count(plot => tool.is_on(plot)) + stocked
+  })
+}
+
+data ModelSeason { garden: Garden, verdict: Verdict?, waits: List<Bool> }
+
+// Every season that can be shown.
+fn model_seasons(request: Request, seasons: [List<Use>]) -> List<ModelSeason> {
+  var garden = copy request.garden, verdict: Verdict? = none, found = List<ModelSeason>()
+  for season, uses in seasons {
+    if season > 0 { garden = garden.after_rain() }
+    for index, visit in request.visits {
+      if visit.years * 4 != season { continue }
+      if visit.wishes.any(wish => garden.plots[wish.tile].flower != wish.shade) {
+        verdict = Verdict.disappointed
+      } else if index == request.visits.size - 1 {
+        verdict = Verdict.pleased
+      }
+    }
+
+    var waits = List<Bool>()
+    for Use { job, tile } in uses {
+      var after = copy garden
+      after.plots[tile] = model_plot(job, garden.plots[tile], request.fixed(tile))
+      does_wait = verdict is not none or after == garden or not model_allows(request, after)
+      waits.push(does_wait)
+      if not does_wait { garden = after }
+    }
+
+    found.push(ModelSeason { garden, verdict, waits })
+    if verdict is not none { break }
+  }
+
+  found
+}
+
+// Generated changes keep to a few tiles and seasons, so that they get in each other's way.
+type Few = Int where 0 <= it <= 8
+type GardenNumber = Int where 0 <= it <= 12
+type Rework = click(season: Few, tool: Few, tile: Few) | strike(season: Few, index: Few) | rain
+
+fn busy_tile(number: Few) -> Tile {
+  tile_named(["A2", "B2", "B3", "B4", "C3", "C4", "D2", "D4", "E4"][number])
+}
+
+// A visitor's answer, or a few rains on the gardener's own hill, and then some second thoughts.
+fn reworked(number: GardenNumber, reworks: [Rework]) -> (Request, List<Change>) {
+  request = visitors.get(number)?.request else own_hill
+  var changes = changes_from(request, visitors.get(number)?.plan else moves_from("rain 6"))
+  for rework in reworks {
+    changes.push(match rework {
+      :click(season, tool, tile) => {
+        game = Timeline(request, Schedule(changes), season).shown.game
+        :add(season, game.use_for(request.tools()[tool % request.tools().size], busy_tile(tile)))
+      }
+      :strike(season, index) => :strike(season, index / 3)
+      :rain => :rain
+    })
+  }
+
+  (request, changes)
+}
+
+test "each season is as the model has it" (number: GardenNumber, reworks: List<Rework>) {
+  set_time_limit(2m)
+  (request, changes) = reworked(number, reworks)
+  schedule = Schedule(changes)
+  expected = model_seasons(request, schedule.seasons)
+  for season, uses in schedule.seasons {
+    Timeline { shown, last_open, has_waits } = Timeline(request, schedule, season)
+    waits = shown.waits.map(wait => wait is not none)
+    expect last_open == expected.size - 1 and has_waits.size == schedule.seasons.size
+    expect ModelSeason { garden: shown.game.garden, verdict: shown.game.verdict, waits }
+      == expected[min(season, last_open)]
+    expect has_waits[season] == if season <= last_open { waits.has(true) } else { uses.size > 0 }
+  }
+}
+
+test "an older save keeps its gardens, move by move" (number: GardenNumber, steps: List<Rework>) {
+  set_time_limit(2m)
+  request = visitors.get(number)?.request else own_hill
+  moves = steps.map(step => match step {
+    :click(_, tool, tile) => Move.use(Tool.all[tool], busy_tile(tile))
+    :strike(tool, tile) => Move.use(request.tools()[tool % request.tools().size], busy_tile(tile))
+    :rain => Move.rain
+  })
+
+  changes = changes_from(request, moves)
+  for kept in 0..=moves.size {
+    schedule = Schedule(changes[..kept])
+    expect Timeline(request, schedule, schedule.last_season()).shown.game
+      == replay(request, moves[..kept])
+  }
+}
+
+test "a use is added last and struck out alone, and a change to nothing is passed over" {
+  [one, two, three] = [0, 1, 2].map(tile => Use { job: :level, tile }) else panic("there are three")
+  schedule = Schedule([
+    :add(0, one), :rain, :add(1, one), :add(0, two), :add(0, three), :strike(0, 1), :add(2, two),
+    :strike(1, 1), :strike(2, 0),
+  ])
+  expect schedule.seasons == [[one, three], [one]]
+}

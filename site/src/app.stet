@@ -2,7 +2,7 @@ import widgets/dialog
 import widgets/toasts
 import widgets/tooltips
 import ./keys
-import ./rules/notebook { Notebook, are_only_rains_after }
+import ./rules/notebook { Notebook }
 import ./state
 import ./views/almanac { Calendar, Weather, agrees_to_clear }
 import ./views/guest_book { GuestBook }
@@ -11,21 +11,15 @@ import ./views/hillside { Hillside }
 import ./views/postcard { Postcard }
 import ./views/shed { Shed }
 import ./views/tester_card { TesterCard }
-import ./views/visitor_card { OwnHillCard, VisitorCard, agrees_to_go_back }
+import ./views/visitor_card { OwnHillCard, VisitorCard }
 
 // A garden is only cleared if it's the very one that the gardener agreed to clear.
 claim before state.start_over(cleared) {
   agrees_to_clear(cleared) returned true and dialog.confirm returned true
 }
 
-// Except by Undo, no use of a tool is erased unless the gardener agreed, for that very diary.
-claim before state.go_back(seen, count) {
-  are_only_rains_after(seen, count)
-    or (dialog.confirm returned true
-      and (agrees_to_clear(seen) returned true or agrees_to_go_back(seen, count) returned true))
-}
-
-claim never uses Notebook.keep_moves except [state.undo, state.go_back]
+// Nothing else but Undo takes a change out of a diary.
+claim never uses Notebook.keep_changes except [state.undo, state.start_over]
 
 view Page() {
   <div class="page" on.keydown={keys.press_on_page(event)}>

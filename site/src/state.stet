@@ -2,13 +2,15 @@
 import storage
 import widgets/toasts
 import ./answer
-import ./rules/game { Move, replay }
+import ./rules/game { Move }
 import ./rules/garden { Garden }
 import ./rules/hill { Tile }
 import ./rules/notebook { Diary, Notebook }
 import ./rules/plot { Plot }
+import ./rules/schedule { Change, Schedule }
+import ./rules/timeline { Timeline }
 import ./rules/tool { Tool }
-import ./rules/visitors { Visitor, own_hill, visitors }
+import ./rules/visitors { Visitor, request_for, visitors }
 import ./words
 
 pub const own_title = "Your own hill"
@@ -18,7 +20,11 @@ live notebook = storage.slot("hydrangea-hillside", Notebook {})
 pub live title = @notebook.value.open else visitors[0].title
 pub live visitor = visitors.first_where(it => it.title == @title)
 pub live diary = @notebook.value.diary(@title)
-pub live game = replay(@visitor?.request else own_hill, @diary.moves)
+pub live schedule = Schedule(@diary.changes)
+live wanted_season = @notebook.value.season(@title)
+pub live timeline = Timeline(request_for(@title), @schedule, @wanted_season)
+pub live game = @timeline.shown.game
+pub live season: Size = @timeline.shown.season()
 pub live forecast = if @game.verdict is none { some(@game.forecast()) } else { none }
 pub live pleased = @notebook.value.pleased
 
@@ -89,11 +95,13 @@ pub fn work_on(tile: Tile) {
 }
 
 pub fn let_it_rain() { play(:rain) }
-pub fn undo() { keep_moves(@diary, max(@diary.moves.size - 1, 0)) }
-pub fn start_over(seen: Diary) { go_back(seen, 0) }
+pub fn undo() { keep_changes(@diary, max(@diary.changes.size - 1, 0)) }
+pub fn start_over(seen: Diary) { keep_changes(seen, 0) }
 
-// Every way back but Undo comes through here, where a claim in app.stet says when it has to ask.
-pub fn go_back(seen: Diary, count: Size) { keep_moves(seen, count) }
+pub fn show_season(wanted: Size) {
+  shown_title = @title
+  change_notebook(it => it.show_season(shown_title, wanted))
+}
 
 pub fn open(garden_title: Str) {
   page = Text(garden_title)
@@ -106,15 +114,22 @@ pub fn open(garden_title: Str) {
 fn play(move: Move) {
   var next = copy @game
   next.play(move) catch refusal { return toasts.show(words.refusal(refusal), duration: 3s) }
+  match move {
+    :use(tool, tile) => add_change(:add(@season, @game.use_for(tool, tile)))
+    :rain if @season < @schedule.last_season() => show_season(@season + 1)
+    :rain => add_change(:rain)
+  }
+}
+
+fn add_change(change: Change) {
   seen = @diary
-  has_pleased = next.verdict == :pleased
   has_seen_loss = @shows_loss
-  if not change_notebook(it => it.add_move(seen, move, has_pleased)) { return tell_of_other_tab() }
+  if not change_notebook(it => it.add_change(seen, change)) { return tell_of_other_tab() }
   if has_seen_loss { dismiss_loss() }
 }
 
-fn keep_moves(seen: Diary, count: Size) {
-  if not change_notebook(it => it.keep_moves(seen, count)) { tell_of_other_tab() }
+fn keep_changes(seen: Diary, count: Size) {
+  if not change_notebook(it => it.keep_changes(seen, count)) { tell_of_other_tab() }
 }
 
 // Any save sets unreadable text aside, even text that this tab hadn't heard of. The slot then

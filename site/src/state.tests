@@ -1,6 +1,8 @@
 import json
 import test_tabs { BrowserTab, css, wait }
 import ./helpers { caption, open_garden, open_page, open_saved, rain, turn_to, use_tool }
+import ./rules/notebook { Journal }
+import ./rules/schedule { changes_from }
 import ./rules/sketch { moves_from }
 
 with test_tabs
@@ -124,18 +126,25 @@ fn saved_notebook(tab: BrowserTab) -> Notebook {
   json.decode<Notebook>(tab.stored(:local, "hydrangea-hillside") else panic("nothing was saved"))
 }
 
-test "undoing, going back and starting over cut just the open diary, each at its own place" {
+// The journal of a garden whose seasons were played in order.
+fn journal(title: Str, plan: Str, season: Size) -> Journal {
+  Journal { changes: changes_from(request_for(title), moves_from(plan)), season }
+}
+
+test "undoing and starting over cut just the open diary, and going back cuts nothing" {
   var expected = Notebook { pleased: ["The twins"] }
   expected.diaries[own_title] = moves_from("clay B3, rain 2")
+  expected.journals["Soft edges"] = journal("Soft edges", "rain 2", 1)
   expected.diaries["Something blue"] = moves_from("peat C3, rain 1, trowel C3, rain 3")
   tab = open_saved(json.encode(expected))
-  for (buttons, kept) in [
-    ("Undo", moves_from("peat C3, rain 1, trowel C3, rain 2")),
-    ("Let it rain;Back to the first summer;Go back", moves_from("peat C3")),
-    ("Start over;Clear it", List<Move>()),
+  for (buttons, kept, season) in [
+    ("Undo", "peat C3, rain 1, trowel C3, rain 2", 3),
+    ("Let it rain;Back to the first summer", "peat C3, rain 1, trowel C3, rain 3", 0),
+    ("Let it rain;Let it rain", "peat C3, rain 1, trowel C3, rain 3", 2),
+    ("Start over;Clear it", "rain 0", 0),
   ] {
     for button in buttons.split(';') { tab.click(button) }
-    expected.diaries["Something blue"] = kept
+    expected.journals["Something blue"] = journal("Something blue", kept, season)
     expect saved_notebook(tab) == expected
   }
 }
@@ -149,7 +158,7 @@ test "Undo in a tab that has fallen behind catches up, and costs no moves" {
   tab = open_garden("own hill")
   rain(tab, 1)
   var newer = saved_notebook(tab)
-  newer.diaries[own_title] = moves_from("rain 1, clay B3 C3, rain 4")
+  newer.journals[own_title] = journal(own_title, "rain 1, clay B3 C3, rain 4", 5)
   save_unheard(tab, newer)
   tab.click("Undo")
   expect saved_notebook(tab) == newer
@@ -158,81 +167,52 @@ test "Undo in a tab that has fallen behind catches up, and costs no moves" {
   expect tab.is_visible("Summer, year 2")
 }
 
-const first_wedding = "drain B2, terrace B4 C4, rain 4"
+// The parson has been pleased once, and is disappointed by his second year.
+const two_weddings = "drain B2, terrace B4 C4, rain 4, trowel B2, drain B4, rain 4"
 
-// The parson has been pleased once, and is disappointed by what these moves make of his second
-// year.
-fn open_weddings(second_year: Str) -> BrowserTab {
+fn open_weddings() -> BrowserTab {
   var saved = Notebook { open: "Two weddings" }
-  saved.diaries["Two weddings"] = moves_from("{first_wedding}, {second_year}")
-  saved.diaries[own_title] = moves_from("rain 1, clay B3, rain 1")
+  saved.diaries["Two weddings"] = moves_from(two_weddings)
   open_saved(json.encode(saved))
 }
 
-test "going back asks before it erases a use of a tool" {
+test "going back never asks, and the rain then finds each season as it was left" {
   set_time_limit(2m)
-  tab = open_weddings("trowel B2, drain B4, rain 4")
-  before = saved_notebook(tab)
-  for is_closed in [false, true] {
-    tab.click("Back to the first summer")
-    expect tab.is_visible("Take “Two weddings” back to the first summer?")
-    expect tab.has_text(css("dialog"), "erases 2 uses of a tool")
-    if is_closed { tab.press("escape") } else { tab.click("Cancel") }
-    expect tab.count(css("dialog")) == 0 and saved_notebook(tab) == before
-    expect tab.texts(css(".calendar h2")) == ["Summer, year 3"] and tab.is_visible("Granted")
-  }
-
+  tab = open_weddings()
   tab.click("Back to the first summer")
-  tab.click("Go back")
+  expect tab.count(css("dialog")) == 0
+  tab.reload()
   expect tab.texts(css(".calendar h2")) == ["Summer, year 1"]
   expect ["B2", "B4", "C4"].map(tile => caption(tab, tile)) == [
     "B2: a drain on sand",
     "B4: bare sand, terraced to the left",
     "C4: bare sand, terraced to the left",
   ]
+
+  rain(tab, 4)
+  expect ["B2", "B4"].map(tile => caption(tab, tile))
+    == ["B2: bare sand", "B4: a drain on sand, terraced to the left"]
+  expect saved_notebook(tab).journals["Two weddings"] == journal("Two weddings", two_weddings, 4)
 }
 
-test "each click that changed a tile is one use, even if it was later taken back" {
-  set_time_limit(2m)
-  (clicks, uses) = each(("D3", "1 use"), ("D3 D3 D3", "3 uses"))
-  tab = open_weddings("rain 1")
-  use_tool(tab, "Terrace", clicks)
-  use_tool(tab, "Drain", "D5")
-  use_tool(tab, "Tester", "D5")
-  rain(tab, 3)
-  tab.click("Back to the first summer")
-  expect tab.has_text(css("dialog"), "erases {uses} of a tool")
-}
-
-test "going back doesn't ask if only rains would go" {
-  tab = open_weddings("rain 4")
-  expect tab.is_visible("Not quite")
-  tab.click("Back to the first summer")
-  expect tab.count(css("dialog")) == 0 and tab.texts(css(".calendar h2")) == ["Summer, year 1"]
-  expect saved_notebook(tab).diary("Two weddings").moves == moves_from("drain B2, terrace B4 C4")
-}
-
-test "going back spares a garden that another tab opens while the question is up" {
-  set_time_limit(2m)
-  first = open_weddings("trowel B2, rain 4")
-  first.click("Back to the first summer")
-  _ = open_garden("own hill")
-  var expected = saved_notebook(first)
-  expected.diaries["Two weddings"] = moves_from("drain B2, terrace B4 C4")
-  expect first.is_visible("Take “Two weddings” back to the first summer?")
-  first.click("Go back")
-  expect saved_notebook(first) == expected and first.is_visible("Your own hill")
-}
-
-test "going back is refused if another tab changes the garden while the question is up" {
-  set_time_limit(2m)
-  tab = open_weddings("trowel B2, rain 4")
-  tab.click("Back to the first summer")
+test "going back in a tab that has fallen behind catches up, and costs no change" {
+  tab = open_weddings()
   var newer = saved_notebook(tab)
-  newer.diaries["Two weddings"] = moves_from("{first_wedding}, trowel B2, rain 3, drain B4")
-  tab.store(:local, "hydrangea-hillside", json.encode(newer), is_heard: each(true, false))
-  tab.click("Go back")
-  expect saved_notebook(tab) == newer and tab.has_text(css(".toast"), "another tab")
+  newer.journals["Two weddings"] = journal("Two weddings", "drain B3, rain 2", 2)
+  save_unheard(tab, newer)
+  tab.click("Back to the first summer")
+  newer.journals["Two weddings"].season = 0
+  expect saved_notebook(tab) == newer and caption(tab, "B3") == "B3: a drain on sand"
+}
+
+test "a tab that has missed only a move between seasons works in the season that it shows" {
+  tab = open_garden("own hill")
+  rain(tab, 2)
+  var newer = saved_notebook(tab)
+  newer.journals[own_title].season = 0
+  save_unheard(tab, newer)
+  use_tool(tab, "Drain", "B3")
+  expect saved_notebook(tab).journals[own_title] == journal(own_title, "rain 2, drain B3", 2)
 }
 
 test "a tab that has fallen behind wins a rosette just when it pleases the visitor" {

@@ -39,7 +39,7 @@ pub table tool_use(tool: Tool) -> Str {
 }
 
 pub table refusal(reason: Refusal) -> Str {
-  :game_over     => "This visit is over. Undo, or start over, to go on gardening here."
+  :game_over     => "This visit is over. Go to an earlier season to go on gardening here."
   :not_in_shed   => "That isn't in the shed."
   :none_left     => "You have none left. Click one that you've placed to take it back."
   :fixed         => "That was here before you, and has to stay."

@@ -66,8 +66,7 @@ pub fn Game.new(request: Request) -> Game {
   Game { request, garden: request.garden }
 }
 
-// Only moves are ever saved, so a saved game can't hold anything that the rules wouldn't allow.
-// A move that's refused, as one from another version of the page might be, is passed over.
+// How older pages read a save, which tests hold today's page to. A refused move is passed over.
 pub fn replay(request: Request, moves: [Move]) -> Game {
   var game = Game(request)
   for move in moves {

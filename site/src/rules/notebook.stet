@@ -2,11 +2,16 @@
 // change comes with the diary that the gardener was looking at.
 import json { Json }
 import ./game { Move }
+import ./schedule { Change, Schedule, changes_from }
+import ./timeline { Timeline }
+import ./visitors { request_for }
 
-// A garden is known by its title, and has a diary of the moves that were made in it.
+// A garden is known by its title.
 pub data Notebook {
   open: Text? = none,
+  // The clicks that older pages saved. They stand in for a garden's journal until it has one.
   diaries: Map<Text, List<Move>> = Map(),
+  journals: Map<Text, Journal> = Map(),
   pleased: List<Text> = [],
   // This notebook took the place of one that couldn't be read, and the page is still saying so.
   shows_loss: Bool = false,
@@ -14,63 +19,105 @@ pub data Notebook {
 
 pub Notebook is Json
 
-pub data Diary { title: Text, moves: List<Move> }
+// The changes that were made in a garden, in order, and the season that's shown.
+pub data Journal { changes: List<Change>, season: Size }
+pub Journal is Json
 
-// How many moves were made before the first rain.
-pub fn Diary.opening_size(self) -> Size { @moves.find(:rain) else @moves.size }
-
-// How many uses of a tool come after the first moves. A click that changed nothing isn't a move.
-pub fn Diary.uses_after(self, count: Size) -> Size {
-  require count <= @moves.size
-  claim (result == 0) == are_only_rains_after(self, count)
-
-  @moves[count..].count(move => move is :use(_, _))
-}
-
-pub spec fn are_only_rains_after(diary: Diary, count: Int) -> Bool {
-  every index, move in diary.moves { index < count or move == :rain }
-}
+// It leaves out the season that's shown, since going to another is no change.
+pub data Diary { title: Text, changes: List<Change> }
 
 pub fn Notebook.diary(self, title: Str) -> Diary {
-  claim result.title == title and result.moves == (@diaries.get(title) else [])
+  claim result.title == title
+  claim if @journals.get(title) is some(journal) { result.changes == journal.changes }
 
-  Diary { title, moves: @diaries.get(title) else [] }
+  if @journals.get(title) is some(journal) { return Diary { title, changes: journal.changes } }
+  Diary { title, changes: changes_from(request_for(title), @diaries.get(title) else []) }
+}
+
+// An older save opens at its last season.
+pub fn Notebook.season(self, title: Str) -> Size {
+  if @journals.get(title) is some(journal) { return journal.season }
+  (@diaries.get(title) else []).count(move => move == :rain)
 }
 
 // Returns false if the diary isn't as it was seen.
-pub fn Notebook.add_move(edit self, seen: Diary, move: Move, has_pleased: Bool) -> Bool {
-  // A move, and any rosette that it won, is only saved in the garden that it was judged in.
+pub fn Notebook.add_change(edit self, seen: Diary, change: Change) -> Bool {
+  // A change, and any rosette that it won, is only saved in the garden that it was judged in.
   claim result == ((old self).diary(seen.title) == seen)
-  claim if result { @diary(seen.title).moves == seen.moves + [move] } else { self == old self }
-  claim if result and has_pleased { @pleased.has(seen.title) } else { @pleased == old @pleased }
+  claim if result {
+    @diary(seen.title).changes == seen.changes + [change]
+      and is_rosette_fair(old self, self, seen.title)
+  } else {
+    self == old self
+  }
 
-  claim every title in old @pleased { @pleased.has(title) }
-  claim every title in @pleased { title == seen.title or (old @pleased).has(title) }
   claim are_others_kept(old self, self, seen.title)
 
   if @diary(seen.title) != seen { return false }
-  @diaries.get_or_insert(seen.title, []).push(move)
-  if has_pleased and not @pleased.has(seen.title) { @pleased.push(seen.title) }
+  season = season_of(change, seen.changes) + if change == :rain { 1 } else { 0 }
+  @write(seen.title, Journal { changes: seen.changes + [change], season })
   true
 }
 
-// Goes back to a diary's first moves. Returns false if it isn't as it was seen.
-pub fn Notebook.keep_moves(edit self, seen: Diary, count: Size) -> Bool {
-  require count <= seen.moves.size
+// This erases nothing, so it doesn't matter what the gardener had seen.
+pub fn Notebook.show_season(edit self, title: Str, season: Size) {
+  claim @diary(title) == (old self).diary(title) and @season(title) == season
+  claim is_rosette_fair(old self, self, title) and are_others_kept(old self, self, title)
 
-  // No move is erased that the gardener hasn't seen.
+  @write(title, Journal { changes: @diary(title).changes, season })
+}
+
+// Goes back to a diary's first changes, and to the season in which the next was made. Returns false
+// if it isn't as it was seen.
+pub fn Notebook.keep_changes(edit self, seen: Diary, count: Size) -> Bool {
+  require count <= seen.changes.size
+
+  // No change is erased that the gardener hasn't seen.
   claim result == ((old self).diary(seen.title) == seen)
-  claim if result { @diary(seen.title).moves == seen.moves[..count] } else { self == old self }
+  claim if result { @diary(seen.title).changes == seen.changes[..count] } else { self == old self }
 
   claim @pleased == old @pleased and are_others_kept(old self, self, seen.title)
 
   if @diary(seen.title) != seen { return false }
-  @diaries.get_or_insert(seen.title, []).truncate(count)
+  changes = seen.changes[..count]
+  season = if seen.changes.get(count) is some(undone) { season_of(undone, changes) } else { 0 }
+  @journals[seen.title] = Journal { changes, season }
   true
 }
 
-spec fn are_others_kept(before: Notebook, after: Notebook, changed: Str) -> Bool {
+// The season that a change was made in. For a rain, that was the last.
+fn season_of(change: Change, earlier: [Change]) -> Size {
+  match change {
+    :add(season, _) | :strike(season, _) => season
+    :rain => earlier.count(it => it == :rain)
+  }
+}
+
+fn Notebook.write(edit self, title: Str, take journal: Journal) {
+  if shows_pleasure(title, journal) and not @pleased.has(title) { @pleased.push(title) }
+  @journals[title] = journal
+}
+
+fn shows_pleasure(title: Str, journal: Journal) -> Bool {
+  request = request_for(title)
+
+  // Nobody visits the gardener's own hill, which may be centuries old.
+  not request.is_free()
+    and Timeline(request, Schedule(journal.changes), journal.season).shown.game.verdict == :pleased
+}
+
+// No rosette is lost, and one is won just if the season that's now shown has its visitor pleased.
+spec fn is_rosette_fair(before: Notebook, after: Notebook, changed: Str) -> Bool {
+  schedule = Schedule(after.diary(changed).changes)
+  shown = Timeline(request_for(changed), schedule, after.season(changed)).shown
   every title: Text {
-    title == changed or after.diaries.get(title) == before.diaries.get(title)
+    after.pleased.has(title)
+      == (before.pleased.has(title) or (title == changed and shown.game.verdict == :pleased))
+  }
+}
+
+spec fn are_others_kept(before: Notebook, after: Notebook, changed: Str) -> Bool {
+  after.diaries == before.diaries and every title: Text {
+    title == changed or after.journals.get(title) == before.journals.get(title)
   }
 }

@@ -18,7 +18,11 @@ pub fn job_for(tool: Tool, plot: Plot) -> Job {
   claim result.tool() == tool
 
   match tool {
-    :bush | :peat | :chalk | :drain => if tool.is_on(plot) { :take_back(tool) } else { :place(tool) }
+    :bush | :peat | :chalk | :drain => if tool.is_on(plot) {
+      :take_back(tool)
+    } else {
+      :place(tool)
+    }
     :terrace => if tool.used_on(plot, plot).terrace is some(side) { :terrace(side) } else { :level }
     :trowel => :clear
     :sand => :dig_in(:sand)

@@ -30,6 +30,10 @@ pub const visitors: List<Visitor> = [
   one_blue_note,
 ]
 
+pub fn request_for(title: Str) -> Request {
+  visitors.first_where(it => it.title == title)?.request else own_hill
+}
+
 pub const own_hill = Request {
   garden: grown("""
               :P  .   .   :C

@@ -61,7 +61,7 @@ pub view Weather() {
       class="icon"
       aria-label="Undo"
       data-tip="Undo"
-      disabled={state.diary.moves.is_empty()}
+      disabled={state.diary.changes.is_empty()}
       on.click={state.undo()}
     >
       <Icon name={icons.undo_2}/>
@@ -70,7 +70,7 @@ pub view Weather() {
       class="icon"
       aria-label="Start over"
       data-tip="Start over"
-      disabled={state.diary.moves.is_empty()}
+      disabled={state.diary.changes.is_empty()}
       on.click={await offer_to_start_over()}
     >
       <Icon name={icons.rotate_ccw}/>

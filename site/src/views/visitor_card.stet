@@ -1,13 +1,11 @@
 // The visitor's request, how it's coming along, and what they made of it.
 import browser
 import icons { Icon }
-import widgets/dialog
 import ../art/layout { center_of }
 import ../art/people { Look, look_of, paint_portrait }
 import ../art/thumbnails { paint_thumbnail }
 import ../rules/game { Verdict }
 import ../rules/hill { tile_count }
-import ../rules/notebook { Diary }
 import ../rules/request { Visit }
 import ../rules/visitors { Visitor }
 import ../state
@@ -89,30 +87,7 @@ view Ending(visitor: Visitor, verdict: Verdict) {
     } else {
       <h3>"Not quite"</h3>
       <p>{words.shortfall(state.game)}</p>
-      <button class="primary" on.click={offer_to_go_back()}>"Back to the first summer"</button>
+      <button class="primary" on.click={state.show_season(0)}>"Back to the first summer"</button>
     }
   </div>
-}
-
-// Goes back to before the first rain, and keeps what had been placed by then. It's an action so
-// that the question outlasts its button, which another tab can take away by changing the open
-// garden.
-action offer_to_go_back() {
-  skip if running
-
-  diary = state.diary
-  kept = diary.opening_size()
-  if diary.uses_after(kept) == 0 or await agrees_to_go_back(diary, kept) {
-    state.go_back(diary, kept)
-  }
-}
-
-pub fn agrees_to_go_back(diary: Diary, kept: Size) -> Bool {
-  uses = diary.uses_after(kept).with_noun("use", "uses")
-  await dialog.confirm(
-    "Take “{diary.title}” back to the first summer?",
-    detail: "That erases {uses} of a tool since the first rain, and can't be undone.",
-    accept: "Go back",
-    is_destructive: true,
-  )
 }

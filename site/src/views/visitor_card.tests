@@ -236,7 +236,6 @@ test "the portrait frowns with the parson, and smiles again when you go back" {
   expect tab.is_visible("Not quite") and on_the_request(tab) == "frown"
   expect tab.has_text(css(".ending"), "D4 was to be") and painted_names(tab, "D4 E4 E5") == "D4"
   tab.click("Back to the first summer")
-  tab.click("Go back")
   expect on_the_request(tab) == "smile"
 }
 

@@ -36,7 +36,6 @@ h1 em {
 }
 
 .stage { position: relative; container: stage / inline-size }
-.almanac { display: flex; justify-content: space-between; align-items: center; gap: 0.5rem; margin: 0.75rem 0 }
 aside { display: grid; gap: 0.7rem; font-size: 0.87rem }
 aside .card { padding: 1rem; border-radius: 1.1rem }
 .toasts { --toasts-inset: auto 1rem 1rem auto }

@@ -4,7 +4,7 @@ import widgets/tooltips
 import ./keys
 import ./rules/notebook { Notebook }
 import ./state
-import ./views/almanac { Calendar, Weather, agrees_to_clear }
+import ./views/almanac { Almanac, agrees_to_clear }
 import ./views/guest_book { GuestBook }
 import ./views/help { Help }
 import ./views/hillside { Hillside }
@@ -31,7 +31,7 @@ view Page() {
     </header>
     <main class="stage">
       <Hillside/>
-      <div class="almanac"><Calendar/><Weather/></div>
+      <Almanac/>
       <Shed/>
     </main>
     <aside>

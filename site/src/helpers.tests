@@ -1,7 +1,10 @@
 // Ways for a page test to point at the hill, and to read back what's painted there.
+import json
 import test_tabs { BrowserTab, css, open_blank_tab, wait }
 import ./art/layout { Point, at, center_of, picture_width }
 import ./rules/hill { tile_named }
+import ./rules/notebook { Notebook }
+import ./rules/sketch { moves_from }
 
 pub fn hillside() -> Text { css("#hillside") }
 
@@ -31,6 +34,17 @@ pub fn open_saved(text: Str) -> BrowserTab {
   tab.reload()
   tab
 }
+
+// Opens a garden in which these moves were made, and no rosette was won.
+pub fn open_played(title: Str, plan: Str) -> BrowserTab {
+  var saved = Notebook { open: title }
+  saved.diaries[title] = moves_from(plan)
+  open_saved(json.encode(saved))
+}
+
+pub fn date(tab: BrowserTab) -> Text { tab.texts(css(".calendar h2")).join("") }
+
+pub fn go_to(tab: BrowserTab, season: Str) { tab.click(css(".seasons [data-tip='{season}']")) }
 
 pub fn turn_to(tab: BrowserTab, title: Str) {
   tab.click("Visitors")

@@ -1,6 +1,8 @@
 import json
 import test_tabs { BrowserTab, css, wait }
-import ./helpers { caption, open_garden, open_page, open_saved, rain, turn_to, use_tool }
+import ./helpers {
+  caption, open_garden, open_page, open_played, open_saved, rain, turn_to, use_tool,
+}
 import ./rules/notebook { Journal }
 import ./rules/schedule { changes_from }
 import ./rules/sketch { moves_from }
@@ -170,15 +172,9 @@ test "Undo in a tab that has fallen behind catches up, and costs no moves" {
 // The parson has been pleased once, and is disappointed by his second year.
 const two_weddings = "drain B2, terrace B4 C4, rain 4, trowel B2, drain B4, rain 4"
 
-fn open_weddings() -> BrowserTab {
-  var saved = Notebook { open: "Two weddings" }
-  saved.diaries["Two weddings"] = moves_from(two_weddings)
-  open_saved(json.encode(saved))
-}
-
 test "going back never asks, and the rain then finds each season as it was left" {
   set_time_limit(2m)
-  tab = open_weddings()
+  tab = open_played("Two weddings", two_weddings)
   tab.click("Back to the first summer")
   expect tab.count(css("dialog")) == 0
   tab.reload()
@@ -196,7 +192,7 @@ test "going back never asks, and the rain then finds each season as it was left"
 }
 
 test "going back in a tab that has fallen behind catches up, and costs no change" {
-  tab = open_weddings()
+  tab = open_played("Two weddings", two_weddings)
   var newer = saved_notebook(tab)
   newer.journals["Two weddings"] = journal("Two weddings", "drain B3, rain 2", 2)
   save_unheard(tab, newer)

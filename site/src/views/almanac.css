@@ -1,14 +1,19 @@
+.almanac {
+  display: grid;
+  grid-template-columns: minmax(0, 1fr) auto;
+  align-items: center;
+  gap: 0.35rem 0.5rem;
+  margin: 0.5rem 0 0.65rem;
+}
+
+/* Under the hill, the strip has a row of its own, so that a finger can pick a season. */
+.when { display: contents }
 .calendar h2 { margin: 0; font-size: 1.15rem }
 .calendar p { margin: 0; font-size: 0.85rem }
 
-.seasons { display: flex; flex-wrap: wrap; margin-top: 0.3rem; font-size: 0.7rem }
-.seasons :global(svg) { width: 1.1em; height: 1.1em }
-.seasons span { display: grid; padding: 0.22em; border-radius: 50% }
-.seasons .past { opacity: 0.35 }
-.seasons .now { background: #4a5cc5; color: white }
-
 .weather {
   display: grid;
+  grid-area: 1 / 2;
   grid-template-columns: 1fr auto auto;
   gap: 0.35rem;
   background: none;
@@ -19,9 +24,9 @@
 
 /* Where there's room, both sit in the corners of the sky. */
 @container stage (width > 40rem) {
-  .calendar, .weather { position: absolute; top: 0.9rem }
-  .calendar { left: 1.1rem; color: #22304f }
+  .almanac { display: block; margin: 0.75rem 0 }
+  .when, .weather { position: absolute; top: 0.9rem }
+  .when { display: block; left: 1.1rem; color: #22304f }
   .calendar h2 { font-size: 1.5rem }
-  .seasons { font-size: 0.95rem }
   .weather { right: 0.9rem }
 }

@@ -1,45 +1,26 @@
 // The date, and the buttons that move it.
 import icons { Icon }
 import widgets/dialog
-import ../rules/calendar { season_after }
 import ../rules/notebook { Diary }
 import ../state
 import ../words
+import ./strip { Strip }
 
-pub view Calendar() {
-  <div class="calendar">
-    <h2 aria-live="polite">{words.date(state.game.garden.rains)}</h2>
-    <p>{words.outlook(state.game)}</p>
-    if state.game.request.visits.last() is some(last) {
-      <div class="seasons" aria-hidden="true">
-        for rains in 0..=last.rains() {
-          <span
-            class.past={rains < state.game.garden.rains}
-            class.now={rains == state.game.garden.rains}
-            data-tip={words.date(rains)}
-          >
-            <SeasonIcon rains={rains}/>
-          </span>
-        }
-      </div>
-    }
+pub view Almanac() {
+  <div class="almanac">
+    <div class="when"><Calendar/><Strip/></div>
+    <Weather/>
   </div>
 }
 
-view SeasonIcon(rains: Int) {
-  if state.game.request.visits.any(visit => visit.rains() == rains) {
-    <Icon name={icons.award}/>
-  } else {
-    match season_after(rains) {
-      :summer => <Icon name={icons.sun}/>
-      :autumn => <Icon name={icons.leaf}/>
-      :winter => <Icon name={icons.snowflake}/>
-      :spring => <Icon name={icons.sprout}/>
-    }
-  }
+view Calendar() {
+  <div class="calendar">
+    <h2 aria-live="polite">{words.date(state.season)}</h2>
+    <p>{words.outlook(state.game)}</p>
+  </div>
 }
 
-pub view Weather() {
+view Weather() {
   <div class="weather light">
     <button
       class="primary rain"

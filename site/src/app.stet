@@ -11,6 +11,7 @@ import ./views/hillside { Hillside }
 import ./views/postcard { Postcard }
 import ./views/shed { Shed }
 import ./views/tester_card { TesterCard }
+import ./views/uses { Uses }
 import ./views/visitor_card { OwnHillCard, VisitorCard }
 
 // A garden is only cleared if it's the very one that the gardener agreed to clear.
@@ -36,6 +37,7 @@ view Page() {
     </main>
     <aside>
       if state.visitor is some(visitor) { <VisitorCard visitor={visitor}/> } else { <OwnHillCard/> }
+      <Uses/>
       <TesterCard/>
     </aside>
     <dialog.ConfirmDialog/>

@@ -46,6 +46,14 @@ pub fn date(tab: BrowserTab) -> Text { tab.texts(css(".calendar h2")).join("") }
 
 pub fn go_to(tab: BrowserTab, season: Str) { tab.click(css(".seasons [data-tip='{season}']")) }
 
+pub fn seasons_that_wait(tab: BrowserTab) -> List<Text> {
+  List.filled_by(9, index => css(".seasons button.waits:nth-of-type({index + 1})"))
+    .filter(button => tab.count(button) == 1)
+    .filter_map(button => tab.attribute(button, "data-tip"))
+}
+
+pub fn reasons_to_wait(tab: BrowserTab) -> List<Text> { tab.texts(css(".uses small")) }
+
 pub fn turn_to(tab: BrowserTab, title: Str) {
   tab.click("Visitors")
   tab.click(css("dialog button", showing: title))

@@ -95,6 +95,7 @@ pub fn work_on(tile: Tile) {
 }
 
 pub fn let_it_rain() { play(:rain) }
+pub fn strike_out(index: Size) { add_change(:strike(@season, index)) }
 pub fn undo() { keep_changes(@diary, max(@diary.changes.size - 1, 0)) }
 pub fn start_over(seen: Diary) { keep_changes(seen, 0) }
 

@@ -7,6 +7,7 @@ import ./rules/plot { Piece, Plot }
 import ./rules/request { Visit }
 import ./rules/shade { Shade }
 import ./rules/tool { Tool }
+import ./rules/use { Job, Use }
 
 pub fn date(rains: Int) -> Text {
   "{season_after(rains).label}, year {rains / rains_a_year + 1}"
@@ -44,6 +45,36 @@ pub table refusal(reason: Refusal) -> Str {
   :none_left     => "You have none left. Click one that you've placed to take it back."
   :fixed         => "That was here before you, and has to stay."
   :nothing_to_do => "There's nothing to change there."
+}
+
+pub fn use(which: Use) -> Text {
+  (thing, place) = (tool_name(which.job.tool()), tile_name(which.tile))
+  match which.job {
+    :place(_) => "{thing} placed on {place}"
+    :take_back(_) => "{thing} taken back from {place}"
+    :terrace(side) => "{thing} on {place} set to the {side.name}"
+    :level => "{thing} on {place} leveled"
+    :clear => "{thing} on {place}"
+    :dig_in(_) => "{thing} dug into {place}"
+  }
+}
+
+// Why a use waits.
+pub fn wait(job: Job, reason: Refusal) -> Text {
+  thing = tool_name(job.tool()).lower_ascii()
+  match reason {
+    :game_over => "tools don't work on a verdict's day"
+    :not_in_shed | :none_left => "there's no {thing} left in the shed"
+    :fixed => "what was there before you has to stay"
+    :nothing_to_do => match job {
+      :place(_) => "there's already a {thing} there"
+      :take_back(_) => "there's no {thing} there to take back"
+      :terrace(_) => "it already spills that way"
+      :level => "there's no terrace there to level"
+      :clear => "there's nothing to clear"
+      :dig_in(_) => "the soil is already {thing}"
+    }
+  }
 }
 
 pub const lost_save = "Your saved gardens couldn't be read, so this is a new game. The old text is "

@@ -20,10 +20,24 @@ button:disabled { opacity: 1 }
 button:disabled > * { opacity: 0.35 }
 button[aria-current="true"] { background: #4a5cc5; color: white }
 small { color: inherit; font-size: 0.6rem; line-height: 1 }
-select { flex: none; width: auto; margin-right: 0.25rem; font-size: 0.8rem }
+.years { position: relative; flex: none; margin-right: 0.25rem }
+select { display: block; width: 5.4rem; padding-inline: 0.4rem 1.3rem; font-size: 0.8rem }
+
+.waits::after {
+  content: "!";
+  position: absolute;
+  inset: -0.25rem -0.1rem auto auto;
+  width: 0.85rem;
+  border-radius: 50%;
+  background: #ffb84d;
+  color: #241f38;
+  font: bold 0.65rem / 0.85rem var(--font-sans);
+  text-align: center;
+}
 
 @container stage (width > 40rem) {
   .seasons { margin-top: 0.25rem }
   button { flex: none; width: 1.65rem; height: 1.75rem }
-  select { order: 1; min-height: 0; height: 1.75rem; margin: 0 0 0 0.25rem; padding-block: 0 }
+  .years { order: 1; margin: 0 0 0 0.25rem }
+  select { min-height: 0; height: 1.75rem; padding-block: 0 }
 }

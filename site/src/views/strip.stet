@@ -20,9 +20,12 @@ pub view Strip() {
 }
 
 view SeasonButton(season: Size) {
+  live has_waits = state.timeline.has_waits.get(season) == true
+
   <button
     class="plain"
-    aria-label="Go to {words.date(season)}"
+    class.waits={@has_waits}
+    aria-label="Go to {words.date(season)}{if @has_waits { ", where a use waits" } else { "" }}"
     aria-current={season == state.season}
     data-tip={words.date(season)}
     disabled={season > state.timeline.last_open}
@@ -48,15 +51,22 @@ view SeasonIcon(season: Size) {
   }
 }
 
+// It's marked if a use waits in a season that's off the strip.
 view Years() {
   live year: Size = state.season / rains_a_year
-  live last_year = state.timeline.last_open / rains_a_year
+  live years = state.timeline.has_waits.chunks(rains_a_year).map(seasons => seasons.has(true))
+  live waits_elsewhere = state.timeline.has_waits.count(it => it)
+    > @seasons.count(season => state.timeline.has_waits.get(season) == true)
 
-  <select
-    aria-label="Go to a year"
-    value={@year}
-    on.change={state.show_season(value * rains_a_year)}
-  >
-    for each in 0..=@last_year { <option value="{each}">"Year {each + 1}"</option> }
-  </select>
+  <div class="years" class.waits={@waits_elsewhere}>
+    <select
+      aria-label="Go to a year"
+      value={@year}
+      on.change={state.show_season(value * rains_a_year)}
+    >
+      for index, has_waits in @years key index {
+        <option value="{index}">"Year {index + 1}{if has_waits { " (waits)" } else { "" }}"</option>
+      }
+    </select>
+  </div>
 }

@@ -28,5 +28,5 @@ li[aria-current="true"] { background: color-mix(in srgb, var(--shade) 30%, trans
 
 /* Under the hill, a reading has to be next to the tools to be seen. */
 @media (width < 58rem) {
-  .in-hand { order: -1 }
+  .in-hand { order: -2 }
 }

@@ -1,0 +1,125 @@
+import test_tabs { BrowserTab, css }
+import ../helpers {
+  caption, date, go_to, open_garden, open_played, rain, reasons_to_wait, seasons_that_wait,
+  use_tool,
+}
+
+with test_tabs
+
+fn listed(tab: BrowserTab) -> List<Text> { tab.texts(css(".uses li span")) }
+
+test "a season's uses are listed in order, and any one can be struck out and brought back" {
+  set_time_limit(2m)
+  tab = open_played("Your own hill", "peat B3, terrace B3 B3 B3, peat B3, clay C3, rain 1")
+  expect listed(tab) == [] and tab.is_visible("None.")
+  go_to(tab, "Summer, year 1")
+  use_tool(tab, "Trowel", "A1")
+  uses: List<Text> = [
+    "Peat bed placed on B3", "Terrace on B3 set to the left", "Terrace on B3 set to the right",
+    "Terrace on B3 leveled", "Peat bed taken back from B3", "Clay dug into C3", "Trowel on A1",
+  ]
+  expect listed(tab) == uses
+  tab.click("Strike out 4: Terrace on B3 leveled")
+  expect listed(tab) == uses[..3] + uses[4..]
+  expect caption(tab, "B3") == "B3: bare sand, terraced to the right"
+  go_to(tab, "Autumn, year 1")
+  tab.click("Undo")
+  expect date(tab) == "Summer, year 1" and listed(tab) == uses
+}
+
+test "taking back waits once the placing is struck out" {
+  set_time_limit(2m)
+  tab = open_garden("The twins")
+  use_tool(tab, "Peat bed", "C3")
+  use_tool(tab, "Chalk wall", "C4")
+  rain(tab, 2)
+  use_tool(tab, "Peat bed", "C3")
+  go_to(tab, "Summer, year 1")
+  tab.click("Strike out 1: Peat bed placed on C3")
+  expect seasons_that_wait(tab) == ["Winter, year 1"]
+  tab.click("Go to Winter, year 1, where a use waits")
+  expect caption(tab, "C3") == "C3: bare sand" and tab.texts(css(".tool b")) == ["1 left", "0 left"]
+  expect reasons_to_wait(tab) == ["Waits: there's no peat bed there to take back."]
+}
+
+test "a terrace keeps the side that it was given" {
+  set_time_limit(2m)
+  tab = open_garden("A blue stream")
+  rain(tab, 1)
+  use_tool(tab, "Terrace", "B3")
+  for (side, reasons) in [("left", 1), ("right", 0)] {
+    go_to(tab, "Summer, year 1")
+    use_tool(tab, "Terrace", "B3")
+    expect caption(tab, "B3").ends_with("to the {side}") and seasons_that_wait(tab).size == reasons
+    rain(tab, 1)
+    expect caption(tab, "B3").ends_with("to the left")
+    expect reasons_to_wait(tab).join("") == "Waits: it already spills that way.".repeat(reasons)
+  }
+}
+
+test "a use works again as soon as it can" {
+  set_time_limit(2m)
+  tab = open_played(
+    "Clay remembers",
+    "peat B3, rain 3, trowel B3, peat D2, rain 2, trowel D2, peat D6, rain 3",
+  )
+  go_to(tab, "Summer, year 1")
+  use_tool(tab, "Peat bed", "B3 B2")
+  expect seasons_that_wait(tab) == ["Spring, year 1", "Autumn, year 2"]
+  for season in seasons_that_wait(tab) {
+    go_to(tab, season)
+    expect reasons_to_wait(tab)
+      == ["Waits: there's nothing to clear.", "Waits: there's no peat bed left in the shed."]
+  }
+
+  tab.click("Undo")
+  expect seasons_that_wait(tab) == ["Spring, year 1"]
+  go_to(tab, "Spring, year 1")
+  expect tab.texts(css(".uses .waits span")) == ["Trowel on B3"]
+  tab.click("Undo")
+  expect seasons_that_wait(tab) == []
+}
+
+test "the seasons after a disappointment are kept, but can't be shown" {
+  set_time_limit(2m)
+  tab = open_played("Two weddings", "drain B2, terrace B4 C4, rain 4, trowel B2, rain 1, drain B4")
+  go_to(tab, "Summer, year 1")
+  tab.click("Strike out 1: Drain placed on B2")
+  expect seasons_that_wait(tab) == ["Summer, year 2", "Autumn, year 2"]
+  go_to(tab, "Summer, year 2")
+  tab.press("r")
+  expect date(tab) == "Summer, year 2" and tab.count(css(".seasons button:enabled")) == 5
+  expect reasons_to_wait(tab) == ["Waits: tools don't work on a verdict's day."]
+  tab.click("Strike out 1: Trowel on B2")
+  for season in ["Summer, year 2", "Summer, year 1"] {
+    tab.click("Undo")
+    expect date(tab) == season
+  }
+
+  go_to(tab, "Autumn, year 2")
+  expect caption(tab, "B4") == "B4: a drain on sand, terraced to the left"
+}
+
+test "your own hill's list of years says where a use waits" {
+  set_time_limit(2m)
+  tab = open_played("Your own hill", "rain 21, trowel A1, rain 19")
+  tab.type("Go to a year", "Year 1")
+  use_tool(tab, "Trowel", "A1")
+  expect tab.texts(css("option")).filter(it => it.contains("waits")) == ["Year 6 (waits)"]
+  expect tab.count(css(".years.waits")) == 1
+  tab.type("Go to a year", "Year 6 (waits)")
+  expect seasons_that_wait(tab) == ["Autumn, year 6"] and tab.count(css(".years.waits")) == 0
+}
+
+test "a tab that has missed a change strikes nothing out" {
+  set_time_limit(2m)
+  tab = open_played("The twins", "peat C3, chalk C4")
+  stale = tab.stored(:local, "hydrangea-hillside")
+  tab.click("Strike out 1: Peat bed placed on C3")
+  newer = tab.stored(:local, "hydrangea-hillside")
+  tab.store(:local, "hydrangea-hillside", stale)
+  tab.store(:local, "hydrangea-hillside", newer, is_heard: false)
+  tab.click("Strike out 1: Peat bed placed on C3")
+  expect listed(tab) == ["Chalk wall placed on C4"]
+  expect tab.has_text(css(".toast"), "another tab")
+}

@@ -2,6 +2,7 @@ import ./game { Move, Verdict, replay }
 import ./garden { Garden }
 import ./hill { Tile, tile_named }
 import ./plot { Plot }
+import ./prospect { look_ahead }
 import ./schedule { Change, changes_from }
 import ./sketch { moves_from }
 import ./tool { Tool }
@@ -46,7 +47,7 @@ fn model_allows(request: Request, garden: Garden) -> Bool {
   })
 }
 
-data ModelSeason { garden: Garden, verdict: Verdict?, waits: List<Bool> }
+data ModelSeason { arrived: Garden, garden: Garden, verdict: Verdict?, waits: List<Bool> }
 
 // Every season that can be shown.
 fn model_seasons(request: Request, seasons: [List<Use>]) -> List<ModelSeason> {
@@ -62,6 +63,7 @@ fn model_seasons(request: Request, seasons: [List<Use>]) -> List<ModelSeason> {
       }
     }
 
+    arrived = copy garden
     var waits = List<Bool>()
     for Use { job, tile } in uses {
       var after = copy garden
@@ -71,7 +73,7 @@ fn model_seasons(request: Request, seasons: [List<Use>]) -> List<ModelSeason> {
       if not does_wait { garden = after }
     }
 
-    found.push(ModelSeason { garden, verdict, waits })
+    found.push(ModelSeason { arrived, garden, verdict, waits })
     if verdict is not none { break }
   }
 
@@ -114,9 +116,31 @@ test "each season is as the model has it" (number: GardenNumber, reworks: List<R
     Timeline { shown, last_open, has_waits } = Timeline(request, schedule, season)
     waits = shown.waits.map(wait => wait is not none)
     expect last_open == expected.size - 1 and has_waits.size == schedule.seasons.size
-    expect ModelSeason { garden: shown.game.garden, verdict: shown.game.verdict, waits }
-      == expected[min(season, last_open)]
+    model = expected[min(season, last_open)]
+    expect (shown.game.garden, shown.game.verdict, waits)
+      == (model.garden, model.verdict, model.waits)
     expect has_waits[season] == if season <= last_open { waits.has(true) } else { uses.size > 0 }
+  }
+}
+
+test "each visit finds what was looked ahead to" (number: GardenNumber, reworks: List<Rework>) {
+  set_time_limit(2m)
+  (request, changes) = reworked(number, reworks)
+  schedule = Schedule(changes)
+  rained_on = model_seasons(request, schedule.seasons + List.filled(8, List<Use>()))
+  for season in 0..min(schedule.seasons.size, rained_on.size) {
+    prospect = look_ahead(Timeline(request, schedule, season).shown, schedule)
+    expect (prospect is none) == (rained_on[season].verdict is not none)
+    found = prospect else continue
+    day = request.visits.map(it => it.years * 4).first_where(it => it > season)
+      else (season + 4 - season % 4)
+    expect found.garden == rained_on[day].arrived
+    for index, visit in request.visits {
+      met = if visit.years * 4 > season { rained_on.get(visit.years * 4) } else { none }
+      expect found.counts[index] == met.map(
+        it => visit.wishes.count(wish => it.arrived.plots[wish.tile].flower == wish.shade)
+      )
+    }
   }
 }
 

@@ -2,6 +2,7 @@
 import json
 import test_tabs { BrowserTab, css, open_blank_tab, wait }
 import ./art/layout { Point, at, center_of, picture_width }
+import ./art/lettering { bubble_center }
 import ./rules/hill { tile_named }
 import ./rules/notebook { Notebook }
 import ./rules/sketch { moves_from }
@@ -47,7 +48,8 @@ pub fn date(tab: BrowserTab) -> Text { tab.texts(css(".calendar h2")).join("") }
 pub fn go_to(tab: BrowserTab, season: Str) { tab.click(css(".seasons [data-tip='{season}']")) }
 
 pub fn seasons_that_wait(tab: BrowserTab) -> List<Text> {
-  List.filled_by(9, index => css(".seasons button.waits:nth-of-type({index + 1})"))
+  List
+    .filled_by(9, index => css(".seasons button.waits:nth-of-type({index + 1})"))
     .filter(button => tab.count(button) == 1)
     .filter_map(button => tab.attribute(button, "data-tip"))
 }
@@ -106,13 +108,41 @@ pub fn painted_soils(tab: BrowserTab, tiles: Str) -> Text {
   tiles.words().list().map(tile => nearest_color(tab, tile, [at(0.0, 29.0)], soils)).join(" ")
 }
 
+const shades: [(Str, Int)] = [
+  ("blue", 0x406de7), ("sky", 0x8ed1f5), ("lilac", 0xba94e1), ("blush", 0xfcbfc9),
+  ("pink", 0xee4f99), ("leaves", 0x3f8248),
+]
+
 pub fn painted_shades(tab: BrowserTab, tiles: Str) -> Text {
-  shades = [
-    ("blue", 0x406de7), ("sky", 0x8ed1f5), ("lilac", 0xba94e1), ("blush", 0xfcbfc9),
-    ("pink", 0xee4f99), ("leaves", 0x3f8248),
-  ]
   heads = [at(0.0, -16.0), at(-13.0, 0.0), at(13.0, 0.0), at(-26.0, -14.0)]
   tiles.words().list().map(tile => nearest_color(tab, tile, heads, shades)).join(" ")
+}
+
+// The flower in each tile's bubble, which is told from a bush by its white rim.
+pub fn painted_bubbles(tab: BrowserTab, tiles: Str) -> Text {
+  settle()
+  florets = [at(0.0, 0.0), at(-5.0, 3.0), at(5.0, -3.0), at(3.0, 5.0)].map(it => bubble_center + it)
+  found = tiles.words().list().map(tile => {
+    point = spot(tab, tile, offset: bubble_center + at(0.0, -18.0))
+    rim = tab.color_at(hillside(), point.x, point.y)
+    if min(rim.r, min(rim.g, rim.b)) > 235 {
+      nearest_color(tab, tile, florets, shades)
+    } else {
+      "none"
+    }
+  })
+
+  found.join(" ")
+}
+
+pub fn counts(tab: BrowserTab) -> Text { tab.texts(css(".visit span")).join("; ") }
+
+// Those of these tiles whose labels have a tick.
+pub fn ticked(tab: BrowserTab, tiles: Str) -> Text {
+  colors = [("tick", 0x22884a), ("none", 0xecd9a4)]
+  settle()
+  names = tiles.words().list()
+  names.filter(tile => nearest_color(tab, tile, [at(31.0, 21.0)], colors) == "tick").join(" ")
 }
 
 // Those of these tiles that have their names on them.

@@ -4,13 +4,14 @@ import ./rules/hill { Row, Tile, place_of, row_of, row_width, tile_at, tile_name
 import ./state { Hand }
 import ./views/shed { name_of }
 
-pub type Shortcut = rain | season_before | forecast | undo | pick_up(Hand)
+pub type Shortcut = rain | season_before | forecast | look_ahead | undo | pick_up(Hand)
 
 pub live commands: List<Command<Shortcut>> = {
   var all: List<Command<Shortcut>> = [
     Command { id: :rain, label: "Let it rain", keys: "r" },
     Command { id: :season_before, label: "The season before", keys: "b" },
     Command { id: :forecast, label: "Forecast", keys: "f" },
+    Command { id: :look_ahead, label: "Look ahead", keys: "l" },
     Command { id: :undo, label: "Undo", keys: "mod+z" },
   ]
   for index, hand in state.hands {
@@ -29,7 +30,8 @@ pub fn press_on_page(event: KeyEvent) {
   match shortcut {
     :rain => state.let_it_rain()
     :season_before => if state.season > 0 { state.show_season(state.season - 1) }
-    :forecast => state.toggle_forecast()
+    :forecast => state.toggle(:forecast)
+    :look_ahead => state.toggle(:look_ahead)
     :undo => state.undo()
     :pick_up(hand) => state.pick_up(hand)
   }

@@ -7,6 +7,7 @@ import ./rules/garden { Garden }
 import ./rules/hill { Tile }
 import ./rules/notebook { Diary, Notebook }
 import ./rules/plot { Plot }
+import ./rules/prospect { look_ahead }
 import ./rules/schedule { Change, Schedule }
 import ./rules/timeline { Timeline }
 import ./rules/tool { Tool }
@@ -46,7 +47,13 @@ pub live hand = @hands.first_where(it => it == @picked) else @hands[0]
 pub var cursor: Tile? = none
 pub var tested: Tile? = none
 
-pub var shows_forecast = false
+// The hill has room for only one of these at a time.
+pub type Overlay = forecast | look_ahead
+
+var overlay: Overlay? = none
+pub live shows_forecast = @overlay == :forecast
+pub live looks_ahead = @overlay == :look_ahead
+pub live prospect = if @looks_ahead { look_ahead(@timeline.shown, @schedule) } else { none }
 
 // The garden whose answer was asked for. Another tab can open one whose answer wasn't.
 var plan_asked_for: Text? = none
@@ -85,7 +92,11 @@ pub fn toggle_plan() {
   @plan_asked_for = if @shows_plan { none } else { some(@title) }
 }
 
-pub fn toggle_forecast() { @shows_forecast = not @shows_forecast }
+pub fn toggle(switched: Overlay) {
+  if @game.verdict is not none { return }
+  @overlay = if @overlay == switched { none } else { some(switched) }
+}
+
 pub fn pick_up(choice: Hand) { @picked = choice }
 pub fn point_at(tile: Tile?) { @cursor = tile }
 pub fn test_soil(tile: Tile) { @tested = tile }

@@ -4,6 +4,7 @@ import ./rules/game { Forecast, Game, Refusal }
 import ./rules/garden { Garden }
 import ./rules/hill { Tile, tile_name }
 import ./rules/plot { Piece, Plot }
+import ./rules/prospect { Prospect }
 import ./rules/request { Visit }
 import ./rules/shade { Shade }
 import ./rules/tool { Tool }
@@ -87,6 +88,12 @@ pub fn tile(garden: Garden, which: Tile) -> Text {
   "{tile_name(which)}: {standing_on(plot)} {plot.soil.name}{terrace}"
 }
 
+// What Look ahead adds to that.
+pub fn bloom(prospect: Prospect, which: Tile) -> Text {
+  shade = prospect.garden.plots[which].flower else return ""
+  ". Will bloom {shade.name}"
+}
+
 fn standing_on(plot: Plot) -> Text {
   match plot.piece {
     none => "bare"
@@ -114,11 +121,15 @@ pub fn wishes(visit: Visit) -> Text {
 }
 
 // How one of the request's visits is going.
-pub fn progress(game: Game, index: Size) -> Text {
+pub fn progress(game: Game, index: Size, prospect: Prospect? = none) -> Text {
   if index < game.visits_granted { return "Granted" }
+  wished = game.request.visits[index].wishes
+  if prospect is some(ahead) and ahead.counts[index] is some(blooming) {
+    return "{blooming} of {wished.size} will bloom as asked"
+  }
+
   if index > game.visits_granted { return "The visit after" }
 
-  wished = game.request.visits[index].wishes
   count = "{wished.size - game.misses().size} of {wished.size}"
   if game.verdict is not none { return "{count} bloomed as asked" }
   if game.are_buds_final() {

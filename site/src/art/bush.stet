@@ -97,7 +97,7 @@ fn paint_leaf(pen: Pen, color: Str) {
 }
 
 // A ball of florets, lit from the top left.
-fn paint_head(pen: Pen, shade: Shade, edit rng: Rng) {
+pub fn paint_head(pen: Pen, shade: Shade, edit rng: Rng) {
   dot(pen, at(1.0, 2.0), 13.5, "#00000030")
   dot(pen, Point {}, 12.5, petal_color(shade, lighter: -15.0))
   for index in reverse 0..22 {

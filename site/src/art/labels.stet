@@ -2,6 +2,7 @@
 import browser
 import ../rules/game { Game }
 import ../rules/hill { Tile, place_of, tile_count, tile_name }
+import ../rules/prospect { Prospect }
 import ../rules/shade { Shade }
 import ./bush { petal_color }
 import ./layout { Point, at, center_of }
@@ -12,13 +13,14 @@ pub const ink = "#241f38"
 
 // Each tile that the visitor cares about has a plant label, which is ticked while it's on course.
 // The labels come off a finished picture.
-pub fn paint_wishes(pen: Pen, game: Game, label: Setting) {
+pub fn paint_wishes(pen: Pen, game: Game, prospect: Prospect?, label: Setting) {
   if game.verdict == :pleased { return }
   visit = game.visit() else return
   for wish in visit.wishes {
+    is_ticked = prospect?.grants(wish) else game.is_on_course(wish)
     placed(pen, center_of(wish.tile) + at(0.0, label.drop), size: label.size, () => {
       paint_shade_tag(pen, wish.shade.name, wish.shade)
-      if game.is_on_course(wish) { paint_tick(pen, at(26.0, -6.0)) }
+      if is_ticked { paint_tick(pen, at(26.0, -6.0)) }
     })
   }
 }

@@ -17,6 +17,10 @@ pub const reading_beside_name = Setting { shift: 19.0, drop: -15.0, size: 1.14 }
 // The tag of a share that a drain swallows hangs just under the grate. No label is ever there.
 pub const swallowed_drop = 32.0
 
+// Look ahead's bubble is at a tile's top right, clear of its name and its label.
+pub const bubble_center = at(25.0, -20.0)
+pub const bubble_radius = 22.0
+
 // Any other share's tag is halfway along its course.
 pub data Lettering { reading: Setting, label: Setting, share_size: F64, name: Setting = small_name }
 

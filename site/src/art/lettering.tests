@@ -102,6 +102,16 @@ test "a name touches no label, figure or other name, and leaves room for its rea
   }
 }
 
+test "a bubble touches no label, tick or name" {
+  lettering = lettering_for(each(200, 344, 599, 600, 2200), false)
+  across = 2.0 * bubble_radius
+  bubble = Paper { what: "bubble", center: bubble_center, width: across, height: across }
+  for origin in [Point {}] + neighbors {
+    others = label_and_tick(origin, lettering.label) + [tag("D4", origin, lettering.name, 20.0)]
+    expect touched_by(bubble, others) == []
+  }
+}
+
 test "no tile with a label can have a drain" {
   for visitor in visitors {
     request = visitor.request

@@ -3,7 +3,9 @@ import browser
 import ../rules/game { Forecast, Game }
 import ../rules/hill { Tile }
 import ../rules/plot { Plot }
+import ../rules/prospect { Prospect }
 import ./air { paint_breeze, paint_clouds_and_ripples, paint_rain }
+import ./bubbles { paint_bubbles }
 import ./jar { juice_for, paint_jar }
 import ./labels { paint_names, paint_wishes }
 import ./layout { at, center_of, outline }
@@ -20,6 +22,7 @@ pub data Scene {
   visitor: Look?,
   forecast: Forecast?,
   shows_forecast: Bool,
+  prospect: Prospect?,
   cursor: Tile?,
   tested: Tile?,
   ghosts: List<(Tile, Plot)>,
@@ -88,7 +91,8 @@ fn paint_notes(pen: Pen, edit stamps: Stamps, scene: Scene) {
   shown = if scene.shows_forecast { scene.forecast } else { none }
   lettering = lettering_for(pen.canvas.client_width, shown is not none)
   if shown is some(forecast) { paint_forecast(pen, forecast, lettering, scene.named) }
-  paint_wishes(pen, scene.game, lettering.label)
+  if scene.prospect is some(prospect) { paint_bubbles(pen, edit stamps, prospect.garden) }
+  paint_wishes(pen, scene.game, scene.prospect, lettering.label)
   paint_names(pen, scene.named, lettering.name)
 }
 

@@ -20,7 +20,10 @@
 }
 
 .weather [aria-pressed="true"] { background: #fff3a8; color: #241f38 }
-.rain { grid-column: 1 / -1; min-height: 2.7rem; font-size: 1.05rem }
+.weather .icon { height: auto }
+.rain { min-height: 2.7rem; padding-inline: 0.6rem; font-size: 1.05rem }
+.switches { display: flex; grid-column: 1 / -1; gap: inherit }
+.switches button { flex: auto; gap: 0.3rem; padding-inline: 0.5rem }
 
 /* Where there's room, both sit in the corners of the sky. */
 @container stage (width > 40rem) {

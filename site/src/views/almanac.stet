@@ -31,14 +31,6 @@ view Weather() {
       <Icon name={icons.cloud_rain}/>"Let it rain"
     </button>
     <button
-      data-tip="Show each tile's reading after the next rain"
-      aria-pressed={state.shows_forecast}
-      disabled={state.forecast is none}
-      on.click={state.toggle_forecast()}
-    >
-      <Icon name={icons.telescope}/>"Forecast"
-    </button>
-    <button
       class="icon"
       aria-label="Undo"
       data-tip="Undo"
@@ -56,6 +48,24 @@ view Weather() {
     >
       <Icon name={icons.rotate_ccw}/>
     </button>
+    <div class="switches">
+      <button
+        data-tip="Show each tile's reading after the next rain"
+        aria-pressed={state.shows_forecast}
+        disabled={state.forecast is none}
+        on.click={state.toggle(:forecast)}
+      >
+        <Icon name={icons.telescope}/>"Forecast"
+      </button>
+      <button
+        data-tip="Show what will bloom, if you change nothing more"
+        aria-pressed={state.looks_ahead}
+        disabled={state.game.verdict is not none}
+        on.click={state.toggle(:look_ahead)}
+      >
+        <Icon name={icons.flower}/>"Look ahead"
+      </button>
+    </div>
   </div>
 }
 

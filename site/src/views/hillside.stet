@@ -17,6 +17,7 @@ live scene = Scene {
   visitor: state.visitor.map(look_of),
   forecast: state.forecast,
   shows_forecast: state.shows_forecast,
+  prospect: if postcard.is_posing { none } else { state.prospect },
   cursor: state.cursor,
   tested: state.tested,
   ghosts: state.ghosts,
@@ -37,7 +38,12 @@ pub view Hillside() {
     </div>
     <figcaption aria-live="polite">
       if state.cursor is some(tile) {
-        <span>{words.tile(state.game.garden, tile)}</span>
+        <span>
+          {words.tile(state.game.garden, tile)}
+          if state.prospect is some(prospect) { {words.bloom(prospect, tile)} }
+        </span>
+      } else if state.prospect is some(prospect) {
+        <span>"Looking ahead: what will bloom in {words.date(prospect.garden.rains)}"</span>
       } else if state.shows_forecast and state.forecast is some(forecast) {
         <span>"The soil in {forecast.garden.season().name}, and the drops on their way"</span>
       }

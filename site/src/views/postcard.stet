@@ -9,7 +9,8 @@ const picture_width = 1400
 const picture_height = 1050
 const border = 50
 
-// The hill leaves off its tiles' names for the one frame that's copied.
+// The hill leaves off its tiles' names, and all that Look ahead shows, for the one frame that's
+// copied.
 pub var is_posing = false
 
 pub view Postcard() {
@@ -24,7 +25,7 @@ pub view Postcard() {
 }
 
 fn save() {
-  // The hill has to be painted again without the names, and any cursor that this press put away.
+  // The hill has to be painted again without those, and any cursor that this press put away.
   @is_posing = true
   _ = await Window.next_frame()
   @is_posing = false

@@ -1,5 +1,8 @@
 import test_tabs { BrowserTab, becomes_true, css }
-import ../helpers { hillside, hover_tile, open_page, painted_names, rain, settle, spot, use_tool }
+import ../helpers {
+  hillside, hover_tile, open_page, painted_bubbles, painted_names, rain, settle, spot, ticked,
+  use_tool,
+}
 
 with test_tabs
 
@@ -46,6 +49,17 @@ test "a postcard has no names on it, and the hill gets them back" {
   expect painted_names(tab, "D4") == "D4"
   is_clean = postcard_from(tab, () => tab.click("Save a postcard")) == clean
   expect is_clean and painted_names(tab, "D4") == "D4"
+}
+
+test "a postcard has none of Look ahead's flowers or ticks, and the hill gets them back" {
+  set_time_limit(2m)
+  tab = open_page()
+  use_tool(tab, "Peat bed", "D4")
+  clean = postcard_from(tab, () => tab.click("Save a postcard"))
+  tab.click("Look ahead")
+  expect painted_bubbles(tab, "E4") == "blue" and ticked(tab, "E4") == "E4"
+  is_clean = postcard_from(tab, () => tab.click("Save a postcard")) == clean
+  expect is_clean and painted_bubbles(tab, "E4") == "blue"
 }
 
 type Device = mouse | finger | keyboard

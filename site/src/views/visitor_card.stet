@@ -23,7 +23,8 @@ pub view VisitorCard(visitor: Visitor) {
       <div class="visit">
         <Pattern visit={visit}/>
         <p>
-          <b>{words.date(visit.rains())}</b> " " <span>{words.progress(state.game, index)}</span>
+          <b>{words.date(visit.rains())}</b> " "
+          <span>{words.progress(state.game, index, prospect: state.prospect)}</span>
         </p>
       </div>
     }

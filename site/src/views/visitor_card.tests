@@ -1,8 +1,8 @@
 import json
 import test_tabs { BrowserTab, css, role }
 import ../helpers {
-  caption, hillside, nearest_color, open_garden, open_page, painted_names, painted_shades, rain,
-  settle, use_tool,
+  caption, counts, hillside, nearest_color, open_garden, open_page, painted_names, painted_shades,
+  rain, settle, ticked, use_tool,
 }
 import ../art/layout { Point, at, picture_width }
 import ../rules/notebook { Notebook }
@@ -129,16 +129,6 @@ test "on the day, the ticks, the count and the complaint follow the flowers and 
   colors = [("tick", 0x22884a), ("none", 0xecd9a4)]
   expect ["B2", "C3"].map(tile => nearest_color(tab, tile, [at(31.0, 21.0)], colors)).join(" ")
     == ticks
-}
-
-fn counts(tab: BrowserTab) -> Text { tab.texts(css(".visit span")).join("; ") }
-
-// Those of these tiles whose labels have a tick.
-fn ticked(tab: BrowserTab, tiles: Str) -> Text {
-  colors = [("tick", 0x22884a), ("none", 0xecd9a4)]
-  settle()
-  names = tiles.words().list()
-  names.filter(tile => nearest_color(tab, tile, [at(31.0, 21.0)], colors) == "tick").join(" ")
 }
 
 test "the last winter's ticks follow each placement and Undo, and then come true" {

@@ -37,8 +37,8 @@ view Page() {
     </main>
     <aside>
       if state.visitor is some(visitor) { <VisitorCard visitor={visitor}/> } else { <OwnHillCard/> }
-      <Uses/>
       <TesterCard/>
+      <Uses/>
     </aside>
     <dialog.ConfirmDialog/>
     <toasts.ToastList/>

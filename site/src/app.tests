@@ -1,9 +1,10 @@
-import test_tabs { css, wait }
+import test_tabs { css, open_blank_tab, wait }
 import ./art/layout { at }
 import ./helpers {
-  caption, hillside, hover_tile, nearest_color, open_garden, open_page, painted_shades,
+  caption, hillside, hover_tile, nearest_color, open_garden, open_page, open_played, painted_shades,
   painted_soils, rain, settle, spot, turn_to, use_tool,
 }
+import ./rules/visitors { visitors }
 
 with test_tabs
 
@@ -172,6 +173,43 @@ test "it fits a phone, and a finger places a piece once" {
   settle()
   expect painted_shades(tab, "D4 B1") == "leaves lilac"
   expect tab.texts(css(".tool b"))[0] == "6 left"
+}
+
+test "on a small phone, every garden's hill, strip, tools and count fit without scrolling" {
+  set_time_limit(3m)
+  tab = open_blank_tab()
+  if each(false, true) { tab.add_touch_screen() }
+  tab.set_reduced_motion(true)
+  tab.set_frame_rate(4)
+  tab.resize(390, 667)
+  tab.visit("/")
+  for title in visitors.map(it => it.title) + ["own hill"] {
+    turn_to(tab, title)
+    rain(tab, 2)
+    expect not tab.overflows_horizontally(css("html"))
+    for box in tab.bounding_boxes(css("#hillside, .seasons button, .tool, .count")) {
+      expect box.height > 0.0 and box.y >= 0.0 and box.y + box.height <= 667.0
+    }
+
+    expect tab.bounding_boxes(css(".seasons button")).all(box => min(box.width, box.height) >= 28.0)
+    [.., neighbor, tester] = tab.bounding_boxes(css(".tool")) else panic("there are too few tools")
+    expect (title, (tester.y - neighbor.y).abs() < 5.0) == (title, true)
+    expect tab.is_visible(css(".count")) == (title != "own hill")
+  }
+}
+
+test "a phone repeats the count of the visit that's awaited" {
+  set_time_limit(2m)
+  tab = open_played("Two weddings", "drain B2, terrace B4 C4, rain 3")
+  tab.resize(390, 667)
+  for (button, count) in [
+    ("Look ahead", "Summer, year 2: 3 of 3 will bloom as asked"),
+    ("Let it rain", "Summer, year 3: 0 of 3 will bloom as asked"),
+    ("Look ahead", "Summer, year 3: 0 of 3 planted in the right soil"),
+  ] {
+    tab.click(button)
+    expect tab.texts(css(".count")) == [count]
+  }
 }
 
 test "trickles run where the seepage will, and a terrace's wall stands on the other side" {

@@ -10,6 +10,7 @@ pub view Almanac() {
   <div class="almanac">
     <div class="when"><Calendar/><Strip/></div>
     <Weather/>
+    <Count/>
   </div>
 }
 
@@ -18,6 +19,15 @@ view Calendar() {
     <h2 aria-live="polite">{words.date(state.season)}</h2>
     <p>{words.outlook(state.game)}</p>
   </div>
+}
+
+view Count() {
+  visit = state.game.visit() else return
+  index = min(state.game.visits_granted, state.game.request.visits.size - 1)
+  <p class="count">
+    <b>"{words.date(visit.rains())}:"</b>
+    " {words.progress(state.game, index, prospect: state.prospect)}"
+  </p>
 }
 
 view Weather() {

@@ -8,7 +8,7 @@ import ../words
 
 pub view Shed() {
   <section class="shed" aria-label="Tools">
-    <div class="tools">
+    <div class="tools" class.many={state.hands.size > 6}>
       for hand in state.hands key name_of(hand) { <ToolButton hand={hand}/> }
     </div>
     <p>

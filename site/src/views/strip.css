@@ -8,6 +8,7 @@ button {
   place-items: center;
   gap: 0;
   min-width: 0;
+  min-height: 0;
   height: 2.5rem;
   padding: 0;
   border-radius: 0.6rem;
@@ -16,8 +17,8 @@ button {
 
 button:enabled { box-shadow: inset 0 0 0 1px color-mix(in srgb, currentcolor 22%, transparent) }
 button + button { margin-left: 2px }
-button:disabled { opacity: 1 }
-button:disabled > * { opacity: 0.35 }
+button :global(svg) { margin: 0 }
+button:disabled { color: color-mix(in srgb, currentcolor 40%, transparent); opacity: 1 }
 button[aria-current="true"] { background: #4a5cc5; color: white }
 small { color: inherit; font-size: 0.6rem; line-height: 1 }
 .years { position: relative; flex: none; margin-right: 0.25rem }
@@ -35,7 +36,7 @@ select { display: block; width: 5.4rem; padding-inline: 0.4rem 1.3rem; font-size
   text-align: center;
 }
 
-@container stage (width > 40rem) {
+@container stage (width > 36rem) {
   .seasons { margin-top: 0.25rem }
   button { flex: none; width: 1.65rem; height: 1.75rem }
   .years { order: 1; margin: 0 0 0 0.25rem }

@@ -28,9 +28,10 @@ pub fn Motion.advance(edit self, seconds: F64) {
   if @shower is some(shower) and shower.progress >= 1.0 { @shower = none }
 }
 
-pub fn Motion.notice(edit self, before: Game, after: Game) {
+// `arrived` is the new garden as its season began, before any uses of tools.
+pub fn Motion.notice(edit self, before: Game, arrived: Garden, after: Game) {
   // Each rain brings a shower, which carries the shares that were forecast for it.
-  claim if after.request == before.request and after.garden == before.forecast().garden {
+  claim if after.request == before.request and arrived == before.forecast().garden {
     @shower is some(shower)
       and shower.before == before.garden
       and shower.shares == before.forecast().shares
@@ -39,7 +40,7 @@ pub fn Motion.notice(edit self, before: Game, after: Game) {
   // No shower shows a rain that didn't fall, or starts from a garden that wasn't shown.
   claim if @shower is some(shower) {
     shower.before == before.garden
-      and shower.before.after_rain() == after.garden
+      and shower.before.after_rain() == arrived
       and shower.shares == before.forecast().shares
   }
 
@@ -47,7 +48,7 @@ pub fn Motion.notice(edit self, before: Game, after: Game) {
   if before.request != after.request { return }
 
   // A hidden tab has no frames, so it may have missed other moves as well as a rain.
-  if after.garden == before.garden.after_rain() {
+  if arrived == before.garden.after_rain() {
     @shower = Shower { before: before.garden, shares: before.garden.seepage() }
   }
 

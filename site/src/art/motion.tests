@@ -5,24 +5,26 @@ import ../rules/visitors { own_hill, visitors }
 test "a shower passes, and an undo ends it early" {
   (dry, wet) = (Game(own_hill), replay(own_hill, [:rain]))
   var motion = Motion()
-  motion.notice(dry, wet)
+  motion.notice(dry, wet.garden, wet)
   motion.advance(1.0)
   expect motion.shower?.before == dry.garden
   motion.advance(1.0)
   expect motion.shower is none
-  motion.notice(dry, wet)
-  motion.notice(wet, dry)
+  motion.notice(dry, wet.garden, wet)
+  motion.notice(wet, dry.garden, dry)
   expect motion.shower is none
 }
 
 test "opening a garden that's one season further on isn't a shower" {
   var motion = Motion()
-  motion.notice(Game(visitors[0].request), replay(own_hill, [:rain]))
+  wet = replay(own_hill, [:rain])
+  motion.notice(Game(visitors[0].request), wet.garden, wet)
   expect motion.shower is none
 }
 
 test "catching up with a new piece and a rain doesn't show the rain without that piece" {
   var motion = Motion()
-  motion.notice(Game(own_hill), replay(own_hill, moves_from("chalk A1, rain 1")))
+  wet = replay(own_hill, moves_from("chalk A1, rain 1"))
+  motion.notice(Game(own_hill), wet.garden, wet)
   expect motion.shower is none
 }

@@ -1,16 +1,19 @@
 // What a schedule makes of a garden, season by season. Only changes are ever saved, so a saved
 // garden can't hold anything that the rules wouldn't allow.
 import ./game { Game, Refusal }
+import ./garden { Garden }
 import ./request { Request }
 import ./schedule { Schedule }
 import ./use { Use }
 
-// One season, after its uses. Each use has the reason that it waits, or none if it worked.
-pub data Stage { game: Game, waits: List<Refusal?> }
+// One season: its garden as it arrived, and its game after its uses. Each use has the reason that
+// it waits, or none if it worked.
+pub data Stage { arrived: Garden, game: Game, waits: List<Refusal?> }
 
 pub fn Stage.season(self) -> Int { @game.garden.rains }
 
 fn worked(take game: Game, uses: [Use]) -> Stage {
+  arrived = copy game.garden
   var waits = List<Refusal?>()
   for use in uses {
     _ = game.carry_out(use) catch refusal {
@@ -21,7 +24,7 @@ fn worked(take game: Game, uses: [Use]) -> Stage {
     waits.push(none)
   }
 
-  Stage { game, waits }
+  Stage { arrived, game, waits }
 }
 
 pub fn first_stage(request: Request, schedule: Schedule) -> Stage {

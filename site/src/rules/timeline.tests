@@ -119,6 +119,7 @@ test "each season is as the model has it" (number: GardenNumber, reworks: List<R
     model = expected[min(season, last_open)]
     expect (shown.game.garden, shown.game.verdict, waits)
       == (model.garden, model.verdict, model.waits)
+    expect shown.arrived == model.arrived
     expect has_waits[season] == if season <= last_open { waits.has(true) } else { uses.size > 0 }
   }
 }

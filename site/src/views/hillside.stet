@@ -78,7 +78,10 @@ fn animate(canvas: HTMLCanvasElement) {
     is_still = Window.matches_media("(prefers-reduced-motion: reduce)")
     has_moved = motion.seconds > 0.0
     is_stale = fit(pen, edit stamps) or shown != @scene or has_moved
-    if shown.game != @scene.game { motion.notice(shown.game, @scene.game) }
+    if shown.game != @scene.game {
+      motion.notice(shown.game, state.timeline.shown.arrived, @scene.game)
+    }
+
     if is_still { motion = Motion() } else { motion.advance((now - last_frame) / 1000.0) }
     if is_stale { paint_scene(pen, edit stamps, @scene, motion) }
     shown = @scene

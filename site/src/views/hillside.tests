@@ -1,6 +1,8 @@
 import test_tabs { BrowserTab, wait }
 import ../art/layout { Point, at }
-import ../helpers { hillside, nearest_color, open_garden, rain, settle, spot, use_tool }
+import ../helpers {
+  go_to, hillside, nearest_color, open_garden, open_played, rain, settle, spot, use_tool,
+}
 
 with test_tabs
 
@@ -57,6 +59,15 @@ test "a shower rolls the bottom row's shares into the brook" {
     ("leaving F9", spot(tab, "F9", offset: at(0.0, 22.0))),
   ]
   expect watch_shower(tab, places) == ["lime leaving F9", "lime at the brook"]
+}
+
+test "a rain into a kept season has its shower, though that season has uses of its own" {
+  set_time_limit(2m)
+  tab = open_played("Dusk to dawn", "peat C3, rain 1, chalk C3")
+  go_to(tab, "Summer, year 1")
+  start_moving(tab)
+  places = [("leaving C3", spot(tab, "C3", offset: at(-10.0, 16.6)))]
+  expect watch_shower(tab, places) == ["acid leaving C3"]
 }
 
 test "a shower begins in the old season, and ends in the new" {

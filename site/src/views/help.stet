@@ -58,4 +58,30 @@ view Lessons() {
     "winter before a visit, it means that the next rain will bud that bush as asked, if you change "
     "nothing. From spring on, it means that it did."
   </p>
+  <h3>"Rework any season"</h3>
+  <p>
+    "Pick any season that you've reached on the strip, or press B for the one before. Later seasons "
+    "are kept, and the rain goes on to the next. On your own hill, the list of years moves the "
+    "strip. A tool works in the season shown, after the uses that are listed for it, and you can "
+    "strike any of those out. Everything later is then replayed, and visits are judged afresh."
+  </p>
+  <h3>"A use can wait"</h3>
+  <p>
+    "A replayed use keeps its meaning, such as taking back peat or setting a terrace to the left. "
+    "If it would now be refused, or change nothing, it waits until it can work again. Its list "
+    "says why, and its season has a “!” on the strip. Tools don't work on a verdict's day, and the "
+    "seasons after a disappointment are kept but can't be shown."
+  </p>
+  <h3>"Look ahead"</h3>
+  <p>
+    "Press Look ahead, or L, and a bubble shows each flower that the awaited visit will find if you "
+    "change nothing more. On your own hill, they're next summer's. The ticks and counts then go by "
+    "the bubbles. It takes the place of the forecast, which sees one rain and no later uses. To "
+    "win the rosette, go to the last visit's day."
+  </p>
+  <h3>"Undo"</h3>
+  <p>
+    "Undo takes back your latest use, striking out or rain into a new season, and shows the season "
+    "that you made it in. Start over clears every season. A rosette is never lost."
+  </p>
 }

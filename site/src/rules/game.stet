@@ -162,6 +162,16 @@ pub fn Game.carry_out(edit self, use: Use) {
       and @garden.plots[use.tile] != before
   }
 
+  // What the shed can spare goes on any tile that has room for it.
+  claim if old @verdict is none and use.job is :place(_) | :terrace(_) {
+    tool = use.job.tool()
+    if has_room(before, tool)
+        and stock(@request, tool) > 0
+        and spare(@request, old @garden, tool) > 0 {
+      succeeds
+    }
+  }
+
   // It takes no time, and touches no other tile.
   claim @request == old @request and @garden.rains == old @garden.rains
   claim @visits_granted == old @visits_granted and @verdict == old @verdict
@@ -173,10 +183,12 @@ pub fn Game.carry_out(edit self, use: Use) {
   if @verdict is not none { fail Refusal.game_over }
   if @has_done(use) { fail Refusal.nothing_to_do }
   click = Move.use(use.job.tool(), use.tile)
-  @play(click)
+  var next = copy self
+  next.play(click)
 
   // A terrace can be two clicks from the side that it was given.
-  if not @has_done(use) { @play(click) }
+  if not next.has_done(use) { next.play(click) }
+  self = next
 }
 
 fn Game.has_done(self, use: Use) -> Bool {

@@ -3,6 +3,7 @@
 import json { Json }
 import ./game { Move }
 import ./schedule { Change, Schedule, changes_from }
+import ./season_laws { rains_in }
 import ./timeline { Timeline }
 import ./visitors { request_for }
 
@@ -76,6 +77,13 @@ pub fn Notebook.keep_changes(edit self, seen: Diary, count: Size) -> Bool {
   claim result == ((old self).diary(seen.title) == seen)
   claim if result { @diary(seen.title).changes == seen.changes[..count] } else { self == old self }
 
+  claim if result and seen.changes.get(count) is some(undone) {
+    @season(seen.title) == match undone {
+      :add(made_in, _) | :strike(made_in, _) => made_in
+      :rain => rains_in(seen.changes[..count])
+    }
+  }
+
   claim @pleased == old @pleased and are_others_kept(old self, self, seen.title)
 
   if @diary(seen.title) != seen { return false }
@@ -99,6 +107,12 @@ fn Notebook.write(edit self, title: Str, take journal: Journal) {
 }
 
 fn shows_pleasure(title: Str, journal: Journal) -> Bool {
+  claim if Schedule(journal.changes) returns schedule and request_for(title) returns asked {
+    if Timeline(asked, schedule, journal.season) returns timeline {
+      result == (timeline.shown.game.verdict == :pleased)
+    }
+  }
+
   request = request_for(title)
 
   // Nobody visits the gardener's own hill, which may be centuries old.
@@ -108,11 +122,9 @@ fn shows_pleasure(title: Str, journal: Journal) -> Bool {
 
 // No rosette is lost, and one is won just if the season that's now shown has its visitor pleased.
 spec fn is_rosette_fair(before: Notebook, after: Notebook, changed: Str) -> Bool {
-  schedule = Schedule(after.diary(changed).changes)
-  shown = Timeline(request_for(changed), schedule, after.season(changed)).shown
-  every title: Text {
+  after.journals.get(changed) is some(journal) and every title: Text {
     after.pleased.has(title)
-      == (before.pleased.has(title) or (title == changed and shown.game.verdict == :pleased))
+      == (before.pleased.has(title) or (title == changed and shows_pleasure(changed, journal)))
   }
 }
 

@@ -2,6 +2,7 @@
 import json { Json }
 import ./game { Game, Move }
 import ./request { Request }
+import ./season_laws { changed_uses, rains_in, uses_after }
 import ./use { Use }
 
 // A season is known by how many rains came before it. A `rain` here is one into a new season.
@@ -12,8 +13,17 @@ pub type Schedule { pub readonly seasons: List<List<Use>> }
   claim @seasons.size >= 1
 
 pub fn Schedule.new(changes: [Change]) -> Schedule {
+  claim result.last_season() == rains_in(changes)
+  claim every season: Int { result.uses(season) == uses_after(changes, season) }
+
   var schedule = Schedule { seasons: [[]] }
-  for change in changes { schedule.apply(change) }
+  for done, change in changes {
+    invariant schedule.last_season() == rains_in(changes[..done])
+    invariant every season: Int { schedule.uses(season) == uses_after(changes[..done], season) }
+
+    schedule.apply(change)
+  }
+
   schedule
 }
 
@@ -23,18 +33,10 @@ pub fn Schedule.last_season(self) -> Size { @seasons.size - 1 }
 pub fn Schedule.uses(self, season: Int) -> List<Use> { @seasons.get(season) else [] }
 
 // A change to a season or a use that isn't there, as a forged save might have, is passed over.
-pub fn Schedule.apply(edit self, change: Change) {
+fn Schedule.apply(edit self, change: Change) {
   claim @last_season() == old @last_season() + if change == :rain { 1 } else { 0 }
-
-  // A use goes after its season's others, and no use goes but the one that's struck out.
   claim every season: Int {
-    @uses(season) == match change {
-      :add(changed, use) if changed == season and season <= @last_season() =>
-        old @uses(season) + [use]
-      :strike(changed, index) if changed == season and index < old @uses(season).size =>
-        old @uses(season)[..index] + old @uses(season)[index + 1..]
-      else => old @uses(season)
-    }
+    @uses(season) == changed_uses(old @uses(season), season, old @last_season(), change)
   }
 
   match change {

@@ -24,6 +24,7 @@ view Calendar() {
 view Count() {
   visit = state.game.visit() else return
   index = min(state.game.visits_granted, state.game.request.visits.size - 1)
+
   <p class="count">
     <b>"{words.date(visit.rains())}:"</b>
     " {words.progress(state.game, index, prospect: state.prospect)}"

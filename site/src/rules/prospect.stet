@@ -66,6 +66,8 @@ fn garden_on(day: Int, take stage: Stage, schedule: Schedule) -> Garden? {
   while stage.season() < day - 1 {
     invariant stage.season() < day and stage_at(stage.season(), old stage, schedule) == stage
     invariant stage.game.request == old stage.game.request
+
+    // No verdict comes before the awaited visit.
     invariant if old stage.game.verdict is none
         and not (old stage.game.request.visits.get(old stage.game.visits_granted) is some(awaited)
           and day_of(awaited) <= stage.season()) {

@@ -17,12 +17,7 @@ pub fn Schedule.new(changes: [Change]) -> Schedule {
   claim every season: Int { result.uses(season) == uses_after(changes, season) }
 
   var schedule = Schedule { seasons: [[]] }
-  for done, change in changes {
-    invariant schedule.last_season() == rains_in(changes[..done])
-    invariant every season: Int { schedule.uses(season) == uses_after(changes[..done], season) }
-
-    schedule.apply(change)
-  }
+  for change in changes { schedule.apply(change) }
 
   schedule
 }

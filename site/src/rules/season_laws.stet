@@ -90,8 +90,6 @@ pub proof fn earlier_seasons_stay(
   claim stage_at(season, first_stage(request, before), before)
     == stage_at(season, first_stage(request, after), after)
 
-  prove (changes + [change])[..changes.size] == changes
-
   later_uses_dont_matter(season, first_stage(request, before), before, after)
 }
 

@@ -49,20 +49,19 @@ pub fn first_stage(request: Request, schedule: Schedule) -> Stage {
 pub fn Stage.next(self, schedule: Schedule) -> Stage? {
   claim (result is none) == (@game.verdict is not none)
 
-  // It arrives as it was forecast, and that's the garden that a visitor judges.
+  // It arrives as it was forecast.
   claim if result is some(next) {
     next.arrived == @game.garden.after_rain()
       and next.season() == @season() + 1
       and next.game.request == @game.request
-      and next.game.visits_granted
-        == @game.visits_granted
-          + if @game.request.visits.get(@game.visits_granted) is some(due)
-              and next.season() == day_of(due)
-              and is_as_asked(next.arrived, due) {
-                1
-              } else {
-                0
-              }
+  }
+
+  // That's the garden that a visitor judges.
+  claim if result is some(next) {
+    is_granted = @game.request.visits.get(@game.visits_granted) is some(due)
+      and next.season() == day_of(due)
+      and is_as_asked(next.arrived, due)
+    next.game.visits_granted == @game.visits_granted + Int(is_granted)
   }
 
   // Its own uses come after that.
@@ -97,8 +96,6 @@ pub fn Timeline.new(request: Request, schedule: Schedule, wanted: Size) -> Timel
     invariant shown
       == if wanted < stage.season() { stage_at(wanted, first, schedule) } else { none }
     invariant wanted >= stage.season() or shown is not none
-    invariant stage.game.request == request
-      and if shown is some(kept) { kept.game.request == request }
 
     has_waits.push(stage.waits.any(wait => wait is not none))
     if stage.season() == wanted { shown = stage }

@@ -40,4 +40,5 @@
   .when { left: 1.1rem; color: #22304f }
   .calendar h2 { font-size: 1.5rem }
   .weather { grid-area: auto; right: 0.9rem }
+  .switches button { min-height: 2rem }
 }

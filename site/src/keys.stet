@@ -25,7 +25,19 @@ pub live commands: List<Command<Shortcut>> = {
 var listener = shortcuts.Listener()
 
 pub fn press_on_page(event: KeyEvent) {
-  shortcut = @listener.press(event, @commands) else return
+  if @listener.press(event, @commands) is some(shortcut) { run(shortcut, event) }
+}
+
+// The listener leaves a select all of its keys, and one keeps the focus after a year is picked.
+pub fn press_on_select(event: KeyEvent) {
+  pressed = shortcuts.keys_of(event) else return
+  command = @commands.first_where(it => it.keys == pressed) else return
+  event.prevent_default()
+  event.stop_propagation()
+  run(command.id, event)
+}
+
+fn run(shortcut: Shortcut, event: KeyEvent) {
   if event.repeat and shortcut != :undo { return }
   match shortcut {
     :rain => state.let_it_rain()

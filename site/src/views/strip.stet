@@ -1,5 +1,6 @@
 // The row of seasons, each of which can be gone to once it has been reached.
 import icons { Icon }
+import ../keys
 import ../rules/calendar { rains_a_year, season_after }
 import ../state
 import ../words
@@ -63,6 +64,7 @@ view Years() {
       aria-label="Go to a year"
       value={@year}
       on.change={state.show_season(value * rains_a_year)}
+      on.keydown={keys.press_on_select(event)}
     >
       for index, has_waits in @years key index {
         <option value="{index}">"Year {index + 1}{if has_waits { " (waits)" } else { "" }}"</option>

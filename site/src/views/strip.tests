@@ -1,6 +1,9 @@
 import json
 import test_tabs { BrowserTab, css }
-import ../helpers { caption, date, go_to, open_garden, open_played, open_saved, rain, use_tool }
+import ../helpers {
+  caption, date, go_to, open_garden, open_page, open_played, open_saved, rain, seasons_that_wait,
+  use_tool,
+}
 import ../rules/notebook { Notebook }
 
 with test_tabs
@@ -117,4 +120,29 @@ test "the strip of your own hill reaches every season" {
   go_to(tab, "Autumn, year 11")
   go_to(tab, "Spring, year 10")
   expect date(tab) == "Spring, year 10" and tab.value("Go to a year") == "9"
+}
+
+test "two tabs rework one garden, and each follows the other to its season" {
+  set_time_limit(2m)
+  first = open_played("The twins", "rain 3")
+  second = open_page()
+  go_to(first, "Autumn, year 1")
+  use_tool(second, "Peat bed", "C3")
+  go_to(second, "Summer, year 1")
+  use_tool(first, "Peat bed", "C4")
+  expect date(second) == "Summer, year 1" and seasons_that_wait(second) == ["Autumn, year 1"]
+  second.click("Undo")
+  first.click("Undo")
+  expect date(second) == "Autumn, year 1" and caption(second, "C3") == "C3: bare sand"
+}
+
+test "the page's keys still work once a year has been picked" {
+  tab = open_played("Your own hill", "rain 9")
+  tab.type("Go to a year", "Year 2")
+  for (key, season) in [
+    ("b", "Spring, year 1"), ("r", "Summer, year 2"), ("ctrl+z", "Summer, year 3"),
+  ] {
+    tab.press(key)
+    expect date(tab) == season
+  }
 }

@@ -99,8 +99,9 @@ or the pixels that it makes of them.
   until it next buds or is dug up. No other rain and no tool gives it one, and neither a terrace nor
   new soil wipes it.
 - **The forecast matches the coming season.** If the next move is a rain, it leaves exactly the
-  garden that was forecast. The forecast's shares are that rain's own. Those from a tile add up to
-  its reading, counting any that go down a drain or into the brook.
+  garden that was forecast, and any uses that the next season has kept come after that. The
+  forecast's shares are that rain's own. Those from a tile add up to its reading, counting any that
+  go down a drain or into the brook.
 - Open ground halves its seepage between the two tiles below, and an odd drop goes left. No tile
   receives anything from a drain, or through a terrace's wall. Only the bottom row feeds the brook.
 - Through a rain, sand keeps nothing of what it held, and clay keeps at least seven eighths.
@@ -108,8 +109,8 @@ or the pixels that it makes of them.
   flower is as asked. A visitor is pleased just when all of their visits have been granted, and
   disappointed by the first that isn't. No move is allowed after a verdict.
 - **The last winter's ticks come true.** In the last winter before a visit, a label is on course just
-  if it has a bush that the next rain will bud as asked. If nothing more is placed, those are exactly
-  the labels that the visitor finds right.
+  if it has a bush that the next rain will bud as asked. If nothing more is placed, even by a kept
+  use, those are exactly the labels that the visitor finds right.
 - Before that winter, a label is on course if its bush stands in the right soil. After it only the
   color counts, and the next rain doesn't change that. The misses that are counted are just the
   labels that aren't on course, and a disappointed visitor always has one.
@@ -117,15 +118,29 @@ or the pixels that it makes of them.
   pieces, terraces and soil that were there still are. What the shed can spare goes on any tile with
   room for it, and the trowel takes it back.
 - A tool changes at most one tile, and a move that's refused changes nothing.
+- **Each season is just what its uses and the earlier ones make from a fresh start,** less those that
+  wait. A use waits just when it can't be carried out, and then changes nothing. One that works does
+  what it meant to its tile, and nothing to any other. Placing a piece or a terrace works wherever
+  there's room and the shed can spare it. That other uses work whenever they could is only tested.
+- **A change never alters an earlier season, or erases another use.** A use goes after its season's
+  others, a striking out removes just that one, and a rain into a new season alters none. Only a
+  verdict keeps a season that was reached from being shown.
+- **Look ahead comes true.** If nothing more is changed, its garden is the very one that arrives on
+  the awaited visit's day, or next summer on your own hill, and that's the garden that's judged.
+  Each visit that will take place has the right count, and there's a prediction on every day but a
+  verdict's. The ticks, and that a visit after a failure has no count, are only tested.
 - A shower is given the shares that were forecast for its rain, and only starts if that rain leads
-  from the garden that was last shown to the new one.
-- Saving a move, or going back, changes a garden's diary only if it's still as the player saw it.
-  Neither touches another garden's diary, or takes a rosette away. That the page passes on the diary
-  that it showed, and the right rosette, is only tested.
-- "Start over" clears only the garden that was asked about, and only after a yes. **Except by Undo,
-  going back never erases a use of a tool without a yes** about that garden, as it then stood. These
-  two rely on Stet's experimental model of a page, and on diaries being cut only by the notebook's
-  own `keep_moves`. That the question names the right garden and number of uses is only tested.
+  from the garden that was last shown to the new season's, as it arrived.
+- Saving a change, undoing one or starting over changes a garden's diary only if it's still as the
+  player saw it, and going to a season leaves the diary alone. None of them touches another garden,
+  or takes a rosette away. A change, or going to a season, wins one just if the season that's then
+  shown has its visitor pleased. Undo shows the season that its change was made in. That the page
+  passes on the diary and the season that it showed is only tested.
+- Only Undo and "Start over" cut a diary, and "Start over" clears only the garden that was asked
+  about, and only after a yes. That relies on Stet's experimental model of a page, and on diaries
+  being cut only by the notebook's own `keep_changes`. That the question names the right garden is
+  only tested.
+- An older save has one change to undo for each of its moves, with its rains in the same places.
 
 ## What's checked as it runs
 
@@ -141,16 +156,20 @@ flowers only on bushes. That's checked whenever one is made, and the proofs abou
   refused.
 - The order in which a terrace turns, that a second click takes a piece back, the ghost of what a
   tool would place, the reason that's given for a refusal, and that your own hill allows anything.
+- That a use means what its click did, the reason that it waits, and the strip's marks. A slow model
+  of the rules checks every season's garden, verdict and waits, and Look ahead, on generated changes.
+- That an older save opens at its last season with the same gardens, and has them after each Undo.
 - That a saved diary replays to the same garden, and how far Undo and "Back to the first summer" go.
   Two tabs that save within a few milliseconds of each other can still lose a move, since a browser
   has no lock on its storage. No test covers that.
-- That going back doesn't ask when only rains would go.
+- That the hill, strip, tools and count fit a screen of 390 by 667 pixels, in every garden.
 - That a save from January 2027 opens with every garden and rosette, and all that's said above of a
   save that can't be read.
-- That an answer only shows once it's asked for, and that a postcard has no tiles' names on it, nor a
-  cursor once you've left the hill.
-- That labels don't cover the forecast's numbers, and that a drain's figure and a tile's name touch
-  nothing else that's written, even on a phone. That's worked out for DejaVu Sans, a wide font.
+- That an answer only shows once it's asked for, and that a postcard has no tiles' names on it,
+  nothing of Look ahead, and no cursor once you've left the hill.
+- That labels don't cover the forecast's numbers, and that a drain's figure, a tile's name and Look
+  ahead's bubbles touch nothing else that's written, even on a phone. That's worked out for DejaVu
+  Sans, a wide font.
 - That the right tiles are named, and that the portrait has the same face as the visitor in the boat.
 - All of the page: its words, keys, touch, undo and saving, and that it shows the forecast, flowers,
   ticks, count and complaint that the rules gave it. Tests read colors back from the canvas, and
@@ -160,8 +179,13 @@ flowers only on bushes. That's checked whenever one is made, and the proofs abou
 ## The code
 
 In site/src, rules/ has the garden, the game and the notebook, with no vars or views. The notebook
-has a diary of moves for each garden, which state.stet saves and replays. art/ paints the canvas,
-and views/ has the markup around it.
+has a diary of changes for each garden, which state.stet saves. The changes make a schedule of each
+season's uses, and the timeline replays that. art/ paints the canvas, and views/ has the markup
+around it.
+
+An older save has clicks, under "diaries". They're read as changes until their garden is next
+changed or moved in, and are then left as they were, beside its entry under "journals". An older
+page can still read such a save, but knows nothing of the journals, and drops them when it saves.
 
 The page uses Stet's look, icons, dialogs, toasts, tooltips and shortcuts. It leaves out three parts
 that might have fitted:

@@ -29,7 +29,11 @@ pub data Diary { title: Text, changes: List<Change> }
 
 pub fn Notebook.diary(self, title: Str) -> Diary {
   claim result.title == title
-  claim if @journals.get(title) is some(journal) { result.changes == journal.changes }
+  claim if @journals.get(title) is some(journal) {
+    result.changes == journal.changes
+  } else {
+    result.changes == changes_from(request_for(title), @diaries.get(title) else [])
+  }
 
   if @journals.get(title) is some(journal) { return Diary { title, changes: journal.changes } }
   Diary { title, changes: changes_from(request_for(title), @diaries.get(title) else []) }

@@ -5,11 +5,11 @@ season's rain carries both one row downhill, so you paint with soil several seas
 visitors ask for stripes, a gradient, a single blue bush among pinks and more. There's also a hill
 of your own, with no limits.
 
-Pick a tool and click a tile, and click again to take a piece back. Then **let it rain** until the
-visitor comes. The **tester** reads any tile's chemistry, and the **forecast** shows the coming
-season. You can go back to any season and rework it, and **Look ahead** shows what will bloom. Any
-change can be undone, each visitor has an answer if you're stuck, and your gardens are saved in the
-browser. *How to play* lists the keys.
+Pick a tool and click a tile, and click again to take a piece back, or drag it to another tile. Then
+**let it rain** until the visitor comes. The **tester** reads any tile's chemistry, and the
+**forecast** shows the coming season. You can go back to any season and rework it, and **Look
+ahead** shows what will bloom. Any change can be undone, each visitor has an answer if you're stuck,
+and your gardens are saved in the browser. *How to play* lists the keys.
 
 It's written in Stet, whose pages are experimental. It has only been tried in Chromium.
 
@@ -61,8 +61,8 @@ And these are the rules:
 - A tool works in the season shown, after that season's other uses. A click that's refused isn't
   kept. Any use can be struck out, even on a verdict's day, when tools don't work.
 - After a change, all that's later is replayed, and each use keeps its meaning. It places a piece or
-  soil, takes back one kind of piece, sets a terrace to one side, levels it, or clears its tile. As
-  a click does, placing a piece replaces any other that you had put there.
+  soil, takes back one kind of piece, moves one, sets a terrace to one side, levels it, or clears
+  its tile. As a click does, placing a piece replaces any other that you had put there.
 - A use that would be refused, or change nothing, waits. It's skipped but kept, its list says why,
   and the strip marks its season. All the uses from a disappointment on wait, and the seasons after
   it are kept but can't be shown.
@@ -75,6 +75,32 @@ And these are the rules:
   flowers as that summer arrives, before its own uses. A postcard has neither them nor their ticks.
 - Turning on Look ahead or the forecast turns the other off, and neither works on a verdict's day.
   The forecast, and the ticks with Look ahead off, take no notice of later seasons' uses.
+
+## Moving a piece
+
+These must always hold:
+
+- A move happens whole or not at all. It never changes how many of anything the hill or the shed has.
+- A press that never leaves its tile is an ordinary click.
+
+And these are the rules:
+
+- Any bush, peat bed, chalk wall or drain that you could take back can be dragged to another tile, by
+  mouse or finger, whatever is in your hand and however few are left in the shed. A ghost shows where
+  it would land. Terraces, soil and the soil's drops stay where they are.
+- A bush that's moved has been dug up, so it has no flowers until it next buds. Otherwise it could
+  bud in any soil and then be carried to a label.
+- M lifts the piece under the cursor, the arrows carry it, and Enter or Space sets it down. Meanwhile
+  the mouse doesn't move the cursor.
+- A move never replaces anything, so letting go on a piece or a boulder is refused, with a reason.
+  So is lifting what was there before you, or anything on a verdict's day.
+- Letting go off the tiles or where you began, Escape, or an interrupted touch puts the piece back.
+  So does another press on the hill, the hill's losing the focus, or any change to the garden that's
+  shown. None of these is kept as a use, and nor is a refusal.
+- A finger that comes down on a piece of yours doesn't scroll the page. Anywhere else, it does.
+- A move is one use, with one striking out and one Undo. Replayed, it moves that kind of piece
+  between those two tiles, and waits if it would be refused or the piece isn't there. Later uses keep
+  their own tiles, and don't follow the piece.
 
 ## Titles are permanent
 

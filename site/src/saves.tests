@@ -4,7 +4,7 @@ import codec
 import json
 import sha256 { sha256 }
 import test_tabs { css }
-import ./helpers { caption, open_saved }
+import ./helpers { caption, date, open_saved, turn_to }
 import ./rules/game { Game }
 import ./rules/notebook { Notebook }
 import ./rules/visitors { own_hill, visitors }
@@ -48,4 +48,21 @@ test "players' saves are at stake: an old one opens with every move and rosette"
     "C3: a drain on sand", "C4: bare sand, terraced to the right", "D3: bare loam",
     "F1: a lilac bush on sand", "F9: a lilac bush on loam",
   ]
+}
+
+// The page wrote this before pieces could be moved. It has each kind of change that there then was.
+const journals_save: [u8] = embed "saves/2027-01-journals.json"
+
+test "players' saves are at stake: one with journals opens as it was left" with test_tabs {
+  set_time_limit(2m)
+  tab = open_saved(journals_save.utf8_lossy())
+  expect tab.texts(css(".score")) == ["1/12"] and date(tab) == "Autumn, year 1"
+  expect ["A1", "B3", "C3", "C4"].map(tile => caption(tab, tile)) == [
+    "A1: bare loam",
+    "B3: a drain on clay",
+    "C3: bare sand",
+    "C4: bare sand, terraced to the right",
+  ]
+  turn_to(tab, "The twins")
+  expect date(tab) == "Summer, year 2" and tab.is_visible("A rosette for you")
 }

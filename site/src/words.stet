@@ -8,7 +8,7 @@ import ./rules/prospect { Prospect }
 import ./rules/request { Visit }
 import ./rules/shade { Shade }
 import ./rules/tool { Tool }
-import ./rules/use { Job, Use }
+import ./rules/use { Use }
 
 pub fn date(rains: Int) -> Text {
   "{season_after(rains).label}, year {rains / rains_a_year + 1}"
@@ -46,6 +46,8 @@ pub table refusal(reason: Refusal) -> Str {
   :none_left     => "You have none left. Click one that you've placed to take it back."
   :fixed         => "That was here before you, and has to stay."
   :nothing_to_do => "There's nothing to change there."
+  :no_piece      => "There's no piece there to move."
+  :occupied      => "That tile already has something on it, and a move never replaces anything."
 }
 
 pub fn use(which: Use) -> Text {
@@ -57,23 +59,26 @@ pub fn use(which: Use) -> Text {
     :level => "{thing} on {place} leveled"
     :clear => "{thing} on {place}"
     :dig_in(_) => "{thing} dug into {place}"
+    :move(_, to) => "{thing} moved from {place} to {tile_name(to)}"
   }
 }
 
 // Why a use waits.
-pub fn wait(job: Job, reason: Refusal) -> Text {
-  thing = tool_name(job.tool()).lower_ascii()
+pub fn wait(which: Use, reason: Refusal) -> Text {
+  thing = tool_name(which.job.tool()).lower_ascii()
   match reason {
     :game_over => "tools don't work on a verdict's day"
     :not_in_shed | :none_left => "there's no {thing} left in the shed"
     :fixed => "what was there before you has to stay"
-    :nothing_to_do => match job {
+    :occupied => "the tile that it would move to already has something on it"
+    :nothing_to_do | :no_piece => match which.job {
       :place(_) => "there's already a {thing} there"
       :take_back(_) => "there's no {thing} there to take back"
       :terrace(_) => "it already spills that way"
       :level => "there's no terrace there to level"
       :clear => "there's nothing to clear"
       :dig_in(_) => "the soil is already {thing}"
+      :move(_, _) => "there's no {thing} on {tile_name(which.tile)} to move"
     }
   }
 }

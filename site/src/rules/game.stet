@@ -10,12 +10,12 @@ import ./terms {
   can_change_bush, day_of, has_room, is_as_asked, is_as_meant, is_kept, spare, stock,
 }
 import ./tool { Tool }
-import ./use { Use, job_for }
+import ./use { Movable, Use, job_for, tool_for }
 
 pub type Move = use(Tool, Tile) | rain
 pub Move is Json
 
-pub type Refusal = game_over | not_in_shed | none_left | fixed | nothing_to_do
+pub type Refusal = game_over | not_in_shed | none_left | fixed | nothing_to_do | no_piece | occupied
 pub type Verdict = pleased | disappointed
 
 pub type Game {
@@ -154,7 +154,8 @@ pub fn Game.use_for(self, tool: Tool, tile: Tile) -> Use {
   Use { job: job_for(tool, @garden.plots[tile]), tile }
 }
 
-// Does what a use meant, by whatever clicks that now takes, so it's held to the rules of `play`.
+// Does what a use meant. But for a move, that's by whatever clicks it now takes, so it's held to
+// the rules of `play`.
 pub fn Game.carry_out(edit self, use: Use) {
   spec before = old @garden.plots[use.tile]
   claim if succeeds {
@@ -182,6 +183,7 @@ pub fn Game.carry_out(edit self, use: Use) {
 
   if @verdict is not none { fail Refusal.game_over }
   if @has_done(use) { fail Refusal.nothing_to_do }
+  if use.job is :move(_, to) { return @move_piece(use.tile, to) }
   click = Move.use(use.job.tool(), use.tile)
   var next = copy self
   next.play(click)
@@ -193,6 +195,20 @@ pub fn Game.carry_out(edit self, use: Use) {
 
 fn Game.has_done(self, use: Use) -> Bool {
   use.job.is_done(@garden.plots[use.tile], @request.fixed(use.tile))
+}
+
+// The kind of piece that the gardener would lift from a tile, if that's allowed.
+pub fn Game.piece_to_move(self, tile: Tile) -> Movable {
+  if @verdict is not none { fail Refusal.game_over }
+  if @request.fixed(tile).piece is not none { fail Refusal.fixed }
+  tool_for(@garden.plots[tile]) else fail Refusal.no_piece
+}
+
+fn Game.move_piece(edit self, from: Tile, to: Tile) {
+  piece = @piece_to_move(from).piece()
+  if @garden.plots[to].piece is not none { fail Refusal.occupied }
+  @garden.plots[from] = @garden.plots[from].with_piece(none)
+  @garden.plots[to] = @garden.plots[to].with_piece(piece)
 }
 
 // What a tool would put on a tile that doesn't have one yet, if that's allowed.

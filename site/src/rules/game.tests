@@ -180,3 +180,56 @@ test "a use does just what its click would" (clicks: List<(Tool, Tile)>, is_free
     expect used == clicked
   }
 }
+
+fn moved(take game: Game, tool: Movable, from: Str, to: Str) -> (Game, Refusal?) {
+  use = Use { job: :move(tool, tile_named(to)), tile: tile_named(from) }
+  game.carry_out(use) catch refused { return (game, some(refused)) }
+  (game, none)
+}
+
+test "a piece moves with none left in the shed, and leaves its terrace and its drops behind" {
+  before = after("peat D3, terrace D3, chalk C2, rain 2")
+  (game, refused) = moved(before, :peat, "D3", "D2")
+  expect refused is none and game.left(:peat) == 0 and before.at("D3").held != 0
+  expect game.at("D3") == Plot { ..before.at("D3"), piece: none }
+  expect game.at("D2") == Plot { ..before.at("D2"), piece: :peat }
+}
+
+test "a bush that has budded can't bring its color to another tile" {
+  before = after("peat D3, bush F4, rain 3")
+  (game, _) = moved(before, :bush, "F4", "E4")
+  expect before.at("F4").flower == :blue and game.at("F4").flower is none
+  expect game.at("E4").piece == :bush and game.at("E4").flower is none
+}
+
+test "a piece that can't be moved says why, and leaves the garden alone" {
+  cases: List<(Text, Movable, Text, Text, Refusal)> = [
+    ("peat D3, chalk D4", :peat, "D3", "D4", :occupied),
+    ("peat D3", :peat, "D3", "D1", :occupied),
+    ("peat D3", :peat, "D3", "E3", :occupied),
+    ("peat D3", :peat, "D3", "D3", :occupied),
+    ("peat D3", :bush, "E3", "E4", :fixed),
+    ("peat D2", :peat, "D3", "D4", :nothing_to_do),
+    ("chalk D3", :peat, "D3", "D4", :nothing_to_do),
+    ("peat D3, rain 4", :peat, "D3", "D4", :game_over),
+  ]
+  for (plan, tool, from, to, reason) in cases {
+    expect moved(after(plan), tool, from, to) == (after(plan), some(reason))
+  }
+}
+
+test "a piece moves just if it could be taken back and placed there" (to: Tile, is_free: Bool) {
+  request = if is_free { Request { garden: hillside } } else { two_summers }
+  before = replay(request, moves_from("peat D3, terrace D3, chalk C2, bush E4, rain 3"))
+  for tile, plot in before.garden.plots {
+    tool = tool_for(plot) else continue
+    var clicked = copy before, dragged = copy before
+    if before.garden.plots[to].piece is none {
+      _ = clicked.play(:use(tool, tile)) catch _ {}
+      if clicked != before { clicked.play(:use(tool, to)) }
+    }
+
+    _ = dragged.carry_out(Use { job: :move(tool, to), tile }) catch _ {}
+    expect dragged == clicked
+  }
+}

@@ -50,7 +50,7 @@ pub spec fn has_room(plot: Plot, tool: Tool) -> Bool {
 pub spec fn is_as_meant(job: Job, before: Plot, after: Plot, fixed: Plot) -> Bool {
   match job {
     :place(tool) => after == Plot { ..before, piece: tool.piece(), flower: none }
-    :take_back(tool) => before.piece == tool.piece()
+    :take_back(tool) | :move(tool, _) => before.piece == tool.piece()
       and after == Plot { ..before, piece: none, flower: none }
     :terrace(side) => after == Plot { ..before, terrace: side }
     :level => after == Plot { ..before, terrace: none }

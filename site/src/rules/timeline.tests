@@ -6,7 +6,7 @@ import ./prospect { look_ahead }
 import ./schedule { Change, changes_from }
 import ./sketch { moves_from }
 import ./tool { Tool }
-import ./use { Job }
+import ./use { Job, tool_for }
 import ./visitors { own_hill, visitors }
 
 // A slow model of the rules, which shares nothing with the game but what a rain does to a garden.
@@ -20,10 +20,26 @@ fn model_plot(job: Job, plot: Plot, fixed: Plot) -> Plot {
     :level => after.terrace = none
     :clear => after = Plot { ..plot, piece: fixed.piece, terrace: fixed.terrace }
     :dig_in(soil) => after.soil = soil
+    :move(_, _) => panic("a move has two tiles")
   }
 
   if after.piece != plot.piece { after.flower = none }
   if after.soil != plot.soil { after.held = 0 }
+  after
+}
+
+fn model_garden(request: Request, garden: Garden, use: Use) -> Garden {
+  var after = copy garden
+  if use.job is :move(tool, to) {
+    if garden.plots[use.tile].piece == tool.piece() and garden.plots[to].piece is none {
+      after.plots[use.tile].piece = none
+      after.plots[use.tile].flower = none
+      after.plots[to].piece = tool.piece()
+    }
+  } else {
+    after.plots[use.tile] = model_plot(use.job, garden.plots[use.tile], request.fixed(use.tile))
+  }
+
   after
 }
 
@@ -65,9 +81,8 @@ fn model_seasons(request: Request, seasons: [List<Use>]) -> List<ModelSeason> {
 
     arrived = copy garden
     var waits = List<Bool>()
-    for Use { job, tile } in uses {
-      var after = copy garden
-      after.plots[tile] = model_plot(job, garden.plots[tile], request.fixed(tile))
+    for use in uses {
+      after = model_garden(request, garden, use)
       does_wait = verdict is not none or after == garden or not model_allows(request, after)
       waits.push(does_wait)
       if not does_wait { garden = after }
@@ -83,10 +98,26 @@ fn model_seasons(request: Request, seasons: [List<Use>]) -> List<ModelSeason> {
 // Generated changes keep to a few tiles and seasons, so that they get in each other's way.
 type Few = Int where 0 <= it <= 8
 type GardenNumber = Int where 0 <= it <= 12
-type Rework = click(season: Few, tool: Few, tile: Few) | strike(season: Few, index: Few) | rain
+
+type Rework =
+  | click(season: Few, tool: Few, tile: Few)
+  | strike(season: Few, index: Few)
+  | rain
+  | drag(season: Few, from: Few, to: Few)
 
 fn busy_tile(number: Few) -> Tile {
   tile_named(["A2", "B2", "B3", "B4", "C3", "C4", "D2", "D4", "E4"][number])
+}
+
+// Most drags begin on a piece of the gardener's, so that they often work.
+fn dragged(game: Game, from: Few, to: Tile) -> Use {
+  var starts = [busy_tile(from)].list()
+  for tile, plot in game.garden.plots {
+    if plot.piece != game.request.fixed(tile).piece { starts.extend([tile, tile]) }
+  }
+
+  tile = starts[(from + 1) % starts.size]
+  Use { job: :move(tool_for(game.garden.plots[tile]) else Tool.peat, to), tile }
 }
 
 // A visitor's answer, or a few rains on the gardener's own hill, and then some second thoughts.
@@ -98,6 +129,10 @@ fn reworked(number: GardenNumber, reworks: [Rework]) -> (Request, List<Change>) 
       :click(season, tool, tile) => {
         game = Timeline(request, Schedule(changes), season).shown.game
         :add(season, game.use_for(request.tools()[tool % request.tools().size], busy_tile(tile)))
+      }
+      :drag(season, from, to) => {
+        game = Timeline(request, Schedule(changes), season).shown.game
+        :add(season, dragged(game, from, busy_tile(to)))
       }
       :strike(season, index) => :strike(season, index / 3)
       :rain => :rain
@@ -149,7 +184,7 @@ test "an older save keeps its gardens, move by move" (number: GardenNumber, step
   set_time_limit(2m)
   request = visitors.get(number)?.request else own_hill
   moves = steps.map(step => match step {
-    :click(_, tool, tile) => Move.use(Tool.all[tool], busy_tile(tile))
+    :click(_, tool, tile) | :drag(_, tool, tile) => Move.use(Tool.all[tool], busy_tile(tile))
     :strike(tool, tile) => Move.use(request.tools()[tool % request.tools().size], busy_tile(tile))
     :rain => Move.rain
   })

@@ -1,4 +1,4 @@
-// What a click meant when it was made. The same click can mean something else once an earlier
+// What a click or a drag meant when it was made. Either can mean something else once an earlier
 // season has changed, so it's the meaning that's kept.
 import json { Json }
 import ./hill { Side, Tile }
@@ -7,11 +7,31 @@ import ./tool { Tool }
 
 pub type Movable = Tool where it is :bush | :peat | :chalk | :drain
 
-pub type Job = place(Movable) | take_back(Movable) | terrace(Side) | level | clear | dig_in(Soil)
+// A `move` takes a piece from its use's tile to another.
+pub type Job =
+  | place(Movable)
+  | take_back(Movable)
+  | terrace(Side)
+  | level
+  | clear
+  | dig_in(Soil)
+  | move(tool: Movable, to: Tile)
+
 pub Job is Json
 
 pub data Use { job: Job, tile: Tile }
 pub Use is Json
+
+// The tool that places what stands on a plot.
+pub fn tool_for(plot: Plot) -> Movable? {
+  match try plot.piece {
+    :bush => Tool.bush
+    :peat => Tool.peat
+    :chalk => Tool.chalk
+    :drain => Tool.drain
+    :boulder => none
+  }
+}
 
 // What a click of this tool would do to a plot.
 pub fn job_for(tool: Tool, plot: Plot) -> Job {
@@ -33,7 +53,7 @@ pub fn job_for(tool: Tool, plot: Plot) -> Job {
 
 pub fn Job.tool(self) -> Tool {
   match self {
-    :place(tool) | :take_back(tool) => tool
+    :place(tool) | :take_back(tool) | :move(tool, _) => tool
     :terrace(_) | :level => :terrace
     :clear => :trowel
     :dig_in(:sand) => :sand
@@ -46,7 +66,7 @@ pub fn Job.tool(self) -> Tool {
 pub fn Job.is_done(self, plot: Plot, fixed: Plot) -> Bool {
   match self {
     :place(tool) => tool.is_on(plot)
-    :take_back(tool) => not tool.is_on(plot)
+    :take_back(tool) | :move(tool, _) => not tool.is_on(plot)
     :terrace(side) => plot.terrace == side
     :level => plot.terrace is none
     :clear => plot.piece == fixed.piece and plot.terrace == fixed.terrace

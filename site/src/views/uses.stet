@@ -23,7 +23,7 @@ pub view Uses() {
           <li class.waits={wait is not none}>
             <p>
               <span>{words.use(use)}</span>
-              if wait is some(reason) { " " <small>"Waits: {words.wait(use.job, reason)}."</small> }
+              if wait is some(reason) { " " <small>"Waits: {words.wait(use, reason)}."</small> }
             </p>
             <button
               class="ghost icon"

@@ -54,6 +54,10 @@ pub fn seasons_that_wait(tab: BrowserTab) -> List<Text> {
     .filter_map(button => tab.attribute(button, "data-tip"))
 }
 
+pub fn listed(tab: BrowserTab) -> List<Text> { tab.texts(css(".uses li span")) }
+
+pub fn toasts(tab: BrowserTab) -> Text { tab.texts(css(".toast")).join(" ") }
+
 pub fn reasons_to_wait(tab: BrowserTab) -> List<Text> { tab.texts(css(".uses small")) }
 
 pub fn turn_to(tab: BrowserTab, title: Str) {

@@ -1,10 +1,20 @@
 // The keyboard: shortcuts for the whole page, and the arrow keys on the hill.
 import widgets/shortcuts { Command }
+import widgets/toasts
 import ./rules/hill { Row, Tile, place_of, row_of, row_width, tile_at, tile_named }
 import ./state { Hand }
 import ./views/shed { name_of }
+import ./words
 
-pub type Shortcut = rain | season_before | forecast | look_ahead | undo | pick_up(Hand)
+pub type Shortcut =
+  | rain
+  | season_before
+  | forecast
+  | look_ahead
+  | undo
+  | lift
+  | put_back
+  | pick_up(Hand)
 
 pub live commands: List<Command<Shortcut>> = {
   var all: List<Command<Shortcut>> = [
@@ -13,7 +23,12 @@ pub live commands: List<Command<Shortcut>> = {
     Command { id: :forecast, label: "Forecast", keys: "f" },
     Command { id: :look_ahead, label: "Look ahead", keys: "l" },
     Command { id: :undo, label: "Undo", keys: "mod+z" },
+    Command { id: :lift, label: "Lift a piece, to move it", keys: "m" },
   ]
+  if state.lifted is not none {
+    all.push(Command { id: :put_back, label: "Put it back", keys: "escape" })
+  }
+
   for index, hand in state.hands {
     keys = if hand == :tester { "t" } else { "{index + 1}" }
     all.push(Command { id: :pick_up(hand), label: name_of(hand), keys })
@@ -45,8 +60,18 @@ fn run(shortcut: Shortcut, event: KeyEvent) {
     :forecast => state.toggle(:forecast)
     :look_ahead => state.toggle(:look_ahead)
     :undo => state.undo()
+    :lift => lift()
+    :put_back => state.put_back()
     :pick_up(hand) => state.pick_up(hand)
   }
+}
+
+// The mouse can put the cursor on a piece while the hill hasn't the focus, which the arrows need.
+fn lift() {
+  if state.lifted is not none { return }
+  tile = state.cursor else return toasts.show(words.no_cursor, duration: 3s)
+  state.lift(tile)
+  if state.lifted is not none { Window.focus("hill") }
 }
 
 // The cursor is put away when the hill loses the focus, and an arrow key brings it back here.
@@ -55,7 +80,9 @@ var last_reached = tile_named("D4")
 pub fn press_on_hill(event: KeyEvent) {
   if event.alt or event.ctrl or event.meta { return }
   if event.key is "Enter" | " " {
-    if not event.repeat and state.cursor is some(tile) { state.work_on(tile) }
+    if not event.repeat and state.cursor is some(tile) {
+      if state.lifted is none { state.work_on(tile) } else { state.set_down() }
+    }
   } else if event.key.starts_with("Arrow") {
     if state.cursor is some(tile) { @last_reached = stepped(tile, event.key) else tile }
     state.point_at(@last_reached)

@@ -2,7 +2,7 @@
 import storage
 import widgets/toasts
 import ./answer
-import ./rules/game { Move }
+import ./rules/game { Move, Refusal }
 import ./rules/garden { Garden }
 import ./rules/hill { Tile }
 import ./rules/notebook { Diary, Notebook }
@@ -11,6 +11,7 @@ import ./rules/prospect { look_ahead }
 import ./rules/schedule { Change, Schedule }
 import ./rules/timeline { Timeline }
 import ./rules/tool { Tool }
+import ./rules/use { Movable, Use }
 import ./rules/visitors { Visitor, request_for, visitors }
 import ./words
 
@@ -47,6 +48,23 @@ pub live hand = @hands.first_where(it => it == @picked) else @hands[0]
 pub var cursor: Tile? = none
 pub var tested: Tile? = none
 
+// A piece that's being carried stays in the garden until it's set down, at the cursor.
+pub data Lifted { tool: Movable, from: Tile }
+
+pub var lifted: Lifted? = none
+
+live intended_move: Use? = match (@lifted, @cursor) {
+  (some(piece), some(to)) if to != piece.from => Use { job: :move(piece.tool, to), tile: piece.from }
+  else => none
+}
+
+// It mustn't be carried into another season or garden, or outlast a change to this one.
+task put_back_on_change {
+  restart on @game
+
+  put_back()
+}
+
 // The hill has room for only one of these at a time.
 pub type Overlay = forecast | look_ahead
 
@@ -66,14 +84,18 @@ pub live planned: List<Garden> = if @visitor is some(guest) {
   []
 }
 
-// What the head gardener would add this season, and what a click would.
+// What the head gardener would add this season, and what a click or a move would.
 pub live ghosts = {
   var found = List<(Tile, Plot)>()
   if @shows_plan and @game.verdict is none and @planned.get(@game.garden.rains) is some(layout) {
     found.append(layout.additions_to(@game.garden))
   }
 
-  if (@hand, @cursor) is (:tool(tool), some(tile)) { found.append(@game.preview(tool, tile)) }
+  if @intended_move is some(move) { found.append(@game.preview_move(move)) }
+  if (@lifted, @hand, @cursor) is (none, :tool(tool), some(tile)) {
+    found.append(@game.preview(tool, tile))
+  }
+
   found
 }
 
@@ -105,6 +127,22 @@ pub fn work_on(tile: Tile) {
   if @hand is :tool(tool) { play(:use(tool, tile)) } else { test_soil(tile) }
 }
 
+pub fn lift(from: Tile) {
+  tool = @game.piece_to_move(from) catch refusal { return refuse(refusal) }
+  @lifted = Lifted { tool, from }
+}
+
+pub fn put_back() { @lifted = none }
+
+pub fn set_down() {
+  intended = @intended_move
+  put_back()
+  move = intended else return
+  var next = copy @game
+  next.carry_out(move) catch refusal { return refuse(refusal) }
+  add_change(:add(@season, move))
+}
+
 pub fn let_it_rain() { play(:rain) }
 pub fn strike_out(index: Size) { add_change(:strike(@season, index)) }
 pub fn undo() { keep_changes(@diary, max(@diary.changes.size - 1, 0)) }
@@ -125,13 +163,15 @@ pub fn open(garden_title: Str) {
 
 fn play(move: Move) {
   var next = copy @game
-  next.play(move) catch refusal { return toasts.show(words.refusal(refusal), duration: 3s) }
+  next.play(move) catch refusal { return refuse(refusal) }
   match move {
     :use(tool, tile) => add_change(:add(@season, @game.use_for(tool, tile)))
     :rain if @season < @schedule.last_season() => show_season(@season + 1)
     :rain => add_change(:rain)
   }
 }
+
+fn refuse(reason: Refusal) { toasts.show(words.refusal(reason), duration: 3s) }
 
 fn add_change(change: Change) {
   seen = @diary

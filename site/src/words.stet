@@ -83,6 +83,8 @@ pub fn wait(which: Use, reason: Refusal) -> Text {
   }
 }
 
+pub const no_cursor = "Put the cursor on a piece first, and then press M to lift it."
+
 pub const lost_save = "Your saved gardens couldn't be read, so this is a new game. The old text is "
   + "still kept in this browser."
 
@@ -97,6 +99,11 @@ pub fn tile(garden: Garden, which: Tile) -> Text {
 pub fn bloom(prospect: Prospect, which: Tile) -> Text {
   shade = prospect.garden.plots[which].flower else return ""
   ". Will bloom {shade.name}"
+}
+
+// What carrying a piece adds.
+pub fn carrying(tool: Tool, from: Tile) -> Text {
+  ". Carrying the {tool_name(tool).lower_ascii()} from {tile_name(from)}"
 }
 
 fn standing_on(plot: Plot) -> Text {

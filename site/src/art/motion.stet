@@ -53,7 +53,9 @@ pub fn Motion.notice(edit self, before: Game, arrived: Garden, after: Game) {
   }
 
   for tile, plot in after.garden.plots {
-    if plot.piece != before.garden.plots[tile].piece { @last_placed = (tile, @seconds) }
+    if plot.piece is not none and plot.piece != before.garden.plots[tile].piece {
+      @last_placed = (tile, @seconds)
+    }
   }
 }
 

@@ -1,4 +1,5 @@
 import ../rules/game { replay }
+import ../rules/hill { tile_named }
 import ../rules/sketch { moves_from }
 import ../rules/visitors { own_hill, visitors }
 
@@ -27,4 +28,11 @@ test "catching up with a new piece and a rain doesn't show the rain without that
   wet = replay(own_hill, moves_from("chalk A1, rain 1"))
   motion.notice(Game(own_hill), wet.garden, wet)
   expect motion.shower is none
+}
+
+test "a piece that's moved uphill springs up where it lands" {
+  var motion = Motion()
+  moved = replay(own_hill, moves_from("peat D3 C3"))
+  motion.notice(Game(own_hill), own_hill.garden, moved)
+  expect motion.size_of(tile_named("C3")) < 1.0 and motion.size_of(tile_named("D3")) == 1.0
 }

@@ -6,7 +6,7 @@ import ../rules/hill { Tile }
 import ../rules/plot { Plot }
 import ./countryside { paint_countryside }
 import ./ground { paint_ground }
-import ./layout { Point, center_of }
+import ./layout { Point, at, center_of }
 import ./motion { Motion }
 import ./pen { Pen, faded, placed }
 import ./pieces { paint_piece, paint_terrace }
@@ -14,6 +14,9 @@ import ./stamps { Stamps, one_tile, whole_picture }
 
 // Neighbors look different, though only this many of each thing are ever painted.
 const variations = 3
+
+// A piece that's being carried hangs this far above its tile.
+const lift_height = 22.0
 
 pub fn paint_land(pen: Pen, edit stamps: Stamps, garden: Garden) {
   season = garden.season()
@@ -31,9 +34,9 @@ pub fn paint_terraces(pen: Pen, edit stamps: Stamps, garden: Garden) {
   for tile, plot in garden.plots { press_terrace(pen, edit stamps, tile, plot) }
 }
 
-pub fn paint_pieces(pen: Pen, edit stamps: Stamps, garden: Garden, motion: Motion) {
+pub fn paint_pieces(pen: Pen, edit stamps: Stamps, garden: Garden, motion: Motion, lifted: Tile? = none) {
   for tile, plot in garden.plots {
-    center = center_of(tile)
+    center = center_of(tile) - at(0.0, if tile == lifted { lift_height } else { 0.0 })
     sway = if plot.piece == :bush {
       0.03 * (1.4 * motion.seconds - center.x / 120.0).sin()
     } else {

@@ -25,6 +25,7 @@ pub data Scene {
   prospect: Prospect?,
   cursor: Tile?,
   tested: Tile?,
+  lifted: Tile?,
   ghosts: List<(Tile, Plot)>,
   named: List<Tile>,
 }
@@ -46,7 +47,7 @@ fn paint_fine_day(pen: Pen, edit stamps: Stamps, scene: Scene, motion: Motion) {
   garden = scene.game.garden
   paint_land(pen, edit stamps, garden)
   paint_underfoot(pen, edit stamps, scene, motion)
-  paint_pieces(pen, edit stamps, garden, motion)
+  paint_pieces(pen, edit stamps, garden, motion, lifted: scene.lifted)
   paint_breeze(pen, garden.season(), motion.seconds)
 }
 
@@ -58,7 +59,7 @@ fn paint_shower(pen: Pen, edit stamps: Stamps, scene: Scene, motion: Motion, sho
   faded(pen, blend, () => paint_land(pen, edit stamps, garden))
   paint_underfoot(pen, edit stamps, scene, motion)
   faded(pen, 2.0 - 2.0 * blend, () => paint_pieces(pen, edit stamps, shower.before, motion))
-  faded(pen, 2.0 * blend, () => paint_pieces(pen, edit stamps, garden, motion))
+  faded(pen, 2.0 * blend, () => paint_pieces(pen, edit stamps, garden, motion, lifted: scene.lifted))
   faded(pen, blend, () => paint_breeze(pen, garden.season(), motion.seconds))
   paint_rain(pen, shower.progress, motion.seconds)
   paint_flood(pen, shower.shares, shower.progress)

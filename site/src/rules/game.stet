@@ -219,6 +219,13 @@ pub fn Game.preview(self, tool: Tool, tile: Tile) -> List<(Tile, Plot)> {
   next.garden.additions_to(@garden)
 }
 
+// The piece that a move would set down, if that's allowed.
+pub fn Game.preview_move(self, move: Use) -> List<(Tile, Plot)> {
+  var next = copy self
+  next.carry_out(move) catch Refusal(_) { return [] }
+  next.garden.additions_to(@garden)
+}
+
 // What the next rain will carry, and the garden that it will leave.
 pub data Forecast { shares: List<Share>, garden: Garden }
 

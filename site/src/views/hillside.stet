@@ -20,6 +20,7 @@ live scene = Scene {
   prospect: if postcard.is_posing { none } else { state.prospect },
   cursor: state.cursor,
   tested: state.tested,
+  lifted: state.lifted?.from,
   ghosts: state.ghosts,
   named: if postcard.is_posing { [] } else { state.named },
 }
@@ -27,12 +28,13 @@ live scene = Scene {
 pub view Hillside() {
   <figure>
     <div
+      id="hill"
       class="frame"
       role="application"
-      aria-label="The hillside. The arrow keys choose a tile, and Enter uses your tool."
+      aria-label="The hillside. The arrow keys choose a tile, Enter uses your tool, and M lifts a piece."
       tabindex="0"
       on.keydown={keys.press_on_hill(event)}
-      on.blur={state.point_at(none)}
+      on.blur={state.put_back(); state.point_at(none)}
     >
       <Picture/>
     </div>
@@ -41,6 +43,7 @@ pub view Hillside() {
         <span>
           {words.tile(state.game.garden, tile)}
           if state.prospect is some(prospect) { {words.bloom(prospect, tile)} }
+          if state.lifted is some(piece) { {words.carrying(piece.tool, piece.from)} }
         </span>
       } else if state.prospect is some(prospect) {
         <span>"Looking ahead: what will bloom in {words.date(prospect.garden.rains)}"</span>
@@ -57,8 +60,8 @@ view Picture() {
     role="presentation"
     class.on-tile={state.cursor is not none}
     on.mount={await animate(element)}
-    on.pointermove={state.point_at(tile_of(event))}
-    on.pointerleave={state.point_at(none)}
+    on.pointermove={if state.lifted is none { state.point_at(tile_of(event)) }}
+    on.pointerleave={if state.lifted is none { state.point_at(none) }}
     on.click={if tile_of(event) is some(tile) { state.work_on(tile) }}
     on.contextmenu.prevent={if tile_of(event) is some(tile) { state.test_soil(tile) }}
   ></canvas>

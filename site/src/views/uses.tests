@@ -1,12 +1,10 @@
-import test_tabs { BrowserTab, css }
+import test_tabs { css }
 import ../helpers {
-  caption, date, go_to, open_garden, open_played, rain, reasons_to_wait, seasons_that_wait,
+  caption, date, go_to, listed, open_garden, open_played, rain, reasons_to_wait, seasons_that_wait,
   use_tool,
 }
 
 with test_tabs
-
-fn listed(tab: BrowserTab) -> List<Text> { tab.texts(css(".uses li span")) }
 
 test "a season's uses are listed in order, and any one can be struck out and brought back" {
   set_time_limit(2m)

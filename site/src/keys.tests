@@ -102,3 +102,15 @@ test "a piece isn't carried into another season, or past a change in any tab" {
 
   expect date(tab) == "Autumn, year 1" and caption(tab, "C3") == "C3: a peat bed on sand"
 }
+
+test "a click puts back a piece that the keys are carrying, and is an ordinary click" {
+  set_time_limit(2m)
+  tab = open_played("The twins", "peat C3")
+  use_tool(tab, "Chalk wall", "")
+  hover_tile(tab, "C3")
+  press_all(tab, "m left")
+  hover_tile(tab, "C4")
+  tab.pointer_down()
+  tab.pointer_up()
+  expect listed(tab) == ["Peat bed placed on C3", "Chalk wall placed on C4"]
+}

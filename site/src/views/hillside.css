@@ -12,6 +12,7 @@ canvas {
 }
 
 canvas.on-tile { cursor: pointer }
+canvas.carrying { cursor: grabbing }
 
 figcaption {
   position: absolute;

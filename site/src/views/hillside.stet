@@ -1,13 +1,13 @@
-// The canvas, and the pointer on it.
+// The canvas, and its caption.
 import browser
-import ../art/layout { at, picture_height, picture_width, tile_under }
+import ../art/layout { picture_height, picture_width }
 import ../art/motion { Motion }
 import ../art/pen { Pen }
 import ../art/people { look_of }
 import ../art/scene { Scene, paint_scene }
 import ../art/stamps { Stamps }
 import ../keys
-import ../rules/hill { Tile }
+import ../pointer
 import ../state
 import ../words
 import ./postcard
@@ -59,16 +59,16 @@ view Picture() {
     id="hillside"
     role="presentation"
     class.on-tile={state.cursor is not none}
+    class.carrying={state.lifted is not none}
     on.mount={await animate(element)}
-    on.pointermove={if state.lifted is none { state.point_at(tile_of(event)) }}
-    on.pointerleave={if state.lifted is none { state.point_at(none) }}
-    on.click={if tile_of(event) is some(tile) { state.work_on(tile) }}
-    on.contextmenu.prevent={if tile_of(event) is some(tile) { state.test_soil(tile) }}
+    on.pointerdown={pointer.press(event)}
+    on.pointermove={pointer.move(event)}
+    on.pointerup={pointer.release(event)}
+    on.pointercancel={pointer.cancel()}
+    on.pointerleave={pointer.hover(none)}
+    on.click={pointer.click(event)}
+    on.contextmenu.prevent={pointer.test_soil(event)}
   ></canvas>
-}
-
-fn tile_of(event: PointerEvent) -> Tile? {
-  tile_under(at(event.x, event.y) * (picture_width / event.width))
 }
 
 // For someone who prefers less motion, the picture is still, and is only painted when it changes.

@@ -1,0 +1,171 @@
+import test_tabs { BrowserTab, css, wait }
+import ./helpers {
+  caption, counts, date, go_to, hillside, hover_tile, listed, nearest_color, open_garden,
+  open_played, rain, reasons_to_wait, seasons_that_wait, settle, spot, toasts, use_tool,
+}
+
+with test_tabs
+
+// Presses on the first of these, and goes to each of the others in turn without letting go.
+fn carry(tab: BrowserTab, path: Str) {
+  for index, place in path.words().list() {
+    match place {
+      "sky" => tab.point_at(hillside(), tab.bounding_box(hillside()).width / 2.0, 20.0)
+      "header" => tab.point_at(hillside(), 100.0, -20.0)
+      else => hover_tile(tab, place)
+    }
+
+    if index == 0 { tab.pointer_down() }
+  }
+}
+
+fn drag(tab: BrowserTab, path: Str) {
+  carry(tab, path)
+  tab.pointer_up()
+}
+
+fn in_hand(tab: BrowserTab) -> Text { tab.texts(css(".tool[aria-pressed=true] > span")).join("") }
+
+test "a drag moves a piece whatever is in hand, as one use with one Undo" {
+  set_time_limit(2m)
+  tab = open_played("Dusk to dawn", "peat C1, chalk C5")
+  tab.click("Look ahead")
+  expect counts(tab) == "4 of 7 will bloom as asked"
+  tool = each("Trowel", "Tester", "Peat bed", "Chalk wall")
+  use_tool(tab, tool, "")
+  drag(tab, "C5 C6")
+  expect counts(tab) == "7 of 7 will bloom as asked" and caption(tab, "C5") == "C5: bare sand"
+  expect tab.texts(css(".tool b")) == ["0 left", "0 left"] and in_hand(tab) == tool
+  expect listed(tab)
+    == ["Peat bed placed on C1", "Chalk wall placed on C5", "Chalk wall moved from C5 to C6"]
+  expect toasts(tab) == "" and tab.is_visible("Cabbage juice")
+  tab.click("Undo")
+  expect counts(tab) == "4 of 7 will bloom as asked"
+  expect caption(tab, "C5") == "C5: a chalk wall on sand" and caption(tab, "C6") == "C6: bare sand"
+}
+
+test "a drag that's refused or put back is no use, and a click still takes the piece back" {
+  set_time_limit(2m)
+  tab = open_played("Dusk to dawn", "peat C1, chalk C5")
+  use_tool(tab, "Chalk wall", "")
+  for path in ["C5 C1", "C5 B3", "C5 F4"] {
+    drag(tab, path)
+    expect toasts(tab).contains("a move never replaces anything")
+    wait(5s)
+  }
+
+  for path in ["C5 sky", "C5 C6 header", "C5 C6 C5", "C5 sky C5"] { drag(tab, path) }
+  carry(tab, "C5 C6")
+  tab.press("escape")
+  hover_tile(tab, "D6")
+  tab.pointer_up()
+  expect toasts(tab) == "" and listed(tab).size == 2
+  expect caption(tab, "C5") == "C5: a chalk wall on sand"
+
+  // It may wander inside its tile.
+  carry(tab, "C5")
+  edge = spot(tab, "C5", offset: at(40.0, 10.0))
+  tab.point_at(hillside(), edge.x, edge.y)
+  tab.pointer_up()
+  expect listed(tab)[2..] == ["Chalk wall taken back from C5"]
+}
+
+test "a dragged piece has a ghost just where it could land" {
+  set_time_limit(2m)
+  tab = open_played("Something blue", "peat C3")
+  colors = [("ghost", 0x636479), ("solid", 0x39569b), ("bare", 0x97764f)]
+  use_tool(tab, "Trowel", "")
+  carry(tab, "C3")
+  for (tile, expected) in [("C4", "ghost"), ("C5", "bare")] {
+    hover_tile(tab, tile)
+    settle()
+    expect nearest_color(tab, "C4", [at(0.0, 9.0)], colors) == expected
+  }
+}
+
+test "dragging what was there first uses no tool, and a press on bare ground works where it ends" {
+  set_time_limit(2m)
+  tab = open_garden("Dusk to dawn")
+  for path in ["F4 E4", "B3 C3"] {
+    drag(tab, path)
+    expect toasts(tab).contains("has to stay") and listed(tab) == []
+    wait(5s)
+  }
+
+  drag(tab, "C3 C4")
+  expect listed(tab) == ["Peat bed placed on C4"]
+}
+
+test "a rain in the middle of a drag puts the piece back, and letting go does nothing" {
+  set_time_limit(2m)
+  tab = open_played("The twins", "chalk C3")
+  carry(tab, "C3 C2")
+  tab.press("r")
+  hover_tile(tab, "C4")
+  tab.pointer_up()
+  expect date(tab) == "Autumn, year 1" and listed(tab) == []
+}
+
+test "later moves don't follow a piece, and wait until it's back" {
+  set_time_limit(2m)
+  tab = open_played("Clay remembers", "peat B3, rain 3")
+  tab.click("Look ahead")
+  drag(tab, "B3 D2")
+  rain(tab, 2)
+  drag(tab, "D2 D6")
+  rain(tab, 3)
+  expect tab.is_visible("A rosette for you")
+  drag(tab, "D6 D5")
+  expect toasts(tab).contains("This visit is over") and listed(tab) == []
+
+  go_to(tab, "Summer, year 1")
+  drag(tab, "B3 B2")
+  expect seasons_that_wait(tab) == ["Spring, year 1", "Autumn, year 2"]
+  expect counts(tab) == "1 of 6 will bloom as asked"
+  for (season, tile) in [("Spring, year 1", "B3"), ("Autumn, year 2", "D2")] {
+    go_to(tab, season)
+    expect reasons_to_wait(tab) == ["Waits: there's no peat bed on {tile} to move."]
+  }
+
+  expect ["B2", "D2", "D6"].map(tile => caption(tab, tile))
+    == ["B2: a peat bed on loam", "D2: bare loam", "D6: bare loam"]
+  tab.reload()
+  tab.click("Undo")
+  tab.click("Look ahead")
+  expect date(tab) == "Summer, year 1" and seasons_that_wait(tab) == []
+  expect counts(tab) == "6 of 6 will bloom as asked"
+}
+
+test "a move waits while its way is blocked, and is struck out whole" {
+  set_time_limit(2m)
+  tab = open_played("The twins", "peat C3, rain 1")
+  drag(tab, "C3 C2")
+  go_to(tab, "Summer, year 1")
+  use_tool(tab, "Chalk wall", "C2")
+  go_to(tab, "Autumn, year 1")
+  expect reasons_to_wait(tab)
+    == ["Waits: the tile that it would move to already has something on it."]
+  expect ["C2", "C3"].map(tile => caption(tab, tile))
+    == ["C2: a chalk wall on loam", "C3: a peat bed on sand"]
+
+  go_to(tab, "Summer, year 1")
+  tab.click("Strike out 2: Chalk wall placed on C2")
+  go_to(tab, "Autumn, year 1")
+  expect seasons_that_wait(tab) == []
+  expect ["C2", "C3"].map(tile => caption(tab, tile)) == ["C2: a peat bed on loam", "C3: bare sand"]
+  tab.click("Strike out 1: Peat bed moved from C3 to C2")
+  expect ["C2", "C3"].map(tile => caption(tab, tile)) == ["C2: bare loam", "C3: a peat bed on sand"]
+}
+
+test "a tab that has missed a change moves nothing" {
+  set_time_limit(2m)
+  tab = open_played("The twins", "peat C3")
+  stale = tab.stored(:local, "hydrangea-hillside")
+  drag(tab, "C3 C4")
+  newer = tab.stored(:local, "hydrangea-hillside")
+  tab.store(:local, "hydrangea-hillside", stale)
+  tab.store(:local, "hydrangea-hillside", newer, is_heard: false)
+  drag(tab, "C3 C2")
+  expect listed(tab) == ["Peat bed placed on C3", "Peat bed moved from C3 to C4"]
+  expect toasts(tab).contains("another tab")
+}

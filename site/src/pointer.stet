@@ -1,4 +1,5 @@
 // The pointer on the hill: clicks, and the drags that move a piece.
+import browser
 import ./art/layout { at, picture_width, tile_under }
 import ./rules/hill { Tile }
 import ./state
@@ -16,15 +17,27 @@ var ignores_click = false
 pub fn press(event: PointerEvent) {
   was_gripping = @grip is not none
   cancel()
-  if event.button == 0 and tile_of(event) is some(tile) and can_grip(tile) {
+  if event.button == 0 and tile_of(event) is some(tile) and can_grip(tile, event) {
     @grip = Grip { pointer_id: event.id, tile }
   }
 
   @ignores_click = was_gripping or @grip is not none
 }
 
-// A piece that has to stay is gripped too, so that dragging it says why and uses no tool.
-fn can_grip(tile: Tile) -> Bool { state.game.garden.plots[tile].piece is not none }
+// A mouse grips even a piece that has to stay, so that dragging it says why and uses no tool. A
+// finger there is left to scroll, and a second finger to pinch.
+fn can_grip(tile: Tile, event: PointerEvent) -> Bool {
+  if state.game.garden.plots[tile].piece is none { return false }
+  if not event.touch { return true }
+  is_first = browser.event_of(event.handle)?.as<browser.PointerEvent>()?.is_primary == true
+  is_first and state.game.request.fixed(tile).piece is none
+}
+
+// `touch-action` could only hold the page still for the whole hill, which is much of a phone's
+// screen.
+pub fn stop_grips_scrolling(canvas: HTMLCanvasElement) {
+  canvas.on_touchmove(event => if @grip is not none { event.prevent_default() }, passive: false)
+}
 
 pub fn move(event: PointerEvent) {
   tile = tile_of(event)

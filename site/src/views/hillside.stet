@@ -60,7 +60,7 @@ view Picture() {
     role="presentation"
     class.on-tile={state.cursor is not none}
     class.carrying={state.lifted is not none}
-    on.mount={await animate(element)}
+    on.mount={pointer.stop_grips_scrolling(element); await animate(element)}
     on.pointerdown={pointer.press(event)}
     on.pointermove={pointer.move(event)}
     on.pointerup={pointer.release(event)}

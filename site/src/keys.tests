@@ -114,3 +114,17 @@ test "a click puts back a piece that the keys are carrying, and is an ordinary c
   tab.pointer_up()
   expect listed(tab) == ["Peat bed placed on C3", "Chalk wall placed on C4"]
 }
+
+test "How to play explains both ways to move a piece" {
+  tab = open_page()
+  tab.click("How to play")
+  for phrase in [
+    "by mouse or finger",
+    "M lifts the piece under the cursor",
+    "Escape puts it back",
+  ] {
+    expect tab.has_text(css("dialog"), phrase)
+  }
+
+  expect tab.has_text(css("dl.shortcuts"), "Lift a piece")
+}

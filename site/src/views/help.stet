@@ -58,6 +58,14 @@ view Lessons() {
     "winter before a visit, it means that the next rain will bud that bush as asked, if you change "
     "nothing. From spring on, it means that it did."
   </p>
+  <h3>"Move a piece"</h3>
+  <p>
+    "Drag any bush, peat bed, chalk wall or drain that you could take back, by mouse or finger, "
+    "whatever is in your hand, and let go on a tile with no piece or boulder. With the keys, M "
+    "lifts the piece under the cursor, the arrows carry it, and Enter sets it down. Escape puts it "
+    "back. A move is one use. Terraces and soil stay behind, and a bush that's moved has no flowers "
+    "until it next buds."
+  </p>
   <h3>"Rework any season"</h3>
   <p>
     "Pick any season that you've reached on the strip, or press B for the one before. Later seasons "

@@ -101,7 +101,7 @@ pub fn bloom(prospect: Prospect, which: Tile) -> Text {
   ". Will bloom {shade.name}"
 }
 
-// What carrying a piece adds.
+// What carrying a piece adds in place of that, since a phone has no room for both.
 pub fn carrying(tool: Tool, from: Tile) -> Text {
   ". Carrying the {tool_name(tool).lower_ascii()} from {tile_name(from)}"
 }

@@ -42,8 +42,11 @@ pub view Hillside() {
       if state.cursor is some(tile) {
         <span>
           {words.tile(state.game.garden, tile)}
-          if state.prospect is some(prospect) { {words.bloom(prospect, tile)} }
-          if state.lifted is some(piece) { {words.carrying(piece.tool, piece.from)} }
+          if state.lifted is some(piece) {
+            {words.carrying(piece.tool, piece.from)}
+          } else if state.prospect is some(prospect) {
+            {words.bloom(prospect, tile)}
+          }
         </span>
       } else if state.prospect is some(prospect) {
         <span>"Looking ahead: what will bloom in {words.date(prospect.garden.rains)}"</span>

@@ -54,7 +54,10 @@ pub data Lifted { tool: Movable, from: Tile }
 pub var lifted: Lifted? = none
 
 live intended_move: Use? = match (@lifted, @cursor) {
-  (some(piece), some(to)) if to != piece.from => Use { job: :move(piece.tool, to), tile: piece.from }
+  (some(piece), some(to)) if to != piece.from => Use {
+    job: :move(piece.tool, to),
+    tile: piece.from,
+  }
   else => none
 }
 

@@ -34,7 +34,13 @@ pub fn paint_terraces(pen: Pen, edit stamps: Stamps, garden: Garden) {
   for tile, plot in garden.plots { press_terrace(pen, edit stamps, tile, plot) }
 }
 
-pub fn paint_pieces(pen: Pen, edit stamps: Stamps, garden: Garden, motion: Motion, lifted: Tile? = none) {
+pub fn paint_pieces(
+  pen: Pen,
+  edit stamps: Stamps,
+  garden: Garden,
+  motion: Motion,
+  lifted: Tile? = none,
+) {
   for tile, plot in garden.plots {
     center = center_of(tile) - at(0.0, if tile == lifted { lift_height } else { 0.0 })
     sway = if plot.piece == :bush {

@@ -59,7 +59,11 @@ fn paint_shower(pen: Pen, edit stamps: Stamps, scene: Scene, motion: Motion, sho
   faded(pen, blend, () => paint_land(pen, edit stamps, garden))
   paint_underfoot(pen, edit stamps, scene, motion)
   faded(pen, 2.0 - 2.0 * blend, () => paint_pieces(pen, edit stamps, shower.before, motion))
-  faded(pen, 2.0 * blend, () => paint_pieces(pen, edit stamps, garden, motion, lifted: scene.lifted))
+  faded(
+    pen,
+    2.0 * blend,
+    () => paint_pieces(pen, edit stamps, garden, motion, lifted: scene.lifted),
+  )
   faded(pen, blend, () => paint_breeze(pen, garden.season(), motion.seconds))
   paint_rain(pen, shower.progress, motion.seconds)
   paint_flood(pen, shower.shares, shower.progress)

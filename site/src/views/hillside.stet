@@ -34,7 +34,10 @@ pub view Hillside() {
       aria-label="The hillside. The arrow keys choose a tile, Enter uses your tool, and M lifts a piece."
       tabindex="0"
       on.keydown={keys.press_on_hill(event)}
-      on.blur={state.put_back(); state.point_at(none)}
+      on.blur={
+        state.put_back()
+        state.point_at(none)
+      }
     >
       <Picture/>
     </div>
@@ -63,7 +66,10 @@ view Picture() {
     role="presentation"
     class.on-tile={state.cursor is not none}
     class.carrying={state.lifted is not none}
-    on.mount={pointer.stop_grips_scrolling(element); await animate(element)}
+    on.mount={
+      pointer.stop_grips_scrolling(element)
+      await animate(element)
+    }
     on.pointerdown={pointer.press(event)}
     on.pointermove={pointer.move(event)}
     on.pointerup={pointer.release(event)}

@@ -2,12 +2,13 @@
 import json { Json }
 import ./garden { Garden }
 import ./hill { Tile }
-import ./plot { Plot }
+import ./plot { Piece, Plot }
 import ./request { Request, Visit, Wish }
 import ./seepage { Share }
 import ./shade { shade_for }
 import ./terms {
-  can_change_bush, day_of, has_room, is_as_asked, is_as_meant, is_kept, spare, stock,
+  can_change_bush, can_lift, is_named, on_hill, day_of, has_room, is_as_asked, is_as_meant, is_kept,
+  spare, stock,
 }
 import ./tool { Tool }
 import ./use { Movable, Use, job_for, tool_for }
@@ -173,10 +174,40 @@ pub fn Game.carry_out(edit self, use: Use) {
     }
   }
 
-  // It takes no time, and touches no other tile.
+  // A move works just when the gardener's own piece is there, and the other tile has room for it,
+  // whatever is in the shed. The piece arrives with no flowers, and nothing else there changes.
+  claim if use.job is :move(tool, to) {
+    succeeds == (can_lift(old self, use.tile, tool) and has_room(old @garden.plots[to], tool))
+  }
+
+  claim if succeeds and use.job is :move(tool, to) {
+    is_as_meant(:place(tool), old @garden.plots[to], @garden.plots[to], @request.fixed(to))
+  }
+
+  // No move makes or loses anything, on the hill or in the shed.
+  claim if use.job is :move(_, _) {
+    every piece: Piece {
+      @garden.plots.count(plot => plot.piece == piece)
+        == (old @garden).plots.count(plot => plot.piece == piece)
+    }
+  }
+
+  claim if use.job is :move(_, _) {
+    every tool: Tool {
+      on_hill(@garden, tool) == on_hill(old @garden, tool)
+        and spare(@request, @garden, tool) == spare(@request, old @garden, tool)
+    }
+  }
+
+  // No use brings a tile a color that didn't bud there.
+  claim every tile, plot in @garden.plots {
+    plot.flower is none or plot.flower == (old @garden).plots[tile].flower
+  }
+
+  // It takes no time, and touches no tile that it doesn't name.
   claim @request == old @request and @garden.rains == old @garden.rains
   claim @visits_granted == old @visits_granted and @verdict == old @verdict
-  claim every tile, plot in old @garden.plots { tile == use.tile or @garden.plots[tile] == plot }
+  claim every tile, plot in old @garden.plots { is_named(use, tile) or @garden.plots[tile] == plot }
 
   claim if old @verdict is not none { fails }
   claim if fails { identical(self, old self) }
@@ -199,6 +230,11 @@ fn Game.has_done(self, use: Use) -> Bool {
 
 // The kind of piece that the gardener would lift from a tile, if that's allowed.
 pub fn Game.piece_to_move(self, tile: Tile) -> Movable {
+  claim if succeeds { can_lift(self, tile, result) }
+  claim if fails {
+    every tool: Movable { not can_lift(self, tile, tool) }
+  }
+
   if @verdict is not none { fail Refusal.game_over }
   if @request.fixed(tile).piece is not none { fail Refusal.fixed }
   tool_for(@garden.plots[tile]) else fail Refusal.no_piece

@@ -1,13 +1,13 @@
 // The terms in which the game's claims are written. Nothing here runs, and it's kept apart from the
 // code that it judges so that one slip can't change both.
 import ./calendar { rains_a_year }
-import ./game { Move }
+import ./game { Game, Move }
 import ./garden { Garden }
 import ./hill { Tile }
 import ./plot { Plot }
 import ./request { Request, Visit }
 import ./tool { Tool }
-import ./use { Job }
+import ./use { Job, Movable, Use }
 
 // Whether a move is the rain that brings spring, or a tool that digs where a bush stands.
 pub spec fn can_change_bush(move: Move, bush: Tile, after: Garden) -> Bool {
@@ -46,7 +46,19 @@ pub spec fn has_room(plot: Plot, tool: Tool) -> Bool {
   }
 }
 
-// Whether a job did to a plot what it says, and no more. `fixed` is what has to stay there.
+// Whether a tile has this kind of piece, and the gardener may take it up today.
+pub spec fn can_lift(game: Game, tile: Tile, tool: Movable) -> Bool {
+  game.verdict is none
+    and tool.is_on(game.garden.plots[tile])
+    and (game.request.visits.is_empty() or game.request.garden.plots[tile].piece is none)
+}
+
+pub spec fn is_named(use: Use, tile: Tile) -> Bool {
+  tile == use.tile or (use.job is :move(_, to) and tile == to)
+}
+
+// Whether a job did to its own tile's plot what it says, and no more. `fixed` is what has to stay
+// there.
 pub spec fn is_as_meant(job: Job, before: Plot, after: Plot, fixed: Plot) -> Bool {
   match job {
     :place(tool) => after == Plot { ..before, piece: tool.piece(), flower: none }

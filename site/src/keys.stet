@@ -6,15 +6,7 @@ import ./state { Hand }
 import ./views/shed { name_of }
 import ./words
 
-pub type Shortcut =
-  | rain
-  | season_before
-  | forecast
-  | look_ahead
-  | undo
-  | lift
-  | put_back
-  | pick_up(Hand)
+pub type Shortcut = rain | season_before | forecast | look_ahead | undo | lift | pick_up(Hand)
 
 pub live commands: List<Command<Shortcut>> = {
   var all: List<Command<Shortcut>> = [
@@ -25,10 +17,6 @@ pub live commands: List<Command<Shortcut>> = {
     Command { id: :undo, label: "Undo", keys: "mod+z" },
     Command { id: :lift, label: "Lift a piece, to move it", keys: "m" },
   ]
-  if state.lifted is not none {
-    all.push(Command { id: :put_back, label: "Put it back", keys: "escape" })
-  }
-
   for index, hand in state.hands {
     keys = if hand == :tester { "t" } else { "{index + 1}" }
     all.push(Command { id: :pick_up(hand), label: name_of(hand), keys })
@@ -61,7 +49,6 @@ fn run(shortcut: Shortcut, event: KeyEvent) {
     :look_ahead => state.toggle(:look_ahead)
     :undo => state.undo()
     :lift => lift()
-    :put_back => state.put_back()
     :pick_up(hand) => state.pick_up(hand)
   }
 }
@@ -72,6 +59,14 @@ fn lift() {
   tile = state.cursor else return toasts.show(words.no_cursor, duration: 3s)
   state.lift(tile)
   if state.lifted is not none { Window.focus("hill") }
+}
+
+// This isn't a shortcut, because a tooltip that's showing would keep the key from one.
+task put_back_on_escape {
+  run while state.lifted is not none
+
+  await Window.wait_for_key("Escape")
+  state.put_back()
 }
 
 // The cursor is put away when the hill loses the focus, and an arrow key brings it back here.

@@ -75,6 +75,17 @@ test "a piece that's put back, or can't be set down, is no use" {
   expect listed(tab).size == 2 and caption(tab, "C3") == "C3: a peat bed on sand"
 }
 
+test "Escape puts a piece back even while a tooltip shows" {
+  tab = open_played("The twins", "peat C3")
+  hover_tile(tab, "C3")
+  press_all(tab, "m left")
+  tab.hover("Let it rain")
+  settle()
+  expect tab.is_visible("Go on to the next season")
+  tab.press("escape")
+  expect tab.texts(css("figcaption")) == ["C2: bare loam"]
+}
+
 test "M says why it lifts nothing" {
   set_time_limit(2m)
   tab = open_played("The twins", "peat C3, chalk C4, rain 3")

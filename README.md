@@ -146,8 +146,13 @@ or the pixels that it makes of them.
 - A tool changes at most one tile, and a move that's refused changes nothing.
 - **Each season is just what its uses and the earlier ones make from a fresh start,** less those that
   wait. A use waits just when it can't be carried out, and then changes nothing. One that works does
-  what it meant to its tile, and nothing to any other. Placing a piece or a terrace works wherever
-  there's room and the shed can spare it. That other uses work whenever they could is only tested.
+  what it meant to the tiles that it names, and nothing to any other. Placing a piece or a terrace
+  works wherever there's room and the shed can spare it. That the other tools' uses work whenever
+  they could is only tested.
+- **A move happens whole or not at all,** and never changes how many of anything the hill or the shed
+  has. It works just when there's no verdict, that kind of piece is on its first tile and is yours to
+  take back, and its second has no piece or boulder. It leaves every terrace, soil and drop where it
+  was, and brings no flowers with it. Turning a drag or the keys into a move is only tested.
 - **A change never alters an earlier season, or erases another use.** A use goes after its season's
   others, a striking out removes just that one, and a rain into a new season alters none. Only a
   verdict keeps a season that was reached from being shown.
@@ -184,13 +189,17 @@ flowers only on bushes. That's checked whenever one is made, and the proofs abou
   tool would place, the reason that's given for a refusal, and that your own hill allows anything.
 - That a use means what its click did, the reason that it waits, and the strip's marks. A slow model
   of the rules checks every season's garden, verdict and waits, and Look ahead, on generated changes.
+- Dragging by mouse and finger, and carrying by the keys: the ghost, each way of putting a piece
+  back, that a press that stays on its tile is one click, and when a finger scrolls the page. The
+  fingers are Chromium's simulated ones. That a move leaves the same garden as taking the piece back
+  and placing it again.
 - That an older save opens at its last season with the same gardens, and has them after each Undo.
 - That a saved diary replays to the same garden, and how far Undo and "Back to the first summer" go.
   Two tabs that save within a few milliseconds of each other can still lose a move, since a browser
   has no lock on its storage. No test covers that.
 - That the hill, strip, tools and count fit a screen of 390 by 667 pixels, in every garden.
-- That a save from January 2027 opens with every garden and rosette, and all that's said above of a
-  save that can't be read.
+- That two saves from January 2027 open with their gardens and rosettes, and all that's said above
+  of a save that can't be read.
 - That an answer only shows once it's asked for, and that a postcard has no tiles' names on it,
   nothing of Look ahead, and no cursor once you've left the hill.
 - That labels don't cover the forecast's numbers, and that a drain's figure, a tile's name and Look
@@ -206,16 +215,19 @@ flowers only on bushes. That's checked whenever one is made, and the proofs abou
 
 In site/src, rules/ has the garden, the game and the notebook, with no vars or views. The notebook
 has a diary of changes for each garden, which state.stet saves. The changes make a schedule of each
-season's uses, and the timeline replays that. art/ paints the canvas, and views/ has the markup
-around it.
+season's uses, and the timeline replays that. pointer.stet and keys.stet turn presses into clicks
+and moves, art/ paints the canvas, and views/ has the markup around it.
 
 An older save has clicks, under "diaries". They're read as changes until their garden is next
 changed or moved in, and are then left as they were, beside its entry under "journals". An older
-page can still read such a save, but knows nothing of the journals, and drops them when it saves.
+page can still read such a save, but knows nothing of the journals, and drops them when it saves. A
+page that has journals but not moves can't read a save with a move in it, and sets it aside as above.
 
-The page uses Stet's look, icons, dialogs, toasts, tooltips and shortcuts. It leaves out three parts
+The page uses Stet's look, icons, dialogs, toasts, tooltips and shortcuts. It leaves out five parts
 that might have fitted:
 
 - extra/undo, because the saved diary is already the history, which lets Undo outlast a reload.
 - extra/zoomable, because the whole hill fits a phone, and a double click has to turn a terrace.
+- extra/sortable, because it reorders rows of markup, and the pieces are painted on a canvas.
+- extra/gestures, because it tells a tap from a drag by distance, and here that goes by the tile.
 - extra/data_table, because the guest book is a grid of pictures, with nothing to sort or filter.

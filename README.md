@@ -50,7 +50,7 @@ These must always hold:
   would make from a fresh start. A change never alters an earlier season, or erases another use.
 - If nothing more is changed, the awaited visit finds exactly the flowers that Look ahead showed.
 - Every older save opens at its last season, with the same gardens and rosettes, and Undo still
-  takes its moves back one by one.
+  takes its clicks and rains back one by one.
 
 And these are the rules:
 
@@ -112,66 +112,79 @@ add a new save beside that one.
 ## What's proved
 
 These hold for every garden, short of numbers that overflow 64 bits. The claims are in
-site/src/rules, but for the shower's, in site/src/art/motion.stet, and those about asking first,
-in site/src/app.stet. Each proof stops at the values that the page is given. None covers the words
-or the pixels that it makes of them.
+site/src/rules, site/src/art/motion.stet and site/src/app.stet.
+
+The proofs are about the rules, and not the page around them. So it's only tested that a click, a
+drag or a key becomes the use that you meant, in the garden and season that you saw. The same goes
+for all that's drawn or written, and for keeping the save in the browser.
+
+**Rain and flowers**
 
 - **Seepage never travels uphill.** Each share goes to a lower tile, a drain or the brook, and
   nothing beside or below a tile changes what a rain does to it.
 - **The whole-number shares add up to what left the tile,** and each tile gains exactly the shares
   that were sent to it. Over the whole hill, a rain adds only what the peat and chalk give, and
   loses only what reaches a drain or the brook. In these sums, acid and lime cancel.
-- **A bush takes its color from its own soil at budding time,** by the readings above, and keeps it
-  until it next buds or is dug up. No other rain and no tool gives it one, and neither a terrace nor
-  new soil wipes it.
-- **The forecast matches the coming season.** If the next move is a rain, it leaves exactly the
-  garden that was forecast, and any uses that the next season has kept come after that. The
-  forecast's shares are that rain's own. Those from a tile add up to its reading, counting any that
-  go down a drain or into the brook.
 - Open ground halves its seepage between the two tiles below, and an odd drop goes left. No tile
   receives anything from a drain, or through a terrace's wall. Only the bottom row feeds the brook.
 - Through a rain, sand keeps nothing of what it held, and clay keeps at least seven eighths.
-- Each visit is judged on its day, unless an earlier one disappointed, and is granted just if every
-  flower is as asked. A visitor is pleased just when all of their visits have been granted, and
-  disappointed by the first that isn't. No move is allowed after a verdict.
-- **The last winter's ticks come true.** In the last winter before a visit, a label is on course just
-  if it has a bush that the next rain will bud as asked. If nothing more is placed, even by a kept
-  use, those are exactly the labels that the visitor finds right.
-- Before that winter, a label is on course if its bush stands in the right soil. After it only the
-  color counts, and the next rain doesn't change that. The misses that are counted are just the
-  labels that aren't on course, and a disappointed visitor always has one.
-- After any moves on a visitor's hill, the shed isn't overdrawn, its counts are right, and the
-  pieces, terraces and soil that were there still are. What the shed can spare goes on any tile with
-  room for it, and the trowel takes it back.
-- A tool changes at most one tile, and a move that's refused changes nothing.
-- **Each season is just what its uses and the earlier ones make from a fresh start,** less those that
-  wait. A use waits just when it can't be carried out, and then changes nothing. One that works does
-  what it meant to the tiles that it names, and nothing to any other. Placing a piece or a terrace
-  works wherever there's room and the shed can spare it. That the other tools' uses work whenever
-  they could is only tested.
+- **A bush takes its color from its own soil at budding time,** by the readings above. It keeps that
+  color until it next buds, or is taken back, replaced or moved. Nothing else gives it a color, and
+  neither a terrace nor new soil wipes it.
+- **The forecast matches the coming season.** If you let it rain now, the next season arrives exactly
+  as forecast. Any uses that it has kept then change it, and the forecast leaves those out. The
+  forecast's shares are that rain's own, and those from a tile add up to its reading.
+- The shower that you watch is given the forecast's shares. It only starts if that rain leads from
+  the garden that you last saw to the new season.
+
+**Visits**
+
+- Each visit is judged on its day, unless an earlier one disappointed. It's granted if every flower
+  is as asked, and otherwise the visitor is disappointed. They're pleased once all their visits have
+  been granted. After either verdict, no tool works, no piece moves and no rain falls.
+- **The last winter's ticks come true, if the hill is left alone.** With Look ahead off, a label is
+  then ticked just if the next rain will bud its bush as asked, and those are the labels that the
+  visitor finds right. The ticks don't allow for a use that spring has kept, such as moving a bush.
+- Before that winter, a tick means a bush in the right soil. After it, a tick means the right buds.
+  The count agrees with those ticks, and a disappointed visitor always has a wrong label to name.
+- **Look ahead comes true.** If nothing more is changed, the garden that it foresees is the one that
+  the awaited visit judges, or on your own hill, the one that next summer brings. It has an answer on
+  every day but a verdict's, and the right count for each visit that will take place. Its ticks, and
+  that a visit after a failure has no count, are only tested.
+
+**Tools and moves**
+
+- On a visitor's hill, the shed is never overdrawn, its counts are right, and the pieces, terraces
+  and soil that were there before you stay.
+- A use that works does what it meant to the tiles that it names, and nothing to any other. One
+  that's refused, or waits, changes nothing.
+- Until a visitor's verdict, a piece or a terrace that their shed can spare goes on any tile with
+  room for it. That the other tools work whenever they should is only tested: the trowel, taking back
+  or replacing a piece, turning a terrace, and all tools on your own hill.
 - **A move happens whole or not at all,** and never changes how many of anything the hill or the shed
   has. It works just when there's no verdict, that kind of piece is on its first tile and is yours to
   take back, and its second has no piece or boulder. It leaves every terrace, soil and drop where it
-  was, and brings no flowers with it. Turning a drag or the keys into a move is only tested.
+  was, and brings no flowers with it.
+
+**Seasons, Undo and rosettes**
+
+A garden's *diary* is the saved list of its changes: uses, strikings out, and rains into new seasons.
+
+- **Each season is just what its uses and the earlier ones make from a fresh start,** less those that
+  wait. A use waits just when it can't be carried out.
 - **A change never alters an earlier season, or erases another use.** A use goes after its season's
   others, a striking out removes just that one, and a rain into a new season alters none. Only a
   verdict keeps a season that was reached from being shown.
-- **Look ahead comes true.** If nothing more is changed, its garden is the very one that arrives on
-  the awaited visit's day, or next summer on your own hill, and that's the garden that's judged.
-  Each visit that will take place has the right count, and there's a prediction on every day but a
-  verdict's. The ticks, and that a visit after a failure has no count, are only tested.
-- A shower is given the shares that were forecast for its rain, and only starts if that rain leads
-  from the garden that was last shown to the new season's, as it arrived.
-- Saving a change, undoing one or starting over changes a garden's diary only if it's still as the
-  player saw it, and going to a season leaves the diary alone. None of them touches another garden,
-  or takes a rosette away. A change, or going to a season, wins one just if the season that's then
-  shown has its visitor pleased. Undo shows the season that its change was made in. That the page
-  passes on the diary and the season that it showed is only tested.
-- Only Undo and "Start over" cut a diary, and "Start over" clears only the garden that was asked
-  about, and only after a yes. That relies on Stet's experimental model of a page, and on diaries
-  being cut only by the notebook's own `keep_changes`. That the question names the right garden is
-  only tested.
-- An older save has one change to undo for each of its moves, with its rains in the same places.
+- A change, Undo or "Start over" is refused if the diary is no longer as you saw it. Going to a season
+  leaves the diary alone. None of these touches another garden, or takes a rosette away.
+- A change, or going to a season, wins a rosette just if the season that's then shown has its visitor
+  pleased.
+- Undo shows the season that its change was made in. That it takes back just one is only tested.
+- Only Undo and "Start over" shorten a diary, and "Start over" clears only the garden that it asked
+  about, after a yes. This relies on Stet's experimental model of a page, and on all shortening being
+  done by one function, `keep_changes`.
+- A save from before seasons could be reworked has one change to undo for each click or rain in it,
+  with its rains in the same places. That it opens with the same gardens is only tested.
 
 ## What's checked as it runs
 
@@ -183,7 +196,7 @@ flowers only on bushes. That's checked whenever one is made, and the proofs abou
 - The strength of peat and chalk, how fast loam changes, clay's exact pace, and that autumn comes
   before winter.
 - That every visitor can be pleased, and that none is pleased by bushes and rain alone.
-- That each of the twelve written answers, followed to the letter, pleases its visitor with no move
+- That each of the twelve written answers, followed to the letter, pleases its visitor with nothing
   refused.
 - The order in which a terrace turns, that a second click takes a piece back, the ghost of what a
   tool would place, the reason that's given for a refusal, and that your own hill allows anything.
@@ -195,8 +208,8 @@ flowers only on bushes. That's checked whenever one is made, and the proofs abou
   and placing it again.
 - That an older save opens at its last season with the same gardens, and has them after each Undo.
 - That a saved diary replays to the same garden, and how far Undo and "Back to the first summer" go.
-  Two tabs that save within a few milliseconds of each other can still lose a move, since a browser
-  has no lock on its storage. No test covers that.
+  Two tabs that save within a few milliseconds of each other can still lose a change, since a
+  browser has no lock on its storage. No test covers that.
 - That the hill, strip, tools and count fit a screen of 390 by 667 pixels, in every garden.
 - That two saves from January 2027 open with their gardens and rosettes, and all that's said above
   of a save that can't be read.

@@ -59,3 +59,70 @@ All of it was on the built page in Chromium, with simulated fingers and no real 
 - Seventeen window sizes from 320 to 1920 pixels wide, at none of which a control covers a tile.
 
 I didn't try two tabs saving within the same few milliseconds, which one player can't do by hand.
+
+## 2027-01-08, a second review, of a713e4a
+
+Four bugs in the page, and none in the garden's rules or its saves. The first two came with moves:
+the build from before them (898bc77) gets the guest book's double click and the swipe right, and the
+ticket says that clicks do what they did. Neither gives a message, and Undo mends both.
+
+### Bug 1: a double click in a dialog uses a tool on the piece behind it
+
+- **Input:** at 1280 by 800, put the peat on D5 in Dusk to dawn, and go to another garden. Open
+  Visitors, and double-click the middle of "6. Dusk to dawn", which is over D5.
+  **Right:** the garden opens as it was left, as it does when the tile behind is bare. The player
+  only chose a garden, and hasn't seen its hill yet.
+  **Seen:** the peat is gone, and "Peat bed taken back from D5" is saved as a use.
+- A double tap does the same at 390 by 667, with the peat on E6 in Too much chalk.
+- At 1920 by 1080, after one rain on your own hill, press "Start over" and double-click "Clear it".
+  The hill should go "back to how you found it", but has "Bush taken back from D7".
+
+### Bug 2: a touch that stops the page scrolling uses a tool on the piece under it
+
+- **Input:** on your own hill, new, at 390 by 667, swipe the page up from the shed and let go. While
+  it's still gliding, touch the bush on F5 to stop it.
+  **Right:** the page stops and the garden is unchanged, as happens on F4, which is bare. The browser
+  doesn't count that touch as a click.
+  **Seen:** "Bush taken back from F5". The same happened to E4, with the page gliding either way.
+
+### Bug 3: after the browser's graphics restart, the hill is blank, and then drawn in the wrong place
+
+A graphics driver's reset can do this to a player. I brought it about with DevTools'
+`Browser.crashGpuProcess`, in a Chromium whose canvases were accelerated by SwiftShader.
+
+- **Input:** open The twins at 1280 by 800, and restart the graphics. The canvas gets `contextlost`
+  and then `contextrestored`. Let it rain, click C3 where it's drawn, and press B.
+  **Right:** the hill is painted again, a click works on the tile that's under it, and B shows summer.
+  **Seen:** the tiles and bushes vanish, as do the portrait, the jar and the tools' pictures. After
+  the rain the hill is back at seven tenths of its size, and the click on C3 goes to B1. After B, the
+  picture is still autumn's. Nothing is lost, and a reload mends it, but nothing says so.
+
+### Bug 4: in dark high contrast, the name of the tool in hand can't be read
+
+- **Input:** open Two weddings with `forced-colors: active` and a dark scheme, as DevTools emulates.
+  **Right:** "Drain" can be read, as the other tools' names can.
+  **Seen:** it's black on nearly black.
+
+### For the owner to decide
+
+1. **An answer can fail after "Back to the first summer",** since the failed try's uses are kept, and
+   the answer doesn't say to start over. In Clay remembers, put the peat on B3, take it back in autumn,
+   and rain until Hana is disappointed. Go back and follow the answer: she finds 4 of 6.
+2. **A double click on "Strike out" strikes two uses,** since the next row moves under the pointer.
+3. **A postcard has the answer's ghosts on it,** so it gives the answer away, though it leaves off
+   the tiles' names. One that's taken early in a shower has the old season under the new date.
+4. **With a Russian keyboard layout, R and Ctrl+Z do nothing.** The buttons are still there.
+
+### What else I tried
+
+It was all on the released page in Chromium, with simulated fingers and keys, and no real phone. I
+read the rules, but didn't repeat the first review's model of them. These were all sound:
+
+- Restarting the browser. Coming Back to a cached page after another tab had changed its garden.
+  Storage that's forbidden, which is reported, and storage that's cleared from another tab.
+- Starting over in each visitor's garden of the oldest save, and reloading. No old click came back,
+  and all twelve rosettes stayed.
+- Keys with nothing focused, with Caps Lock, held on a button, and after the focused button was
+  disabled. The list of years, across rains and "Start over".
+- A pinch with one finger on a bush and one off the hill, dark mode, and a phone's postcard.
+- A season of 3,000 uses, where a click or a striking out took under half a second.

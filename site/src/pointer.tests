@@ -281,3 +281,58 @@ test "a right click or a long touch on a piece only tests it" {
   tab.right_click(hillside())
   expect listed(tab).size == 2 and tab.has_text(css(".tester"), "a drain on sand")
 }
+
+fn double_tap(tab: BrowserTab, target: Str, tile: Str) {
+  (point, hill, box) = (spot(tab, tile), tab.bounding_box(hillside()), tab.bounding_box(target))
+  tab.finger_down(target, hill.x + point.x - box.x, hill.y + point.y - box.y)
+  tab.finger_up()
+  wait(150ms)
+  touch(tab, tile)
+  tab.finger_up()
+}
+
+test "a double click in the guest book only opens the garden" {
+  set_time_limit(2m)
+  tab = open_played("Dusk to dawn", "peat D5")
+  turn_to(tab, "The twins")
+  tab.click("Visitors")
+  tab.double_click(css(".guest", showing: "6. Dusk to dawn"))
+  expect listed(tab) == ["Peat bed placed on D5"]
+  wait(1s)
+  tab.pointer_down()
+  tab.pointer_up()
+  expect listed(tab)[1..] == ["Peat bed taken back from D5"]
+}
+
+test "a double tap in the guest book only opens the garden" {
+  set_time_limit(2m)
+  tab = open_on_phone("Too much chalk")
+  tap_tool(tab, "Peat bed", "E6")
+  turn_to(tab, "The twins")
+  tab.tap("Visitors")
+  double_tap(tab, css(".guest", showing: "Too much chalk"), "E6")
+  expect listed(tab) == ["Peat bed placed on E6"]
+  wait(1s)
+  touch(tab, "E6")
+  tab.finger_up()
+  expect listed(tab)[1..] == ["Peat bed taken back from E6"]
+}
+
+test "a double click on Clear it leaves the hill fresh" {
+  set_time_limit(2m)
+  tab = open_played("Your own hill", "rain 1")
+  tab.resize(1920, 1080)
+  tab.click("Start over")
+  tab.double_click("Clear it")
+  expect listed(tab) == [] and tab.is_disabled("Undo")
+  expect caption(tab, "D7") == "D7: a blush bush on loam"
+}
+
+test "a double click that begins on the hill is two clicks" {
+  set_time_limit(2m)
+  tab = open_garden("A blue stream")
+  use_tool(tab, "Terrace", "")
+  hover_tile(tab, "A2")
+  tab.double_click(hillside())
+  expect listed(tab) == ["Terrace on A2 set to the left", "Terrace on A2 set to the right"]
+}

@@ -282,13 +282,27 @@ test "a right click or a long touch on a piece only tests it" {
   expect listed(tab).size == 2 and tab.has_text(css(".tester"), "a drain on sand")
 }
 
-fn double_tap(tab: BrowserTab, target: Str, tile: Str) {
-  (point, hill, box) = (spot(tab, tile), tab.bounding_box(hillside()), tab.bounding_box(target))
-  tab.finger_down(target, hill.x + point.x - box.x, hill.y + point.y - box.y)
+// Presses the first of these tiles, goes to each of the others, and lets go.
+fn stroke(tab: BrowserTab, path: Str, is_finger: Bool) {
+  if not is_finger { return drag(tab, path) }
+  touch(tab, path)
   tab.finger_up()
-  wait(150ms)
-  touch(tab, tile)
-  tab.finger_up()
+}
+
+// Chooses a garden in the guest book, just where its entry is in front of a tile.
+fn choose_over(tab: BrowserTab, title: Str, tile: Str, is_finger: Bool) {
+  tab.click("Visitors")
+  entry = css(".guest", showing: title)
+  (hill, box) = (tab.bounding_box(hillside()), tab.bounding_box(entry))
+  point = spot(tab, tile) + at(hill.x - box.x, hill.y - box.y)
+  if is_finger {
+    tab.finger_down(entry, point.x, point.y)
+    tab.finger_up()
+  } else {
+    tab.point_at(entry, point.x, point.y)
+    tab.pointer_down()
+    tab.pointer_up()
+  }
 }
 
 test "a double click in the guest book only opens the garden" {
@@ -309,12 +323,12 @@ test "a double tap in the guest book only opens the garden" {
   tab = open_on_phone("Too much chalk")
   tap_tool(tab, "Peat bed", "E6")
   turn_to(tab, "The twins")
-  tab.tap("Visitors")
-  double_tap(tab, css(".guest", showing: "Too much chalk"), "E6")
+  choose_over(tab, "Too much chalk", "E6", true)
+  wait(150ms)
+  stroke(tab, "E6", true)
   expect listed(tab) == ["Peat bed placed on E6"]
   wait(1s)
-  touch(tab, "E6")
-  tab.finger_up()
+  stroke(tab, "E6", true)
   expect listed(tab)[1..] == ["Peat bed taken back from E6"]
 }
 
@@ -335,4 +349,47 @@ test "a double click that begins on the hill is two clicks" {
   hover_tile(tab, "A2")
   tab.double_click(hillside())
   expect listed(tab) == ["Terrace on A2 set to the left", "Terrace on A2 set to the right"]
+}
+
+// The chalk is on F3, F4 is bare, and F2's bush has to stay. The peat is in hand.
+fn open_twins_on_phone() -> BrowserTab {
+  tab = open_on_phone("The twins")
+  tap_tool(tab, "Chalk wall", "F3")
+  tap_tool(tab, "Peat bed", "")
+  tab
+}
+
+test "however the press that closed a dialog goes on, the hill takes no notice until it's over" {
+  set_time_limit(3m)
+  tab = open_twins_on_phone()
+  is_finger = each(false, true)
+  for paths in ["F3", "F4", "F3 F4", "F2 F4", "F3, F3, F3, F3 F4"] {
+    wait(1s)
+    choose_over(tab, "The twins", paths.first_bytes(2), is_finger)
+    for path in paths.split(',') {
+      wait(200ms)
+      stroke(tab, path, is_finger)
+    }
+
+    expect (paths, listed(tab), toasts(tab)) == (paths, ["Chalk wall placed on F3"], "")
+  }
+
+  // A press somewhere else is a new one, however soon it comes.
+  stroke(tab, "C3", is_finger)
+  expect listed(tab)[1..] == ["Peat bed placed on C3"]
+}
+
+test "whatever a finger does as it lands on a moving page, the hill takes no notice" {
+  set_time_limit(3m)
+  tab = open_twins_on_phone()
+  for path in ["F3", "F4", "F3 F4"] {
+    wait(1s)
+    tab.scroll_by(hillside(), 0.0, 20.0)
+    stroke(tab, path, true)
+    expect (path, listed(tab), toasts(tab)) == (path, ["Chalk wall placed on F3"], "")
+  }
+
+  wait(1s)
+  stroke(tab, "F3 F4", true)
+  expect listed(tab)[1..] == ["Chalk wall moved from F3 to F4"]
 }

@@ -76,6 +76,20 @@ And these are the rules:
 - Turning on Look ahead or the forecast turns the other off, and neither works on a verdict's day.
   The forecast, and the ticks with Look ahead off, take no notice of later seasons' uses.
 
+## Pressing the hill
+
+This must always hold:
+
+- A press changes only the tile or piece that was pressed, and the tile that it's carried to.
+
+And these are the rules:
+
+- A double click or tap that begins on something else, such as a dialog, does nothing to the hill,
+  however it goes on. That's each press within half a second of the last and in the same place, give
+  or take 4 pixels for a mouse and 40 for a finger, and any that the browser counts as a double click.
+  One that begins on the hill is two clicks.
+- Nor does a touch that lands while the page is gliding, or within a tenth of a second of its moving.
+
 ## Moving a piece
 
 These must always hold:
@@ -97,7 +111,8 @@ And these are the rules:
 - Letting go off the tiles or where you began, Escape, or an interrupted touch puts the piece back.
   So does another press on the hill, the hill's losing the focus, or any change to the garden that's
   shown. None of these is kept as a use, and nor is a refusal.
-- A finger that comes down on a piece of yours doesn't scroll the page. Anywhere else, it does.
+- A finger that comes down on a piece of yours doesn't scroll the page, unless that's still gliding.
+  Anywhere else, it does.
 - A move is one use, with one striking out and one Undo. Replayed, it moves that kind of piece
   between those two tiles, and waits if it would be refused or the piece isn't there. Later uses keep
   their own tiles, and don't follow the piece.

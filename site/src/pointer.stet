@@ -3,6 +3,7 @@ import browser
 import ./art/layout { at, picture_width, tile_under }
 import ./rules/hill { Tile }
 import ./state
+import ./strays
 
 // A press that began on a piece. It's a click until it leaves its tile, and then it lifts the
 // piece.
@@ -40,6 +41,7 @@ pub fn stop_grips_scrolling(canvas: HTMLCanvasElement) {
 }
 
 pub fn move(event: PointerEvent) {
+  if strays.is_stray and @grip is not none { cancel() }
   tile = tile_of(event)
   if @grip is some(grip) and grip.pointer_id == event.id {
     state.point_at(tile)
@@ -74,12 +76,14 @@ pub fn cancel() {
 }
 
 pub fn click(event: PointerEvent) {
-  if not @ignores_click and tile_of(event) is some(tile) { state.work_on(tile) }
+  is_meant = not @ignores_click and not strays.is_stray
+  if is_meant and tile_of(event) is some(tile) { state.work_on(tile) }
   @ignores_click = false
 }
 
 // This is a right click, or a long touch, which may go on to be a drag but isn't a click as well.
 pub fn test_soil(event: PointerEvent) {
+  if strays.is_stray { return }
   if edit @grip is some(grip) { grip.has_tested = true }
   if tile_of(event) is some(tile) { state.test_soil(tile) }
 }

@@ -9,6 +9,7 @@ import ../art/stamps { Stamps }
 import ../keys
 import ../pointer
 import ../state
+import ../strays
 import ../words
 import ./postcard
 
@@ -68,6 +69,7 @@ view Picture() {
     class.carrying={state.lifted is not none}
     on.mount={
       pointer.stop_grips_scrolling(element)
+      strays.watch(element)
       await animate(element)
     }
     on.pointerdown={pointer.press(event)}

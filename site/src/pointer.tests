@@ -83,7 +83,7 @@ test "a dragged piece has a ghost just where it could land" {
   }
 }
 
-test "dragging what was there first uses no tool, and a press on bare ground works where it ends" {
+test "dragging what was there first uses no tool, and nor does dragging from bare ground" {
   set_time_limit(2m)
   tab = open_garden("Dusk to dawn")
   for path in ["F4 E4", "B3 C3"] {
@@ -93,7 +93,7 @@ test "dragging what was there first uses no tool, and a press on bare ground wor
   }
 
   drag(tab, "C3 C4")
-  expect listed(tab) == ["Peat bed placed on C4"]
+  expect listed(tab) == []
 }
 
 test "a rain in the middle of a drag puts the piece back, and letting go does nothing" {
@@ -392,4 +392,49 @@ test "whatever a finger does as it lands on a moving page, the hill takes no not
   wait(1s)
   stroke(tab, "F3 F4", true)
   expect listed(tab)[1..] == ["Chalk wall moved from F3 to F4"]
+}
+
+// Points so many of the window's pixels from a tile's center.
+fn point_beside(tab: BrowserTab, tile: Str, right: F64, up: F64) {
+  center = spot(tab, tile)
+  tab.point_at(hillside(), center.x + right, center.y - up)
+}
+
+test "a bush's top flower is part of that bush, and the bank behind it is only there once it's gone" {
+  set_time_limit(2m)
+  tab = open_garden("own hill")
+  point_beside(tab, "C2", 15.0, 28.0)
+  expect tab.has_text(css("figcaption"), "C2: ")
+  tab.pointer_down()
+  hover_tile(tab, "C3")
+  tab.pointer_up()
+  expect listed(tab) == ["Bush moved from C2 to C3"]
+  expect caption(tab, "B2") == "B2: a blue bush on sand"
+
+  tab.click("Undo")
+  point_beside(tab, "C2", 15.0, 28.0)
+  tab.right_click(hillside())
+  expect tab.has_text(css(".tester"), "C2: ")
+  for _ in 0..2 {
+    tab.pointer_down()
+    tab.pointer_up()
+    wait(1s)
+    expect tab.has_text(css("figcaption"), "B2: ")
+  }
+
+  expect listed(tab) == ["Bush taken back from C2", "Bush taken back from B2"]
+}
+
+test "dragging a young bush by its top, or from bare ground, never uses the tool in hand" {
+  set_time_limit(2m)
+  tab = open_played("Soft edges", "bush E2 E3")
+  use_tool(tab, "Chalk wall", "")
+  point_beside(tab, "E2", 15.0, 27.0)
+  tab.pointer_down()
+  hover_tile(tab, "E3")
+  tab.pointer_up()
+  expect toasts(tab).contains("a move never replaces anything")
+  drag(tab, "C2 E3")
+  expect listed(tab) == ["Bush placed on E2", "Bush placed on E3"]
+  expect tab.texts(css(".tool b")) == ["2 left", "1 left"]
 }

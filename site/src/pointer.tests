@@ -438,3 +438,14 @@ test "dragging a young bush by its top, or from bare ground, never uses the tool
   expect listed(tab) == ["Bush placed on E2", "Bush placed on E3"]
   expect tab.texts(css(".tool b")) == ["2 left", "1 left"]
 }
+
+// On your own hill, C2 has a bush, C3 is bare, and D3 has a peat bed.
+test "a press that leaves its tile, or begins on none, never uses what's in hand" {
+  set_time_limit(3m)
+  tab = open_garden("own hill")
+  use_tool(tab, each("Drain", "Trowel", "Tester"), "")
+  for path in ["C3 C4", "C3 D3", "C3 C4 C3", "C3 sky C3", "sky C3", "sky C2", "C2 D3", "C2 C3 C2"] {
+    drag(tab, path)
+    expect (path, listed(tab), tab.is_visible("Cabbage juice")) == (path, [], true)
+  }
+}

@@ -84,11 +84,18 @@ This must always hold:
 
 And these are the rules:
 
+- Wherever a piece is painted, that spot belongs to its tile, for clicks, drags, the tester and the
+  cursor. The rest of a bank belongs to the tile above it.
+- Each kind of piece has one oval outline, whatever the season, which rises with a piece that's being
+  carried. Only a bush's reaches past its own tile, over less than half the height of the bank behind.
+  So that strip is the bush's even between its leaves or bare twigs. The outline doesn't sway or
+  spring up with its piece, and a ghost, a label or a bubble has none.
+- A press that leaves its tile, even to come back, never uses the tool in hand.
 - A double click or tap that begins on something else, such as a dialog, does nothing to the hill,
   however it goes on. That's each press within half a second of the last and in the same place, give
   or take 4 pixels for a mouse and 40 for a finger, and any that the browser counts as a double click.
-  One that begins on the hill is two clicks.
-- Nor does a touch that lands while the page is gliding, or within a tenth of a second of its moving.
+  One that begins on the hill is two clicks, each on whatever is there by then.
+- A touch does nothing if it lands while the page is gliding, or a tenth of a second after it moved.
 
 ## Moving a piece
 

@@ -449,3 +449,23 @@ test "a press that leaves its tile, or begins on none, never uses what's in hand
     expect (path, listed(tab), tab.is_visible("Cabbage juice")) == (path, [], true)
   }
 }
+
+test "a piece that's being carried belongs to its tile where it hangs" {
+  set_time_limit(2m)
+  tab = open_played("Soft edges", "chalk E2")
+  carry(tab, "E2 E3")
+  point_beside(tab, "E2", 8.0, 35.0)
+  expect tab.has_text(css("figcaption"), "E2: ")
+  tab.pointer_up()
+  expect listed(tab).size == 1 and toasts(tab) == "" and tab.has_text(css("figcaption"), "D2: ")
+}
+
+test "a bush that goes from under the mouse leaves the cursor where the keys have put it" {
+  set_time_limit(2m)
+  tab = open_played("Soft edges", "bush E2")
+  tab.focus(css("[role=application]"))
+  point_beside(tab, "E2", 15.0, 27.0)
+  tab.press("right")
+  tab.press("ctrl+z")
+  expect listed(tab) == [] and tab.has_text(css("figcaption"), "E3: ")
+}

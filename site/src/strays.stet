@@ -1,6 +1,5 @@
 // Tells the presses that were meant for the hill from those that only landed on it: the rest of a
 // double click that began on something in front of it, and a touch that stops the page gliding.
-// A browser sends no click for those, but a drag can't wait for a click.
 import browser
 
 // These are in milliseconds. A page that's gliding scrolls in every frame.

@@ -3,7 +3,7 @@ import browser
 import random { Rng }
 import ../rules/calendar { Season }
 import ../rules/hill { Side }
-import ../rules/plot { Plot }
+import ../rules/plot { Piece, Plot }
 import ./bush { paint_bush }
 import ./layout { Point, at, direction, front_edge, half_width, riser }
 import ./pen { Pen, block, dot, line, oval, scatter, shape }
@@ -18,6 +18,21 @@ pub fn paint_piece(pen: Pen, plot: Plot, season: Season, seed: Int) {
     :drain => paint_drain(pen)
     :boulder => paint_boulder(pen, season, edit rng)
   }
+}
+
+// An oval around all that's painted for a piece, in any season: how far its middle is above the
+// tile's center, and how far it reaches across and down from there.
+table oval_around(piece: Piece) -> (F64, F64, F64) {
+  :bush    => (9.0, 46.0, 38.0)
+  :peat    => (2.0, 44.0, 30.0)
+  :chalk   => (2.0, 42.0, 31.0)
+  :drain   => (-1.0, 31.0, 21.0)
+  :boulder => (1.0, 40.0, 28.0)
+}
+
+pub fn covers(piece: Piece, offset: Point) -> Bool {
+  (rise, across, down) = oval_around(piece)
+  (offset.x / across).hypot((offset.y + rise) / down) <= 1.0
 }
 
 // The bed's boards are painted blue, and the wall has pinks on it, as a reminder of what each does.

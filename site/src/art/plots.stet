@@ -6,10 +6,10 @@ import ../rules/hill { Tile }
 import ../rules/plot { Plot }
 import ./countryside { paint_countryside }
 import ./ground { paint_ground }
-import ./layout { Point, at, center_of }
+import ./layout { Point, at, center_of, tile_under }
 import ./motion { Motion }
 import ./pen { Pen, faded, placed }
-import ./pieces { paint_piece, paint_terrace }
+import ./pieces { covers, paint_piece, paint_terrace }
 import ./stamps { Stamps, one_tile, whole_picture }
 
 // Neighbors look different, though only this many of each thing are ever painted.
@@ -17,6 +17,20 @@ const variations = 3
 
 // A piece that's being carried hangs this far above its tile.
 const lift_height = 22.0
+
+fn piece_center(tile: Tile, lifted: Tile?) -> Point {
+  center_of(tile) - at(0.0, if tile == lifted { lift_height } else { 0.0 })
+}
+
+// The tile that a point belongs to. A piece is in front of the ground, and of the rows above it.
+pub fn tile_seen_at(point: Point, garden: Garden, lifted: Tile?) -> Tile? {
+  for tile, plot in reverse garden.plots {
+    piece = plot.piece else continue
+    if covers(piece, point - piece_center(tile, lifted)) { return tile }
+  }
+
+  tile_under(point)
+}
 
 pub fn paint_land(pen: Pen, edit stamps: Stamps, garden: Garden) {
   season = garden.season()
@@ -42,7 +56,7 @@ pub fn paint_pieces(
   lifted: Tile? = none,
 ) {
   for tile, plot in garden.plots {
-    center = center_of(tile) - at(0.0, if tile == lifted { lift_height } else { 0.0 })
+    center = piece_center(tile, lifted)
     sway = if plot.piece == :bush {
       0.03 * (1.4 * motion.seconds - center.x / 120.0).sin()
     } else {

@@ -76,8 +76,7 @@ view Picture() {
     on.pointermove={pointer.move(event)}
     on.pointerup={pointer.release(event)}
     on.pointercancel={pointer.cancel()}
-    on.pointerleave={pointer.hover(none)}
-    on.click={pointer.click(event)}
+    on.pointerleave={pointer.leave()}
     on.contextmenu.prevent={pointer.test_soil(event)}
   ></canvas>
 }

@@ -1,14 +1,27 @@
 import json
-import test_tabs { css }
+import test_tabs { BrowserTab, css }
 import ../answer
 import ../art/layout { at }
 import ../helpers {
-  nearest_color, open_garden, open_page, painted_names, rain, settle, turn_to, use_tool,
+  go_to, listed, nearest_color, open_garden, open_page, open_played, painted_names, rain, settle,
+  turn_to, use_tool,
 }
 import ../rules/notebook { Notebook }
 import ../rules/visitors { visitors }
 
 with test_tabs
+
+const offer = "Start over on a fresh hill"
+
+fn follow_hanas_answer(tab: BrowserTab) {
+  use_tool(tab, "Peat bed", "B3")
+  rain(tab, 3)
+  use_tool(tab, "Trowel", "B3")
+  use_tool(tab, "Peat bed", "D2")
+  rain(tab, 2)
+  use_tool(tab, "Peat bed", "D2 D6")
+  rain(tab, 3)
+}
 
 test "following the answer word for word pleases the visitor" {
   set_time_limit(2m)
@@ -19,15 +32,30 @@ test "following the answer word for word pleases the visitor" {
     "Spring, year 1: clear B3; peat bed at D2.",
     "Autumn, year 2: clear D2; peat bed at D6.",
   ]
-  use_tool(tab, "Peat bed", "B3")
-  rain(tab, 3)
-  use_tool(tab, "Trowel", "B3")
-  use_tool(tab, "Peat bed", "D2")
-  rain(tab, 2)
-  use_tool(tab, "Peat bed", "D2 D6")
-  rain(tab, 3)
+  follow_hanas_answer(tab)
   tab.click("Next visitor")
   expect tab.is_visible("A change of heart") and tab.count(css(".plan")) == 0
+}
+
+test "after a failed try, the answer offers the fresh hill that it needs" {
+  set_time_limit(2m)
+  tab = open_played("Clay remembers", "peat B3, rain 1, peat B3, rain 7")
+  tab.click("Back to the first summer")
+  tab.click("Stuck? Show an answer")
+  expect tab.is_visible("This answer is for a fresh hill.")
+  tab.click(offer)
+  expect tab.is_visible("Start “Clay remembers” over?")
+  tab.click("Cancel")
+  go_to(tab, "Autumn, year 1")
+  expect listed(tab) == ["Peat bed taken back from B3"]
+
+  tab.click(offer)
+  tab.click("Clear it")
+  expect listed(tab) == [] and tab.is_disabled("Undo")
+  expect tab.count(css(".plan li")) == 3 and not tab.is_visible(offer)
+  expect tab.is_focused("Hide the answer")
+  follow_hanas_answer(tab)
+  expect tab.is_visible("A rosette for you")
 }
 
 // answer.tests follows each of these.

@@ -58,6 +58,34 @@ test "after a failed try, the answer offers the fresh hill that it needs" {
   expect tab.is_visible("A rosette for you")
 }
 
+// answer.tests has it that each answer works on a fresh hill, so this is the way to one.
+test "however a garden was left, its answer says what it's for, and is one yes away from that" {
+  set_time_limit(2m)
+  (plan, season) = each(
+    ("rain 0", ""),
+    ("rain 2", "Summer, year 1"),
+    ("drain C3 C3", ""),
+    ("rain 1, drain B2", "Summer, year 1"),
+    ("rain 4", ""),
+    ("drain B2, terrace B4 C4, rain 5", ""),
+  )
+  tab = open_played("Two weddings", plan)
+  if season != "" { go_to(tab, season) }
+  left = tab.stored(:local, "hydrangea-hillside")
+  tab.click("Stuck? Show an answer")
+  expect tab.stored(:local, "hydrangea-hillside") == left
+  expect tab.is_visible(offer) == tab.is_enabled("Start over")
+  expect tab.texts(css(".answer > *")).first() == "This answer is for a fresh hill."
+  if tab.is_visible(offer) {
+    tab.click(offer)
+    tab.click("Clear it")
+  }
+
+  saved = json.decode<Notebook>(tab.stored(:local, "hydrangea-hillside") else "")
+  expect saved.diary("Two weddings").changes == [] and saved.season("Two weddings") == 0
+  expect tab.texts(css(".answer > *")).first() == "This answer is for a fresh hill."
+}
+
 // answer.tests follows each of these.
 test "each visitor's card has their whole answer, even once the gardener has gone astray" {
   set_time_limit(2m)

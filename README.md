@@ -31,6 +31,8 @@ It's written in Stet, whose pages are experimental. It has only been tried in Ch
 - A label is ticked while it's on course: by today's soil at first, by the buds that the next rain
   will set in the last winter before a visit, and by the buds themselves after that.
 - The forecast has a figure for every share, even one that goes down a drain, as in "12 gone".
+- An answer begins by saying that it's for a fresh hill, and offers "Start over" whenever there's
+  anything to clear. That asks as usual, and leaves the answer open. Showing one changes nothing.
 - While an answer or a complaint is showing, the tiles that it names have their names on the hill.
   The forecast's reading on such a tile is smaller, and to one side. A postcard leaves the names off.
 - All tabs keep the same garden open, at the same season. One that has missed another's change to a

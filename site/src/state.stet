@@ -22,6 +22,7 @@ live notebook = storage.slot("hydrangea-hillside", Notebook {})
 pub live title = @notebook.value.open else visitors[0].title
 pub live visitor = visitors.first_where(it => it.title == @title)
 pub live diary = @notebook.value.diary(@title)
+pub live can_start_over = not @diary.changes.is_empty()
 pub live schedule = Schedule(@diary.changes)
 live wanted_season = @notebook.value.season(@title)
 pub live timeline = Timeline(request_for(@title), @schedule, @wanted_season)

@@ -54,7 +54,7 @@ view Weather() {
       class="icon"
       aria-label="Start over"
       data-tip="Start over"
-      disabled={state.diary.changes.is_empty()}
+      disabled={not state.can_start_over}
       on.click={await offer_to_start_over()}
     >
       <Icon name={icons.rotate_ccw}/>
@@ -80,7 +80,7 @@ view Weather() {
   </div>
 }
 
-fn offer_to_start_over() {
+pub fn offer_to_start_over() {
   // Another tab can open a different garden while the question is up.
   diary = state.diary
   if await agrees_to_clear(diary) { state.start_over(diary) }

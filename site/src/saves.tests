@@ -4,7 +4,7 @@ import codec
 import json
 import sha256 { sha256 }
 import test_tabs { css }
-import ./helpers { caption, date, open_saved, turn_to }
+import ./helpers { caption, date, open_saved, toasts, turn_to }
 import ./rules/game { Game }
 import ./rules/notebook { Notebook }
 import ./rules/visitors { own_hill, visitors }
@@ -65,4 +65,12 @@ test "players' saves are at stake: one with journals opens as it was left" with 
   ]
   turn_to(tab, "The twins")
   expect date(tab) == "Summer, year 2" and tab.is_visible("A rosette for you")
+}
+
+test "players' saves are at stake: neither is taken for one that can't be read" with test_tabs {
+  set_time_limit(2m)
+  tab = open_saved(each(old_save.utf8_lossy(), journals_save.utf8_lossy()))
+  expect toasts(tab) == ""
+  tab.click("Let it rain")
+  expect tab.stored_keys(:local) == ["hydrangea-hillside"]
 }

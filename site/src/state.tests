@@ -33,6 +33,41 @@ test "a damaged notebook starts a new game, and says so until the first move" {
   expect tab.is_visible("Autumn, year 1") and not tells_of_loss(tab)
 }
 
+test "a save that has a part the game would drop is set aside, however deep that part is" {
+  set_time_limit(2m)
+  tab = open_garden("The twins")
+  use_tool(tab, "Peat bed", "C3")
+  use_tool(tab, "Chalk wall", "C4")
+  rain(tab, 4)
+  won = tab.stored(:local, "hydrangea-hillside") else panic("nothing was saved")
+  for text in [
+    won.replace("journals", "jornals"),
+    won.replace("pleased", "plaesed"),
+    sound.replace("diaries", "diarys"),
+    `{"x":1}`,
+    won.replace(`"season"`, `"note":"mine","season"`),
+    won.replace(`"tile":12`, `"tile":12,"depth":2`),
+    won.replace(`"tile":12`, `"tile":12,"tile":13`),
+    won.replace(`"season":4}`, `"season":4},"The twins":{"changes":[],"season":0}`),
+  ] {
+    tab.store(:local, "hydrangea-hillside", text, is_heard: false)
+    tab.reload()
+    expect (text, tells_of_loss(tab), tab.texts(css(".score"))) == (text, true, ["0/12"])
+    rain(tab, 1)
+    expect tab.stored(:local, "hydrangea-hillside.unread") == text
+  }
+}
+
+test "a save that only lacks parts, or has a garden that this page doesn't know, loses nothing" {
+  set_time_limit(2m)
+  text = each("\{}", sound, `{"diaries":{"A later garden":["rain"]},"pleased":["A later garden"]}`)
+  tab = open_saved(text)
+  expect not tells_of_loss(tab)
+  rain(tab, 1)
+  (before, after) = (json.decode<Notebook>(text), saved_notebook(tab))
+  expect (after.diaries, after.pleased) == (before.diaries, before.pleased)
+}
+
 type Discovery = on_loading | heard | on_moving | on_undoing | on_opening_a_garden
 
 test "whatever the damage, and however it's found, the player is told and the text is kept" {

@@ -38,11 +38,25 @@ It's written in Stet, whose pages are experimental. It has only been tried in Ch
 - All tabs keep the same garden open, at the same season. One that has missed another's change to a
   garden refuses the next change to it, catches up, and says so. Going to a season is never refused,
   and catches up too.
+
+## Saves
+
+This must always hold:
+
+- No part of a save is lost without a word, and every save that the game itself has written opens
+  with the same gardens and rosettes.
+
+And these are the rules:
+
+- A save can't be read if the game would drop any part of it, at any depth, such as a name that's
+  misspelled, unknown or there twice. One that only lacks the newer parts opens. So does one with a
+  title that this page doesn't know, whose garden and rosette aren't shown but stay in the save.
 - A save that can't be read starts a new game, and the page says so until that's dismissed or the
   first change is made. The message outlasts a reload or a change of garden, and goes in every tab at
   once. The old text stays where it was until the next save, which moves it to
-  "hydrangea-hillside.unread". Only the latest such text is kept. A tab that was already open with
-  its gardens keeps them, saves them again at its next change, and has no message.
+  "hydrangea-hillside.unread", or if that's taken, to "hydrangea-hillside.unread.2" and so on. A tab
+  that was already open with its gardens keeps them, saves them again at its next change, and has no
+  message.
 
 ## Planning across the seasons
 
@@ -209,6 +223,12 @@ A garden's *diary* is the saved list of its changes: uses, strikings out, and ra
   done by one function, `keep_changes`.
 - A save from before seasons could be reworked has one change to undo for each click or rain in it,
   with its rains in the same places. That it opens with the same gardens is only tested.
+
+**Saves**
+
+- A save only opens if every part of it has its place in what's read, and whatever this version
+  writes is read back as it was. That the page reads its save this way, that it sets aside one that
+  it can't read, and that older versions' saves open are only tested.
 
 ## What's checked as it runs
 

@@ -5,7 +5,7 @@ import ./answer
 import ./rules/game { Move, Refusal }
 import ./rules/garden { Garden }
 import ./rules/hill { Tile }
-import ./rules/notebook { Diary, Notebook }
+import ./rules/notebook { Diary, Notebook, read_notebook }
 import ./rules/plot { Plot }
 import ./rules/prospect { look_ahead }
 import ./rules/schedule { Change, Schedule }
@@ -17,7 +17,7 @@ import ./words
 
 pub const own_title = "Your own hill"
 
-live notebook = storage.slot("hydrangea-hillside", Notebook {})
+live notebook = storage.slot("hydrangea-hillside", Notebook {}, from_text: read_notebook)
 
 pub live title = @notebook.value.open else visitors[0].title
 pub live visitor = visitors.first_where(it => it.title == @title)

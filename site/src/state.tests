@@ -50,12 +50,24 @@ test "a save that has a part the game would drop is set aside, however deep that
     won.replace(`"tile":12`, `"tile":12,"tile":13`),
     won.replace(`"season":4}`, `"season":4},"The twins":{"changes":[],"season":0}`),
   ] {
+    tab.store(:local, "hydrangea-hillside.unread", none)
     tab.store(:local, "hydrangea-hillside", text, is_heard: false)
     tab.reload()
     expect (text, tells_of_loss(tab), tab.texts(css(".score"))) == (text, true, ["0/12"])
     rain(tab, 1)
     expect tab.stored(:local, "hydrangea-hillside.unread") == text
   }
+}
+
+test "a second damaged save is set aside without losing the first" {
+  set_time_limit(2m)
+  tab = open_saved(damaged)
+  rain(tab, 1)
+  tab.store(:local, "hydrangea-hillside", `{"x":1}`, is_heard: false)
+  tab.reload()
+  rain(tab, 1)
+  expect tab.stored(:local, "hydrangea-hillside.unread") == damaged
+  expect tab.stored(:local, "hydrangea-hillside.unread.2") == `{"x":1}`
 }
 
 test "a save that only lacks parts, or has a garden that this page doesn't know, loses nothing" {

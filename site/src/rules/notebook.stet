@@ -20,6 +20,20 @@ pub data Notebook {
 
 pub Notebook is Json
 
+// A save with a part that has no place in a notebook can't be read, since the next save would drop
+// that part.
+pub fn read_notebook(text: Str) -> Notebook? {
+  // Nothing is left out of what's read, but a byte-order mark.
+  claim if result is some(notebook) { json.means_strictly(json.unmarked(text), notebook) }
+
+  // Whatever this page writes opens as it was.
+  claim every notebook: Notebook {
+    if json.spells(text, notebook) { result == notebook }
+  }
+
+  json.decode_strict<Notebook>(text) catch _ { return none }
+}
+
 // The changes that were made in a garden, in order, and the season that's shown.
 pub data Journal { changes: List<Change>, season: Size }
 pub Journal is Json

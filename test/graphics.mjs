@@ -1,0 +1,73 @@
+#!/usr/bin/env node
+// Every picture comes back by itself when the browser's graphics restart. A page test can't take a
+// canvas away, so this crashes Chromium's own graphics process.
+import assert from "node:assert/strict";
+import { until, withChromium } from "./lib/chromium.mjs";
+
+// These put the canvases on a GPU that's simulated, and let it be restarted again and again.
+const flags = [
+  "--enable-gpu", "--use-angle=swiftshader", "--enable-unsafe-swiftshader",
+  "--ignore-gpu-blocklist", "--enable-gpu-rasterization", "--disable-gpu-process-crash-limit",
+];
+
+// A small copy of every canvas on the page.
+function pictures(tab) {
+  return tab.run(() =>
+    [...document.querySelectorAll("canvas")].map((canvas) => {
+      const pen = new OffscreenCanvas(40, 30).getContext("2d", { willReadFrequently: true });
+      pen.drawImage(canvas, 0, 0, 40, 30);
+      return [...pen.getImageData(0, 0, 40, 30).data];
+    }),
+  );
+}
+
+// Clouds and butterflies move a picture by less than this, and a change of season by more.
+function isAlike(picture, other) {
+  const gaps = picture.map((part, index) => Math.abs(part - other[index]));
+  return gaps.reduce((sum, gap) => sum + gap) / gaps.length < 2;
+}
+
+async function showsAgain(tab, expected) {
+  return (await pictures(tab)).every((picture, index) => isAlike(picture, expected[index]));
+}
+
+// A canvas of the script's own tells when the graphics have gone and come back.
+async function restartGraphics(tab) {
+  await tab.run(async () => {
+    window.witness = document.createElement("canvas");
+    witness.oncontextrestored = () => (witness.title = "restored");
+    witness.getContext("2d").fillRect(0, 0, 9, 9);
+    await createImageBitmap(witness);
+  });
+  await tab.sendToBrowser("Browser.crashGpuProcess");
+  await until("the graphics to restart", () => tab.run(() => witness.title === "restored"));
+}
+
+async function click(tab, { x, y }) {
+  for (const type of ["mousePressed", "mouseReleased"]) {
+    await tab.send("Input.dispatchMouseEvent", { type, x, y, button: "left", clickCount: 1 });
+  }
+}
+
+async function press(tab, key) {
+  for (const type of ["keyDown", "keyUp"]) await tab.send("Input.dispatchKeyEvent", { type, key });
+}
+
+await withChromium(flags, async (tab) => {
+  for (const isStill of [true, false]) {
+    await tab.open("The twins", { moves: ["rain"], isStill });
+    const autumn = await pictures(tab);
+    await tab.open("The twins", { isStill });
+    const summer = await pictures(tab);
+    assert.ok(!isAlike(summer[0], autumn[0]));
+
+    await restartGraphics(tab);
+    await until("the pictures to come back", () => showsAgain(tab, summer));
+    await press(tab, "r");
+    await until("autumn's picture", () => showsAgain(tab, autumn));
+    await click(tab, await tab.spot("C3"));
+    assert.deepEqual(await tab.texts(".uses li span"), ["Peat bed placed on C3"]);
+    await press(tab, "b");
+    await until("summer's picture", () => showsAgain(tab, summer));
+  }
+});

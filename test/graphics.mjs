@@ -10,15 +10,16 @@ const flags = [
   "--ignore-gpu-blocklist", "--enable-gpu-rasterization", "--disable-gpu-process-crash-limit",
 ];
 
-// A small copy of every canvas on the page.
+// A small copy of every canvas on the page, once it has been painted.
 function pictures(tab) {
-  return tab.run(() =>
-    [...document.querySelectorAll("canvas")].map((canvas) => {
+  return tab.run(async () => {
+    for (let frame = 0; frame < 2; frame++) await new Promise(requestAnimationFrame);
+    return [...document.querySelectorAll("canvas")].map((canvas) => {
       const pen = new OffscreenCanvas(40, 30).getContext("2d", { willReadFrequently: true });
       pen.drawImage(canvas, 0, 0, 40, 30);
       return [...pen.getImageData(0, 0, 40, 30).data];
-    }),
-  );
+    });
+  });
 }
 
 // Clouds and butterflies move a picture by less than this, and a change of season by more.
@@ -41,6 +42,13 @@ async function restartGraphics(tab) {
   });
   await tab.sendToBrowser("Browser.crashGpuProcess");
   await until("the graphics to restart", () => tab.run(() => witness.title === "restored"));
+}
+
+function readHill(tab) {
+  return tab.run(() => {
+    document.querySelector("#hillside").getContext("2d").getImageData(0, 0, 1, 1);
+    return new Promise(requestAnimationFrame);
+  });
 }
 
 async function click(tab, { x, y }) {
@@ -69,5 +77,23 @@ await withChromium(flags, async (tab) => {
     assert.deepEqual(await tab.texts(".uses li span"), ["Peat bed placed on C3"]);
     await press(tab, "b");
     await until("summer's picture", () => showsAgain(tab, summer));
+  }
+
+  // Every canvas has to come back, whatever it shows, and however often this happens. Chromium takes
+  // one that's often read off the GPU, and then loses only those that the page has out of sight.
+  const won = [{ use: ["peat", 11] }, { use: ["chalk", 12] }, "rain", "rain", "rain", "rain"];
+  for (const [title, moves] of [["The twins", won], ["Your own hill", ["rain", "rain"]]]) {
+    await tab.open(title, { moves });
+    await press(tab, "t");
+    await click(tab, await tab.spot("D3"));
+    for (const readings of [0, 5]) {
+      for (let count = 0; count < readings; count++) await readHill(tab);
+      const before = await pictures(tab);
+      await restartGraphics(tab);
+
+      // Each move of the cursor has the hill painted again.
+      await press(tab, "ArrowLeft");
+      await until(`${title} to come back`, () => showsAgain(tab, before));
+    }
   }
 });

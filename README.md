@@ -35,6 +35,7 @@ It's written in Stet, whose pages are experimental. It has only been tried in Ch
   anything to clear. That asks as usual, and leaves the answer open. Showing one changes nothing.
 - While an answer or a complaint is showing, the tiles that it names have their names on the hill.
   The forecast's reading on such a tile is smaller, and to one side. A postcard leaves the names off.
+- If the browser's graphics restart, every picture comes back by itself, at its right size.
 - All tabs keep the same garden open, at the same season. One that has missed another's change to a
   garden refuses the next change to it, catches up, and says so. Going to a season is never refused,
   and catches up too.

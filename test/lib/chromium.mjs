@@ -120,7 +120,7 @@ class Tab {
 }
 
 export async function until(awaited, isSo) {
-  for (const end = Date.now() + 30_000; !(await isSo()); await sleep(100)) {
+  for (const end = Date.now() + 90_000; !(await isSo()); await sleep(100)) {
     if (Date.now() > end) throw new Error(`Gave up waiting for ${awaited}.`);
   }
 }

@@ -2,16 +2,23 @@
 import browser
 import ../rules/plot { Plot }
 import ../rules/tool { Tool }
+import ./canvases { watched_pen }
 import ./ground { paint_ground }
 import ./layout { Point, at }
 import ./pen { Pen, line, placed, shape }
 import ./pieces { paint_piece, paint_terrace }
 
-// Paints on a small canvas that's 100 units wide, with the origin in its middle.
-pub fn paint_thumbnail(canvas: HTMLCanvasElement, paint: fn(Pen)) {
-  pen = canvas.get_context("2d") else return
+// Paints on a small canvas that's 100 units wide, with the origin in its middle, and again after
+// each wipe.
+pub fn keep_painted(canvas: HTMLCanvasElement, paint: fn(Pen)) {
+  pen = watched_pen(canvas) else return
   size = at(F64(canvas.width), F64(canvas.height))
-  placed(pen, size * 0.5, size: size.x / 100.0, () => paint(pen))
+  loop {
+    wipes = canvases.wipes
+    pen.clear_rect(0, 0, size.x, size.y)
+    placed(pen, size * 0.5, size: size.x / 100.0, () => paint(pen))
+    await until canvases.wipes != wipes
+  }
 }
 
 pub fn paint_tool(pen: Pen, tool: Tool) {

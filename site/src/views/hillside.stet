@@ -1,5 +1,6 @@
 // The canvas, and its caption.
 import browser
+import ../art/canvases { watched_pen }
 import ../art/layout { picture_height, picture_width }
 import ../art/motion { Motion }
 import ../art/pen { Pen }
@@ -83,14 +84,17 @@ view Picture() {
 
 // For someone who prefers less motion, the picture is still, and is only painted when it changes.
 fn animate(canvas: HTMLCanvasElement) {
-  pen = canvas.get_context("2d") else return
-  var stamps = Stamps(0.0), motion = Motion(), shown = @scene
+  pen = watched_pen(canvas) else return
+  var stamps = Stamps(), motion = Motion(), shown = @scene, wipes = canvases.wipes
   var last_frame = await Window.next_frame()
   loop {
     now = await Window.next_frame()
     is_still = Window.matches_media("(prefers-reduced-motion: reduce)")
     has_moved = motion.seconds > 0.0
-    is_stale = fit(pen, edit stamps) or shown != @scene or has_moved
+    scale = sharp_scale(canvas)
+    is_blank = scale != stamps.scale or wipes != canvases.wipes
+    if is_blank { start_afresh(pen, edit stamps, scale) }
+    is_stale = is_blank or shown != @scene or has_moved
     if shown.game != @scene.game {
       motion.notice(shown.game, state.timeline.shown.arrived, @scene.game)
     }
@@ -98,19 +102,17 @@ fn animate(canvas: HTMLCanvasElement) {
     if is_still { motion = Motion() } else { motion.advance((now - last_frame) / 1000.0) }
     if is_stale { paint_scene(pen, edit stamps, @scene, motion) }
     shown = @scene
+    wipes = canvases.wipes
     last_frame = now
   }
 }
 
-// Returns true if the canvas had to be resized, which wipes it.
-fn fit(pen: Pen, edit stamps: Stamps) -> Bool {
-  scale = sharp_scale(pen.canvas)
-  if scale == stamps.scale { return false }
-  stamps = Stamps(scale)
+// Giving the canvas a size wipes it, and resets its pen.
+fn start_afresh(pen: Pen, edit stamps: Stamps, scale: F64) {
+  stamps.renew(scale)
   pen.canvas.width = (picture_width * scale).round()
   pen.canvas.height = (picture_height * scale).floor()
   pen.scale(scale, scale)
-  true
 }
 
 // Stamps land between pixels, so a coarse screen gets a finer canvas to keep the petals sharp.

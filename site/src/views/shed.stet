@@ -2,7 +2,7 @@
 import browser
 import ../art/jar { paint_jar }
 import ../art/pen { Pen }
-import ../art/thumbnails { paint_thumbnail, paint_tool }
+import ../art/thumbnails { keep_painted, paint_tool }
 import ../state { Hand }
 import ../words
 
@@ -33,7 +33,7 @@ view ToolButton(hand: Hand) {
       width="150"
       height="120"
       aria-hidden="true"
-      on.mount={paint_thumbnail(element, pen => paint_hand(pen, hand))}
+      on.mount={await keep_painted(element, pen => paint_hand(pen, hand))}
     ></canvas>
     <span>{name_of(hand)}</span>
     if @left is some(count) { <b>"{count}"<span class="sr-only">" left"</span></b> }

@@ -1,7 +1,7 @@
 // What the cabbage juice says about a tile, and the scale that turns a reading into a flower.
 import browser
 import ../art/jar { Juice, juice_for, paint_jar }
-import ../art/thumbnails { paint_thumbnail }
+import ../art/thumbnails { keep_painted }
 import ../rules/hill { Tile }
 import ../rules/shade { Shade, shade_for }
 import ../state
@@ -58,6 +58,6 @@ view Jar(juice: Juice) {
     width="140"
     height="120"
     aria-hidden="true"
-    on.mount={paint_thumbnail(element, pen => paint_jar(pen, juice))}
+    on.mount={await keep_painted(element, pen => paint_jar(pen, juice))}
   ></canvas>
 }

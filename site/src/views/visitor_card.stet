@@ -3,7 +3,7 @@ import browser
 import icons { Icon }
 import ../art/layout { center_of }
 import ../art/people { Look, look_of, paint_portrait }
-import ../art/thumbnails { paint_thumbnail }
+import ../art/thumbnails { keep_painted }
 import ../rules/game { Verdict }
 import ../rules/hill { tile_count }
 import ../rules/request { Visit }
@@ -46,7 +46,7 @@ view Portrait(look: Look, verdict: Verdict?) {
     width="140"
     height="140"
     aria-hidden="true"
-    on.mount={paint_thumbnail(element, pen => paint_portrait(pen, look, verdict))}
+    on.mount={await keep_painted(element, pen => paint_portrait(pen, look, verdict))}
   ></canvas>
 }
 

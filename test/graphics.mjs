@@ -51,12 +51,6 @@ function readHill(tab) {
   });
 }
 
-async function click(tab, { x, y }) {
-  for (const type of ["mousePressed", "mouseReleased"]) {
-    await tab.send("Input.dispatchMouseEvent", { type, x, y, button: "left", clickCount: 1 });
-  }
-}
-
 async function press(tab, key) {
   for (const type of ["keyDown", "keyUp"]) await tab.send("Input.dispatchKeyEvent", { type, key });
 }
@@ -73,7 +67,7 @@ await withChromium(flags, async (tab) => {
     await until("the pictures to come back", () => showsAgain(tab, summer));
     await press(tab, "r");
     await until("autumn's picture", () => showsAgain(tab, autumn));
-    await click(tab, await tab.spot("C3"));
+    await tab.click(await tab.spot("C3"));
     assert.deepEqual(await tab.texts(".uses li span"), ["Peat bed placed on C3"]);
     await press(tab, "b");
     await until("summer's picture", () => showsAgain(tab, summer));
@@ -85,7 +79,7 @@ await withChromium(flags, async (tab) => {
   for (const [title, moves] of [["The twins", won], ["Your own hill", ["rain", "rain"]]]) {
     await tab.open(title, { moves });
     await press(tab, "t");
-    await click(tab, await tab.spot("D3"));
+    await tab.click(await tab.spot("D3"));
     for (const readings of [0, 5]) {
       for (let count = 0; count < readings; count++) await readHill(tab);
       const before = await pictures(tab);

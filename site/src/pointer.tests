@@ -318,6 +318,16 @@ test "a double click in the guest book only opens the garden" {
   expect listed(tab)[1..] == ["Peat bed taken back from D5"]
 }
 
+test "a double click only opens the garden, even in a guest book that the keys opened" {
+  set_time_limit(2m)
+  tab = open_garden("Dusk to dawn")
+  use_tool(tab, "Peat bed", "D5")
+  wait(1s)
+  tab.press_in("Visitors", "enter")
+  tab.double_click(css(".guest", showing: "6. Dusk to dawn"))
+  expect listed(tab) == ["Peat bed placed on D5"]
+}
+
 test "a double tap in the guest book only opens the garden" {
   set_time_limit(2m)
   tab = open_on_phone("Too much chalk")

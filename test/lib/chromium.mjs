@@ -110,6 +110,13 @@ class Tab {
     return this.run((it) => document.querySelector(it).getBoundingClientRect().toJSON(), selector);
   }
 
+  // The second half of a double click has a `clickCount` of 2.
+  async click({ x, y }, clickCount = 1) {
+    for (const type of ["mousePressed", "mouseReleased"]) {
+      await this.send("Input.dispatchMouseEvent", { type, x, y, button: "left", clickCount });
+    }
+  }
+
   // Where a tile's center is in the window. See art/layout.stet.
   async spot(tile) {
     const [row, place] = ["ABCDEF".indexOf(tile[0]), Number(tile[1])];

@@ -4,7 +4,6 @@ import widgets/tooltips
 import ./keys
 import ./rules/notebook { Notebook }
 import ./state
-import ./strays
 import ./views/almanac { Almanac, agrees_to_clear }
 import ./views/guest_book { GuestBook }
 import ./views/help { Help }
@@ -24,12 +23,7 @@ claim before state.start_over(cleared) {
 claim never uses Notebook.keep_changes except [state.undo, state.start_over]
 
 view Page() {
-  <div
-    class="page"
-    on.keydown={keys.press_on_page(event)}
-    on.pointerdown={strays.press(event)}
-    on.pointerup={strays.release(event)}
-  >
+  <div class="page" on.keydown={keys.press_on_page(event)}>
     <header>
       <h1>"The " <em>"Hydrangea"</em> " Hillside"</h1>
       <GuestBook/>

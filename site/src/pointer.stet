@@ -26,8 +26,9 @@ pub fn press(event: PointerEvent) {
   cancel()
 
   // A second finger is left to pinch.
-  is_first = browser.event_of(event.handle)?.as<browser.PointerEvent>()?.is_primary == true
-  if event.button == 0 and is_first and pressed is some(tile) {
+  if browser.event_of(event.handle)?.as<browser.PointerEvent>()?.is_primary != true { return }
+  strays.judge(event)
+  if event.button == 0 and pressed is some(tile) {
     @held = Press { pointer_id: event.id, tile, grips: can_grip(tile, event) }
   }
 }

@@ -44,9 +44,12 @@ async function restartGraphics(tab) {
   await until("the graphics to restart", () => tab.run(() => witness.title === "restored"));
 }
 
-function readHill(tab) {
+function readCanvases(tab) {
   return tab.run(() => {
-    document.querySelector("#hillside").getContext("2d").getImageData(0, 0, 1, 1);
+    for (const canvas of document.querySelectorAll("canvas")) {
+      canvas.getContext("2d").getImageData(0, 0, 1, 1);
+    }
+
     return new Promise(requestAnimationFrame);
   });
 }
@@ -77,17 +80,21 @@ await withChromium(flags, async (tab) => {
   // one that's often read off the GPU, and then loses only those that the page has out of sight.
   const won = [{ use: ["peat", 11] }, { use: ["chalk", 12] }, "rain", "rain", "rain", "rain"];
   for (const [title, moves] of [["The twins", won], ["Your own hill", ["rain", "rain"]]]) {
-    await tab.open(title, { moves });
+    await tab.open(title, { moves, width: 390, height: 667 });
     await press(tab, "t");
     await tab.click(await tab.spot("D3"));
+    await press(tab, "b");
+    const earlier = await pictures(tab);
     for (const readings of [0, 5]) {
-      for (let count = 0; count < readings; count++) await readHill(tab);
-      const before = await pictures(tab);
+      await press(tab, "r");
+      for (let count = 0; count < readings; count++) await readCanvases(tab);
+      const shown = await pictures(tab);
       await restartGraphics(tab);
+      await until(`${title} to come back`, () => showsAgain(tab, shown));
 
-      // Each move of the cursor has the hill painted again.
-      await press(tab, "ArrowLeft");
-      await until(`${title} to come back`, () => showsAgain(tab, before));
+      // A blank stamp only shows once there's another picture to paint.
+      await press(tab, "b");
+      await until(`the season before in ${title}`, () => showsAgain(tab, earlier));
     }
   }
 });

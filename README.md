@@ -112,7 +112,8 @@ And these are the rules:
   however it goes on. That's each press within half a second of the last and in the same place, give
   or take 4 pixels for a mouse and 40 for a finger, and any that the browser counts as a double click.
   One that begins on the hill is two clicks, each on whatever is there by then.
-- A touch does nothing if it lands while the page is gliding, or a tenth of a second after it moved.
+- A touch does nothing if it lands while the page is gliding, or within a tenth of a second after it
+  has moved. Nor does the rest of a double tap that begins that way.
 
 ## Moving a piece
 
@@ -241,8 +242,8 @@ flowers only on bushes. That's checked whenever one is made, and the proofs abou
 - The strength of peat and chalk, how fast loam changes, clay's exact pace, and that autumn comes
   before winter.
 - That every visitor can be pleased, and that none is pleased by bushes and rain alone.
-- That each of the twelve written answers, followed to the letter, pleases its visitor with nothing
-  refused.
+- That each of the twelve written answers, followed to the letter on a fresh hill, pleases its
+  visitor with nothing refused.
 - The order in which a terrace turns, that a second click takes a piece back, the ghost of what a
   tool would place, the reason that's given for a refusal, and that your own hill allows anything.
 - That a use means what its click did, the reason that it waits, and the strip's marks. A slow model
@@ -251,6 +252,11 @@ flowers only on bushes. That's checked whenever one is made, and the proofs abou
   back, that a press that stays on its tile is one click, and when a finger scrolls the page. The
   fingers are Chromium's simulated ones. That a move leaves the same garden as taking the piece back
   and placing it again.
+- The rules for pressing the hill, though not their exact times and distances. A script finds the
+  pixels of each piece that you can place, above its tile's center, and checks which tile they belong
+  to. Another swipes, and stops the glide. No real phone has been tried.
+- That every picture comes back after a restart of the graphics, which a script brings about by
+  crashing Chromium's, on a simulated GPU.
 - That an older save opens at its last season with the same gardens, and has them after each Undo.
 - That a saved diary replays to the same garden, and how far Undo and "Back to the first summer" go.
   Two tabs that save within a few milliseconds of each other can still lose a change, since a
@@ -258,8 +264,8 @@ flowers only on bushes. That's checked whenever one is made, and the proofs abou
 - That the hill, strip, tools and count fit a screen of 390 by 667 pixels, in every garden.
 - That two saves from January 2027 open with their gardens and rosettes, and all that's said above
   of a save that can't be read.
-- That an answer only shows once it's asked for, and that a postcard has no tiles' names on it,
-  nothing of Look ahead, and no cursor once you've left the hill.
+- That an answer only shows once it's asked for, and offers to start over just when it can. That a
+  postcard has no tiles' names on it, nothing of Look ahead, and no cursor once you've left the hill.
 - That labels don't cover the forecast's numbers, and that a drain's figure, a tile's name and Look
   ahead's bubbles touch nothing else that's written, even on a phone. That's worked out for DejaVu
   Sans, a wide font.
@@ -274,7 +280,8 @@ flowers only on bushes. That's checked whenever one is made, and the proofs abou
 In site/src, rules/ has the garden, the game and the notebook, with no vars or views. The notebook
 has a diary of changes for each garden, which state.stet saves. The changes make a schedule of each
 season's uses, and the timeline replays that. pointer.stet and keys.stet turn presses into clicks
-and moves, art/ paints the canvas, and views/ has the markup around it.
+and moves, and strays.stet picks out those that weren't meant for the hill. art/ paints the canvas,
+and views/ has the markup around it. The scripts in test/ drive Chromium where a page test can't.
 
 An older save has clicks, under "diaries". They're read as changes until their garden is next
 changed or moved in, and are then left as they were, beside its entry under "journals". An older

@@ -16,6 +16,7 @@ It's written in Stet, whose pages are experimental. It has only been tried in Ch
     stet run --watch                  # serves the page, and prints its address
     stet prove --thorough
     stet test --thorough --scripts    # needs Node 22.15 or later, and Chromium
+    stet build && SITE=site/tmp/site slow/graphics.mjs
     stet release                      # writes the site to site/dist
 
 ## How the garden works
@@ -255,8 +256,8 @@ flowers only on bushes. That's checked whenever one is made, and the proofs abou
 - The rules for pressing the hill, though not their exact times and distances. A script finds the
   pixels of each piece that you can place, above its tile's center, and checks which tile they belong
   to. Another swipes, and stops the glide. No real phone has been tried.
-- That every picture comes back after a restart of the graphics, which a script brings about by
-  crashing Chromium's, on a simulated GPU.
+- That every picture comes back after a restart of the graphics. One script imitates that, and
+  slow/graphics.mjs, which has to be run by hand, crashes Chromium's on a simulated GPU.
 - That an older save opens at its last season with the same gardens, and has them after each Undo.
 - That a saved diary replays to the same garden, and how far Undo and "Back to the first summer" go.
   Two tabs that save within a few milliseconds of each other can still lose a change, since a

@@ -5,25 +5,21 @@ import assert from "node:assert/strict";
 import { setTimeout as sleep } from "node:timers/promises";
 import { until, withChromium } from "./lib/chromium.mjs";
 
-function finger(tab, type, point, timestamp) {
-  return tab.send("Input.dispatchTouchEvent", { type, touchPoints: point ? [point] : [], timestamp });
-}
-
 async function tap(tab, point) {
-  await Promise.all([finger(tab, "touchStart", point), finger(tab, "touchEnd")]);
+  await Promise.all([tab.finger("touchStart", point), tab.finger("touchEnd")]);
 }
 
 // The browser works out the glide's speed from the times that it's given.
 async function swipeUpFromShed(tab) {
   const { y } = await tab.box(".shed");
   const start = Date.now() / 1000;
-  const steps = [finger(tab, "touchStart", { x: 200, y: y + 40 }, start)];
+  const steps = [tab.finger("touchStart", { x: 200, y: y + 40 }, start)];
   for (let step = 1; step <= 6; step++) {
     await sleep(16);
-    steps.push(finger(tab, "touchMove", { x: 200, y: y + 40 - 12 * step }, start + 0.016 * step));
+    steps.push(tab.finger("touchMove", { x: 200, y: y + 40 - 12 * step }, start + 0.016 * step));
   }
 
-  await Promise.all([...steps, finger(tab, "touchEnd", null, start + 0.1)]);
+  await Promise.all([...steps, tab.finger("touchEnd", null, start + 0.1)]);
 }
 
 // On a busy machine the glide can be over before the touch comes, which is then a real tap. So this

@@ -1,12 +1,31 @@
 import test_tabs { css, open_blank_tab, wait }
 import ./art/layout { at }
 import ./helpers {
-  caption, hillside, hover_tile, nearest_color, open_garden, open_page, open_played, painted_shades,
-  painted_soils, rain, settle, spot, turn_to, use_tool,
+  caption, counts, hillside, hover_tile, nearest_color, open_garden, open_page, open_played,
+  painted_shades, painted_soils, rain, settle, spot, turn_to, use_tool,
 }
 import ./rules/visitors { visitors }
 
 with test_tabs
+
+test "the README's example goes as it says" {
+  set_time_limit(2m)
+  tab = open_page()
+  use_tool(tab, "Peat bed", "D4")
+  use_tool(tab, "Tester", "E4")
+  for rains, (reading, count) in [
+    ("Neutral", "0 of 3 planted in the right soil"),
+    ("Acid −6", "2 of 3 planted in the right soil"),
+    ("Acid −9", "3 of 3 will bud as asked"),
+    ("Acid −10", "3 of 3 budded as asked"),
+    ("Acid −11", "Granted"),
+  ] {
+    if rains > 0 { rain(tab, 1) }
+    expect tab.has_text(css(".tester h3"), "{reading},") and counts(tab) == count
+  }
+
+  expect tab.texts(css(".score")) == ["1/12"]
+}
 
 test "each tile is drawn in its own soil, and each bush in its own shade" {
   tab = open_garden("own hill")

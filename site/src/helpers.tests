@@ -1,4 +1,4 @@
-// Ways for a page test to point at the hill, and to read back what's painted there.
+// Ways for a page test to open a garden, to work on the hill, and to read back what's shown.
 import json
 import test_tabs { BrowserTab, css, open_blank_tab, wait }
 import ./art/layout { Point, at, center_of, picture_width }
@@ -33,6 +33,17 @@ pub fn open_saved(text: Str) -> BrowserTab {
   tab = open_page()
   tab.store(:local, "hydrangea-hillside", text)
   tab.reload()
+  tab
+}
+
+pub fn open_on_phone(title: Str) -> BrowserTab {
+  tab = open_blank_tab()
+  tab.add_touch_screen()
+  tab.set_reduced_motion(true)
+  tab.set_frame_rate(4)
+  tab.resize(390, 667)
+  tab.visit("/")
+  turn_to(tab, title)
   tab
 }
 
@@ -80,6 +91,50 @@ pub fn use_tool(tab: BrowserTab, tool: Str, tiles: Str) {
     tab.pointer_down()
     tab.pointer_up()
   }
+}
+
+// Presses on the first of these, and goes to each of the others in turn without letting go.
+pub fn carry(tab: BrowserTab, path: Str) {
+  for index, place in path.words().list() {
+    match place {
+      "sky" => tab.point_at(hillside(), tab.bounding_box(hillside()).width / 2.0, 20.0)
+      "header" => tab.point_at(hillside(), 100.0, -20.0)
+      else => hover_tile(tab, place)
+    }
+
+    if index == 0 { tab.pointer_down() }
+  }
+}
+
+pub fn drag(tab: BrowserTab, path: Str) {
+  carry(tab, path)
+  tab.pointer_up()
+}
+
+// Puts a finger on the first of these tiles, and slides it to each of the others.
+pub fn touch(tab: BrowserTab, path: Str, finger: Int = 1) {
+  for index, tile in path.words().list() {
+    point = spot(tab, tile)
+    if index == 0 {
+      tab.finger_down(hillside(), point.x, point.y, finger: finger)
+    } else {
+      tab.finger_move(hillside(), point.x, point.y, finger: finger)
+    }
+  }
+}
+
+pub fn tap_tool(tab: BrowserTab, tool: Str, tiles: Str) {
+  tab.tap(css(".tool", showing: tool))
+  for tile in tiles.words() {
+    touch(tab, tile)
+    tab.finger_up()
+  }
+}
+
+// Points so many of the window's pixels from a tile's center.
+pub fn point_beside(tab: BrowserTab, tile: Str, right: F64, up: F64) {
+  center = spot(tab, tile)
+  tab.point_at(hillside(), center.x + right, center.y - up)
 }
 
 pub fn rain(tab: BrowserTab, seasons: Int) {

@@ -1,28 +1,11 @@
 import test_tabs { BrowserTab, css, open_blank_tab, wait }
 import ./helpers {
-  caption, counts, date, go_to, hillside, hover_tile, listed, nearest_color, open_garden,
-  open_played, rain, reasons_to_wait, seasons_that_wait, settle, spot, toasts, turn_to, use_tool,
+  caption, carry, counts, date, drag, go_to, hillside, hover_tile, listed, nearest_color,
+  open_garden, open_on_phone, open_played, point_beside, rain, reasons_to_wait, seasons_that_wait,
+  settle, spot, tap_tool, toasts, touch, turn_to, use_tool,
 }
 
 with test_tabs
-
-// Presses on the first of these, and goes to each of the others in turn without letting go.
-fn carry(tab: BrowserTab, path: Str) {
-  for index, place in path.words().list() {
-    match place {
-      "sky" => tab.point_at(hillside(), tab.bounding_box(hillside()).width / 2.0, 20.0)
-      "header" => tab.point_at(hillside(), 100.0, -20.0)
-      else => hover_tile(tab, place)
-    }
-
-    if index == 0 { tab.pointer_down() }
-  }
-}
-
-fn drag(tab: BrowserTab, path: Str) {
-  carry(tab, path)
-  tab.pointer_up()
-}
 
 fn in_hand(tab: BrowserTab) -> Text { tab.texts(css(".tool[aria-pressed=true] > span")).join("") }
 
@@ -168,37 +151,6 @@ test "a tab that has missed a change moves nothing" {
   drag(tab, "C3 C2")
   expect listed(tab) == ["Peat bed placed on C3", "Peat bed moved from C3 to C4"]
   expect toasts(tab).contains("another tab")
-}
-
-fn open_on_phone(title: Str) -> BrowserTab {
-  tab = open_blank_tab()
-  tab.add_touch_screen()
-  tab.set_reduced_motion(true)
-  tab.set_frame_rate(4)
-  tab.resize(390, 667)
-  tab.visit("/")
-  turn_to(tab, title)
-  tab
-}
-
-// Puts a finger on the first of these tiles, and slides it to each of the others.
-fn touch(tab: BrowserTab, path: Str, finger: Int = 1) {
-  for index, tile in path.words().list() {
-    point = spot(tab, tile)
-    if index == 0 {
-      tab.finger_down(hillside(), point.x, point.y, finger: finger)
-    } else {
-      tab.finger_move(hillside(), point.x, point.y, finger: finger)
-    }
-  }
-}
-
-fn tap_tool(tab: BrowserTab, tool: Str, tiles: Str) {
-  tab.tap(css(".tool", showing: tool))
-  for tile in tiles.words() {
-    touch(tab, tile)
-    tab.finger_up()
-  }
 }
 
 fn top_of_hill(tab: BrowserTab) -> F64 { tab.bounding_box(hillside()).y }
@@ -404,12 +356,6 @@ test "whatever a finger does as it lands on a moving page, the hill takes no not
   expect listed(tab)[1..] == ["Chalk wall moved from F3 to F4"]
 }
 
-// Points so many of the window's pixels from a tile's center.
-fn point_beside(tab: BrowserTab, tile: Str, right: F64, up: F64) {
-  center = spot(tab, tile)
-  tab.point_at(hillside(), center.x + right, center.y - up)
-}
-
 test "a bush's top flower is part of that bush, and the bank behind it is only there once it's gone" {
   set_time_limit(2m)
   tab = open_garden("own hill")
@@ -433,6 +379,18 @@ test "a bush's top flower is part of that bush, and the bank behind it is only t
   }
 
   expect listed(tab) == ["Bush taken back from C2", "Bush taken back from B2"]
+}
+
+test "a double click on a bush's top takes back the bush behind it too" {
+  set_time_limit(2m)
+  tab = open_garden("own hill")
+  use_tool(tab, "Bush", "")
+  point_beside(tab, "C2", 15.0, 28.0)
+  tab.double_click(hillside())
+  expect listed(tab) == ["Bush taken back from C2", "Bush taken back from B2"]
+  for _ in 0..2 { tab.click("Undo") }
+  expect ["B2", "C2"].map(tile => caption(tab, tile))
+    == ["B2: a blue bush on sand", "C2: a blue bush on loam"]
 }
 
 test "dragging a young bush by its top, or from bare ground, never uses the tool in hand" {

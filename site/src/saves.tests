@@ -4,7 +4,9 @@ import codec
 import json
 import sha256 { sha256 }
 import test_tabs { css }
-import ./helpers { caption, date, open_saved, toasts, turn_to }
+import ./helpers {
+  caption, date, drag, listed, open_garden, open_saved, rain, toasts, turn_to, use_tool,
+}
 import ./rules/game { Game }
 import ./rules/notebook { Notebook }
 import ./rules/visitors { own_hill, visitors }
@@ -73,4 +75,44 @@ test "players' saves are at stake: neither is taken for one that can't be read" 
   expect toasts(tab) == ""
   tab.click("Let it rain")
   expect tab.stored_keys(:local) == ["hydrangea-hillside"]
+}
+
+// Neither save from January has a move in it.
+const save_with_move = `{"open":"The twins","diaries":{},"journals":{"The twins":{"changes":[`
+  + `{"add":[0,{"job":{"place":"peat"},"tile":10}]},`
+  + `{"add":[0,{"job":{"move":["peat",11]},"tile":10}]}],"season":0}},`
+  + `"pleased":[],"shows_loss":false}`
+
+test "players' saves are at stake: a move is saved in just these words" with test_tabs {
+  tab = open_garden("The twins")
+  use_tool(tab, "Peat bed", "C2")
+  drag(tab, "C2 C3")
+  expect tab.stored(:local, "hydrangea-hillside") == save_with_move
+}
+
+test "players' saves are at stake: one with a move opens, and can be played on" with test_tabs {
+  set_time_limit(2m)
+  tab = open_saved(save_with_move)
+  expect toasts(tab) == ""
+  expect listed(tab) == ["Peat bed placed on C2", "Peat bed moved from C2 to C3"]
+  use_tool(tab, "Chalk wall", "C4")
+  rain(tab, 4)
+  expect tab.texts(css(".score")) == ["1/12"]
+}
+
+test "starting over leaves an older page's clicks in the save, and none comes back" with test_tabs {
+  set_time_limit(2m)
+  older = `{"open":"The twins","diaries":{"The twins":[{"use":["peat",10]},"rain"]}`
+  tab = open_saved(older + "}")
+  expect date(tab) == "Autumn, year 1" and caption(tab, "C2") == "C2: a peat bed on loam"
+  drag(tab, "C2 C3")
+  expect listed(tab) == ["Peat bed moved from C2 to C3"]
+  tab.click("Start over")
+  tab.click("Clear it")
+  tab.reload()
+  expect date(tab) == "Summer, year 1"
+  expect ["C2", "C3"].map(tile => caption(tab, tile)) == ["C2: bare loam", "C3: bare sand"]
+  expect tab.stored(:local, "hydrangea-hillside")
+    == older
+      + `,"journals":{"The twins":{"changes":[],"season":0}},"pleased":[],"shows_loss":false}`
 }

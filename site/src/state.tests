@@ -1,7 +1,7 @@
 import json
 import test_tabs { BrowserTab, css, wait }
 import ./helpers {
-  caption, open_garden, open_page, open_played, open_saved, rain, turn_to, use_tool,
+  caption, date, open_garden, open_page, open_played, open_saved, rain, turn_to, use_tool,
 }
 import ./rules/notebook { Journal }
 import ./rules/schedule { changes_from }
@@ -78,6 +78,16 @@ test "a save that only lacks parts, or has a garden that this page doesn't know,
   rain(tab, 1)
   (before, after) = (json.decode<Notebook>(text), saved_notebook(tab))
   expect (after.diaries, after.pleased) == (before.diaries, before.pleased)
+}
+
+test "an open garden that this page doesn't know appears as your own hill, and takes its changes" {
+  set_time_limit(2m)
+  tab = open_saved(`{"open":"A later garden","diaries":{"A later garden":["rain"]}}`)
+  expect tab.texts(css(".visitor h2")) == ["Your own hill"] and date(tab) == "Autumn, year 1"
+  use_tool(tab, "Drain", "B3")
+  expect saved_notebook(tab).journals.keys() == ["A later garden"] and not tells_of_loss(tab)
+  turn_to(tab, "own hill")
+  expect date(tab) == "Summer, year 1" and caption(tab, "B3") == "B3: bare sand"
 }
 
 type Discovery = on_loading | heard | on_moving | on_undoing | on_opening_a_garden

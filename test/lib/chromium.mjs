@@ -117,6 +117,11 @@ class Tab {
     }
   }
 
+  finger(type, point, timestamp) {
+    const touchPoints = point ? [point] : [];
+    return this.send("Input.dispatchTouchEvent", { type, touchPoints, timestamp });
+  }
+
   // Where a tile's center is in the window. See art/layout.stet.
   async spot(tile) {
     const [row, place] = ["ABCDEF".indexOf(tile[0]), Number(tile[1])];

@@ -1,7 +1,7 @@
 import test_tabs { css }
 import ../helpers {
   caption, date, go_to, listed, open_garden, open_played, rain, reasons_to_wait, seasons_that_wait,
-  use_tool,
+  toasts, use_tool,
 }
 
 with test_tabs
@@ -120,4 +120,60 @@ test "a tab that has missed a change strikes nothing out" {
   tab.click("Strike out 1: Peat bed placed on C3")
   expect listed(tab) == ["Chalk wall placed on C4"]
   expect tab.has_text(css(".toast"), "another tab")
+}
+
+test "a click that would change nothing says what's in its way, and isn't listed" {
+  set_time_limit(2m)
+  (garden, tool, tile, reason) = each(
+    ("The twins", "Trowel", "D3", "That was here before you, and has to stay."),
+    ("The twins", "Trowel", "D1", "That was here before you, and has to stay."),
+    ("The twins", "Trowel", "C3", "There's nothing to change there."),
+    ("own hill", "Sand", "C3", "There's nothing to change there."),
+  )
+  tab = open_garden(garden)
+  use_tool(tab, tool, tile)
+  expect toasts(tab).contains(reason) and listed(tab) == []
+}
+
+test "a trowel that finds only what was there before you waits with nothing to clear" {
+  tab = open_played("A blue stream", "terrace B3, trowel B3")
+  tab.click("Strike out 1: Terrace on B3 set to the left")
+  expect reasons_to_wait(tab) == ["Waits: there's nothing to clear."]
+}
+
+test "a use waits once an earlier season has done its job" {
+  set_time_limit(2m)
+  tab = open_garden("own hill")
+  use_tool(tab, "Terrace", "C4 C4")
+  rain(tab, 1)
+  for season in ["Autumn, year 1", "Summer, year 1"] {
+    go_to(tab, season)
+    for (tool, tile) in [("Drain", "C3"), ("Clay", "B3"), ("Terrace", "C4")] {
+      use_tool(tab, tool, tile)
+    }
+  }
+
+  rain(tab, 1)
+  expect reasons_to_wait(tab) == [
+    "Waits: there's already a drain there.",
+    "Waits: the soil is already clay.",
+    "Waits: there's no terrace there to level.",
+  ]
+}
+
+test "setting a terrace to the right builds one, if the shed has one left" {
+  set_time_limit(2m)
+  tab = open_garden("A blue stream")
+  use_tool(tab, "Terrace", "A2 C3")
+  rain(tab, 1)
+  use_tool(tab, "Terrace", "B3 B3")
+  tab.click("Strike out 1: Terrace on B3 set to the left")
+  expect listed(tab) == ["Terrace on B3 set to the right"] and reasons_to_wait(tab) == []
+  expect caption(tab, "B3").ends_with("to the right") and tab.texts(css(".tool b")) == ["0 left"]
+
+  go_to(tab, "Summer, year 1")
+  use_tool(tab, "Terrace", "D4")
+  rain(tab, 1)
+  expect reasons_to_wait(tab) == ["Waits: there's no terrace left in the shed."]
+  expect not caption(tab, "B3").contains("terraced")
 }

@@ -11,8 +11,8 @@ const use = (tool) => Object.values(tiles).map((tile) => ({ use: [tool, tile] })
 const rain = (count) => Array(count).fill("rain");
 
 // Only what's above the tiles' centers is read, since a piece also changes the seepage below.
-async function picture(tab, moves) {
-  await tab.open("Your own hill", { moves });
+async function picture(tab, steps) {
+  await tab.open("Your own hill", { steps });
   const [left, right] = [await tab.spot("F1"), await tab.spot("F5")];
   return tab.run(async (left, right) => {
     for (let frame = 0; frame < 2; frame++) await new Promise(requestAnimationFrame);
@@ -52,9 +52,9 @@ await withChromium([], async (tab) => {
     ...["bush", "peat", "chalk", "drain"].map((tool) => [tool, [], use(tool)]),
     ...[3, 4, 5, 6].map((rains) => [`bush after ${rains} rains`, use("bush"), rain(rains)]),
   ]) {
-    const moves = [...use("trowel"), ...before, ...after];
-    const bare = await picture(tab, [...moves, ...use("trowel")]);
-    const painted = (await picture(tab, moves)).filter(({ color }, index) =>
+    const steps = [...use("trowel"), ...before, ...after];
+    const bare = await picture(tab, [...steps, ...use("trowel")]);
+    const painted = (await picture(tab, steps)).filter(({ color }, index) =>
       color.some((part, channel) => Math.abs(part - bare[index].color[channel]) > 8),
     );
     assert.ok(painted.length > 1000, `The ${what} wasn't painted.`);

@@ -53,7 +53,7 @@ await withChromium([], async (tab) => {
     assert.deepEqual(await tab.texts(".uses li span"), [use]);
   }
 
-  await tab.open("Dusk to dawn", { moves: [{ use: ["peat", 19] }] });
+  await tab.open("Dusk to dawn", { steps: [{ use: ["peat", 19] }] });
   await tab.run(() => document.querySelector("[aria-label=Visitors]").click());
   await sleep(500);
   const overPeat = await tab.spot("D5");

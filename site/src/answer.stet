@@ -1,5 +1,5 @@
-// Turns the head gardener's moves into advice for each season.
-import ./rules/game { Game, Move }
+// Turns the head gardener's steps into advice for each season.
+import ./rules/game { Game, Step }
 import ./rules/garden { Garden }
 import ./rules/hill { Tile, tile_count, tile_name }
 import ./rules/plot { Plot }
@@ -7,11 +7,11 @@ import ./rules/request { Request }
 import ./words { date, piece_name }
 
 // The garden as a plan has it just before each rain, so the first is for the first summer.
-pub fn layouts(request: Request, plan: [Move]) -> List<Garden> {
+pub fn layouts(request: Request, plan: [Step]) -> List<Garden> {
   var game = Game(request), gardens = List<Garden>()
-  for move in plan {
-    if move == :rain { gardens.push(game.garden) }
-    game.play(move) catch _ { panic("the head gardener broke a rule") }
+  for step in plan {
+    if step == :rain { gardens.push(game.garden) }
+    game.play(step) catch _ { panic("the head gardener broke a rule") }
   }
 
   gardens
@@ -19,7 +19,7 @@ pub fn layouts(request: Request, plan: [Move]) -> List<Garden> {
 
 // A line for each season in which a plan changes something.
 pub fn instructions(start: Garden, gardens: [Garden]) -> List<Text> {
-  var steps = List<Text>()
+  var lines = List<Text>()
   for rains, layout in gardens {
     before = if rains == 0 { start } else { gardens[rains - 1] }
     var tiles_by_job = Map<Text, List<Text>>()
@@ -33,10 +33,10 @@ pub fn instructions(start: Garden, gardens: [Garden]) -> List<Text> {
     phrases = tiles_by_job
       .map((job, names) => "{job} {names.join(", ")}")
       .sorted_by(phrase => not phrase.starts_with("clear"))
-    if not phrases.is_empty() { steps.push("{date(rains)}: {phrases.join("; ")}.") }
+    if not phrases.is_empty() { lines.push("{date(rains)}: {phrases.join("; ")}.") }
   }
 
-  steps
+  lines
 }
 
 // The tiles that those lines name.

@@ -7,7 +7,7 @@ fn Game.do_job(edit self, job: Str, tile: Tile) {
   if job.strip_prefix("terrace to the ") is some(rest) {
     side = Side.from_name(rest.cut(' ').0) else panic("the answer names no side")
     expect @garden.plots[tile].terrace != side
-    while @garden.plots[tile].terrace != side { @play(:use(:terrace, tile)) }
+    while @garden.plots[tile].terrace != side { @play(:click(:terrace, tile)) }
     return
   }
 
@@ -20,7 +20,7 @@ fn Game.do_job(edit self, job: Str, tile: Tile) {
     else => panic("the answer has an unknown job")
   }
 
-  @play(:use(tool, tile))
+  @play(:click(tool, tile))
 }
 
 // Waits for a line's date, and then does its jobs in the order that they're written.
@@ -36,7 +36,7 @@ fn Game.follow(edit self, line: Str) {
 
 fn is_tile_name(word: Str) -> Bool { word[0] is 'A'..='F' }
 
-test "following each written answer to the letter pleases its visitor, with no move refused" {
+test "following each written answer to the letter pleases its visitor, with no step refused" {
   visitor = visitors[each(0..visitors.size)]
   planned = layouts(visitor.request, visitor.plan)
   var game = Game(visitor.request)

@@ -65,7 +65,7 @@ test "a bush keeps its color while its terrace is turned" {
   }
 }
 
-test "moves outlast a reload, and can still be undone" {
+test "changes outlast a reload, and can still be undone" {
   tab = open_garden("own hill")
   use_tool(tab, "Clay", "B3")
   rain(tab, 1)
@@ -103,7 +103,7 @@ test "starting over spares a garden that another tab opens while the question is
   expect first.is_visible("Summer, year 1")
 }
 
-test "starting over spares moves that another tab makes while the question is up" {
+test "starting over spares changes that another tab makes while the question is up" {
   set_time_limit(2m)
   first = open_garden("own hill")
   rain(first, 1)

@@ -5,7 +5,7 @@ import ./art/layout { Point, at, center_of, picture_width }
 import ./art/lettering { bubble_center }
 import ./rules/hill { tile_named }
 import ./rules/notebook { Notebook }
-import ./rules/sketch { moves_from }
+import ./rules/sketch { steps_from }
 
 pub fn hillside() -> Text { css("#hillside") }
 
@@ -47,10 +47,10 @@ pub fn open_on_phone(title: Str) -> BrowserTab {
   tab
 }
 
-// Opens a garden in which these moves were made, and no rosette was won.
+// Opens a garden in which these steps were taken, and no rosette was won.
 pub fn open_played(title: Str, plan: Str) -> BrowserTab {
   var saved = Notebook { open: title }
-  saved.diaries[title] = moves_from(plan)
+  saved.diaries[title] = steps_from(plan)
   open_saved(json.encode(saved))
 }
 

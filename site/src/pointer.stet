@@ -46,7 +46,7 @@ pub fn stop_grips_scrolling(canvas: HTMLCanvasElement) {
   canvas.on_touchmove(event => if @held?.grips == true { event.prevent_default() }, passive: false)
 }
 
-pub fn move(event: PointerEvent) {
+pub fn slide(event: PointerEvent) {
   if strays.is_stray and @held is not none { cancel() }
   point = point_of(event)
   hover(point)
@@ -81,7 +81,7 @@ task keep_cursor_true {
 
 pub fn release(event: PointerEvent) {
   if @held?.pointer_id != event.id { return }
-  move(event)
+  slide(event)
   released = @held.take() else return
   if released.has_left {
     if released.grips { state.set_down() }

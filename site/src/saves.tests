@@ -22,18 +22,18 @@ test "players' saves are at stake: the old save is still just as the page wrote 
     == "78ef096cd5a78266f744906a3d8828256c98e391f78c330c8b767c9b2b52d166"
 }
 
-test "players' saves are at stake: titles are permanent, and each still takes its own moves" {
-  for title, moves in json.decode<Notebook>(old_save.utf8_lossy()).diaries {
+test "players' saves are at stake: titles are permanent, and each still takes its own steps" {
+  for title, steps in json.decode<Notebook>(old_save.utf8_lossy()).diaries {
     visitor = visitors.first_where(it => it.title == title)
     expect (visitor?.title else own_title) == title
 
     var game = Game(visitor?.request else own_hill)
-    for move in moves { game.play(move) }
+    for step in steps { game.play(step) }
     expect visitor is none or game.verdict == :pleased
   }
 }
 
-test "players' saves are at stake: an old one opens with every move and rosette" with test_tabs {
+test "players' saves are at stake: an old one opens with every step and rosette" with test_tabs {
   set_time_limit(2m)
   tab = open_saved(old_save.utf8_lossy())
   expect tab.texts(css(".score")) == ["12/12"]

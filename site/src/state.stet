@@ -2,7 +2,7 @@
 import storage
 import widgets/toasts
 import ./answer
-import ./rules/game { Move, Refusal }
+import ./rules/game { Step, Refusal }
 import ./rules/garden { Garden }
 import ./rules/hill { Tile }
 import ./rules/notebook { Diary, Notebook, read_notebook }
@@ -128,7 +128,7 @@ pub fn point_at(tile: Tile?) { @cursor = tile }
 pub fn test_soil(tile: Tile) { @tested = tile }
 
 pub fn work_on(tile: Tile) {
-  if @hand is :tool(tool) { play(:use(tool, tile)) } else { test_soil(tile) }
+  if @hand is :tool(tool) { play(:click(tool, tile)) } else { test_soil(tile) }
 }
 
 pub fn lift(from: Tile) {
@@ -165,11 +165,11 @@ pub fn open(garden_title: Str) {
   @plan_asked_for = none
 }
 
-fn play(move: Move) {
+fn play(step: Step) {
   var next = copy @game
-  next.play(move) catch refusal { return refuse(refusal) }
-  match move {
-    :use(tool, tile) => add_change(:add(@season, @game.use_for(tool, tile)))
+  next.play(step) catch refusal { return refuse(refusal) }
+  match step {
+    :click(tool, tile) => add_change(:add(@season, @game.use_for(tool, tile)))
     :rain if @season < @schedule.last_season() => show_season(@season + 1)
     :rain => add_change(:rain)
   }

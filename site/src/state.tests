@@ -5,7 +5,7 @@ import ./helpers {
 }
 import ./rules/notebook { Journal }
 import ./rules/schedule { changes_from }
-import ./rules/sketch { moves_from }
+import ./rules/sketch { steps_from }
 
 with test_tabs
 
@@ -23,7 +23,7 @@ fn is_still_kept(tab: BrowserTab, text: Str) -> Bool {
   ["hydrangea-hillside", "hydrangea-hillside.unread"].any(key => tab.stored(:local, key) == text)
 }
 
-test "a damaged notebook starts a new game, and says so until the first move" {
+test "a damaged notebook starts a new game, and says so until the first change" {
   tab = open_saved(damaged)
   expect tells_of_loss(tab) and tab.texts(css(".score")) == ["0/12"]
   rain(tab, 1)
@@ -90,7 +90,7 @@ test "an open garden that this page doesn't know appears as your own hill, and t
   expect date(tab) == "Summer, year 1" and caption(tab, "B3") == "B3: bare sand"
 }
 
-type Discovery = on_loading | heard | on_moving | on_undoing | on_opening_a_garden
+type Discovery = on_loading | heard | on_raining | on_undoing | on_opening_a_garden
 
 test "whatever the damage, and however it's found, the player is told and the text is kept" {
   set_time_limit(2m)
@@ -103,7 +103,7 @@ test "whatever the damage, and however it's found, the player is told and the te
       match discovery {
         :on_loading => tab.reload()
         :heard => {}
-        :on_moving => rain(tab, 1)
+        :on_raining => rain(tab, 1)
         :on_undoing => tab.press("ctrl+z")
         :on_opening_a_garden => turn_to(tab, "Soft edges")
       }
@@ -123,9 +123,9 @@ test "a tab that still has the gardens saves them again, and doesn't call it a n
   expect not tells_of_loss(tab) and is_still_kept(tab, damaged)
 }
 
-type Farewell = dismissal | rain | placement | move_in_another_tab
+type Farewell = dismissal | rain | placement | rain_in_another_tab
 
-test "only a dismissal or a move takes the word of a loss away, and then it stays away" {
+test "only a dismissal or a change takes the word of a loss away, and then it stays away" {
   set_time_limit(2m)
   tab = open_saved(damaged)
   use_tool(tab, "Tester", "C3")
@@ -139,7 +139,7 @@ test "only a dismissal or a move takes the word of a loss away, and then it stay
     :dismissal => tab.click("Got it")
     :rain => rain(tab, 1)
     :placement => use_tool(tab, "Bush", "C3")
-    :move_in_another_tab => rain(open_page(), 1)
+    :rain_in_another_tab => rain(open_page(), 1)
   }
 
   expect not tells_of_loss(tab)
@@ -168,14 +168,14 @@ test "a new player and a sound save hear of no loss" {
 
 test "a forged diary can't overdraw the shed" {
   var forged = Notebook {}
-  forged.diaries["Something blue"] = moves_from("peat C3 C4")
+  forged.diaries["Something blue"] = steps_from("peat C3 C4")
   tab = open_saved(json.encode(forged))
   expect caption(tab, "C3") == "C3: a peat bed on loam" and caption(tab, "C4") == "C4: bare loam"
 }
 
-test "a refused move in a diary doesn't cost the moves after it" {
+test "a refused step in an older save doesn't cost the steps after it" {
   var stale = Notebook {}
-  stale.diaries["Something blue"] = moves_from("chalk C3, peat D4, rain 3")
+  stale.diaries["Something blue"] = steps_from("chalk C3, peat D4, rain 3")
   tab = open_saved(json.encode(stale))
   rain(tab, 1)
   expect tab.is_visible("A rosette for you")
@@ -187,14 +187,14 @@ fn saved_notebook(tab: BrowserTab) -> Notebook {
 
 // The journal of a garden whose seasons were played in order.
 fn journal(title: Str, plan: Str, season: Size) -> Journal {
-  Journal { changes: changes_from(request_for(title), moves_from(plan)), season }
+  Journal { changes: changes_from(request_for(title), steps_from(plan)), season }
 }
 
 test "undoing and starting over cut just the open diary, and going back cuts nothing" {
   var expected = Notebook { pleased: ["The twins"] }
-  expected.diaries[own_title] = moves_from("clay B3, rain 2")
+  expected.diaries[own_title] = steps_from("clay B3, rain 2")
   expected.journals["Soft edges"] = journal("Soft edges", "rain 2", 1)
-  expected.diaries["Something blue"] = moves_from("peat C3, rain 1, trowel C3, rain 3")
+  expected.diaries["Something blue"] = steps_from("peat C3, rain 1, trowel C3, rain 3")
   tab = open_saved(json.encode(expected))
   for (buttons, kept, season) in [
     ("Undo", "peat C3, rain 1, trowel C3, rain 2", 3),
@@ -213,7 +213,7 @@ fn save_unheard(tab: BrowserTab, saved: Notebook) {
   tab.store(:local, "hydrangea-hillside", json.encode(saved), is_heard: false)
 }
 
-test "Undo in a tab that has fallen behind catches up, and costs no moves" {
+test "Undo in a tab that has fallen behind catches up, and costs no change" {
   tab = open_garden("own hill")
   rain(tab, 1)
   var newer = saved_notebook(tab)
@@ -258,7 +258,7 @@ test "going back in a tab that has fallen behind catches up, and costs no change
   expect saved_notebook(tab) == newer and caption(tab, "B3") == "B3: a drain on sand"
 }
 
-test "a tab that has missed only a move between seasons works in the season that it shows" {
+test "a tab that has missed only a turn to another season works in the season that it shows" {
   tab = open_garden("own hill")
   rain(tab, 2)
   var newer = saved_notebook(tab)
@@ -274,9 +274,9 @@ test "a tab that has fallen behind wins a rosette just when it pleases the visit
     ("peat D4, rain 3", "peat C3, rain 3", "0/12"),
   ] {
     var saved = Notebook {}
-    saved.diaries["Something blue"] = moves_from(shown)
+    saved.diaries["Something blue"] = steps_from(shown)
     tab = open_saved(json.encode(saved))
-    saved.diaries["Something blue"] = moves_from(missed)
+    saved.diaries["Something blue"] = steps_from(missed)
     save_unheard(tab, saved)
     while not tab.is_disabled("Let it rain") { rain(tab, 1) }
     expect tab.texts(css(".score")) == [score]
@@ -288,7 +288,7 @@ test "the next visitor is the one after this, going round to any who were skippe
   for next in ["Two weddings", "Something blue"] {
     var nearly = Notebook { open: "The twins" }
     nearly.pleased = visitors[1..].map(it => it.title).filter(it => it != next)
-    nearly.diaries["The twins"] = moves_from("peat C3, chalk C4, rain 4")
+    nearly.diaries["The twins"] = steps_from("peat C3, chalk C4, rain 4")
     tab = open_saved(json.encode(nearly))
     tab.click("Next visitor")
     expect tab.texts(css(".visitor h2")) == [next]
@@ -306,7 +306,7 @@ test "the last rosette leads to your own hill" {
 test "a garden can be tended for centuries" {
   set_time_limit(2m)
   var ancient = Notebook { open: own_title }
-  ancient.diaries[own_title] = moves_from("rain 2000")
+  ancient.diaries[own_title] = steps_from("rain 2000")
   tab = open_saved(json.encode(ancient))
   expect tab.is_visible("Summer, year 501")
   rain(tab, 1)

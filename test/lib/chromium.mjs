@@ -82,8 +82,8 @@ class Tab {
     return result.value;
   }
 
-  // Opens a garden in which these moves were made, as an older save has them.
-  async open(title, { moves = [], width = 1280, height = 800, isPhone = false, isStill = true }) {
+  // Opens a garden in which these steps were taken, as an older save has them.
+  async open(title, { steps = [], width = 1280, height = 800, isPhone = false, isStill = true }) {
     await this.send("Emulation.setDeviceMetricsOverride", {
       width, height, deviceScaleFactor: 1, mobile: isPhone,
     });
@@ -92,7 +92,7 @@ class Tab {
       features: [{ name: "prefers-reduced-motion", value: isStill ? "reduce" : "no-preference" }],
     });
     await this.visit("floret.svg", "svg");
-    const save = JSON.stringify({ open: title, diaries: { [title]: moves } });
+    const save = JSON.stringify({ open: title, diaries: { [title]: steps } });
     await this.run((text) => localStorage.setItem("hydrangea-hillside", text), save);
     await this.visit("", "#hillside[width]");
   }

@@ -31,7 +31,7 @@ async function press(tab, key) {
 // `restart` wipes every canvas, or if its argument is true, only those that are out of sight.
 export async function checkRestarts(tab, restart) {
   for (const isStill of [true, false]) {
-    await tab.open("The twins", { moves: ["rain"], isStill });
+    await tab.open("The twins", { steps: ["rain"], isStill });
     const autumn = await pictures(tab);
     await tab.open("The twins", { isStill });
     const summer = await pictures(tab);
@@ -49,8 +49,8 @@ export async function checkRestarts(tab, restart) {
 
   // Every canvas has to come back, whatever it shows, and however often this happens.
   const won = [{ use: ["peat", 11] }, { use: ["chalk", 12] }, "rain", "rain", "rain", "rain"];
-  for (const [title, moves] of [["The twins", won], ["Your own hill", ["rain", "rain"]]]) {
-    await tab.open(title, { moves, width: 390, height: 667 });
+  for (const [title, steps] of [["The twins", won], ["Your own hill", ["rain", "rain"]]]) {
+    await tab.open(title, { steps, width: 390, height: 667 });
     await press(tab, "t");
     await tab.click(await tab.spot("D3"));
     await press(tab, "b");

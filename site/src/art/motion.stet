@@ -47,7 +47,7 @@ pub fn Motion.notice(edit self, before: Game, arrived: Garden, after: Game) {
   @shower = none
   if before.request != after.request { return }
 
-  // A hidden tab has no frames, so it may have missed other moves as well as a rain.
+  // A hidden tab has no frames, so it may have missed other changes as well as a rain.
   if arrived == before.garden.after_rain() {
     @shower = Shower { before: before.garden, shares: before.garden.seepage() }
   }

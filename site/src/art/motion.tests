@@ -1,6 +1,6 @@
 import ../rules/game { replay }
 import ../rules/hill { tile_named }
-import ../rules/sketch { moves_from }
+import ../rules/sketch { steps_from }
 import ../rules/visitors { own_hill, visitors }
 
 test "a shower passes, and an undo ends it early" {
@@ -25,14 +25,14 @@ test "opening a garden that's one season further on isn't a shower" {
 
 test "catching up with a new piece and a rain doesn't show the rain without that piece" {
   var motion = Motion()
-  wet = replay(own_hill, moves_from("chalk A1, rain 1"))
+  wet = replay(own_hill, steps_from("chalk A1, rain 1"))
   motion.notice(Game(own_hill), wet.garden, wet)
   expect motion.shower is none
 }
 
 test "a piece that's moved uphill springs up where it lands" {
   var motion = Motion()
-  moved = replay(own_hill, moves_from("peat D3 C3"))
+  moved = replay(own_hill, steps_from("peat D3 C3"))
   motion.notice(Game(own_hill), own_hill.garden, moved)
   expect motion.size_of(tile_named("C3")) < 1.0 and motion.size_of(tile_named("D3")) == 1.0
 }

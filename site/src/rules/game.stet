@@ -1,4 +1,4 @@
-// One attempt at a request: the moves that are allowed, and how the visitor judges the result.
+// One attempt at a request: the steps that are allowed, and how the visitor judges the result.
 import json { Json }
 import ./garden { Garden }
 import ./hill { Tile }
@@ -13,8 +13,9 @@ import ./terms {
 import ./tool { Tool }
 import ./use { Movable, Use, job_for, tool_for }
 
-pub type Move = use(Tool, Tile) | rain
-pub Move is Json
+// One step of play, as an answer or an older save has it.
+pub type Step = click(Tool, Tile) | rain
+pub Step is Json { click as "use" }
 
 pub type Refusal = game_over | not_in_shed | none_left | fixed | nothing_to_do | no_piece | occupied
 pub type Verdict = pleased | disappointed
@@ -67,24 +68,24 @@ pub fn Game.new(request: Request) -> Game {
   Game { request, garden: request.garden }
 }
 
-// How older pages read a save, which tests hold today's page to. A refused move is passed over.
-pub fn replay(request: Request, moves: [Move]) -> Game {
+// How older pages read a save, which tests hold today's page to. A refused step is passed over.
+pub fn replay(request: Request, steps: [Step]) -> Game {
   var game = Game(request)
-  for move in moves {
-    _ = game.play(move) catch Refusal(_) { continue }
+  for step in steps {
+    _ = game.play(step) catch Refusal(_) { continue }
   }
 
   game
 }
 
-pub fn Game.play(edit self, move: Move) {
+pub fn Game.play(edit self, step: Step) {
   // The forecast comes true, if nothing more is placed.
-  claim if move == :rain and old @verdict is none {
+  claim if step == :rain and old @verdict is none {
     succeeds and @garden == (old self).forecast().garden
   }
 
   // Only rain colors a bush.
-  claim if move != :rain {
+  claim if step != :rain {
     every tile, plot in @garden.plots {
       plot.flower is none or plot.flower == (old @garden).plots[tile].flower
     }
@@ -92,13 +93,13 @@ pub fn Game.play(edit self, move: Move) {
 
   // A bush keeps its color until it next buds, or is dug up.
   claim every tile, plot in old @garden.plots {
-    if plot.piece == :bush and not can_change_bush(move, tile, @garden) {
+    if plot.piece == :bush and not can_change_bush(step, tile, @garden) {
       @garden.plots[tile].piece == :bush and @garden.plots[tile].flower == plot.flower
     }
   }
 
   // A tool wipes a color just when it changes what stands on that tile.
-  claim if move != :rain {
+  claim if step != :rain {
     every tile, plot in old @garden.plots {
       @garden.plots[tile].flower
         == if @garden.plots[tile].piece == plot.piece { plot.flower } else { none }
@@ -106,7 +107,7 @@ pub fn Game.play(edit self, move: Move) {
   }
 
   // A tool takes no time and touches one tile, whose drops it leaves unless it brings new soil.
-  claim if move is :use(_, worked) {
+  claim if step is :click(_, worked) {
     @garden.rains == old @garden.rains and every tile, plot in old @garden.plots {
       (tile == worked or @garden.plots[tile] == plot)
         and @garden.plots[tile].held
@@ -116,7 +117,7 @@ pub fn Game.play(edit self, move: Move) {
 
   // A visit is granted just by the rain that brings its day, with every flower as asked.
   claim @request == old @request
-  claim if move == :rain
+  claim if step == :rain
       and @request.visits.get(old @visits_granted) is some(due)
       and @garden.rains == day_of(due)
       and is_as_asked(@garden, due) {
@@ -126,7 +127,7 @@ pub fn Game.play(edit self, move: Move) {
   }
 
   // What the shed can spare goes on any tile that has room for it.
-  claim if move is :use(tool, tile) and old @verdict is none {
+  claim if step is :click(tool, tile) and old @verdict is none {
     if has_room(old @garden.plots[tile], tool)
         and stock(@request, tool) > 0
         and spare(@request, old @garden, tool) > 0 {
@@ -135,17 +136,19 @@ pub fn Game.play(edit self, move: Move) {
   }
 
   // On a visitor's hill, the trowel always takes back all that the gardener put on a tile.
-  claim if move is :use(:trowel, tile) and old @verdict is none and not @request.visits.is_empty() {
+  claim if step is :click(:trowel, tile)
+      and old @verdict is none
+      and not @request.visits.is_empty() {
     @garden.plots[tile].piece == @request.garden.plots[tile].piece
       and @garden.plots[tile].terrace == @request.garden.plots[tile].terrace
   }
 
-  // A verdict is final, and a move that's refused changes nothing.
+  // A verdict is final, and a step that's refused changes nothing.
   claim if old @verdict is not none { fails }
   claim if fails { identical(self, old self) }
 
-  match move {
-    :use(tool, tile) => @use(tool, tile)
+  match step {
+    :click(tool, tile) => @click(tool, tile)
     :rain => @rain()
   }
 }
@@ -215,7 +218,7 @@ pub fn Game.carry_out(edit self, use: Use) {
   if @verdict is not none { fail Refusal.game_over }
   if @has_done(use) { fail Refusal.nothing_to_do }
   if use.job is :move(_, to) { return @move_piece(use.tile, to) }
-  click = Move.use(use.job.tool(), use.tile)
+  click = Step.click(use.job.tool(), use.tile)
   var next = copy self
   next.play(click)
 
@@ -251,7 +254,7 @@ fn Game.move_piece(edit self, from: Tile, to: Tile) {
 pub fn Game.preview(self, tool: Tool, tile: Tile) -> List<(Tile, Plot)> {
   if tool.is_on(@garden.plots[tile]) { return [] }
   var next = copy self
-  next.use(tool, tile) catch Refusal(_) { return [] }
+  next.click(tool, tile) catch Refusal(_) { return [] }
   next.garden.additions_to(@garden)
 }
 
@@ -298,7 +301,7 @@ fn Game.rain(edit self) {
   }
 }
 
-fn Game.use(edit self, tool: Tool, tile: Tile) {
+fn Game.click(edit self, tool: Tool, tile: Tile) {
   claim if fails { identical(self, old self) }
   claim @garden.rains == old @garden.rains
   claim every other, plot in old @garden.plots { other == tile or @garden.plots[other] == plot }

@@ -1,6 +1,6 @@
 import ./hill { tile_named }
 import ./plot { Plot }
-import ./sketch { grown, moves_from, visit_after }
+import ./sketch { grown, steps_from, visit_after }
 
 const hillside = grown("""
             .   .   .   .C>
@@ -17,14 +17,14 @@ const two_summers = Request {
   visits: [visit_after(1, "blue E3 E4"), visit_after(2, "pink E3")],
 }
 
-fn after(plan: Str) -> Game { replay(two_summers, moves_from(plan)) }
+fn after(plan: Str) -> Game { replay(two_summers, steps_from(plan)) }
 
 fn Game.at(self, name: Str) -> Plot { @garden.plots[tile_named(name)] }
 
 fn refusal(plan: Str) -> Refusal? {
   var game = Game(two_summers)
-  for move in moves_from(plan) {
-    game.play(move) catch refused { return refused }
+  for step in steps_from(plan) {
+    game.play(step) catch refused { return refused }
   }
 
   none
@@ -59,7 +59,7 @@ test "a preview has just what the click would add" {
   expect game.preview(:chalk, bush).is_empty() and game.preview(:peat, peat_bed).is_empty()
 }
 
-test "a move is refused for its own reason" {
+test "a step is refused for its own reason" {
   expect refusal("peat D3 D4") == :none_left
   expect refusal("drain D3") == :not_in_shed and refusal("clay D3") == :not_in_shed
   expect refusal("trowel D3") == :nothing_to_do
@@ -86,7 +86,7 @@ test "each of three visits is judged on its day, and only the last can please" {
     ("peat D3, rain 4, chalk D3, rain 8, peat D3, rain 4", 3, some(:pleased)),
   ]
   for (plan, granted, verdict) in cases {
-    game = replay(request, moves_from(plan))
+    game = replay(request, steps_from(plan))
     expect game.visits_granted == granted and game.verdict == verdict
   }
 }
@@ -100,9 +100,9 @@ test "a bush that's planted or replanted after budding has no flowers that summe
 test "a bush keeps its color through terracing and new soil, and loses it when it's dug up" {
   free = Request { garden: hillside }
   kept = each("terrace B5", "terrace B5 B5", "terrace B5 B5 B5", "clay B5, loam B5, sand B5")
-  expect replay(free, moves_from(kept)).at("B5").flower == :pink
+  expect replay(free, steps_from(kept)).at("B5").flower == :pink
   for dug in ["bush B5 B5", "trowel B5, bush B5", "peat B5, bush B5"] {
-    expect replay(free, moves_from(dug)).at("B5").flower is none
+    expect replay(free, steps_from(dug)).at("B5").flower is none
   }
 }
 
@@ -115,13 +115,13 @@ test "a wish is on course by its soil, and then by its buds" {
 }
 
 test "in a free garden anything goes, and new soil is neutral" {
-  game = replay(Request { garden: hillside }, moves_from("trowel A4, clay B5, peat A1 A2 A3"))
+  game = replay(Request { garden: hillside }, steps_from("trowel A4, clay B5, peat A1 A2 A3"))
   expect game.at("A4").is_bare() and game.at("A3").piece == :peat
   expect game.at("B5") == Plot { soil: :clay, piece: :bush, flower: :pink }
 }
 
-test "no tool overdraws the shed or shifts what was there" (steps: List<(Tool, Tile)>) {
-  game = replay(two_summers, steps.map(((tool, tile)) => Move.use(tool, tile)))
+test "no tool overdraws the shed or shifts what was there" (clicks: List<(Tool, Tile)>) {
+  game = replay(two_summers, clicks.map(((tool, tile)) => Step.click(tool, tile)))
   for (tool, allowed) in two_summers.shed {
     expect game.left(tool) is some(left) and 0 <= left <= allowed
   }
@@ -134,9 +134,9 @@ test "no tool overdraws the shed or shifts what was there" (steps: List<(Tool, T
 
 // The last click of `meant` is carried out in the garden that `plan` makes.
 fn carried_out(meant: Str, plan: Str) -> (Game, Refusal?) {
-  moves = moves_from(meant)
-  some(:use(tool, tile)) = moves.last() else panic("that doesn't end in a click")
-  use = replay(two_summers, moves[..moves.size - 1]).use_for(tool, tile)
+  steps = steps_from(meant)
+  some(:click(tool, tile)) = steps.last() else panic("that doesn't end in a click")
+  use = replay(two_summers, steps[..steps.size - 1]).use_for(tool, tile)
   var game = after(plan)
   game.carry_out(use) catch refused { return (game, some(refused)) }
   (game, none)
@@ -176,7 +176,7 @@ test "a use does just what its click would" (clicks: List<(Tool, Tile)>, is_free
   var used = copy clicked
   for (tool, tile) in clicks {
     _ = used.carry_out(used.use_for(tool, tile)) catch _ {}
-    _ = clicked.play(:use(tool, tile)) catch _ {}
+    _ = clicked.play(:click(tool, tile)) catch _ {}
     expect used == clicked
   }
 }
@@ -220,13 +220,13 @@ test "a piece that can't be moved says why, and leaves the garden alone" {
 
 test "a piece moves just if it could be taken back and placed there" (to: Tile, is_free: Bool) {
   request = if is_free { Request { garden: hillside } } else { two_summers }
-  before = replay(request, moves_from("peat D3, terrace D3, chalk C2, bush E4, rain 3"))
+  before = replay(request, steps_from("peat D3, terrace D3, chalk C2, bush E4, rain 3"))
   for tile, plot in before.garden.plots {
     tool = tool_for(plot) else continue
     var clicked = copy before, dragged = copy before
     if before.garden.plots[to].piece is none {
-      _ = clicked.play(:use(tool, tile)) catch _ {}
-      if clicked != before { clicked.play(:use(tool, to)) }
+      _ = clicked.play(:click(tool, tile)) catch _ {}
+      if clicked != before { clicked.play(:click(tool, to)) }
     }
 
     _ = dragged.carry_out(Use { job: :move(tool, to), tile }) catch _ {}

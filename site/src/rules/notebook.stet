@@ -1,7 +1,7 @@
 // All that's saved, which every tab shares. A tab can miss what another has written here, so each
 // change comes with the diary that the gardener was looking at.
 import json { Json }
-import ./game { Move }
+import ./game { Step }
 import ./schedule { Change, Schedule, changes_from }
 import ./season_laws { rains_in }
 import ./timeline { Timeline }
@@ -11,7 +11,7 @@ import ./visitors { request_for }
 pub data Notebook {
   open: Text? = none,
   // The clicks that older pages saved. They stand in for a garden's journal until it has one.
-  diaries: Map<Text, List<Move>> = Map(),
+  diaries: Map<Text, List<Step>> = Map(),
   journals: Map<Text, Journal> = Map(),
   pleased: List<Text> = [],
   // This notebook took the place of one that couldn't be read, and the page is still saying so.
@@ -56,7 +56,7 @@ pub fn Notebook.diary(self, title: Str) -> Diary {
 // An older save opens at its last season.
 pub fn Notebook.season(self, title: Str) -> Size {
   if @journals.get(title) is some(journal) { return journal.season }
-  (@diaries.get(title) else []).count(move => move == :rain)
+  (@diaries.get(title) else []).count(step => step == :rain)
 }
 
 // Returns false if the diary isn't as it was seen.

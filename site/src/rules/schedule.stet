@@ -1,6 +1,6 @@
 // The uses of tools in each season, and the changes that the gardener makes to them.
 import json { Json }
-import ./game { Game, Move }
+import ./game { Game, Step }
 import ./request { Request }
 import ./season_laws { changed_uses, rains_in, uses_after }
 import ./use { Use }
@@ -44,17 +44,17 @@ fn Schedule.apply(edit self, change: Change) {
 }
 
 // Older saves have the clicks themselves, each of which was made in what was then the last season.
-pub fn changes_from(request: Request, moves: [Move]) -> List<Change> {
+pub fn changes_from(request: Request, steps: [Step]) -> List<Change> {
   // Undo takes them back one by one.
-  claim result.size == moves.size
-  claim every index, move in moves { (result[index] == :rain) == (move == :rain) }
+  claim result.size == steps.size
+  claim every index, step in steps { (result[index] == :rain) == (step == :rain) }
 
-  // What a click means depends only on what has been placed, which no rain moves.
+  // What a click means depends only on what has been placed, which no rain changes.
   var dry = Game(request), season: Size = 0, changes = List<Change>()
-  for move in moves {
-    if move is :use(tool, tile) {
+  for step in steps {
+    if step is :click(tool, tile) {
       changes.push(:add(season, dry.use_for(tool, tile)))
-      _ = dry.play(move) catch _ { continue }
+      _ = dry.play(step) catch _ { continue }
     } else {
       changes.push(:rain)
       season += 1

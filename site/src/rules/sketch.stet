@@ -1,7 +1,7 @@
 // Reads the shorthand in which gardens, wishes and plans are written down. It's all in the source,
 // so a wrong word is a bug.
 import ./calendar { rains_a_year }
-import ./game { Move }
+import ./game { Step }
 import ./garden { Garden }
 import ./hill { Side, tile_named }
 import ./plot { Piece, Plot }
@@ -57,17 +57,17 @@ pub fn visit_after(years: Int, wishes: Str) -> Visit {
 }
 
 // Reads a plan such as "peat C3, terrace C3 D4, rain 4".
-pub fn moves_from(plan: Str) -> List<Move> {
-  var moves = List<Move>()
+pub fn steps_from(plan: Str) -> List<Step> {
+  var steps = List<Step>()
   for phrase in plan.split(',') {
     words = phrase.words().list()
     if words[0] == "rain" {
-      moves.grow_by(words[1].to_int() else panic("a plan has to count its rains"), :rain)
+      steps.grow_by(words[1].to_int() else panic("a plan has to count its rains"), :rain)
     } else {
       tool = Tool.from_name(words[0]) else panic("a plan has an unknown tool")
-      for name in words[1..] { moves.push(:use(tool, tile_named(name))) }
+      for name in words[1..] { steps.push(:click(tool, tile_named(name))) }
     }
   }
 
-  moves
+  steps
 }

@@ -1,7 +1,7 @@
 // The terms in which the game's claims are written. Nothing here runs, and it's kept apart from the
 // code that it judges so that one slip can't change both.
 import ./calendar { rains_a_year }
-import ./game { Game, Move }
+import ./game { Game, Step }
 import ./garden { Garden }
 import ./hill { Tile }
 import ./plot { Plot }
@@ -9,11 +9,11 @@ import ./request { Request, Visit }
 import ./tool { Tool }
 import ./use { Job, Movable, Use }
 
-// Whether a move is the rain that brings spring, or a tool that digs where a bush stands.
-pub spec fn can_change_bush(move: Move, bush: Tile, after: Garden) -> Bool {
-  match move {
+// Whether a step is the rain that brings spring, or a tool that digs where a bush stands.
+pub spec fn can_change_bush(step: Step, bush: Tile, after: Garden) -> Bool {
+  match step {
     :rain => after.season() == :spring
-    :use(tool, tile) => tile == bush and tool is :bush | :peat | :chalk | :drain | :trowel
+    :click(tool, tile) => tile == bush and tool is :bush | :peat | :chalk | :drain | :trowel
   }
 }
 

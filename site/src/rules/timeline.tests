@@ -1,10 +1,10 @@
-import ./game { Move, Verdict, replay }
+import ./game { Step, Verdict, replay }
 import ./garden { Garden }
 import ./hill { Tile, tile_named }
 import ./plot { Plot }
 import ./prospect { look_ahead }
 import ./schedule { Change, changes_from }
-import ./sketch { moves_from }
+import ./sketch { steps_from }
 import ./tool { Tool }
 import ./use { Job, tool_for }
 import ./visitors { own_hill, visitors }
@@ -123,7 +123,7 @@ fn dragged(game: Game, from: Few, to: Tile) -> Use {
 // A visitor's answer, or a few rains on the gardener's own hill, and then some second thoughts.
 fn reworked(number: GardenNumber, reworks: [Rework]) -> (Request, List<Change>) {
   request = visitors.get(number)?.request else own_hill
-  var changes = changes_from(request, visitors.get(number)?.plan else moves_from("rain 6"))
+  var changes = changes_from(request, visitors.get(number)?.plan else steps_from("rain 6"))
   for rework in reworks {
     changes.push(match rework {
       :click(season, tool, tile) => {
@@ -180,20 +180,20 @@ test "each visit finds what was looked ahead to" (number: GardenNumber, reworks:
   }
 }
 
-test "an older save keeps its gardens, move by move" (number: GardenNumber, steps: List<Rework>) {
+test "an older save keeps its gardens, step by step" (number: GardenNumber, drawn: List<Rework>) {
   set_time_limit(2m)
   request = visitors.get(number)?.request else own_hill
-  moves = steps.map(step => match step {
-    :click(_, tool, tile) | :drag(_, tool, tile) => Move.use(Tool.all[tool], busy_tile(tile))
-    :strike(tool, tile) => Move.use(request.tools()[tool % request.tools().size], busy_tile(tile))
-    :rain => Move.rain
+  steps = drawn.map(rework => match rework {
+    :click(_, tool, tile) | :drag(_, tool, tile) => Step.click(Tool.all[tool], busy_tile(tile))
+    :strike(tool, tile) => Step.click(request.tools()[tool % request.tools().size], busy_tile(tile))
+    :rain => Step.rain
   })
 
-  changes = changes_from(request, moves)
-  for kept in 0..=moves.size {
+  changes = changes_from(request, steps)
+  for kept in 0..=steps.size {
     schedule = Schedule(changes[..kept])
     expect Timeline(request, schedule, schedule.last_season()).shown.game
-      == replay(request, moves[..kept])
+      == replay(request, steps[..kept])
   }
 }
 

@@ -2,17 +2,17 @@ import ./game { Game, replay }
 import ./hill { tile_count }
 import ./tool { Tool }
 
-test "the head gardener's plan pleases each visitor, with no move refused" {
+test "the head gardener's plan pleases each visitor, with no step refused" {
   for visitor in visitors {
     var game = Game(visitor.request)
-    for move in visitor.plan { game.play(move) }
+    for step in visitor.plan { game.play(step) }
     expect (visitor.title, game.verdict) == (visitor.title, some(:pleased))
   }
 }
 
 test "nobody is pleased by bushes and rain alone" {
   for visitor in visitors {
-    idle = visitor.plan.filter(move => move is :rain | :use(:bush, _))
+    idle = visitor.plan.filter(step => step is :rain | :click(:bush, _))
     expect replay(visitor.request, idle).verdict == :disappointed
   }
 }
@@ -23,14 +23,14 @@ test "every bush is in flower when the gardener arrives" {
   }
 }
 
-test "each visitor's shed gives just what it holds, with rains between the moves" {
+test "each visitor's shed gives just what it holds, with rains between the steps" {
   request = visitors[each(0..visitors.size)].request
   for tool in [Tool.bush, :peat, :chalk, :drain, :terrace] {
     stocked = request.shed.sum(((it, count)) => if it == tool { Int(count) } else { 0 })
     var game = Game(request), placed = 0
     for tile in 0..tile_count {
       if tile % 10 == 9 { game.play(:rain) }
-      _ = game.play(:use(tool, tile)) catch _ { continue }
+      _ = game.play(:click(tool, tile)) catch _ { continue }
       placed += 1
       expect game.left(tool) == stocked - placed
     }
@@ -41,11 +41,11 @@ test "each visitor's shed gives just what it holds, with rains between the moves
 
 type VisitorNumber = Int where 0 <= it < 12
 
-test "no visitor's hill loses what it began with" (number: VisitorNumber, moves: List<Move>) {
+test "no visitor's hill loses what it began with" (number: VisitorNumber, steps: List<Step>) {
   request = visitors[number].request
   var game = Game(request)
-  for move in moves {
-    _ = game.play(move) catch _ { continue }
+  for step in steps {
+    _ = game.play(step) catch _ { continue }
     for tile, first in request.garden.plots {
       now = game.garden.plots[tile]
       expect now.soil == first.soil

@@ -13,7 +13,7 @@ fn forecast_tags(tab: BrowserTab, tiles: Str) -> Text {
   tiles.words().list().map(tile => nearest_color(tab, tile, [at(0.0, -19.0)], papers)).join(" ")
 }
 
-test "the forecast on the hill follows each move, and the bushes bud as it said" {
+test "the forecast on the hill follows each change, and the bushes bud as it said" {
   tab = open_garden("Dusk to dawn")
   tab.click("Forecast")
   expect tab.texts(css("figcaption")) == ["The soil in autumn, and the drops on their way"]

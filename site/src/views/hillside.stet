@@ -74,7 +74,7 @@ view Picture() {
       await animate(element)
     }
     on.pointerdown={pointer.press(event)}
-    on.pointermove={pointer.move(event)}
+    on.pointermove={pointer.slide(event)}
     on.pointerup={pointer.release(event)}
     on.pointercancel={pointer.cancel()}
     on.pointerleave={pointer.leave()}

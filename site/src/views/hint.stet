@@ -19,8 +19,8 @@ pub view Hint() {
         </button>
       }
       <ol class="plan">
-        for step in answer.instructions(state.game.request.garden, state.planned) {
-          <li>{step}</li>
+        for line in answer.instructions(state.game.request.garden, state.planned) {
+          <li>{line}</li>
         }
       </ol>
     </div>

@@ -6,7 +6,7 @@ import ../helpers {
 
 with test_tabs
 
-test "the tester reads any tile, and isn't a move" {
+test "the tester reads any tile, and is no change" {
   tab = open_garden("Two weddings")
   for (tile, heading, shade) in [
     ("B2", "Acid −12, and the juice is red", "blue −6 or less"),

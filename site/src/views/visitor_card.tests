@@ -6,7 +6,7 @@ import ../helpers {
 }
 import ../art/layout { Point, at, picture_width }
 import ../rules/notebook { Notebook }
-import ../rules/sketch { moves_from }
+import ../rules/sketch { steps_from }
 
 with test_tabs
 
@@ -31,7 +31,7 @@ test "the first visitor is pleased by following the advice" {
   expect tab.is_visible("Soft edges") and tab.is_visible("Summer, year 1")
 }
 
-test "a disappointed visitor says why, and going back keeps the opening moves" {
+test "a disappointed visitor says why, and going back keeps the first summer's uses" {
   tab = open_garden("Soft edges")
   use_tool(tab, "Chalk wall", "D3")
   use_tool(tab, "Bush", "E3 E4")
@@ -43,7 +43,7 @@ test "a disappointed visitor says why, and going back keeps the opening moves" {
   expect tab.texts(css(".tool b")) == ["2 left", "0 left"]
 }
 
-test "a refused move is explained, and leaves nothing to undo" {
+test "a refused click is explained, and leaves nothing to undo" {
   tab = open_page()
   use_tool(tab, "Peat bed", "E4")
   expect tab.has_text(css(".toast"), "has to stay") and tab.is_disabled("Undo")
@@ -260,7 +260,7 @@ test "at every kind of visit, however it came to be shown, both faces agree" {
     ),
   ] {
     var saved = Notebook { open: "Two weddings" }
-    saved.diaries["Two weddings"] = moves_from(plan)
+    saved.diaries["Two weddings"] = steps_from(plan)
     tab.store(:local, "hydrangea-hillside", json.encode(saved))
     expect (plan, on_the_request(tab), in_the_boat(tab)) == (plan, face, face)
     tab.reload()

@@ -19,7 +19,7 @@ claim before state.start_over(cleared) {
   agrees_to_clear(cleared) returned true and dialog.confirm returned true
 }
 
-// Nothing else but Undo takes a change out of a diary.
+// Nothing else but Undo takes a change out of a journal.
 claim never uses Notebook.keep_changes except [state.undo, state.start_over]
 
 view Page() {

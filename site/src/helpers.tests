@@ -50,7 +50,7 @@ pub fn open_on_phone(title: Str) -> BrowserTab {
 // Opens a garden in which these steps were taken, and no rosette was won.
 pub fn open_played(title: Str, plan: Str) -> BrowserTab {
   var saved = Notebook { open: title }
-  saved.diaries[title] = steps_from(plan)
+  saved.older_steps[title] = steps_from(plan)
   open_saved(json.encode(saved))
 }
 

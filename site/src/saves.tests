@@ -23,7 +23,7 @@ test "players' saves are at stake: the old save is still just as the page wrote 
 }
 
 test "players' saves are at stake: titles are permanent, and each still takes its own steps" {
-  for title, steps in json.decode<Notebook>(old_save.utf8_lossy()).diaries {
+  for title, steps in json.decode<Notebook>(old_save.utf8_lossy()).older_steps {
     visitor = visitors.first_where(it => it.title == title)
     expect (visitor?.title else own_title) == title
 

@@ -5,7 +5,7 @@ import ./answer
 import ./rules/game { Step, Refusal }
 import ./rules/garden { Garden }
 import ./rules/hill { Tile }
-import ./rules/notebook { Diary, Notebook, read_notebook }
+import ./rules/notebook { Journal, Notebook, read_notebook }
 import ./rules/plot { Plot }
 import ./rules/prospect { look_ahead }
 import ./rules/schedule { Change, Schedule }
@@ -21,9 +21,9 @@ live notebook = storage.slot("hydrangea-hillside", Notebook {}, from_text: read_
 
 pub live title = @notebook.value.open else visitors[0].title
 pub live visitor = visitors.first_where(it => it.title == @title)
-pub live diary = @notebook.value.diary(@title)
-pub live can_start_over = not @diary.changes.is_empty()
-pub live schedule = Schedule(@diary.changes)
+pub live journal = @notebook.value.journal(@title)
+pub live can_start_over = not @journal.changes.is_empty()
+pub live schedule = Schedule(@journal.changes)
 live wanted_season = @notebook.value.season(@title)
 pub live timeline = Timeline(request_for(@title), @schedule, @wanted_season)
 pub live game = @timeline.shown.game
@@ -149,8 +149,8 @@ pub fn set_down() {
 
 pub fn let_it_rain() { play(:rain) }
 pub fn strike_out(index: Size) { add_change(:strike(@season, index)) }
-pub fn undo() { keep_changes(@diary, max(@diary.changes.size - 1, 0)) }
-pub fn start_over(seen: Diary) { keep_changes(seen, 0) }
+pub fn undo() { keep_changes(@journal, max(@journal.changes.size - 1, 0)) }
+pub fn start_over(seen: Journal) { keep_changes(seen, 0) }
 
 pub fn show_season(wanted: Size) {
   shown_title = @title
@@ -178,13 +178,13 @@ fn play(step: Step) {
 fn refuse(reason: Refusal) { toasts.show(words.refusal(reason), duration: 3s) }
 
 fn add_change(change: Change) {
-  seen = @diary
+  seen = @journal
   has_seen_loss = @shows_loss
   if not change_notebook(it => it.add_change(seen, change)) { return tell_of_other_tab() }
   if has_seen_loss { dismiss_loss() }
 }
 
-fn keep_changes(seen: Diary, count: Size) {
+fn keep_changes(seen: Journal, count: Size) {
   if not change_notebook(it => it.keep_changes(seen, count)) { tell_of_other_tab() }
 }
 

@@ -3,7 +3,7 @@ import test_tabs { BrowserTab, css, wait }
 import ./helpers {
   caption, date, open_garden, open_page, open_played, open_saved, rain, turn_to, use_tool,
 }
-import ./rules/notebook { Journal }
+import ./rules/notebook { SavedJournal }
 import ./rules/schedule { changes_from }
 import ./rules/sketch { steps_from }
 
@@ -77,7 +77,7 @@ test "a save that only lacks parts, or has a garden that this page doesn't know,
   expect not tells_of_loss(tab)
   rain(tab, 1)
   (before, after) = (json.decode<Notebook>(text), saved_notebook(tab))
-  expect (after.diaries, after.pleased) == (before.diaries, before.pleased)
+  expect (after.older_steps, after.pleased) == (before.older_steps, before.pleased)
 }
 
 test "an open garden that this page doesn't know appears as your own hill, and takes its changes" {
@@ -119,7 +119,7 @@ test "a tab that still has the gardens saves them again, and doesn't call it a n
   expect not tells_of_loss(tab)
   rain(tab, 1)
   tab.reload()
-  expect tab.texts(css(".score")) == ["1/12"] and saved_notebook(tab).diaries.has("The twins")
+  expect tab.texts(css(".score")) == ["1/12"] and saved_notebook(tab).older_steps.has("The twins")
   expect not tells_of_loss(tab) and is_still_kept(tab, damaged)
 }
 
@@ -166,16 +166,16 @@ test "a new player and a sound save hear of no loss" {
   expect not tells_of_loss(tab)
 }
 
-test "a forged diary can't overdraw the shed" {
+test "a forged save can't overdraw the shed" {
   var forged = Notebook {}
-  forged.diaries["Something blue"] = steps_from("peat C3 C4")
+  forged.older_steps["Something blue"] = steps_from("peat C3 C4")
   tab = open_saved(json.encode(forged))
   expect caption(tab, "C3") == "C3: a peat bed on loam" and caption(tab, "C4") == "C4: bare loam"
 }
 
 test "a refused step in an older save doesn't cost the steps after it" {
   var stale = Notebook {}
-  stale.diaries["Something blue"] = steps_from("chalk C3, peat D4, rain 3")
+  stale.older_steps["Something blue"] = steps_from("chalk C3, peat D4, rain 3")
   tab = open_saved(json.encode(stale))
   rain(tab, 1)
   expect tab.is_visible("A rosette for you")
@@ -186,15 +186,15 @@ fn saved_notebook(tab: BrowserTab) -> Notebook {
 }
 
 // The journal of a garden whose seasons were played in order.
-fn journal(title: Str, plan: Str, season: Size) -> Journal {
-  Journal { changes: changes_from(request_for(title), steps_from(plan)), season }
+fn journal_for(title: Str, plan: Str, season: Size) -> SavedJournal {
+  SavedJournal { changes: changes_from(request_for(title), steps_from(plan)), season }
 }
 
-test "undoing and starting over cut just the open diary, and going back cuts nothing" {
+test "undoing and starting over cut just the open journal, and going back cuts nothing" {
   var expected = Notebook { pleased: ["The twins"] }
-  expected.diaries[own_title] = steps_from("clay B3, rain 2")
-  expected.journals["Soft edges"] = journal("Soft edges", "rain 2", 1)
-  expected.diaries["Something blue"] = steps_from("peat C3, rain 1, trowel C3, rain 3")
+  expected.older_steps[own_title] = steps_from("clay B3, rain 2")
+  expected.journals["Soft edges"] = journal_for("Soft edges", "rain 2", 1)
+  expected.older_steps["Something blue"] = steps_from("peat C3, rain 1, trowel C3, rain 3")
   tab = open_saved(json.encode(expected))
   for (buttons, kept, season) in [
     ("Undo", "peat C3, rain 1, trowel C3, rain 2", 3),
@@ -203,7 +203,7 @@ test "undoing and starting over cut just the open diary, and going back cuts not
     ("Start over;Clear it", "rain 0", 0),
   ] {
     for button in buttons.split(';') { tab.click(button) }
-    expected.journals["Something blue"] = journal("Something blue", kept, season)
+    expected.journals["Something blue"] = journal_for("Something blue", kept, season)
     expect saved_notebook(tab) == expected
   }
 }
@@ -217,7 +217,7 @@ test "Undo in a tab that has fallen behind catches up, and costs no change" {
   tab = open_garden("own hill")
   rain(tab, 1)
   var newer = saved_notebook(tab)
-  newer.journals[own_title] = journal(own_title, "rain 1, clay B3 C3, rain 4", 5)
+  newer.journals[own_title] = journal_for(own_title, "rain 1, clay B3 C3, rain 4", 5)
   save_unheard(tab, newer)
   tab.click("Undo")
   expect saved_notebook(tab) == newer
@@ -245,13 +245,14 @@ test "going back never asks, and the rain then finds each season as it was left"
   rain(tab, 4)
   expect ["B2", "B4"].map(tile => caption(tab, tile))
     == ["B2: bare sand", "B4: a drain on sand, terraced to the left"]
-  expect saved_notebook(tab).journals["Two weddings"] == journal("Two weddings", two_weddings, 4)
+  expect saved_notebook(tab).journals["Two weddings"]
+    == journal_for("Two weddings", two_weddings, 4)
 }
 
 test "going back in a tab that has fallen behind catches up, and costs no change" {
   tab = open_played("Two weddings", two_weddings)
   var newer = saved_notebook(tab)
-  newer.journals["Two weddings"] = journal("Two weddings", "drain B3, rain 2", 2)
+  newer.journals["Two weddings"] = journal_for("Two weddings", "drain B3, rain 2", 2)
   save_unheard(tab, newer)
   tab.click("Back to the first summer")
   newer.journals["Two weddings"].season = 0
@@ -265,7 +266,7 @@ test "a tab that has missed only a turn to another season works in the season th
   newer.journals[own_title].season = 0
   save_unheard(tab, newer)
   use_tool(tab, "Drain", "B3")
-  expect saved_notebook(tab).journals[own_title] == journal(own_title, "rain 2, drain B3", 2)
+  expect saved_notebook(tab).journals[own_title] == journal_for(own_title, "rain 2, drain B3", 2)
 }
 
 test "a tab that has fallen behind wins a rosette just when it pleases the visitor" {
@@ -274,9 +275,9 @@ test "a tab that has fallen behind wins a rosette just when it pleases the visit
     ("peat D4, rain 3", "peat C3, rain 3", "0/12"),
   ] {
     var saved = Notebook {}
-    saved.diaries["Something blue"] = steps_from(shown)
+    saved.older_steps["Something blue"] = steps_from(shown)
     tab = open_saved(json.encode(saved))
-    saved.diaries["Something blue"] = steps_from(missed)
+    saved.older_steps["Something blue"] = steps_from(missed)
     save_unheard(tab, saved)
     while not tab.is_disabled("Let it rain") { rain(tab, 1) }
     expect tab.texts(css(".score")) == [score]
@@ -288,7 +289,7 @@ test "the next visitor is the one after this, going round to any who were skippe
   for next in ["Two weddings", "Something blue"] {
     var nearly = Notebook { open: "The twins" }
     nearly.pleased = visitors[1..].map(it => it.title).filter(it => it != next)
-    nearly.diaries["The twins"] = steps_from("peat C3, chalk C4, rain 4")
+    nearly.older_steps["The twins"] = steps_from("peat C3, chalk C4, rain 4")
     tab = open_saved(json.encode(nearly))
     tab.click("Next visitor")
     expect tab.texts(css(".visitor h2")) == [next]
@@ -306,7 +307,7 @@ test "the last rosette leads to your own hill" {
 test "a garden can be tended for centuries" {
   set_time_limit(2m)
   var ancient = Notebook { open: own_title }
-  ancient.diaries[own_title] = steps_from("rain 2000")
+  ancient.older_steps[own_title] = steps_from("rain 2000")
   tab = open_saved(json.encode(ancient))
   expect tab.is_visible("Summer, year 501")
   rain(tab, 1)

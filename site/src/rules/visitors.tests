@@ -55,7 +55,7 @@ test "no visitor's hill loses what it began with" (number: VisitorNumber, steps:
   }
 }
 
-// Diaries and rosettes are saved by title.
+// Journals and rosettes are saved by title.
 test "no two visitors share a title" {
   expect Set.of(visitors.map(it => it.title)).size == 12 and visitors.size == 12
 }

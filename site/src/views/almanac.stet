@@ -1,7 +1,7 @@
 // The date, and the buttons that move it.
 import icons { Icon }
 import widgets/dialog
-import ../rules/notebook { Diary }
+import ../rules/notebook { Journal }
 import ../state
 import ../words
 import ./strip { Strip }
@@ -45,7 +45,7 @@ view Weather() {
       class="icon"
       aria-label="Undo"
       data-tip="Undo"
-      disabled={state.diary.changes.is_empty()}
+      disabled={state.journal.changes.is_empty()}
       on.click={state.undo()}
     >
       <Icon name={icons.undo_2}/>
@@ -82,13 +82,13 @@ view Weather() {
 
 pub fn offer_to_start_over() {
   // Another tab can open a different garden while the question is up.
-  diary = state.diary
-  if await agrees_to_clear(diary) { state.start_over(diary) }
+  journal = state.journal
+  if await agrees_to_clear(journal) { state.start_over(journal) }
 }
 
-pub fn agrees_to_clear(diary: Diary) -> Bool {
+pub fn agrees_to_clear(journal: Journal) -> Bool {
   await dialog.confirm(
-    "Start “{diary.title}” over?",
+    "Start “{journal.title}” over?",
     detail: "It goes back to how you found it, and that can't be undone.",
     accept: "Clear it",
     is_destructive: true,

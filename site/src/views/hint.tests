@@ -82,7 +82,7 @@ test "however a garden was left, its answer says what it's for, and is one yes a
   }
 
   saved = json.decode<Notebook>(tab.stored(:local, "hydrangea-hillside") else "")
-  expect saved.diary("Two weddings").changes == [] and saved.season("Two weddings") == 0
+  expect saved.journal("Two weddings").changes == [] and saved.season("Two weddings") == 0
   expect tab.texts(css(".answer > *")).first() == "This answer is for a fresh hill."
 }
 

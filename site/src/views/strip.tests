@@ -68,7 +68,7 @@ test "a rosette waits until its day is shown" {
 test "a tab that has fallen behind wins no rosette by going to a day that has since gone wrong" {
   tab = open_played("Something blue", "peat D4, rain 4")
   tab.click("Go to Spring, year 1")
-  newer = Notebook { diaries: Map.of(["Something blue"], it => (it, List.filled(4, :rain))) }
+  newer = Notebook { older_steps: Map.of(["Something blue"], it => (it, List.filled(4, :rain))) }
   tab.store(:local, "hydrangea-hillside", json.encode(newer), is_heard: false)
   go_to(tab, "Summer, year 2")
   expect tab.is_visible("Not quite") and tab.texts(css(".score")) == ["0/12"]

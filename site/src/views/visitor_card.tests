@@ -260,7 +260,7 @@ test "at every kind of visit, however it came to be shown, both faces agree" {
     ),
   ] {
     var saved = Notebook { open: "Two weddings" }
-    saved.diaries["Two weddings"] = steps_from(plan)
+    saved.older_steps["Two weddings"] = steps_from(plan)
     tab.store(:local, "hydrangea-hillside", json.encode(saved))
     expect (plan, on_the_request(tab), in_the_boat(tab)) == (plan, face, face)
     tab.reload()

@@ -1,4 +1,4 @@
-// Turns the head gardener's steps into advice for each season.
+// Turns the steps of a visitor's answer into advice for each season.
 import ./rules/game { Game, Step }
 import ./rules/garden { Garden }
 import ./rules/hill { Tile, tile_count, tile_name }
@@ -6,18 +6,18 @@ import ./rules/plot { Plot }
 import ./rules/request { Request }
 import ./words { date, piece_name }
 
-// The garden as a plan has it just before each rain, so the first is for the first summer.
-pub fn layouts(request: Request, plan: [Step]) -> List<Garden> {
+// The garden as an answer has it just before each rain, so the first is for the first summer.
+pub fn layouts(request: Request, steps: [Step]) -> List<Garden> {
   var game = Game(request), gardens = List<Garden>()
-  for step in plan {
+  for step in steps {
     if step == :rain { gardens.push(game.garden) }
-    game.play(step) catch _ { panic("the head gardener broke a rule") }
+    game.play(step) catch _ { panic("an answer broke a rule") }
   }
 
   gardens
 }
 
-// A line for each season in which a plan changes something.
+// A line for each season in which an answer changes something.
 pub fn instructions(start: Garden, gardens: [Garden]) -> List<Text> {
   var lines = List<Text>()
   for rains, layout in gardens {

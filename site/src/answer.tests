@@ -38,13 +38,13 @@ fn is_tile_name(word: Str) -> Bool { word[0] is 'A'..='F' }
 
 test "following each written answer to the letter pleases its visitor, with no step refused" {
   visitor = visitors[each(0..visitors.size)]
-  planned = layouts(visitor.request, visitor.plan)
+  gardens = layouts(visitor.request, visitor.answer)
   var game = Game(visitor.request)
-  for line in instructions(visitor.request.garden, planned) {
+  for line in instructions(visitor.request.garden, gardens) {
     game.follow(line)
 
     // The ghosts are drawn from this layout, so they agree with the words.
-    expect game.garden == planned[game.garden.rains]
+    expect game.garden == gardens[game.garden.rains]
   }
 
   while game.verdict is none { game.play(:rain) }
@@ -53,8 +53,8 @@ test "following each written answer to the letter pleases its visitor, with no s
 
 test "the tiles that get their names are just those that the answer's words name" {
   visitor = visitors[each(0..visitors.size)]
-  (start, planned) = (visitor.request.garden, layouts(visitor.request, visitor.plan))
-  written = instructions(start, planned).join(" ")
-  expect named_tiles(start, planned).map(tile_name)
+  (start, gardens) = (visitor.request.garden, layouts(visitor.request, visitor.answer))
+  written = instructions(start, gardens).join(" ")
+  expect named_tiles(start, gardens).map(tile_name)
     == List.filled_by(tile_count, tile => tile_name(tile)).filter(name => written.contains(name))
 }

@@ -78,20 +78,20 @@ pub live looks_ahead = @overlay == :look_ahead
 pub live prospect = if @looks_ahead { look_ahead(@timeline.shown, @schedule) } else { none }
 
 // The garden whose answer was asked for. Another tab can open one whose answer wasn't.
-var plan_asked_for: Text? = none
-pub live shows_plan = @plan_asked_for == @title
+var answer_asked_for: Text? = none
+pub live shows_answer = @answer_asked_for == @title
 
-// The head gardener's garden in each season.
-pub live planned: List<Garden> = if @visitor is some(guest) {
-  answer.layouts(guest.request, guest.plan)
+// The answer's garden in each season.
+pub live answer_layouts: List<Garden> = if @visitor is some(guest) {
+  answer.layouts(guest.request, guest.answer)
 } else {
   []
 }
 
-// What the head gardener would add this season, and what a click or a move would.
+// What the answer would add this season, and what a click or a move would.
 pub live ghosts = {
   var found = List<(Tile, Plot)>()
-  if @shows_plan and @game.verdict is none and @planned.get(@game.garden.rains) is some(layout) {
+  if @shows_answer and @game.verdict is none and @answer_layouts.get(@game.garden.rains) is some(layout) {
     found.append(layout.additions_to(@game.garden))
   }
 
@@ -106,16 +106,16 @@ pub live ghosts = {
 // The tiles that the visitor's card names, in an answer or a complaint.
 pub live named = {
   var tiles = List<Tile>()
-  if @shows_plan and @game.verdict != :pleased {
-    tiles = answer.named_tiles(@game.request.garden, @planned)
+  if @shows_answer and @game.verdict != :pleased {
+    tiles = answer.named_tiles(@game.request.garden, @answer_layouts)
   }
 
   if @game.complaint() is some(wish) and not tiles.has(wish.tile) { tiles.push(wish.tile) }
   tiles
 }
 
-pub fn toggle_plan() {
-  @plan_asked_for = if @shows_plan { none } else { some(@title) }
+pub fn toggle_answer() {
+  @answer_asked_for = if @shows_answer { none } else { some(@title) }
 }
 
 pub fn toggle(switched: Overlay) {
@@ -162,7 +162,7 @@ pub fn open(garden_title: Str) {
   change_notebook(it => it.open = copy page)
   @picked = none
   @tested = none
-  @plan_asked_for = none
+  @answer_asked_for = none
 }
 
 fn play(step: Step) {

@@ -1,4 +1,4 @@
-// Reads the shorthand in which gardens, wishes and plans are written down. It's all in the source,
+// Reads the shorthand in which gardens, wishes and steps are written down. It's all in the source,
 // so a wrong word is a bug.
 import ./calendar { rains_a_year }
 import ./game { Step }

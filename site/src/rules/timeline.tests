@@ -123,7 +123,7 @@ fn dragged(game: Game, from: Few, to: Tile) -> Use {
 // A visitor's answer, or a few rains on the gardener's own hill, and then some second thoughts.
 fn reworked(number: GardenNumber, reworks: [Rework]) -> (Request, List<Change>) {
   request = visitors.get(number)?.request else own_hill
-  var changes = changes_from(request, visitors.get(number)?.plan else steps_from("rain 6"))
+  var changes = changes_from(request, visitors.get(number)?.answer else steps_from("rain 6"))
   for rework in reworks {
     changes.push(match rework {
       :click(season, tool, tile) => {

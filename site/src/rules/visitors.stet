@@ -11,8 +11,8 @@ pub data Visitor {
   // What there is to know before starting.
   advice: Text,
   request: Request,
-  // One way to grant the request, which the head gardener gives away when asked.
-  plan: List<Step>,
+  // One way to grant the request, which is only shown to a gardener who asks.
+  answer: List<Step>,
 }
 
 pub const visitors: List<Visitor> = [
@@ -65,7 +65,7 @@ const something_blue = Visitor {
     shed: [(:peat, 1)],
     visits: [visit_after(1, "blue E4 E5 F5")],
   },
-  plan: steps_from("peat D4, rain 4"),
+  answer: steps_from("peat D4, rain 4"),
 }
 
 const soft_edges = Visitor {
@@ -88,7 +88,7 @@ const soft_edges = Visitor {
     shed: [(:bush, 4), (:chalk, 1)],
     visits: [visit_after(1, "blush E3 E6, pink E4 E5")],
   },
-  plan: steps_from("bush E3 E4 E5 E6, chalk B3, rain 4"),
+  answer: steps_from("bush E3 E4 E5 E6, chalk B3, rain 4"),
 }
 
 const the_twins = Visitor {
@@ -111,7 +111,7 @@ const the_twins = Visitor {
     shed: [(:peat, 1), (:chalk, 1)],
     visits: [visit_after(1, "blue D3 E3 E4, lilac D4 F5, pink D5 E5 E6")],
   },
-  plan: steps_from("peat C3, chalk C4, rain 4"),
+  answer: steps_from("peat C3, chalk C4, rain 4"),
 }
 
 const too_much_chalk = Visitor {
@@ -134,7 +134,7 @@ const too_much_chalk = Visitor {
     shed: [(:peat, 1), (:drain, 1)],
     visits: [visit_after(1, "blue D3 D4, pink D5")],
   },
-  plan: steps_from("drain B3, peat C3, rain 4"),
+  answer: steps_from("drain B3, peat C3, rain 4"),
 }
 
 const a_blue_stream = Visitor {
@@ -156,7 +156,7 @@ const a_blue_stream = Visitor {
     shed: [(:terrace, 3)],
     visits: [visit_after(1, "blue B3 C3 D4, lilac B2 C4 D3")],
   },
-  plan: steps_from("terrace A2 A2 B3 C3 C3, rain 4"),
+  answer: steps_from("terrace A2 A2 B3 C3 C3, rain 4"),
 }
 
 const dusk_to_dawn = Visitor {
@@ -179,7 +179,7 @@ const dusk_to_dawn = Visitor {
     shed: [(:peat, 1), (:chalk, 1)],
     visits: [visit_after(1, "blue F2 F3, sky F4, lilac F5, blush F6, pink F7 F8")],
   },
-  plan: steps_from("peat C1, chalk C6, rain 4"),
+  answer: steps_from("peat C1, chalk C6, rain 4"),
 }
 
 const deckchair_stripes = Visitor {
@@ -201,7 +201,7 @@ const deckchair_stripes = Visitor {
     shed: [(:peat, 2), (:chalk, 1), (:terrace, 6)],
     visits: [visit_after(1, "blue C2 D2 E2 C4 D4 E4, pink C3 D3 E3")],
   },
-  plan: steps_from("peat B2 B4, chalk B3, terrace B2 B3 B4 C3 D3, rain 4"),
+  answer: steps_from("peat B2 B4, chalk B3, terrace B2 B3 B4 C3 D3, rain 4"),
 }
 
 const two_weddings = Visitor {
@@ -224,7 +224,7 @@ const two_weddings = Visitor {
     shed: [(:drain, 1), (:terrace, 3)],
     visits: [visit_after(1, "pink D4 E4 E5"), visit_after(2, "blue D4 E4 E5")],
   },
-  plan: steps_from(
+  answer: steps_from(
     "drain B2, terrace B4 C4, rain 4, trowel B2 B4 C4, drain B4, terrace B2 B2 C3 C3, rain 4"
   ),
 }
@@ -249,7 +249,7 @@ const clay_remembers = Visitor {
     shed: [(:peat, 1)],
     visits: [visit_after(2, "sky C3 C4 E2 E3 E6 E7")],
   },
-  plan: steps_from("peat B3, rain 3, trowel B3, peat D2, rain 2, trowel D2, peat D6, rain 3"),
+  answer: steps_from("peat B3, rain 3, trowel B3, peat D2, rain 2, trowel D2, peat D6, rain 3"),
 }
 
 const a_change_of_heart = Visitor {
@@ -272,7 +272,7 @@ const a_change_of_heart = Visitor {
     shed: [(:peat, 1), (:chalk, 1), (:terrace, 2)],
     visits: [visit_after(1, "blue D3, pink D5"), visit_after(2, "blush D3, sky D5")],
   },
-  plan: steps_from("peat C2, chalk C5, terrace C2 C2 C5, rain 3, peat C2 C5, chalk C2, rain 5"),
+  answer: steps_from("peat C2, chalk C5, terrace C2 C2 C5, rain 3, peat C2 C5, chalk C2, rain 5"),
 }
 
 const a_sailors_jersey = Visitor {
@@ -295,7 +295,7 @@ const a_sailors_jersey = Visitor {
     shed: [(:peat, 1), (:chalk, 1)],
     visits: [visit_after(2, "pink B2 B3 D3 D4, blue C2 C3 C4 E3 E4 E5")],
   },
-  plan: steps_from("peat A2, rain 4, chalk A2, rain 1, peat A2, rain 1, chalk A2, rain 2"),
+  answer: steps_from("peat A2, rain 4, chalk A2, rain 1, peat A2, rain 1, chalk A2, rain 2"),
 }
 
 const one_blue_note = Visitor {
@@ -318,7 +318,7 @@ const one_blue_note = Visitor {
     shed: [(:bush, 7), (:peat, 1), (:chalk, 1), (:terrace, 4)],
     visits: [visit_after(2, "blue D4, pink C3 C4 D3 D5 E4 E5")],
   },
-  plan: steps_from(
+  answer: steps_from(
     "peat C4, terrace C4, rain 4, bush C3 C4 D3 D4 D5 E4 E5, chalk B3, terrace C3 C4 D3 "
       + "D3 D5, rain 4"
   ),

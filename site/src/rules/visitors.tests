@@ -2,17 +2,17 @@ import ./game { Game, replay }
 import ./hill { tile_count }
 import ./tool { Tool }
 
-test "the head gardener's plan pleases each visitor, with no step refused" {
+test "each visitor's answer pleases them, with no step refused" {
   for visitor in visitors {
     var game = Game(visitor.request)
-    for step in visitor.plan { game.play(step) }
+    for step in visitor.answer { game.play(step) }
     expect (visitor.title, game.verdict) == (visitor.title, some(:pleased))
   }
 }
 
 test "nobody is pleased by bushes and rain alone" {
   for visitor in visitors {
-    idle = visitor.plan.filter(step => step is :rain | :click(:bush, _))
+    idle = visitor.answer.filter(step => step is :rain | :click(:bush, _))
     expect replay(visitor.request, idle).verdict == :disappointed
   }
 }

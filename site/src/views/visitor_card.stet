@@ -10,7 +10,7 @@ import ../rules/request { Visit }
 import ../rules/visitors { Visitor }
 import ../state
 import ../words
-import ./hint { Hint }
+import ./answer { Answer }
 
 pub view VisitorCard(visitor: Visitor) {
   <section class="card visitor" aria-label="Request">
@@ -35,7 +35,7 @@ pub view VisitorCard(visitor: Visitor) {
         <p class="advice">{visitor.advice}</p>
       }
     </div>
-    if state.game.verdict != :pleased { <Hint/> }
+    if state.game.verdict != :pleased { <Answer/> }
   </section>
 }
 

@@ -1,16 +1,21 @@
-// The head gardener's notes, for someone who's stuck. While they're open, the hill shows ghosts of
-// the pieces that this season needs.
+// The visitor's answer, for someone who's stuck. While it's open, the hill shows ghosts of the
+// pieces that this season needs.
 import icons { Icon }
 import ../answer
 import ../state
 import ./almanac { offer_to_start_over }
 
-pub view Hint() {
-  <button id="hint" class="link" aria-expanded={state.shows_plan} on.click={state.toggle_plan()}>
+pub view Answer() {
+  <button
+    id="answer-switch"
+    class="link"
+    aria-expanded={state.shows_answer}
+    on.click={state.toggle_answer()}
+  >
     <Icon name={icons.lightbulb}/>
-    if state.shows_plan { "Hide the answer" } else { "Stuck? Show an answer" }
+    if state.shows_answer { "Hide the answer" } else { "Stuck? Show an answer" }
   </button>
-  if state.shows_plan {
+  if state.shows_answer {
     <div class="answer">
       <p>"This answer is for a fresh hill."</p>
       if state.can_start_over {
@@ -18,8 +23,8 @@ pub view Hint() {
           <Icon name={icons.rotate_ccw}/>"Start over on a fresh hill"
         </button>
       }
-      <ol class="plan">
-        for line in answer.instructions(state.game.request.garden, state.planned) {
+      <ol>
+        for line in answer.instructions(state.game.request.garden, state.answer_layouts) {
           <li>{line}</li>
         }
       </ol>
@@ -30,5 +35,5 @@ pub view Hint() {
 // A yes takes the offer away, so the focus needs somewhere to go.
 fn start_over() {
   await offer_to_start_over()
-  if not state.can_start_over { Window.focus("hint") }
+  if not state.can_start_over { Window.focus("answer-switch") }
 }

@@ -27,14 +27,14 @@ test "following the answer word for word pleases the visitor" {
   set_time_limit(2m)
   tab = open_garden("Clay remembers")
   tab.click("Stuck? Show an answer")
-  expect tab.texts(css(".plan li")) == [
+  expect tab.texts(css(".answer li")) == [
     "Summer, year 1: peat bed at B3.",
     "Spring, year 1: clear B3; peat bed at D2.",
     "Autumn, year 2: clear D2; peat bed at D6.",
   ]
   follow_hanas_answer(tab)
   tab.click("Next visitor")
-  expect tab.is_visible("A change of heart") and tab.count(css(".plan")) == 0
+  expect tab.is_visible("A change of heart") and tab.count(css(".answer ol")) == 0
 }
 
 test "after a failed try, the answer offers the fresh hill that it needs" {
@@ -52,13 +52,13 @@ test "after a failed try, the answer offers the fresh hill that it needs" {
   tab.click(offer)
   tab.click("Clear it")
   expect listed(tab) == [] and tab.is_disabled("Undo")
-  expect tab.count(css(".plan li")) == 3 and not tab.is_visible(offer)
+  expect tab.count(css(".answer li")) == 3 and not tab.is_visible(offer)
   expect tab.is_focused("Hide the answer")
   follow_hanas_answer(tab)
   expect tab.is_visible("A rosette for you")
 }
 
-// answer.tests has it that each answer works on a fresh hill, so this is the way to one.
+// ../answer.tests has it that each answer works on a fresh hill, so this is the way to one.
 test "however a garden was left, its answer says what it's for, and is one yes away from that" {
   set_time_limit(2m)
   (plan, season) = each(
@@ -86,7 +86,7 @@ test "however a garden was left, its answer says what it's for, and is one yes a
   expect tab.texts(css(".answer > *")).first() == "This answer is for a fresh hill."
 }
 
-// answer.tests follows each of these.
+// ../answer.tests follows each of these.
 test "each visitor's card has their whole answer, even once the gardener has gone astray" {
   set_time_limit(2m)
   tab = open_page()
@@ -94,8 +94,8 @@ test "each visitor's card has their whole answer, even once the gardener has gon
     turn_to(tab, visitor.title)
     use_tool(tab, tab.texts(css(".tool > span"))[0], "C1")
     tab.click("Stuck? Show an answer")
-    planned = answer.layouts(visitor.request, visitor.plan)
-    expect tab.texts(css(".plan li")) == answer.instructions(visitor.request.garden, planned)
+    gardens = answer.layouts(visitor.request, visitor.answer)
+    expect tab.texts(css(".answer li")) == answer.instructions(visitor.request.garden, gardens)
   }
 }
 
@@ -142,7 +142,7 @@ test "a name goes with its answer when the visitor is pleased" {
   rain(tab, 3)
   expect painted_names(tab, "D4") == "D4"
   rain(tab, 1)
-  expect tab.count(css(".plan")) == 0 and painted_names(tab, "D4") == ""
+  expect tab.count(css(".answer ol")) == 0 and painted_names(tab, "D4") == ""
 }
 
 test "on a phone, a reading moves over for its tile's name" {
@@ -164,9 +164,9 @@ test "another tab's choice of visitor doesn't give their answer away" {
   set_time_limit(2m)
   first = open_page()
   first.click("Stuck? Show an answer")
-  expect first.count(css(".plan")) == 1
+  expect first.count(css(".answer ol")) == 1
   _ = open_garden("One blue note")
-  expect first.is_visible("One blue note") and first.count(css(".plan")) == 0
+  expect first.is_visible("One blue note") and first.count(css(".answer ol")) == 0
 }
 
 type Arrival = guest_book | heard_from_another_tab | found_on_saving
@@ -187,9 +187,9 @@ test "however a garden comes to be open, its answer waits to be asked for" {
   }
 
   tab.hover("Let it rain")
-  for (plans, expected) in [(0, "bare"), (1, "ghost")] {
+  for (answers, expected) in [(0, "bare"), (1, "ghost")] {
     settle()
-    expect tab.is_visible("Clay remembers") and tab.count(css(".plan")) == plans
+    expect tab.is_visible("Clay remembers") and tab.count(css(".answer ol")) == answers
     expect nearest_color(tab, "B3", [at(0.0, 9.0)], colors) == expected
     tab.click(css(".visitor [aria-expanded]"))
   }

@@ -9,6 +9,7 @@ import ./rules/notebook { Journal, Notebook, read_notebook }
 import ./rules/plot { Plot }
 import ./rules/prospect { look_ahead }
 import ./rules/schedule { Change, Schedule }
+import ./rules/ticks { complaint }
 import ./rules/timeline { Timeline }
 import ./rules/tool { Tool }
 import ./rules/use { Movable, Use }
@@ -28,7 +29,7 @@ live wanted_season = @notebook.value.season(@title)
 pub live timeline = Timeline(request_for(@title), @schedule, @wanted_season)
 pub live game = @timeline.shown.game
 pub live season: Size = @timeline.shown.season()
-pub live forecast = if @game.verdict is none { some(@game.forecast()) } else { none }
+pub live forecast = if @game.verdict is none { some(@game.garden.forecast()) } else { none }
 pub live pleased = @notebook.value.pleased
 
 // The next one who hasn't been pleased, going round to any who were skipped.
@@ -91,7 +92,9 @@ pub live answer_layouts: List<Garden> = if @visitor is some(guest) {
 // What the answer would add this season, and what a click or a move would.
 pub live ghosts = {
   var found = List<(Tile, Plot)>()
-  if @shows_answer and @game.verdict is none and @answer_layouts.get(@game.garden.rains) is some(layout) {
+  if @shows_answer
+      and @game.verdict is none
+      and @answer_layouts.get(@game.garden.rains) is some(layout) {
     found.append(layout.additions_to(@game.garden))
   }
 
@@ -110,7 +113,7 @@ pub live named = {
     tiles = answer.named_tiles(@game.request.garden, @answer_layouts)
   }
 
-  if @game.complaint() is some(wish) and not tiles.has(wish.tile) { tiles.push(wish.tile) }
+  if complaint(@game) is some(wish) and not tiles.has(wish.tile) { tiles.push(wish.tile) }
   tiles
 }
 

@@ -1,12 +1,13 @@
 // How the page says things.
 import ./rules/calendar { rains_a_year, season_after }
-import ./rules/game { Forecast, Game, Refusal }
-import ./rules/garden { Garden }
+import ./rules/game { Game, Refusal }
+import ./rules/garden { Forecast, Garden }
 import ./rules/hill { Tile, tile_name }
 import ./rules/plot { Piece, Plot }
 import ./rules/prospect { Prospect }
 import ./rules/request { Visit }
 import ./rules/shade { Shade }
+import ./rules/ticks { are_buds_final, complaint, is_last_winter, misses }
 import ./rules/tool { Tool }
 import ./rules/use { Use }
 
@@ -142,11 +143,11 @@ pub fn progress(game: Game, index: Size, prospect: Prospect? = none) -> Text {
 
   if index > game.visits_granted { return "The visit after" }
 
-  count = "{wished.size - game.misses().size} of {wished.size}"
+  count = "{wished.size - misses(game).size} of {wished.size}"
   if game.verdict is not none { return "{count} bloomed as asked" }
-  if game.are_buds_final() {
+  if are_buds_final(game) {
     "{count} budded as asked"
-  } else if game.is_last_winter() {
+  } else if is_last_winter(game) {
     "{count} will bud as asked"
   } else {
     "{count} planted in the right soil"
@@ -155,8 +156,8 @@ pub fn progress(game: Game, index: Size, prospect: Prospect? = none) -> Text {
 
 // What a disappointed visitor found.
 pub fn shortfall(game: Game) -> Text {
-  first = game.complaint() else return ""
-  missed = game.misses()
+  first = complaint(game) else return ""
+  missed = misses(game)
   plot = game.garden.plots[first.tile]
   found = match plot.flower {
     some(shade) => "it bloomed {shade.name}"

@@ -8,7 +8,7 @@ fn after(title: Str, plan: Str) -> Game {
 }
 
 test "a complaint gives the first miss its own reason" {
-  for (plan, complaint) in [
+  for (plan, said) in [
     ("bush E3 E4 E5, rain 4", "E6 was to be blush, but it has no bush."),
     (
       "bush E3 E4 E5, rain 3, bush E6, rain 1",
@@ -16,7 +16,7 @@ test "a complaint gives the first miss its own reason" {
     ),
     ("bush E3 E6, rain 4", "E4 was to be pink, but it has no bush. 1 other missed too."),
   ] {
-    expect shortfall(after("Soft edges", "chalk B3, {plan}")) == complaint
+    expect shortfall(after("Soft edges", "chalk B3, {plan}")) == said
   }
 }
 

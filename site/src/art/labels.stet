@@ -4,6 +4,7 @@ import ../rules/game { Game }
 import ../rules/hill { Tile, place_of, tile_count, tile_name }
 import ../rules/prospect { Prospect }
 import ../rules/shade { Shade }
+import ../rules/ticks { is_on_course }
 import ./bush { petal_color }
 import ./layout { Point, at, center_of }
 import ./lettering { Setting, tag_height }
@@ -17,7 +18,7 @@ pub fn paint_wishes(pen: Pen, game: Game, prospect: Prospect?, label: Setting) {
   if game.verdict == :pleased { return }
   visit = game.visit() else return
   for wish in visit.wishes {
-    is_ticked = prospect?.grants(wish) else game.is_on_course(wish)
+    is_ticked = prospect?.grants(wish) else is_on_course(game, wish)
     placed(pen, center_of(wish.tile) + at(0.0, label.drop), size: label.size, () => {
       paint_shade_tag(pen, wish.shade.name, wish.shade)
       if is_ticked { paint_tick(pen, at(26.0, -6.0)) }

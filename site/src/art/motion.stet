@@ -31,17 +31,17 @@ pub fn Motion.advance(edit self, seconds: F64) {
 // `arrived` is the new garden as its season began, before any uses of tools.
 pub fn Motion.notice(edit self, before: Game, arrived: Garden, after: Game) {
   // Each rain brings a shower, which carries the shares that were forecast for it.
-  claim if after.request == before.request and arrived == before.forecast().garden {
+  claim if after.request == before.request and arrived == before.garden.forecast().garden {
     @shower is some(shower)
       and shower.before == before.garden
-      and shower.shares == before.forecast().shares
+      and shower.shares == before.garden.forecast().shares
   }
 
   // No shower shows a rain that didn't fall, or starts from a garden that wasn't shown.
   claim if @shower is some(shower) {
     shower.before == before.garden
       and shower.before.after_rain() == arrived
-      and shower.shares == before.forecast().shares
+      and shower.shares == before.garden.forecast().shares
   }
 
   @shower = none

@@ -1,6 +1,7 @@
 // Puts the whole picture together, from the back to the front.
 import browser
-import ../rules/game { Forecast, Game }
+import ../rules/game { Game }
+import ../rules/garden { Forecast }
 import ../rules/hill { Tile }
 import ../rules/plot { Plot }
 import ../rules/prospect { Prospect }

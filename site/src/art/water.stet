@@ -1,7 +1,7 @@
 // The seepage that the next rain will carry, in the color of the flowers that it makes.
 import browser
 import math { pi }
-import ../rules/game { Forecast }
+import ../rules/garden { Forecast }
 import ../rules/hill { Tile }
 import ../rules/seepage { Share }
 import ../rules/shade { shade_for }

@@ -3,9 +3,7 @@ import json { Json }
 import ./garden { Garden }
 import ./hill { Tile }
 import ./plot { Piece, Plot }
-import ./request { Request, Visit, Wish }
-import ./seepage { Share }
-import ./shade { shade_for }
+import ./request { Request, Visit }
 import ./terms {
   can_change_bush, can_lift, is_named, on_hill, day_of, has_room, is_as_asked, is_as_meant, is_kept,
   spare, stock,
@@ -81,7 +79,7 @@ pub fn replay(request: Request, steps: [Step]) -> Game {
 pub fn Game.play(edit self, step: Step) {
   // The forecast comes true, if nothing more is placed.
   claim if step == :rain and old @verdict is none {
-    succeeds and @garden == (old self).forecast().garden
+    succeeds and @garden == (old @garden).forecast().garden
   }
 
   // Only rain colors a bush.
@@ -265,15 +263,6 @@ pub fn Game.preview_move(self, move: Use) -> List<(Tile, Plot)> {
   next.garden.additions_to(@garden)
 }
 
-// What the next rain will carry, and the garden that it will leave.
-pub data Forecast { shares: List<Share>, garden: Garden }
-
-pub fn Game.forecast(self) -> Forecast {
-  claim result.shares == @garden.seepage() and result.garden == @garden.after_rain()
-
-  Forecast { shares: @garden.seepage(), garden: @garden.after_rain() }
-}
-
 fn Game.rain(edit self) {
   claim succeeds == (old @verdict is none)
 
@@ -348,71 +337,4 @@ pub fn Game.visit(self) -> Visit? {
 
 pub fn Game.is_visiting_day(self) -> Bool {
   @request.visits.any(visit => visit.rains() == @garden.rains)
-}
-
-// Whether the buds that the visitor will see have already set.
-pub fn Game.are_buds_final(self) -> Bool {
-  claim if @verdict is not none { result }
-  claim if @verdict is none {
-    result
-      == (@request.visits.get(@visits_granted) is some(next) and @garden.rains + 1 == day_of(next))
-  }
-
-  @visit() is some(visit) and @garden.rains >= visit.rains() - 1
-}
-
-// Whether the next rain sets the buds that the visitor will see.
-pub fn Game.is_last_winter(self) -> Bool {
-  claim result
-    == (@request.visits.get(@visits_granted) is some(next) and @garden.rains + 2 == day_of(next))
-
-  @visit() is some(visit) and @garden.rains == visit.rains() - 2
-}
-
-// Whether a wish has the right buds, or in the last winter is about to. Before that, it only needs
-// a bush in the right soil.
-pub fn Game.is_on_course(self, wish: Wish) -> Bool {
-  spec found = @garden.plots[wish.tile]
-  spec rained_on = @garden.after_rain().plots[wish.tile]
-  claim if @are_buds_final() {
-    result == (found.flower == wish.shade)
-  } else if @is_last_winter() {
-    result == (found.piece == :bush and shade_for(rained_on.soil_reading()) == wish.shade)
-  } else {
-    result == (found.piece == :bush and shade_for(found.soil_reading()) == wish.shade)
-  }
-
-  plot = @garden.plots[wish.tile]
-  if @are_buds_final() { return plot.flower == wish.shade }
-  if @is_last_winter() {
-    return @garden.after_rain().plots[wish.tile].flower == wish.shade
-  }
-
-  plot.piece == :bush and shade_for(plot.reading()) == wish.shade
-}
-
-// The wishes that aren't on course, which the count leaves out and a visitor complains of.
-pub fn Game.misses(self) -> List<Wish> {
-  // On the day, only the flowers count, whatever has become of the soil.
-  claim if @verdict is not none and @visit() is some(judged) {
-    result == judged.wishes.filter(wish => @garden.plots[wish.tile].flower != wish.shade)
-  }
-
-  // Until then, the count agrees with the ticks.
-  claim if @visit() is some(awaited) {
-    result == awaited.wishes.filter(wish => not @is_on_course(wish))
-  }
-
-  // Nobody is disappointed without a reason to give.
-  claim if @verdict is some(verdict) { result.is_empty() == (verdict == :pleased) }
-
-  visit = @visit() else return []
-  visit.wishes.filter(wish => not @is_on_course(wish))
-}
-
-// The one miss that a disappointed visitor names.
-pub fn Game.complaint(self) -> Wish? {
-  claim (result is not none) == (@verdict == :disappointed)
-
-  if @verdict is none { none } else { @misses().first() }
 }

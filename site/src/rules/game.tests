@@ -1,6 +1,8 @@
 import ./hill { tile_named }
 import ./plot { Plot }
+import ./request { Wish }
 import ./sketch { grown, steps_from, visit_after }
+import ./ticks { is_on_course }
 
 const hillside = grown("""
             .   .   .   .C>
@@ -108,10 +110,10 @@ test "a bush keeps its color through terracing and new soil, and loses it when i
 
 test "a wish is on course by its soil, and then by its buds" {
   wish = Wish { tile: tile_named("E4"), shade: :blue }
-  expect not after("peat D3, rain 1").is_on_course(wish)
-  expect after("peat D3, rain 1, bush E4").is_on_course(wish)
-  expect after("peat D3, rain 2, bush E4").is_on_course(wish)
-  expect not after("peat D3, rain 3, bush E4").is_on_course(wish)
+  expect not is_on_course(after("peat D3, rain 1"), wish)
+  expect is_on_course(after("peat D3, rain 1, bush E4"), wish)
+  expect is_on_course(after("peat D3, rain 2, bush E4"), wish)
+  expect not is_on_course(after("peat D3, rain 3, bush E4"), wish)
 }
 
 test "in a free garden anything goes, and new soil is neutral" {

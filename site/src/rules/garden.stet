@@ -70,6 +70,15 @@ fn soaked(take plot: Plot, drops: Int, is_budding: Bool) -> Plot {
   plot
 }
 
+// What the next rain will carry, and the garden that it will leave.
+pub data Forecast { shares: List<Share>, garden: Garden }
+
+pub fn Garden.forecast(self) -> Forecast {
+  claim result.shares == @seepage() and result.garden == @after_rain()
+
+  Forecast { shares: @seepage(), garden: @after_rain() }
+}
+
 // The pieces and terraces that this garden has and another hasn't, each on an otherwise bare plot.
 pub fn Garden.additions_to(self, other: Garden) -> List<(Tile, Plot)> {
   var additions = List<(Tile, Plot)>()

@@ -5,6 +5,7 @@ import ./hill { Tile, height_of, tile_count }
 import ./request { Wish }
 import ./seepage { Share, received, shares_from }
 import ./terms { day_of }
+import ./ticks { are_buds_final, is_on_course }
 
 // No drop appears or vanishes. After a rain, the soil holds what it held before, plus what the peat
 // and the chalk gave, less what went down a drain or into the brook.
@@ -44,7 +45,7 @@ pub proof fn sand_forgets_and_clay_remembers(garden: Garden, tile: Tile) {
 // A gardener who adds up the forecast's shares finds nothing missing. Those from a tile come to its
 // reading, wherever they go, and those that reach it are just what its soil will gain.
 pub proof fn the_forecast_adds_up(game: Game, tile: Tile) {
-  spec forecast = game.forecast()
+  spec forecast = game.garden.forecast()
   spec plot = game.garden.plots[tile]
   claim leaving(forecast.shares, tile) == plot.reading()
   claim forecast.garden.plots[tile].held
@@ -56,8 +57,9 @@ pub proof fn the_forecast_adds_up(game: Game, tile: Tile) {
 // The ticks of the last spring don't mislead. If nothing more is placed, the flowers that the
 // visitor finds as they asked are just those that were ticked.
 pub proof fn the_last_ticks_come_true(game: Game, wish: Wish) {
-  require game.verdict is none and game.are_buds_final()
-  claim game.is_on_course(wish) == (game.forecast().garden.plots[wish.tile].flower == wish.shade)
+  require game.verdict is none and are_buds_final(game)
+  claim is_on_course(game, wish)
+    == (game.garden.forecast().garden.plots[wish.tile].flower == wish.shade)
 }
 
 // Nor do those of the last winter, which is the last chance to change them.
@@ -66,7 +68,7 @@ pub proof fn the_last_winters_ticks_come_true(game: Game, wish: Wish) {
   require game.visit() is some(awaited) and game.garden.rains + 2 == day_of(awaited)
 
   spec on_the_day = game.garden.after_rain().after_rain()
-  claim game.is_on_course(wish) == (on_the_day.plots[wish.tile].flower == wish.shade)
+  claim is_on_course(game, wish) == (on_the_day.plots[wish.tile].flower == wish.shade)
 }
 
 spec fn leaving(shares: [Share], tile: Tile) -> Int {

@@ -93,7 +93,11 @@ pub fn Notebook.keep_changes(edit self, seen: Journal, count: Size) -> Bool {
 
   // No change is erased that the gardener hasn't seen.
   claim result == ((old self).journal(seen.title) == seen)
-  claim if result { @journal(seen.title).changes == seen.changes[..count] } else { self == old self }
+  claim if result {
+    @journal(seen.title).changes == seen.changes[..count]
+  } else {
+    self == old self
+  }
 
   claim if result and seen.changes.get(count) is some(undone) {
     @season(seen.title) == match undone {

@@ -1,10 +1,10 @@
-import ./rules/game { replay }
+import ./rules/helpers { played }
 import ./rules/sketch { steps_from }
 import ./rules/visitors { visitors }
 
 fn after(title: Str, plan: Str) -> Game {
   visitor = visitors.first_where(it => it.title == title) else panic("there's no such visitor")
-  replay(visitor.request, steps_from(plan))
+  played(visitor.request, steps_from(plan))
 }
 
 test "a complaint gives the first miss its own reason" {

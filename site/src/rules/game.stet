@@ -66,16 +66,6 @@ pub fn Game.new(request: Request) -> Game {
   Game { request, garden: request.garden }
 }
 
-// How older pages read a save, which tests hold today's page to. A refused step is passed over.
-pub fn replay(request: Request, steps: [Step]) -> Game {
-  var game = Game(request)
-  for step in steps {
-    _ = game.play(step) catch Refusal(_) { continue }
-  }
-
-  game
-}
-
 pub fn Game.play(edit self, step: Step) {
   // The forecast comes true, if nothing more is placed.
   claim if step == :rain and old @verdict is none {

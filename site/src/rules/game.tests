@@ -1,5 +1,7 @@
+import ./helpers { played }
 import ./hill { tile_named }
 import ./plot { Plot }
+import ./replay { replay }
 import ./request { Wish }
 import ./sketch { grown, steps_from, visit_after }
 import ./ticks { is_on_course }
@@ -19,7 +21,7 @@ const two_summers = Request {
   visits: [visit_after(1, "blue E3 E4"), visit_after(2, "pink E3")],
 }
 
-fn after(plan: Str) -> Game { replay(two_summers, steps_from(plan)) }
+fn after(plan: Str) -> Game { played(two_summers, steps_from(plan)) }
 
 fn Game.at(self, name: Str) -> Plot { @garden.plots[tile_named(name)] }
 
@@ -88,7 +90,7 @@ test "each of three visits is judged on its day, and only the last can please" {
     ("peat D3, rain 4, chalk D3, rain 8, peat D3, rain 4", 3, some(:pleased)),
   ]
   for (plan, granted, verdict) in cases {
-    game = replay(request, steps_from(plan))
+    game = played(request, steps_from(plan))
     expect game.visits_granted == granted and game.verdict == verdict
   }
 }
@@ -102,9 +104,9 @@ test "a bush that's planted or replanted after budding has no flowers that summe
 test "a bush keeps its color through terracing and new soil, and loses it when it's dug up" {
   free = Request { garden: hillside }
   kept = each("terrace B5", "terrace B5 B5", "terrace B5 B5 B5", "clay B5, loam B5, sand B5")
-  expect replay(free, steps_from(kept)).at("B5").flower == :pink
+  expect played(free, steps_from(kept)).at("B5").flower == :pink
   for dug in ["bush B5 B5", "trowel B5, bush B5", "peat B5, bush B5"] {
-    expect replay(free, steps_from(dug)).at("B5").flower is none
+    expect played(free, steps_from(dug)).at("B5").flower is none
   }
 }
 
@@ -117,13 +119,13 @@ test "a wish is on course by its soil, and then by its buds" {
 }
 
 test "in a free garden anything goes, and new soil is neutral" {
-  game = replay(Request { garden: hillside }, steps_from("trowel A4, clay B5, peat A1 A2 A3"))
+  game = played(Request { garden: hillside }, steps_from("trowel A4, clay B5, peat A1 A2 A3"))
   expect game.at("A4").is_bare() and game.at("A3").piece == :peat
   expect game.at("B5") == Plot { soil: :clay, piece: :bush, flower: :pink }
 }
 
 test "no tool overdraws the shed or shifts what was there" (clicks: List<(Tool, Tile)>) {
-  game = replay(two_summers, clicks.map(((tool, tile)) => Step.click(tool, tile)))
+  game = played(two_summers, clicks.map(((tool, tile)) => Step.click(tool, tile)))
   for (tool, allowed) in two_summers.shed {
     expect game.left(tool) is some(left) and 0 <= left <= allowed
   }
@@ -138,7 +140,7 @@ test "no tool overdraws the shed or shifts what was there" (clicks: List<(Tool, 
 fn carried_out(meant: Str, plan: Str) -> (Game, Refusal?) {
   steps = steps_from(meant)
   some(:click(tool, tile)) = steps.last() else panic("that doesn't end in a click")
-  use = replay(two_summers, steps[..steps.size - 1]).use_for(tool, tile)
+  use = played(two_summers, steps[..steps.size - 1]).use_for(tool, tile)
   var game = after(plan)
   game.carry_out(use) catch refused { return (game, some(refused)) }
   (game, none)
@@ -173,13 +175,13 @@ test "a use that would be refused, or change nothing, says why and leaves the ga
   }
 }
 
-test "a use does just what its click would" (clicks: List<(Tool, Tile)>, is_free: Bool) {
-  var clicked = Game(if is_free { Request { garden: hillside } } else { two_summers })
-  var used = copy clicked
+test "a use does just what its click used to" (clicks: List<(Tool, Tile)>, is_free: Bool) {
+  request = if is_free { Request { garden: hillside } } else { two_summers }
+  var game = Game(request), steps = List<Step>()
   for (tool, tile) in clicks {
-    _ = used.carry_out(used.use_for(tool, tile)) catch _ {}
-    _ = clicked.play(:click(tool, tile)) catch _ {}
-    expect used == clicked
+    _ = game.carry_out(game.use_for(tool, tile)) catch _ {}
+    steps.push(:click(tool, tile))
+    expect game.garden == replay(request, steps).garden and game == played(request, steps)
   }
 }
 
@@ -222,7 +224,7 @@ test "a piece that can't be moved says why, and leaves the garden alone" {
 
 test "a piece moves just if it could be taken back and placed there" (to: Tile, is_free: Bool) {
   request = if is_free { Request { garden: hillside } } else { two_summers }
-  before = replay(request, steps_from("peat D3, terrace D3, chalk C2, bush E4, rain 3"))
+  before = played(request, steps_from("peat D3, terrace D3, chalk C2, bush E4, rain 3"))
   for tile, plot in before.garden.plots {
     tool = tool_for(plot) else continue
     var clicked = copy before, dragged = copy before

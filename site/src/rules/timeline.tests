@@ -1,8 +1,9 @@
-import ./game { Step, Verdict, replay }
+import ./game { Step, Verdict }
 import ./garden { Garden }
 import ./hill { Tile, tile_named }
 import ./plot { Plot }
 import ./prospect { look_ahead }
+import ./replay { Replayed, replay }
 import ./schedule { Change, changes_from }
 import ./sketch { steps_from }
 import ./tool { Tool }
@@ -192,8 +193,13 @@ test "an older save keeps its gardens, step by step" (number: GardenNumber, draw
   changes = changes_from(request, steps)
   for kept in 0..=steps.size {
     schedule = Schedule(changes[..kept])
-    expect Timeline(request, schedule, schedule.last_season()).shown.game
-      == replay(request, steps[..kept])
+    game = Timeline(request, schedule, schedule.last_season()).shown.game
+    expect game.request == request
+    expect replay(request, steps[..kept]) == Replayed {
+      garden: game.garden,
+      visits_granted: game.visits_granted,
+      verdict: game.verdict,
+    }
   }
 }
 

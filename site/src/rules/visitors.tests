@@ -1,4 +1,5 @@
-import ./game { Game, replay }
+import ./game { Game }
+import ./helpers { played }
 import ./hill { tile_count }
 import ./tool { Tool }
 
@@ -13,7 +14,7 @@ test "each visitor's answer pleases them, with no step refused" {
 test "nobody is pleased by bushes and rain alone" {
   for visitor in visitors {
     idle = visitor.answer.filter(step => step is :rain | :click(:bush, _))
-    expect replay(visitor.request, idle).verdict == :disappointed
+    expect played(visitor.request, idle).verdict == :disappointed
   }
 }
 

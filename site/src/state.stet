@@ -2,17 +2,18 @@
 import storage
 import widgets/toasts
 import ./answer
-import ./rules/game { Step, Refusal }
 import ./rules/garden { Garden }
+import ./rules/gardening { Refusal }
 import ./rules/hill { Tile }
 import ./rules/notebook { Journal, Notebook, read_notebook }
 import ./rules/plot { Plot }
+import ./rules/preview { preview }
 import ./rules/prospect { look_ahead }
 import ./rules/schedule { Change, Schedule }
 import ./rules/ticks { complaint }
 import ./rules/timeline { Timeline }
 import ./rules/tool { Tool }
-import ./rules/use { Movable, Use }
+import ./rules/use { Movable, Use, use_for }
 import ./rules/visitors { Visitor, request_for, visitors }
 import ./words
 
@@ -98,9 +99,9 @@ pub live ghosts = {
     found.append(layout.additions_to(@game.garden))
   }
 
-  if @intended_move is some(move) { found.append(@game.preview_move(move)) }
+  if @intended_move is some(move) { found.append(preview(@game, move)) }
   if (@lifted, @hand, @cursor) is (none, :tool(tool), some(tile)) {
-    found.append(@game.preview(tool, tile))
+    found.append(preview(@game, use_for(tool, tile, @game.garden)))
   }
 
   found
@@ -131,7 +132,7 @@ pub fn point_at(tile: Tile?) { @cursor = tile }
 pub fn test_soil(tile: Tile) { @tested = tile }
 
 pub fn work_on(tile: Tile) {
-  if @hand is :tool(tool) { play(:click(tool, tile)) } else { test_soil(tile) }
+  if @hand is :tool(tool) { add_use(use_for(tool, tile, @game.garden)) } else { test_soil(tile) }
 }
 
 pub fn lift(from: Tile) {
@@ -144,13 +145,19 @@ pub fn put_back() { @lifted = none }
 pub fn set_down() {
   intended = @intended_move
   put_back()
-  move = intended else return
-  var next = copy @game
-  next.carry_out(move) catch refusal { return refuse(refusal) }
-  add_change(:add(@season, move))
+  if intended is some(move) { add_use(move) }
 }
 
-pub fn let_it_rain() { play(:rain) }
+fn add_use(use: Use) {
+  _ = @game.garden_after(use) catch refusal { return refuse(refusal) }
+  add_change(:add(@season, use))
+}
+
+pub fn let_it_rain() {
+  if @game.verdict is not none { return refuse(:game_over) }
+  if @season < @schedule.last_season() { show_season(@season + 1) } else { add_change(:rain) }
+}
+
 pub fn strike_out(index: Size) { add_change(:strike(@season, index)) }
 pub fn undo() { keep_changes(@journal, max(@journal.changes.size - 1, 0)) }
 pub fn start_over(seen: Journal) { keep_changes(seen, 0) }
@@ -166,16 +173,6 @@ pub fn open(garden_title: Str) {
   @picked = none
   @tested = none
   @answer_asked_for = none
-}
-
-fn play(step: Step) {
-  var next = copy @game
-  next.play(step) catch refusal { return refuse(refusal) }
-  match step {
-    :click(tool, tile) => add_change(:add(@season, @game.use_for(tool, tile)))
-    :rain if @season < @schedule.last_season() => show_season(@season + 1)
-    :rain => add_change(:rain)
-  }
 }
 
 fn refuse(reason: Refusal) { toasts.show(words.refusal(reason), duration: 3s) }

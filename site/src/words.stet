@@ -1,7 +1,8 @@
 // How the page says things.
 import ./rules/calendar { rains_a_year, season_after }
-import ./rules/game { Game, Refusal }
+import ./rules/game { Game }
 import ./rules/garden { Forecast, Garden }
+import ./rules/gardening { Refusal }
 import ./rules/hill { Tile, tile_name }
 import ./rules/plot { Piece, Plot }
 import ./rules/prospect { Prospect }
@@ -42,13 +43,13 @@ pub table tool_use(tool: Tool) -> Str {
 }
 
 pub table refusal(reason: Refusal) -> Str {
-  :game_over     => "This visit is over. Go to an earlier season to go on gardening here."
-  :not_in_shed   => "That isn't in the shed."
-  :none_left     => "You have none left. Click one that you've placed to take it back."
-  :fixed         => "That was here before you, and has to stay."
-  :nothing_to_do => "There's nothing to change there."
-  :no_piece      => "There's no piece there to move."
-  :occupied      => "That tile already has something on it, and a move never replaces anything."
+  :game_over                  => "This visit is over. Go to an earlier season to go on gardening here."
+  :not_in_shed                => "That isn't in the shed."
+  :none_left                  => "You have none left. Click one that you've placed to take it back."
+  :fixed or :nothing_of_yours => "That was here before you, and has to stay."
+  :nothing_to_do              => "There's nothing to change there."
+  :no_piece                   => "There's no piece there to move."
+  :occupied                   => "That tile already has something on it, and a move never replaces anything."
 }
 
 pub fn use(which: Use) -> Text {
@@ -72,7 +73,7 @@ pub fn wait(which: Use, reason: Refusal) -> Text {
     :not_in_shed | :none_left => "there's no {thing} left in the shed"
     :fixed => "what was there before you has to stay"
     :occupied => "the tile that it would move to already has something on it"
-    :nothing_to_do | :no_piece => match which.job {
+    :nothing_to_do | :nothing_of_yours | :no_piece => match which.job {
       :place(_) => "there's already a {thing} there"
       :take_back(_) => "there's no {thing} there to take back"
       :terrace(_) => "it already spills that way"

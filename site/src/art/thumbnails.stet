@@ -2,6 +2,7 @@
 import browser
 import ../rules/plot { Plot }
 import ../rules/tool { Tool }
+import ../rules/use { job_for }
 import ./canvases { watched_pen }
 import ./ground { paint_ground }
 import ./layout { Point, at }
@@ -22,7 +23,8 @@ pub fn keep_painted(canvas: HTMLCanvasElement, paint: fn(Pen)) {
 }
 
 pub fn paint_tool(pen: Pen, tool: Tool) {
-  plot = Plot { ..tool.used_on(Plot {}, Plot {}), flower: :lilac }
+  bare = Plot {}
+  plot = Plot { ..job_for(tool, bare).done_to(bare, bare), flower: :lilac }
   if tool == :trowel {
     placed(pen, Point {}, turn: 0.9, () => paint_trowel(pen))
   } else if plot.piece is not none {

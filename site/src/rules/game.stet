@@ -1,21 +1,21 @@
 // One attempt at a request: the steps that are allowed, and how the visitor judges the result.
 import json { Json }
 import ./garden { Garden }
+import ./gardening { Refusal, after_use, left_in_shed }
 import ./hill { Tile }
-import ./plot { Piece, Plot }
+import ./plot { Piece }
 import ./request { Request, Visit }
 import ./terms {
   can_change_bush, can_lift, is_named, on_hill, day_of, has_room, is_as_asked, is_as_meant, is_kept,
   spare, stock,
 }
 import ./tool { Tool }
-import ./use { Movable, Use, job_for, tool_for }
+import ./use { Movable, Use, tool_for, use_for }
 
 // One step of play, as an answer or an older save has it.
 pub type Step = click(Tool, Tile) | rain
 pub Step is Json { click as "use" }
 
-pub type Refusal = game_over | not_in_shed | none_left | fixed | nothing_to_do | no_piece | occupied
 pub type Verdict = pleased | disappointed
 
 pub type Game {
@@ -136,18 +136,12 @@ pub fn Game.play(edit self, step: Step) {
   claim if fails { identical(self, old self) }
 
   match step {
-    :click(tool, tile) => @click(tool, tile)
+    :click(tool, tile) => @carry_out(use_for(tool, tile, @garden))
     :rain => @rain()
   }
 }
 
-// What a click would mean now.
-pub fn Game.use_for(self, tool: Tool, tile: Tile) -> Use {
-  Use { job: job_for(tool, @garden.plots[tile]), tile }
-}
-
-// Does what a use meant. But for a move, that's by whatever clicks it now takes, so it's held to
-// the rules of `play`.
+// Does what a use meant, whatever has become of its tile since it was made.
 pub fn Game.carry_out(edit self, use: Use) {
   spec before = old @garden.plots[use.tile]
   claim if succeeds {
@@ -203,20 +197,13 @@ pub fn Game.carry_out(edit self, use: Use) {
   claim if old @verdict is not none { fails }
   claim if fails { identical(self, old self) }
 
-  if @verdict is not none { fail Refusal.game_over }
-  if @has_done(use) { fail Refusal.nothing_to_do }
-  if use.job is :move(_, to) { return @move_piece(use.tile, to) }
-  click = Step.click(use.job.tool(), use.tile)
-  var next = copy self
-  next.play(click)
-
-  // A terrace can be two clicks from the side that it was given.
-  if not next.has_done(use) { next.play(click) }
-  self = next
+  @garden = @garden_after(use)
 }
 
-fn Game.has_done(self, use: Use) -> Bool {
-  use.job.is_done(@garden.plots[use.tile], @request.fixed(use.tile))
+// Tries a use, without making it. This is the one place where any use is allowed or refused.
+pub fn Game.garden_after(self, use: Use) -> Garden {
+  if @verdict is not none { fail Refusal.game_over }
+  after_use(@request, @garden, use)
 }
 
 // The kind of piece that the gardener would lift from a tile, if that's allowed.
@@ -229,28 +216,6 @@ pub fn Game.piece_to_move(self, tile: Tile) -> Movable {
   if @verdict is not none { fail Refusal.game_over }
   if @request.fixed(tile).piece is not none { fail Refusal.fixed }
   tool_for(@garden.plots[tile]) else fail Refusal.no_piece
-}
-
-fn Game.move_piece(edit self, from: Tile, to: Tile) {
-  piece = @piece_to_move(from).piece()
-  if @garden.plots[to].piece is not none { fail Refusal.occupied }
-  @garden.plots[from] = @garden.plots[from].with_piece(none)
-  @garden.plots[to] = @garden.plots[to].with_piece(piece)
-}
-
-// What a tool would put on a tile that doesn't have one yet, if that's allowed.
-pub fn Game.preview(self, tool: Tool, tile: Tile) -> List<(Tile, Plot)> {
-  if tool.is_on(@garden.plots[tile]) { return [] }
-  var next = copy self
-  next.click(tool, tile) catch Refusal(_) { return [] }
-  next.garden.additions_to(@garden)
-}
-
-// The piece that a move would set down, if that's allowed.
-pub fn Game.preview_move(self, move: Use) -> List<(Tile, Plot)> {
-  var next = copy self
-  next.carry_out(move) catch Refusal(_) { return [] }
-  next.garden.additions_to(@garden)
 }
 
 fn Game.rain(edit self) {
@@ -280,37 +245,12 @@ fn Game.rain(edit self) {
   }
 }
 
-fn Game.click(edit self, tool: Tool, tile: Tile) {
-  claim if fails { identical(self, old self) }
-  claim @garden.rains == old @garden.rains
-  claim every other, plot in old @garden.plots { other == tile or @garden.plots[other] == plot }
-
-  if @verdict is not none { fail Refusal.game_over }
-  if not @request.tools().has(tool) { fail Refusal.not_in_shed }
-
-  fixed = @request.fixed(tile)
-  before = @garden.plots[tile]
-  after = tool.used_on(before, fixed)
-  if fixed.piece == :boulder { fail Refusal.fixed }
-  if fixed.piece is not none and after.piece != fixed.piece { fail Refusal.fixed }
-  if fixed.terrace is not none and after.terrace != fixed.terrace { fail Refusal.fixed }
-  if after == before {
-    fail if fixed.is_bare() { Refusal.nothing_to_do } else { Refusal.fixed }
-  }
-
-  if not tool.is_on(before) and @left(tool) == 0 { fail Refusal.none_left }
-
-  @garden.plots[tile] = after
-}
-
 // How many more may be placed, or none if there's no limit.
 pub fn Game.left(self, tool: Tool) -> Int? {
   claim (result is none) == every (stocked, _) in @request.shed { stocked != tool }
   claim if result is some(count) { count == spare(@request, @garden, tool) }
 
-  (_, allowed) = try @request.shed.first_where(((stocked, _)) => stocked == tool)
-  at_first = @request.garden.plots.count(plot => tool.is_on(plot))
-  allowed + at_first - @garden.plots.count(plot => tool.is_on(plot))
+  left_in_shed(@request, @garden, tool)
 }
 
 // The visit that's being prepared for, or the one that ended the game.

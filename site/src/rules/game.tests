@@ -1,6 +1,7 @@
 import ./helpers { played }
 import ./hill { tile_named }
 import ./plot { Plot }
+import ./preview { preview }
 import ./replay { replay }
 import ./request { Wish }
 import ./sketch { grown, steps_from, visit_after }
@@ -50,17 +51,22 @@ test "the last terrace can still be turned, and then leveled" {
 
 test "what was on the hill stays there" {
   expect refusal("chalk A4") == :fixed and refusal("terrace A4") == :fixed
-  expect refusal("peat B5") == :fixed and refusal("trowel B5") == :fixed
+  expect refusal("peat B5") == :fixed and refusal("trowel B5") == :nothing_of_yours
   expect refusal("terrace D1") == :fixed
   expect after("terrace B5, trowel B5").at("B5") == hillside.plots[tile_named("B5")]
+}
+
+fn ghost_of(game: Game, tool: Tool, tile: Tile) -> List<(Tile, Plot)> {
+  preview(game, use_for(tool, tile, game.garden))
 }
 
 test "a preview has just what the click would add" {
   game = after("peat D3")
   (peat_bed, bush) = (tile_named("D3"), tile_named("E3"))
-  expect game.preview(:chalk, peat_bed) == [(peat_bed, Plot { piece: :chalk })]
-  expect game.preview(:terrace, bush) == [(bush, Plot { terrace: :left })]
-  expect game.preview(:chalk, bush).is_empty() and game.preview(:peat, peat_bed).is_empty()
+  expect ghost_of(game, :chalk, peat_bed) == [(peat_bed, Plot { piece: :chalk })]
+  expect ghost_of(game, :terrace, bush) == [(bush, Plot { terrace: :left })]
+  expect ghost_of(game, :chalk, bush).is_empty() and ghost_of(game, :peat, peat_bed).is_empty()
+  expect ghost_of(after("terrace E3"), :terrace, bush).is_empty()
 }
 
 test "a step is refused for its own reason" {
@@ -140,7 +146,7 @@ test "no tool overdraws the shed or shifts what was there" (clicks: List<(Tool, 
 fn carried_out(meant: Str, plan: Str) -> (Game, Refusal?) {
   steps = steps_from(meant)
   some(:click(tool, tile)) = steps.last() else panic("that doesn't end in a click")
-  use = played(two_summers, steps[..steps.size - 1]).use_for(tool, tile)
+  use = use_for(tool, tile, played(two_summers, steps[..steps.size - 1]).garden)
   var game = after(plan)
   game.carry_out(use) catch refused { return (game, some(refused)) }
   (game, none)
@@ -166,7 +172,7 @@ test "a use that would be refused, or change nothing, says why and leaves the ga
     ("peat D3 D3", "chalk D3", :nothing_to_do),
     ("terrace D3", "terrace D3", :nothing_to_do),
     ("terrace D3 D3 D3", "rain 0", :nothing_to_do),
-    ("terrace B5, trowel B5", "rain 0", :nothing_to_do),
+    ("terrace B5, trowel B5", "rain 0", :nothing_of_yours),
     ("peat D3", "peat D4", :none_left),
     ("terrace D3 D3", "terrace D4", :none_left),
     ("peat D3", "peat D3, rain 4", :game_over),
@@ -179,7 +185,7 @@ test "a use does just what its click used to" (clicks: List<(Tool, Tile)>, is_fr
   request = if is_free { Request { garden: hillside } } else { two_summers }
   var game = Game(request), steps = List<Step>()
   for (tool, tile) in clicks {
-    _ = game.carry_out(game.use_for(tool, tile)) catch _ {}
+    _ = game.carry_out(use_for(tool, tile, game.garden)) catch _ {}
     steps.push(:click(tool, tile))
     expect game.garden == replay(request, steps).garden and game == played(request, steps)
   }

@@ -1,4 +1,5 @@
-import ./game { Game, Refusal, Step }
+import ./game { Game, Step }
+import ./gardening { Refusal }
 import ./request { Request }
 
 // The game that these steps make by today's rules. A refused step is passed over.

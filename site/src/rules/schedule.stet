@@ -3,7 +3,7 @@ import json { Json }
 import ./game { Game, Step }
 import ./request { Request }
 import ./season_laws { changed_uses, rains_in, uses_after }
-import ./use { Use }
+import ./use { Use, use_for }
 
 // A season is known by how many rains came before it. A `rain` here is one into a new season.
 pub type Change = add(season: Size, use: Use) | strike(season: Size, index: Size) | rain
@@ -53,8 +53,9 @@ pub fn changes_from(request: Request, steps: [Step]) -> List<Change> {
   var dry = Game(request), season: Size = 0, changes = List<Change>()
   for step in steps {
     if step is :click(tool, tile) {
-      changes.push(:add(season, dry.use_for(tool, tile)))
-      _ = dry.play(step) catch _ { continue }
+      use = use_for(tool, tile, dry.garden)
+      changes.push(:add(season, use))
+      _ = dry.carry_out(use) catch _ { continue }
     } else {
       changes.push(:rain)
       season += 1

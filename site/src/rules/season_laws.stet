@@ -1,5 +1,6 @@
 // Laws of planning across the seasons, and the terms that they're written in. Nothing here runs.
-import ./game { Game, Refusal }
+import ./game { Game }
+import ./gardening { Refusal }
 import ./prospect { Prospect, look_ahead }
 import ./request { Request, Visit }
 import ./schedule { Change, Schedule }

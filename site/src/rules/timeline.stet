@@ -1,7 +1,8 @@
 // What a schedule makes of a garden, season by season. Only changes are ever saved, so a saved
 // garden can't hold anything that the rules wouldn't allow.
-import ./game { Game, Refusal }
+import ./game { Game }
 import ./garden { Garden }
+import ./gardening { Refusal }
 import ./request { Request }
 import ./schedule { Schedule }
 import ./season_laws { less_waits, rained_on, stage_at }

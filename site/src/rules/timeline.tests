@@ -7,7 +7,7 @@ import ./replay { Replayed, replay }
 import ./schedule { Change, changes_from }
 import ./sketch { steps_from }
 import ./tool { Tool }
-import ./use { Job, tool_for }
+import ./use { Job, tool_for, use_for }
 import ./visitors { own_hill, visitors }
 
 // A slow model of the rules, which shares nothing with the game but what a rain does to a garden.
@@ -129,7 +129,10 @@ fn reworked(number: GardenNumber, reworks: [Rework]) -> (Request, List<Change>) 
     changes.push(match rework {
       :click(season, tool, tile) => {
         game = Timeline(request, Schedule(changes), season).shown.game
-        :add(season, game.use_for(request.tools()[tool % request.tools().size], busy_tile(tile)))
+        :add(
+          season,
+          use_for(request.tools()[tool % request.tools().size], busy_tile(tile), game.garden),
+        )
       }
       :drag(season, from, to) => {
         game = Timeline(request, Schedule(changes), season).shown.game

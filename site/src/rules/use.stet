@@ -1,6 +1,7 @@
 // What a click or a drag meant when it was made. Either can mean something else once an earlier
 // season has changed, so it's the meaning that's kept.
 import json { Json }
+import ./garden { Garden }
 import ./hill { Side, Tile }
 import ./plot { Plot, Soil }
 import ./tool { Tool }
@@ -33,7 +34,12 @@ pub fn tool_for(plot: Plot) -> Movable? {
   }
 }
 
-// What a click of this tool would do to a plot.
+// What a click would mean in this garden.
+pub fn use_for(tool: Tool, tile: Tile, garden: Garden) -> Use {
+  Use { job: job_for(tool, garden.plots[tile]), tile }
+}
+
+// A second click takes a piece back, or turns a terrace.
 pub fn job_for(tool: Tool, plot: Plot) -> Job {
   claim result.tool() == tool
 
@@ -43,7 +49,11 @@ pub fn job_for(tool: Tool, plot: Plot) -> Job {
     } else {
       :place(tool)
     }
-    :terrace => if tool.used_on(plot, plot).terrace is some(side) { :terrace(side) } else { :level }
+    :terrace => match plot.terrace {
+      none => :terrace(:left)
+      some(:left) => :terrace(:right)
+      some(:right) => :level
+    }
     :trowel => :clear
     :sand => :dig_in(:sand)
     :loam => :dig_in(:loam)
@@ -62,14 +72,18 @@ pub fn Job.tool(self) -> Tool {
   }
 }
 
-// Whether a plot is already as this job would leave it. `fixed` is what has to stay there.
-pub fn Job.is_done(self, plot: Plot, fixed: Plot) -> Bool {
+// The plot that this job leaves on its use's own tile. `fixed` is what has to stay there.
+pub fn Job.done_to(self, plot: Plot, fixed: Plot) -> Plot {
+  // No tool colors a bush, or puts a drop into the soil. Only rain does that.
+  claim result.flower is none or result.flower == plot.flower
+  claim result.held == if self is :dig_in(_) and result.soil != plot.soil { 0 } else { plot.held }
+
   match self {
-    :place(tool) => tool.is_on(plot)
-    :take_back(tool) | :move(tool, _) => not tool.is_on(plot)
-    :terrace(side) => plot.terrace == side
-    :level => plot.terrace is none
-    :clear => plot.piece == fixed.piece and plot.terrace == fixed.terrace
-    :dig_in(soil) => plot.soil == soil
+    :place(tool) => plot.with_piece(tool.piece())
+    :take_back(tool) | :move(tool, _) => if tool.is_on(plot) { plot.with_piece(none) } else { plot }
+    :terrace(side) => Plot { ..plot, terrace: side }
+    :level => Plot { ..plot, terrace: none }
+    :clear => Plot { ..plot.with_piece(fixed.piece), terrace: fixed.terrace }
+    :dig_in(soil) => plot.with_soil(soil)
   }
 }

@@ -1,17 +1,18 @@
 // Turns the steps of a visitor's answer into advice for each season.
-import ./rules/game { Game, Step }
+import ./rules/game { Game }
 import ./rules/garden { Garden }
 import ./rules/hill { Tile, tile_count, tile_name }
 import ./rules/plot { Plot }
 import ./rules/request { Request }
 import ./words { date, piece_name }
+import ./rules/step { Step, play }
 
 // The garden as an answer has it just before each rain, so the first is for the first summer.
 pub fn layouts(request: Request, steps: [Step]) -> List<Garden> {
   var game = Game(request), gardens = List<Garden>()
   for step in steps {
     if step == :rain { gardens.push(game.garden) }
-    game.play(step) catch _ { panic("an answer broke a rule") }
+    play(edit game, step) catch _ { panic("an answer broke a rule") }
   }
 
   gardens

@@ -7,7 +7,7 @@ fn Game.do_job(edit self, job: Str, tile: Tile) {
   if job.strip_prefix("terrace to the ") is some(rest) {
     side = Side.from_name(rest.cut(' ').0) else panic("the answer names no side")
     expect @garden.plots[tile].terrace != side
-    while @garden.plots[tile].terrace != side { @play(:click(:terrace, tile)) }
+    while @garden.plots[tile].terrace != side { play(edit self, :click(:terrace, tile)) }
     return
   }
 
@@ -20,13 +20,13 @@ fn Game.do_job(edit self, job: Str, tile: Tile) {
     else => panic("the answer has an unknown job")
   }
 
-  @play(:click(tool, tile))
+  play(edit self, :click(tool, tile))
 }
 
 // Waits for a line's date, and then does its jobs in the order that they're written.
 fn Game.follow(edit self, line: Str) {
   (day, some(phrases)) = line.replace(".", "").cut(':') else panic("a line has no date")
-  while date(@garden.rains) != day { @play(:rain) }
+  while date(@garden.rains) != day { @rain() }
   for phrase in phrases.split(';') {
     parts = phrase.replace(",", "").words().list()
     job = parts.filter(word => not is_tile_name(word)).join(" ")
@@ -47,7 +47,7 @@ test "following each written answer to the letter pleases its visitor, with no s
     expect game.garden == gardens[game.garden.rains]
   }
 
-  while game.verdict is none { game.play(:rain) }
+  while game.verdict is none { game.rain() }
   expect game.verdict == :pleased
 }
 

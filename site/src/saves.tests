@@ -9,6 +9,7 @@ import ./helpers {
 }
 import ./rules/game { Game }
 import ./rules/notebook { Notebook }
+import ./rules/step { play }
 import ./rules/visitors { own_hill, visitors }
 import ./state { own_title }
 
@@ -28,7 +29,7 @@ test "players' saves are at stake: titles are permanent, and each still takes it
     expect (visitor?.title else own_title) == title
 
     var game = Game(visitor?.request else own_hill)
-    for step in steps { game.play(step) }
+    for step in steps { play(edit game, step) }
     expect visitor is none or game.verdict == :pleased
   }
 }

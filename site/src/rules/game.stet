@@ -1,20 +1,16 @@
-// One attempt at a request: the steps that are allowed, and how the visitor judges the result.
-import json { Json }
+// One attempt at a request: its garden, which only uses and rains change, and the visitor's
+// verdict.
 import ./garden { Garden }
 import ./gardening { Refusal, after_use, left_in_shed }
 import ./hill { Tile }
 import ./plot { Piece }
 import ./request { Request, Visit }
 import ./terms {
-  can_change_bush, can_lift, is_named, on_hill, day_of, has_room, is_as_asked, is_as_meant, is_kept,
-  spare, stock,
+  can_lift, day_of, digs_at, has_room, is_as_asked, is_as_meant, is_kept, is_named, on_hill, spare,
+  stock,
 }
 import ./tool { Tool }
-import ./use { Movable, Use, tool_for, use_for }
-
-// One step of play, as an answer or an older save has it.
-pub type Step = click(Tool, Tile) | rain
-pub Step is Json { click as "use" }
+import ./use { Movable, Use, tool_for }
 
 pub type Verdict = pleased | disappointed
 
@@ -66,81 +62,6 @@ pub fn Game.new(request: Request) -> Game {
   Game { request, garden: request.garden }
 }
 
-pub fn Game.play(edit self, step: Step) {
-  // The forecast comes true, if nothing more is placed.
-  claim if step == :rain and old @verdict is none {
-    succeeds and @garden == (old @garden).forecast().garden
-  }
-
-  // Only rain colors a bush.
-  claim if step != :rain {
-    every tile, plot in @garden.plots {
-      plot.flower is none or plot.flower == (old @garden).plots[tile].flower
-    }
-  }
-
-  // A bush keeps its color until it next buds, or is dug up.
-  claim every tile, plot in old @garden.plots {
-    if plot.piece == :bush and not can_change_bush(step, tile, @garden) {
-      @garden.plots[tile].piece == :bush and @garden.plots[tile].flower == plot.flower
-    }
-  }
-
-  // A tool wipes a color just when it changes what stands on that tile.
-  claim if step != :rain {
-    every tile, plot in old @garden.plots {
-      @garden.plots[tile].flower
-        == if @garden.plots[tile].piece == plot.piece { plot.flower } else { none }
-    }
-  }
-
-  // A tool takes no time and touches one tile, whose drops it leaves unless it brings new soil.
-  claim if step is :click(_, worked) {
-    @garden.rains == old @garden.rains and every tile, plot in old @garden.plots {
-      (tile == worked or @garden.plots[tile] == plot)
-        and @garden.plots[tile].held
-          == if @garden.plots[tile].soil == plot.soil { plot.held } else { 0 }
-    }
-  }
-
-  // A visit is granted just by the rain that brings its day, with every flower as asked.
-  claim @request == old @request
-  claim if step == :rain
-      and @request.visits.get(old @visits_granted) is some(due)
-      and @garden.rains == day_of(due)
-      and is_as_asked(@garden, due) {
-    @visits_granted == old @visits_granted + 1
-  } else {
-    @visits_granted == old @visits_granted
-  }
-
-  // What the shed can spare goes on any tile that has room for it.
-  claim if step is :click(tool, tile) and old @verdict is none {
-    if has_room(old @garden.plots[tile], tool)
-        and stock(@request, tool) > 0
-        and spare(@request, old @garden, tool) > 0 {
-      succeeds and tool.is_on(@garden.plots[tile])
-    }
-  }
-
-  // On a visitor's hill, the trowel always takes back all that the gardener put on a tile.
-  claim if step is :click(:trowel, tile)
-      and old @verdict is none
-      and not @request.visits.is_empty() {
-    @garden.plots[tile].piece == @request.garden.plots[tile].piece
-      and @garden.plots[tile].terrace == @request.garden.plots[tile].terrace
-  }
-
-  // A verdict is final, and a step that's refused changes nothing.
-  claim if old @verdict is not none { fails }
-  claim if fails { identical(self, old self) }
-
-  match step {
-    :click(tool, tile) => @carry_out(use_for(tool, tile, @garden))
-    :rain => @rain()
-  }
-}
-
 // Does what a use meant, whatever has become of its tile since it was made.
 pub fn Game.carry_out(edit self, use: Use) {
   spec before = old @garden.plots[use.tile]
@@ -155,8 +76,14 @@ pub fn Game.carry_out(edit self, use: Use) {
     if has_room(before, tool)
         and stock(@request, tool) > 0
         and spare(@request, old @garden, tool) > 0 {
-      succeeds
+      succeeds and tool.is_on(@garden.plots[use.tile])
     }
+  }
+
+  // On a visitor's hill, the trowel always takes back all that the gardener put on a tile.
+  claim if use.job == :clear and old @verdict is none and not @request.visits.is_empty() {
+    @garden.plots[use.tile].piece == @request.garden.plots[use.tile].piece
+      and @garden.plots[use.tile].terrace == @request.garden.plots[use.tile].terrace
   }
 
   // A move works just when the gardener's own piece is there, and the other tile has room for it,
@@ -184,9 +111,20 @@ pub fn Game.carry_out(edit self, use: Use) {
     }
   }
 
-  // No use brings a tile a color that didn't bud there.
-  claim every tile, plot in @garden.plots {
-    plot.flower is none or plot.flower == (old @garden).plots[tile].flower
+  // A bush keeps its place unless it's dug up.
+  claim every tile, plot in old @garden.plots {
+    if plot.piece == :bush and not digs_at(use, tile) { @garden.plots[tile].piece == :bush }
+  }
+
+  // No use colors a bush, and one wipes a color just when it changes what stands on that tile.
+  claim every tile, plot in old @garden.plots {
+    @garden.plots[tile].flower
+      == if @garden.plots[tile].piece == plot.piece { plot.flower } else { none }
+  }
+
+  // It leaves a soil's drops, unless it brings new soil.
+  claim every tile, plot in old @garden.plots {
+    @garden.plots[tile].held == if @garden.plots[tile].soil == plot.soil { plot.held } else { 0 }
   }
 
   // It takes no time, and touches no tile that it doesn't name.
@@ -194,6 +132,7 @@ pub fn Game.carry_out(edit self, use: Use) {
   claim @visits_granted == old @visits_granted and @verdict == old @verdict
   claim every tile, plot in old @garden.plots { is_named(use, tile) or @garden.plots[tile] == plot }
 
+  // A verdict is final, and a use that's refused changes nothing.
   claim if old @verdict is not none { fails }
   claim if fails { identical(self, old self) }
 
@@ -206,22 +145,29 @@ pub fn Game.garden_after(self, use: Use) -> Garden {
   after_use(@request, @garden, use)
 }
 
-// The kind of piece that the gardener would lift from a tile, if that's allowed.
-pub fn Game.piece_to_move(self, tile: Tile) -> Movable {
-  claim if succeeds { can_lift(self, tile, result) }
-  claim if fails {
-    every tool: Movable { not can_lift(self, tile, tool) }
+pub fn Game.rain(edit self) {
+  claim succeeds == (old @verdict is none)
+  claim if fails { identical(self, old self) }
+
+  // The forecast comes true, if nothing more is placed.
+  claim if succeeds { @garden == (old @garden).forecast().garden }
+
+  // A bush keeps its color until it next buds.
+  claim every tile, plot in old @garden.plots {
+    if plot.piece == :bush and @garden.season() != :spring {
+      @garden.plots[tile].piece == :bush and @garden.plots[tile].flower == plot.flower
+    }
   }
 
-  if @verdict is not none { fail Refusal.game_over }
-  if @request.fixed(tile).piece is not none { fail Refusal.fixed }
-  tool_for(@garden.plots[tile]) else fail Refusal.no_piece
-}
-
-fn Game.rain(edit self) {
-  claim succeeds == (old @verdict is none)
-
-  claim if fails { identical(self, old self) }
+  // A visit is granted just by the rain that brings its day, with every flower as asked.
+  claim @request == old @request
+  claim if @request.visits.get(old @visits_granted) is some(due)
+      and @garden.rains == day_of(due)
+      and is_as_asked(@garden, due) {
+    @visits_granted == old @visits_granted + 1
+  } else {
+    @visits_granted == old @visits_granted
+  }
 
   // A visitor only judges on the day, and is never let down by a garden that's as they asked.
   claim if succeeds and @verdict is not none {
@@ -243,6 +189,18 @@ fn Game.rain(edit self) {
   } else {
     @verdict = Verdict.disappointed
   }
+}
+
+// The kind of piece that the gardener would lift from a tile, if that's allowed.
+pub fn Game.piece_to_move(self, tile: Tile) -> Movable {
+  claim if succeeds { can_lift(self, tile, result) }
+  claim if fails {
+    every tool: Movable { not can_lift(self, tile, tool) }
+  }
+
+  if @verdict is not none { fail Refusal.game_over }
+  if @request.fixed(tile).piece is not none { fail Refusal.fixed }
+  tool_for(@garden.plots[tile]) else fail Refusal.no_piece
 }
 
 // How many more may be placed, or none if there's no limit.

@@ -5,7 +5,9 @@ import ./preview { preview }
 import ./replay { replay }
 import ./request { Wish }
 import ./sketch { grown, steps_from, visit_after }
+import ./step { Step, play }
 import ./ticks { is_on_course }
+import ./use { use_for }
 
 const hillside = grown("""
             .   .   .   .C>
@@ -29,7 +31,7 @@ fn Game.at(self, name: Str) -> Plot { @garden.plots[tile_named(name)] }
 fn refusal(plan: Str) -> Refusal? {
   var game = Game(two_summers)
   for step in steps_from(plan) {
-    game.play(step) catch refused { return refused }
+    play(edit game, step) catch refused { return refused }
   }
 
   none
@@ -235,8 +237,8 @@ test "a piece moves just if it could be taken back and placed there" (to: Tile, 
     tool = tool_for(plot) else continue
     var clicked = copy before, dragged = copy before
     if before.garden.plots[to].piece is none {
-      _ = clicked.play(:click(tool, tile)) catch _ {}
-      if clicked != before { clicked.play(:click(tool, to)) }
+      _ = play(edit clicked, :click(tool, tile)) catch _ {}
+      if clicked != before { play(edit clicked, :click(tool, to)) }
     }
 
     _ = dragged.carry_out(Use { job: :move(tool, to), tile }) catch _ {}

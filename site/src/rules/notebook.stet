@@ -1,9 +1,9 @@
 // All that's saved, which every tab shares. A tab can miss what another has written here, so each
 // change comes with the journal that the gardener was looking at.
 import json { Json }
-import ./game { Step }
 import ./schedule { Change, Schedule, changes_from }
 import ./season_laws { rains_in }
+import ./step { Step }
 import ./timeline { Timeline }
 import ./visitors { request_for }
 

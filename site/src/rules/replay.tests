@@ -1,10 +1,11 @@
 // How older pages read a save, which tests hold today's page to. They had no uses, so each click
 // went straight to its plot. Keep this apart from today's rules, or one slip would change both.
-import ./game { Step, Verdict }
+import ./game { Verdict }
 import ./garden { Garden }
 import ./hill { Side, Tile }
 import ./plot { Plot }
 import ./request { Request }
+import ./step { Step }
 import ./tool { Tool }
 
 pub data Replayed { garden: Garden, visits_granted: Int = 0, verdict: Verdict? = none }

@@ -1,8 +1,9 @@
 // The uses of tools in each season, and the changes that the gardener makes to them.
 import json { Json }
-import ./game { Game, Step }
+import ./game { Game }
 import ./request { Request }
 import ./season_laws { changed_uses, rains_in, uses_after }
+import ./step { Step }
 import ./use { Use, use_for }
 
 // A season is known by how many rains came before it. A `rain` here is one into a new season.

@@ -29,7 +29,7 @@ pub spec fn uses_after(changes: [Change], season: Int) -> [Use] {
 
 pub fn rained_on(game: Game) -> Game {
   var after = copy game
-  _ = after.play(:rain) catch Refusal(_) {}
+  _ = after.rain() catch Refusal(_) {}
   after
 }
 

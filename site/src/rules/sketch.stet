@@ -1,12 +1,12 @@
 // Reads the shorthand in which gardens, wishes and steps are written down. It's all in the source,
 // so a wrong word is a bug.
 import ./calendar { rains_a_year }
-import ./game { Step }
 import ./garden { Garden }
 import ./hill { Side, tile_named }
 import ./plot { Piece, Plot }
 import ./request { Visit, Wish }
 import ./shade { Shade }
+import ./step { Step }
 import ./tool { Tool }
 
 // A drawing has a word for each tile, and each letter adds something to it. The soils are `.` for

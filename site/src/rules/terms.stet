@@ -1,21 +1,13 @@
 // The terms in which the game's claims are written. Nothing here runs, and it's kept apart from the
 // code that it judges so that one slip can't change both.
 import ./calendar { rains_a_year }
-import ./game { Game, Step }
+import ./game { Game }
 import ./garden { Garden }
 import ./hill { Tile }
 import ./plot { Plot }
 import ./request { Request, Visit }
 import ./tool { Tool }
 import ./use { Job, Movable, Use }
-
-// Whether a step is the rain that brings spring, or a tool that digs where a bush stands.
-pub spec fn can_change_bush(step: Step, bush: Tile, after: Garden) -> Bool {
-  match step {
-    :rain => after.season() == :spring
-    :click(tool, tile) => tile == bush and tool is :bush | :peat | :chalk | :drain | :trowel
-  }
-}
 
 pub spec fn day_of(visit: Visit) -> Int { visit.years * rains_a_year }
 
@@ -55,6 +47,11 @@ pub spec fn can_lift(game: Game, tile: Tile, tool: Movable) -> Bool {
 
 pub spec fn is_named(use: Use, tile: Tile) -> Bool {
   tile == use.tile or (use.job is :move(_, to) and tile == to)
+}
+
+// Whether a use works on what stands on a tile, and not on its terrace or its soil.
+pub spec fn digs_at(use: Use, tile: Tile) -> Bool {
+  tile == use.tile and use.job is :place(_) | :take_back(_) | :move(_, _) | :clear
 }
 
 // Whether a job did to its own tile's plot what it says, and no more. `fixed` is what has to stay

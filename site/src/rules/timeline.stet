@@ -71,7 +71,7 @@ pub fn Stage.next(self, schedule: Schedule) -> Stage? {
   }
 
   var game = copy @game
-  game.play(:rain) catch Refusal(_) { return none }
+  game.rain() catch Refusal(_) { return none }
   uses = schedule.uses(game.garden.rains)
   worked(game, uses)
 }

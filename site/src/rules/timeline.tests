@@ -1,4 +1,4 @@
-import ./game { Step, Verdict }
+import ./game { Verdict }
 import ./garden { Garden }
 import ./hill { Tile, tile_named }
 import ./plot { Plot }
@@ -6,6 +6,7 @@ import ./prospect { look_ahead }
 import ./replay { Replayed, replay }
 import ./schedule { Change, changes_from }
 import ./sketch { steps_from }
+import ./step { Step }
 import ./tool { Tool }
 import ./use { Job, tool_for, use_for }
 import ./visitors { own_hill, visitors }

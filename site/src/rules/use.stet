@@ -4,6 +4,7 @@ import json { Json }
 import ./garden { Garden }
 import ./hill { Side, Tile }
 import ./plot { Plot, Soil }
+import ./terms { has_room }
 import ./tool { Tool }
 
 pub type Movable = Tool where it is :bush | :peat | :chalk | :drain
@@ -36,6 +37,12 @@ pub fn tool_for(plot: Plot) -> Movable? {
 
 // What a click would mean in this garden.
 pub fn use_for(tool: Tool, tile: Tile, garden: Garden) -> Use {
+  // It's a use of that tool, on that tile alone.
+  claim result.job.tool() == tool and result.tile == tile and result.job is not :move(_, _)
+
+  // Where there's room for what the tool places, it places one.
+  claim if has_room(garden.plots[tile], tool) { result.job is :place(_) | :terrace(_) }
+
   Use { job: job_for(tool, garden.plots[tile]), tile }
 }
 

@@ -1,7 +1,7 @@
 // The twelve visitors, in the order that they teach the garden, and the gardener's own hill.
-import ./game { Step }
 import ./request { Request }
 import ./sketch { grown, steps_from, visit_after }
+import ./step { Step }
 
 pub data Visitor {
   name: Text,

@@ -1,12 +1,13 @@
 import ./game { Game }
 import ./helpers { played }
 import ./hill { tile_count }
+import ./step { play }
 import ./tool { Tool }
 
 test "each visitor's answer pleases them, with no step refused" {
   for visitor in visitors {
     var game = Game(visitor.request)
-    for step in visitor.answer { game.play(step) }
+    for step in visitor.answer { play(edit game, step) }
     expect (visitor.title, game.verdict) == (visitor.title, some(:pleased))
   }
 }
@@ -30,8 +31,8 @@ test "each visitor's shed gives just what it holds, with rains between the steps
     stocked = request.shed.sum(((it, count)) => if it == tool { Int(count) } else { 0 })
     var game = Game(request), placed = 0
     for tile in 0..tile_count {
-      if tile % 10 == 9 { game.play(:rain) }
-      _ = game.play(:click(tool, tile)) catch _ { continue }
+      if tile % 10 == 9 { game.rain() }
+      _ = play(edit game, :click(tool, tile)) catch _ { continue }
       placed += 1
       expect game.left(tool) == stocked - placed
     }
@@ -46,7 +47,7 @@ test "no visitor's hill loses what it began with" (number: VisitorNumber, steps:
   request = visitors[number].request
   var game = Game(request)
   for step in steps {
-    _ = game.play(step) catch _ { continue }
+    _ = play(edit game, step) catch _ { continue }
     for tile, first in request.garden.plots {
       now = game.garden.plots[tile]
       expect now.soil == first.soil

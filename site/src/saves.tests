@@ -8,10 +8,8 @@ import ./helpers {
   caption, date, drag, listed, open_garden, open_saved, rain, toasts, turn_to, use_tool,
 }
 import ./rules/game { Game }
-import ./rules/notebook { Notebook }
 import ./rules/step { play }
-import ./rules/visitors { own_hill, visitors }
-import ./state { own_title }
+import ./rules/visitors { own_hill, own_title, visitors }
 
 // The page wrote this in January 2027, when every visitor had been pleased and then the player's
 // own hill had had a turn of each tool.

@@ -1,37 +1,33 @@
 // What the page knows, and the ways that it changes.
-import storage
 import widgets/toasts
 import ./answer
 import ./rules/garden { Garden }
 import ./rules/gardening { Refusal }
 import ./rules/hill { Tile }
-import ./rules/notebook { Journal, Notebook, read_notebook }
+import ./rules/notebook { Journal }
 import ./rules/plot { Plot }
 import ./rules/preview { preview }
 import ./rules/prospect { look_ahead }
-import ./rules/schedule { Change, Schedule }
+import ./rules/schedule { Schedule }
 import ./rules/ticks { complaint }
 import ./rules/timeline { Timeline }
 import ./rules/tool { Tool }
 import ./rules/use { Movable, Use, use_for }
 import ./rules/visitors { Visitor, request_for, visitors }
+import ./saves
 import ./words
 
-pub const own_title = "Your own hill"
-
-live notebook = storage.slot("hydrangea-hillside", Notebook {}, from_text: read_notebook)
-
-pub live title = @notebook.value.open else visitors[0].title
+pub live title = saves.notebook.open else visitors[0].title
 pub live visitor = visitors.first_where(it => it.title == @title)
-pub live journal = @notebook.value.journal(@title)
+pub live journal = saves.notebook.journal(@title)
 pub live can_start_over = not @journal.changes.is_empty()
 pub live schedule = Schedule(@journal.changes)
-live wanted_season = @notebook.value.season(@title)
+live wanted_season = saves.notebook.season(@title)
 pub live timeline = Timeline(request_for(@title), @schedule, @wanted_season)
 pub live game = @timeline.shown.game
 pub live season: Size = @timeline.shown.season()
 pub live forecast = if @game.verdict is none { some(@game.garden.forecast()) } else { none }
-pub live pleased = @notebook.value.pleased
+pub live pleased = saves.notebook.pleased
 
 // The next one who hasn't been pleased, going round to any who were skipped.
 pub live next_visitor: Visitor? = {
@@ -150,65 +146,33 @@ pub fn set_down() {
 
 fn add_use(use: Use) {
   _ = @game.garden_after(use) catch refusal { return refuse(refusal) }
-  add_change(:add(@season, use))
+  saves.add_change(@journal, :add(@season, use))
 }
 
 pub fn let_it_rain() {
   if @game.verdict is not none { return refuse(:game_over) }
-  if @season < @schedule.last_season() { show_season(@season + 1) } else { add_change(:rain) }
+  if @season < @schedule.last_season() {
+    show_season(@season + 1)
+  } else {
+    saves.add_change(@journal, :rain)
+  }
 }
 
-pub fn strike_out(index: Size) { add_change(:strike(@season, index)) }
-pub fn undo() { keep_changes(@journal, max(@journal.changes.size - 1, 0)) }
-pub fn start_over(seen: Journal) { keep_changes(seen, 0) }
+pub fn strike_out(index: Size) { saves.add_change(@journal, :strike(@season, index)) }
 
-pub fn show_season(wanted: Size) {
-  shown_title = @title
-  change_notebook(it => it.show_season(shown_title, wanted))
+pub fn undo() {
+  saves.keep_changes(@journal, max(@journal.changes.size - 1, 0))
 }
+
+pub fn start_over(seen: Journal) { saves.keep_changes(seen, 0) }
+
+pub fn show_season(wanted: Size) { saves.show_season(@title, wanted) }
 
 pub fn open(garden_title: Str) {
-  page = Text(garden_title)
-  change_notebook(it => it.open = copy page)
+  saves.open(garden_title)
   @picked = none
   @tested = none
   @answer_asked_for = none
 }
 
 fn refuse(reason: Refusal) { toasts.show(words.refusal(reason), duration: 3s) }
-
-fn add_change(change: Change) {
-  seen = @journal
-  has_seen_loss = @shows_loss
-  if not change_notebook(it => it.add_change(seen, change)) { return tell_of_other_tab() }
-  if has_seen_loss { dismiss_loss() }
-}
-
-fn keep_changes(seen: Journal, count: Size) {
-  if not change_notebook(it => it.keep_changes(seen, count)) { tell_of_other_tab() }
-}
-
-// Any save sets unreadable text aside, even text that this tab hadn't heard of. The slot then
-// forgets that there was any, so the notebook has to remember.
-fn change_notebook<R: Owned>(make_change: pure fn(edit Notebook) -> R) -> R {
-  @notebook.read_again()
-  if @is_newly_lost { @notebook.change(it => it.shows_loss = true) }
-  @notebook.change(make_change)
-}
-
-fn tell_of_other_tab() {
-  toasts.show("That garden has changed in another tab. Have another look, and try again.")
-}
-
-// Unreadable text is no loss to a tab that still has a notebook, from before or yet to be saved.
-live is_newly_lost = @notebook.is_unreadable and @notebook.found is none
-live shows_loss = @is_newly_lost or @notebook.value.shows_loss
-
-task tell_of_loss {
-  run while @shows_loss
-
-  _ = await toasts.show_with_button(words.lost_save, "Got it", kind: :warning, duration: 0s)
-  dismiss_loss()
-}
-
-fn dismiss_loss() { change_notebook(it => it.shows_loss = false) }

@@ -3,9 +3,10 @@ import test_tabs { BrowserTab, css, wait }
 import ./helpers {
   caption, date, open_garden, open_page, open_played, open_saved, rain, turn_to, use_tool,
 }
-import ./rules/notebook { SavedJournal }
+import ./rules/notebook { Notebook, SavedJournal }
 import ./rules/schedule { changes_from }
 import ./rules/sketch { steps_from }
+import ./rules/visitors { own_title }
 
 with test_tabs
 

@@ -14,11 +14,14 @@ pub data Notebook {
   older_steps: Map<Text, List<Step>> = Map(),
   journals: Map<Text, SavedJournal> = Map(),
   pleased: List<Text> = [],
-  // This notebook took the place of one that couldn't be read, and the page is still saying so.
-  shows_loss: Bool = false,
+  // This notebook took the place of one that couldn't be read, and the page has to go on saying so.
+  owes_warning: Bool = false,
 }
 
-pub Notebook is Json { older_steps as "diaries" }
+pub Notebook is Json {
+  older_steps as "diaries"
+  owes_warning as "shows_loss"
+}
 
 // A save with a part that has no place in a notebook can't be read, since the next save would drop
 // that part.

@@ -34,6 +34,8 @@ pub fn request_for(title: Str) -> Request {
   visitors.first_where(it => it.title == title)?.request else own_hill
 }
 
+pub const own_title = "Your own hill"
+
 pub const own_hill = Request {
   garden: grown("""
               :P  .   .   :C

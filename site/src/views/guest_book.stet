@@ -1,7 +1,7 @@
 // The list of visitors. Any of them can be taken in any order.
 import icons { Icon }
 import widgets/dialog
-import ../rules/visitors { visitors }
+import ../rules/visitors { own_title, visitors }
 import ../state
 import ./visitor_card { Pattern }
 
@@ -40,7 +40,7 @@ pub view GuestBook() {
         }
       </div>
       <footer class="row">
-        <button on.click={choose(state.own_title)}>
+        <button on.click={choose(own_title)}>
           <Icon name={icons.sprout}/>"Garden your own hill"
         </button>
         <button class="end" on.click={@is_open = false}>"Close"</button>

@@ -7,7 +7,7 @@ import ../art/thumbnails { keep_painted }
 import ../rules/game { Verdict }
 import ../rules/hill { tile_count }
 import ../rules/request { Visit }
-import ../rules/visitors { Visitor }
+import ../rules/visitors { Visitor, own_title }
 import ../state
 import ../words
 import ./answer { Answer }
@@ -52,7 +52,7 @@ view Portrait(look: Look, verdict: Verdict?) {
 
 pub view OwnHillCard() {
   <section class="card visitor">
-    <h2>{state.own_title}</h2>
+    <h2>{own_title}</h2>
     <blockquote>"Nobody is coming, and the shed never runs out."</blockquote>
     <p class="advice">"Move anything, dig in new soil, and see what the rain makes of it."</p>
   </section>
@@ -81,9 +81,7 @@ view Ending(visitor: Visitor, verdict: Verdict) {
         <button class="primary" on.click={state.open(next.title)}>"Next visitor"</button>
       } else {
         <p>"That's every visitor pleased. The hill is yours."</p>
-        <button class="primary" on.click={state.open(state.own_title)}>
-          "Go to your own hill"
-        </button>
+        <button class="primary" on.click={state.open(own_title)}>"Go to your own hill"</button>
       }
     } else {
       <h3>"Not quite"</h3>

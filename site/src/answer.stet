@@ -1,11 +1,46 @@
-// Turns the steps of a visitor's answer into advice for each season.
+// The visitor's answer, for a gardener who asks: its words, its ghosts and the tiles that it names.
 import ./rules/game { Game }
 import ./rules/garden { Garden }
 import ./rules/hill { Tile, tile_count, tile_name }
 import ./rules/plot { Plot }
 import ./rules/request { Request }
+import ./state
 import ./words { date, piece_name }
 import ./rules/step { Step, play }
+
+// The garden whose answer was asked for. Another tab can open one whose answer wasn't.
+var asked_for: Text? = none
+pub live is_shown = @asked_for == state.title
+
+live by_season: List<Garden> = if state.visitor is some(visitor) {
+  layouts(visitor.request, visitor.answer)
+} else {
+  []
+}
+
+pub live lines = instructions(state.game.request.garden, @by_season)
+
+// What the answer would add this season.
+pub live ghosts: List<(Tile, Plot)> = {
+  garden = state.game.garden
+  if @is_shown and state.game.verdict is none and @by_season.get(garden.rains) is some(layout) {
+    layout.additions_to(garden)
+  } else {
+    []
+  }
+}
+
+pub live named: List<Tile> = if @is_shown and state.game.verdict != :pleased {
+  named_tiles(state.game.request.garden, @by_season)
+} else {
+  []
+}
+
+pub fn toggle() {
+  @asked_for = if @is_shown { none } else { some(state.title) }
+}
+
+pub fn hide() { @asked_for = none }
 
 // The garden as an answer has it just before each rain, so the first is for the first summer.
 pub fn layouts(request: Request, steps: [Step]) -> List<Garden> {
@@ -20,7 +55,7 @@ pub fn layouts(request: Request, steps: [Step]) -> List<Garden> {
 
 // A line for each season in which an answer changes something.
 pub fn instructions(start: Garden, gardens: [Garden]) -> List<Text> {
-  var lines = List<Text>()
+  var written = List<Text>()
   for rains, layout in gardens {
     before = if rains == 0 { start } else { gardens[rains - 1] }
     var tiles_by_job = Map<Text, List<Text>>()
@@ -34,10 +69,10 @@ pub fn instructions(start: Garden, gardens: [Garden]) -> List<Text> {
     phrases = tiles_by_job
       .map((job, names) => "{job} {names.join(", ")}")
       .sorted_by(phrase => not phrase.starts_with("clear"))
-    if not phrases.is_empty() { lines.push("{date(rains)}: {phrases.join("; ")}.") }
+    if not phrases.is_empty() { written.push("{date(rains)}: {phrases.join("; ")}.") }
   }
 
-  lines
+  written
 }
 
 // The tiles that those lines name.

@@ -1,8 +1,10 @@
 // The keyboard: shortcuts for the whole page, and the arrow keys on the hill.
 import widgets/shortcuts { Command }
 import widgets/toasts
+import ./hand { Hand }
+import ./overlays
 import ./rules/hill { Row, Tile, place_of, row_of, row_width, tile_at, tile_named }
-import ./state { Hand }
+import ./state
 import ./views/shed { name_of }
 import ./words
 
@@ -17,9 +19,9 @@ pub live commands: List<Command<Shortcut>> = {
     Command { id: :undo, label: "Undo", keys: "mod+z" },
     Command { id: :lift, label: "Lift a piece, to move it", keys: "m" },
   ]
-  for index, hand in state.hands {
-    keys = if hand == :tester { "t" } else { "{index + 1}" }
-    all.push(Command { id: :pick_up(hand), label: name_of(hand), keys })
+  for index, choice in hand.choices {
+    keys = if choice == :tester { "t" } else { "{index + 1}" }
+    all.push(Command { id: :pick_up(choice), label: name_of(choice), keys })
   }
 
   all
@@ -45,28 +47,28 @@ fn run(shortcut: Shortcut, event: KeyEvent) {
   match shortcut {
     :rain => state.let_it_rain()
     :season_before => if state.season > 0 { state.show_season(state.season - 1) }
-    :forecast => state.toggle(:forecast)
-    :look_ahead => state.toggle(:look_ahead)
+    :forecast => overlays.toggle(:forecast)
+    :look_ahead => overlays.toggle(:look_ahead)
     :undo => state.undo()
     :lift => lift()
-    :pick_up(hand) => state.pick_up(hand)
+    :pick_up(choice) => hand.pick_up(choice)
   }
 }
 
 // The mouse can put the cursor on a piece while the hill hasn't the focus, which the arrows need.
 fn lift() {
-  if state.lifted is not none { return }
-  tile = state.cursor else return toasts.show(words.no_cursor, duration: 3s)
-  state.lift(tile)
-  if state.lifted is not none { Window.focus("hill") }
+  if hand.lifted is not none { return }
+  tile = hand.cursor else return toasts.show(words.no_cursor, duration: 3s)
+  hand.lift(tile)
+  if hand.lifted is not none { Window.focus("hill") }
 }
 
 // This isn't a shortcut, because a tooltip that's showing would keep the key from one.
 task put_back_on_escape {
-  run while state.lifted is not none
+  run while hand.lifted is not none
 
   await Window.wait_for_key("Escape")
-  state.put_back()
+  hand.put_back()
 }
 
 // The cursor is put away when the hill loses the focus, and an arrow key brings it back here.
@@ -75,12 +77,12 @@ var last_reached = tile_named("D4")
 pub fn press_on_hill(event: KeyEvent) {
   if event.alt or event.ctrl or event.meta { return }
   if event.key is "Enter" | " " {
-    if not event.repeat and state.cursor is some(tile) {
-      if state.lifted is none { state.work_on(tile) } else { state.set_down() }
+    if not event.repeat and hand.cursor is some(tile) {
+      if hand.lifted is none { hand.click(tile) } else { hand.set_down() }
     }
   } else if event.key.starts_with("Arrow") {
-    if state.cursor is some(tile) { @last_reached = stepped(tile, event.key) else tile }
-    state.point_at(@last_reached)
+    if hand.cursor is some(tile) { @last_reached = stepped(tile, event.key) else tile }
+    hand.point_at(@last_reached)
   } else {
     return
   }

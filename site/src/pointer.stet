@@ -2,6 +2,7 @@
 import browser
 import ./art/layout { Point, at, picture_width }
 import ./art/plots { tile_seen_at }
+import ./hand
 import ./rules/hill { Tile }
 import ./state
 import ./strays
@@ -53,10 +54,10 @@ pub fn slide(event: PointerEvent) {
   if @held is some(held) and held.pointer_id == event.id {
     if not held.has_left and tile_of(point) != held.tile {
       @held = Press { ..held, has_left: true }
-      if held.grips { state.lift(held.tile) }
+      if held.grips { hand.lift(held.tile) }
     }
 
-    if held.grips { state.point_at(tile_of(point)) }
+    if held.grips { hand.point_at(tile_of(point)) }
   }
 }
 
@@ -64,19 +65,19 @@ pub fn slide(event: PointerEvent) {
 fn hover(point: Point) {
   tile = tile_of(point)
   @resting = (point, tile)
-  if state.lifted is none { state.point_at(tile) }
+  if hand.lifted is none { hand.point_at(tile) }
 }
 
 pub fn leave() {
   @resting = none
-  if state.lifted is none { state.point_at(none) }
+  if hand.lifted is none { hand.point_at(none) }
 }
 
 // A piece can come or go under a mouse that's still. The cursor follows, unless the keys have it.
 task keep_cursor_true {
-  restart on state.game, state.lifted
+  restart on state.game, hand.lifted
 
-  if @resting is some((point, tile)) and tile == state.cursor { hover(point) }
+  if @resting is some((point, tile)) and tile == hand.cursor { hover(point) }
 }
 
 pub fn release(event: PointerEvent) {
@@ -84,24 +85,24 @@ pub fn release(event: PointerEvent) {
   slide(event)
   released = @held.take() else return
   if released.has_left {
-    if released.grips { state.set_down() }
+    if released.grips { hand.set_down() }
   } else if not released.has_tested {
-    state.work_on(released.tile)
+    hand.click(released.tile)
   }
 }
 
 pub fn cancel() {
   @held = none
-  state.put_back()
+  hand.put_back()
 }
 
 // This is a right click, or a long touch, which may go on to be a drag but isn't a click as well.
 pub fn test_soil(event: PointerEvent) {
   if strays.is_stray { return }
   if edit @held is some(held) { held.has_tested = true }
-  if tile_of(point_of(event)) is some(tile) { state.test_soil(tile) }
+  if tile_of(point_of(event)) is some(tile) { hand.test_soil(tile) }
 }
 
 fn point_of(event: PointerEvent) -> Point { at(event.x, event.y) * (picture_width / event.width) }
 
-fn tile_of(point: Point) -> Tile? { tile_seen_at(point, state.game.garden, state.lifted?.from) }
+fn tile_of(point: Point) -> Tile? { tile_seen_at(point, state.game.garden, hand.lifted?.from) }

@@ -1,6 +1,7 @@
 // The date, and the buttons that move it.
 import icons { Icon }
 import widgets/dialog
+import ../overlays
 import ../rules/notebook { Journal }
 import ../state
 import ../words
@@ -27,7 +28,7 @@ view Count() {
 
   <p class="count">
     <b>"{words.date(visit.rains())}:"</b>
-    " {words.progress(state.game, index, prospect: state.prospect)}"
+    " {words.progress(state.game, index, prospect: overlays.prospect)}"
   </p>
 }
 
@@ -62,17 +63,17 @@ view Weather() {
     <div class="switches">
       <button
         data-tip="Show each tile's reading after the next rain"
-        aria-pressed={state.shows_forecast}
+        aria-pressed={overlays.shows_forecast}
         disabled={state.forecast is none}
-        on.click={state.toggle(:forecast)}
+        on.click={overlays.toggle(:forecast)}
       >
         <Icon name={icons.telescope}/>"Forecast"
       </button>
       <button
         data-tip="Show what will bloom, if you change nothing more"
-        aria-pressed={state.looks_ahead}
+        aria-pressed={overlays.looks_ahead}
         disabled={state.game.verdict is not none}
-        on.click={state.toggle(:look_ahead)}
+        on.click={overlays.toggle(:look_ahead)}
       >
         <Icon name={icons.flower}/>"Look ahead"
       </button>

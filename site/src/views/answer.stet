@@ -9,13 +9,13 @@ pub view Answer() {
   <button
     id="answer-switch"
     class="link"
-    aria-expanded={state.shows_answer}
-    on.click={state.toggle_answer()}
+    aria-expanded={answer.is_shown}
+    on.click={answer.toggle()}
   >
     <Icon name={icons.lightbulb}/>
-    if state.shows_answer { "Hide the answer" } else { "Stuck? Show an answer" }
+    if answer.is_shown { "Hide the answer" } else { "Stuck? Show an answer" }
   </button>
-  if state.shows_answer {
+  if answer.is_shown {
     <div class="answer">
       <p>"This answer is for a fresh hill."</p>
       if state.can_start_over {
@@ -24,7 +24,7 @@ pub view Answer() {
         </button>
       }
       <ol>
-        for line in answer.instructions(state.game.request.garden, state.answer_layouts) {
+        for line in answer.lines {
           <li>{line}</li>
         }
       </ol>

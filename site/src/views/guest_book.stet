@@ -1,6 +1,7 @@
 // The list of visitors. Any of them can be taken in any order.
 import icons { Icon }
 import widgets/dialog
+import ../gardens
 import ../rules/visitors { own_title, visitors }
 import ../state
 import ./visitor_card { Pattern }
@@ -9,14 +10,16 @@ pub view GuestBook() {
   var is_open = false
 
   fn choose(title: Str) {
-    state.open(title)
+    gardens.open(title)
     @is_open = false
   }
 
   <button class="ghost" aria-label="Visitors" on.click={@is_open = true}>
     <Icon name={icons.award}/>
     <span class="wide-only">"Visitors"</span>
-    <span class="score">"{visitors.count(it => state.pleased.has(it.title))}/{visitors.size}"</span>
+    <span class="score">
+      "{visitors.count(it => gardens.pleased.has(it.title))}/{visitors.size}"
+    </span>
   </button>
   if @is_open {
     <dialog.Dialog class="book" aria-label="Guest book" on.close={@is_open = false}>
@@ -31,7 +34,7 @@ pub view GuestBook() {
             <Pattern visit={visitor.request.visits[0]}/>
             <b>"{index + 1}. {visitor.title}"</b>
             <small>{visitor.name}</small>
-            if state.pleased.has(visitor.title) {
+            if gardens.pleased.has(visitor.title) {
               <span class="rosette" role="img" aria-label="Pleased">
                 <Icon name={icons.award}/>
               </span>

@@ -1,5 +1,6 @@
 // The canvas, and its caption.
 import browser
+import ../answer
 import ../art/canvases { watched_pen }
 import ../art/layout { picture_height, picture_width }
 import ../art/motion { Motion }
@@ -7,24 +8,34 @@ import ../art/pen { Pen }
 import ../art/people { look_of }
 import ../art/scene { Scene, paint_scene }
 import ../art/stamps { Stamps }
+import ../hand
 import ../keys
+import ../overlays
 import ../pointer
+import ../rules/ticks { complaint }
 import ../state
 import ../strays
 import ../words
 import ./postcard
 
+// The tiles that the visitor's card names, in an answer or a complaint.
+live named = {
+  var tiles = copy answer.named
+  if complaint(state.game) is some(wish) and not tiles.has(wish.tile) { tiles.push(wish.tile) }
+  tiles
+}
+
 live scene = Scene {
   game: state.game,
   visitor: state.visitor.map(look_of),
   forecast: state.forecast,
-  shows_forecast: state.shows_forecast,
-  prospect: if postcard.is_posing { none } else { state.prospect },
-  cursor: state.cursor,
-  tested: state.tested,
-  lifted: state.lifted?.from,
-  ghosts: state.ghosts,
-  named: if postcard.is_posing { [] } else { state.named },
+  shows_forecast: overlays.shows_forecast,
+  prospect: if postcard.is_posing { none } else { overlays.prospect },
+  cursor: hand.cursor,
+  tested: hand.tested,
+  lifted: hand.lifted?.from,
+  ghosts: answer.ghosts + hand.ghosts,
+  named: if postcard.is_posing { [] } else { @named },
 }
 
 pub view Hillside() {
@@ -37,25 +48,25 @@ pub view Hillside() {
       tabindex="0"
       on.keydown={keys.press_on_hill(event)}
       on.blur={
-        state.put_back()
-        state.point_at(none)
+        hand.put_back()
+        hand.point_at(none)
       }
     >
       <Picture/>
     </div>
     <figcaption aria-live="polite">
-      if state.cursor is some(tile) {
+      if hand.cursor is some(tile) {
         <span>
           {words.tile(state.game.garden, tile)}
-          if state.lifted is some(piece) {
+          if hand.lifted is some(piece) {
             {words.carrying(piece.tool, piece.from)}
-          } else if state.prospect is some(prospect) {
+          } else if overlays.prospect is some(prospect) {
             {words.bloom(prospect, tile)}
           }
         </span>
-      } else if state.prospect is some(prospect) {
+      } else if overlays.prospect is some(prospect) {
         <span>"Looking ahead: what will bloom in {words.date(prospect.garden.rains)}"</span>
-      } else if state.shows_forecast and state.forecast is some(forecast) {
+      } else if overlays.shows_forecast and state.forecast is some(forecast) {
         <span>"The soil in {forecast.garden.season().name}, and the drops on their way"</span>
       }
     </figcaption>
@@ -66,8 +77,8 @@ view Picture() {
   <canvas
     id="hillside"
     role="presentation"
-    class.on-tile={state.cursor is not none}
-    class.carrying={state.lifted is not none}
+    class.on-tile={hand.cursor is not none}
+    class.carrying={hand.lifted is not none}
     on.mount={
       pointer.stop_grips_scrolling(element)
       strays.watch(element)

@@ -3,16 +3,17 @@ import browser
 import ../art/jar { paint_jar }
 import ../art/pen { Pen }
 import ../art/thumbnails { keep_painted, paint_tool }
-import ../state { Hand }
+import ../hand { Hand }
+import ../state
 import ../words
 
 pub view Shed() {
   <section class="shed" aria-label="Tools">
-    <div class="tools" class.many={state.hands.size > 6}>
-      for hand in state.hands key name_of(hand) { <ToolButton hand={hand}/> }
+    <div class="tools" class.many={hand.choices.size > 6}>
+      for choice in hand.choices key name_of(choice) { <ToolButton choice={choice}/> }
     </div>
     <p>
-      match state.hand {
+      match hand.held {
         :tool(tool) => "{words.tool_use(tool)}"
         :tester => "Cabbage juice turns red in acid and green in lime. Testing is free."
       }
@@ -20,30 +21,30 @@ pub view Shed() {
   </section>
 }
 
-view ToolButton(hand: Hand) {
-  live left = if hand is :tool(tool) { state.game.left(tool) } else { none }
+view ToolButton(choice: Hand) {
+  live left = if choice is :tool(tool) { state.game.left(tool) } else { none }
 
   <button
     class="plain tool"
     class.spent={@left == 0}
-    aria-pressed={state.hand == hand}
-    on.click={state.pick_up(hand)}
+    aria-pressed={hand.held == choice}
+    on.click={hand.pick_up(choice)}
   >
     <canvas
       width="150"
       height="120"
       aria-hidden="true"
-      on.mount={await keep_painted(element, pen => paint_hand(pen, hand))}
+      on.mount={await keep_painted(element, pen => paint_hand(pen, choice))}
     ></canvas>
-    <span>{name_of(hand)}</span>
+    <span>{name_of(choice)}</span>
     if @left is some(count) { <b>"{count}"<span class="sr-only">" left"</span></b> }
   </button>
 }
 
-pub fn name_of(hand: Hand) -> Text {
-  if hand is :tool(tool) { words.tool_name(tool) } else { "Tester" }
+pub fn name_of(choice: Hand) -> Text {
+  if choice is :tool(tool) { words.tool_name(tool) } else { "Tester" }
 }
 
-fn paint_hand(pen: Pen, hand: Hand) {
-  if hand is :tool(tool) { paint_tool(pen, tool) } else { paint_jar(pen, :purple) }
+fn paint_hand(pen: Pen, choice: Hand) {
+  if choice is :tool(tool) { paint_tool(pen, tool) } else { paint_jar(pen, :purple) }
 }

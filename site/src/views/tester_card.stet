@@ -2,21 +2,22 @@
 import browser
 import ../art/jar { Juice, juice_for, paint_jar }
 import ../art/thumbnails { keep_painted }
+import ../hand
 import ../rules/hill { Tile }
 import ../rules/shade { Shade, shade_for }
 import ../state
 import ../words
 
 pub view TesterCard() {
-  live shade = state.tested.map(tile => shade_for(state.game.garden.plots[tile].soil_reading()))
+  live shade = hand.tested.map(tile => shade_for(state.game.garden.plots[tile].soil_reading()))
 
   <section
     class="card tester"
-    class.in-hand={state.hand == :tester and state.game.verdict is none}
+    class.in-hand={hand.held == :tester and state.game.verdict is none}
     aria-label="Soil test"
   >
     <div class="result" aria-live="polite">
-      if state.tested is some(tile) {
+      if hand.tested is some(tile) {
         <Result tile={tile}/>
       } else {
         <Jar juice={:purple}/>

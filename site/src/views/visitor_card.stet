@@ -4,6 +4,8 @@ import icons { Icon }
 import ../art/layout { center_of }
 import ../art/people { Look, look_of, paint_portrait }
 import ../art/thumbnails { keep_painted }
+import ../gardens
+import ../overlays
 import ../rules/game { Verdict }
 import ../rules/hill { tile_count }
 import ../rules/request { Visit }
@@ -24,7 +26,7 @@ pub view VisitorCard(visitor: Visitor) {
         <Pattern visit={visit}/>
         <p>
           <b>{words.date(visit.rains())}</b> " "
-          <span>{words.progress(state.game, index, prospect: state.prospect)}</span>
+          <span>{words.progress(state.game, index, prospect: overlays.prospect)}</span>
         </p>
       </div>
     }
@@ -77,11 +79,11 @@ view Ending(visitor: Visitor, verdict: Verdict) {
     if verdict == :pleased {
       <h3><Icon name={icons.award}/>"A rosette for you"</h3>
       <blockquote>"“{visitor.thanks}”"</blockquote>
-      if state.next_visitor is some(next) {
-        <button class="primary" on.click={state.open(next.title)}>"Next visitor"</button>
+      if gardens.next_visitor is some(next) {
+        <button class="primary" on.click={gardens.open(next.title)}>"Next visitor"</button>
       } else {
         <p>"That's every visitor pleased. The hill is yours."</p>
-        <button class="primary" on.click={state.open(own_title)}>"Go to your own hill"</button>
+        <button class="primary" on.click={gardens.open(own_title)}>"Go to your own hill"</button>
       }
     } else {
       <h3>"Not quite"</h3>

@@ -7,17 +7,28 @@ import ./rules/hill { Tile }
 import ./state
 import ./strays
 
-// A press is a click until it leaves its tile, and then it lifts any piece that it grips. The
-// browser's own clicks are no guide, since one follows even a drag.
-data Press {
-  pointer_id: Int,
-  tile: Tile,
-  grips: Bool,
-  has_left: Bool = false,
-  has_tested: Bool = false,
+// What a press can still come to. The browser's own clicks are no guide, since one follows even a
+// drag.
+type Course = click | click_or_drag | drag_or_nothing | drag | nothing
+
+// It's a click until it leaves its tile, and then it's a drag if it has hold of a piece.
+table Course.after_leaving(self) -> Course {
+  :click_or_drag or :drag_or_nothing or :drag => :drag
+  :click or :nothing                          => :nothing
 }
 
-var held: Press? = none
+// Once it has tested the soil, it may go on to be a drag, but it isn't a click as well.
+table Course.after_testing(self) -> Course {
+  :click_or_drag or :drag_or_nothing => :drag_or_nothing
+  :drag                              => :drag
+  :click or :nothing                 => :nothing
+}
+
+fn Course.grips(self) -> Bool { self is :click_or_drag | :drag_or_nothing | :drag }
+
+data Press { pointer_id: Int, tile: Tile, course: Course }
+
+var current: Press? = none
 
 // Where the pointer is, and the tile that was there when it came.
 var resting: (Point, Tile?)? = none
@@ -30,7 +41,55 @@ pub fn press(event: PointerEvent) {
   if browser.event_of(event.handle)?.as<browser.PointerEvent>()?.is_primary != true { return }
   strays.judge(event)
   if event.button == 0 and pressed is some(tile) {
-    @held = Press { pointer_id: event.id, tile, grips: can_grip(tile, event) }
+    course: Course = if can_grip(tile, event) { :click_or_drag } else { :click }
+    @current = Press { pointer_id: event.id, tile, course }
+  }
+}
+
+pub fn slide(event: PointerEvent) {
+  cancel_if_stray()
+  follow(event)
+}
+
+pub fn release(event: PointerEvent) {
+  if @current?.pointer_id != event.id { return }
+  cancel_if_stray()
+  follow(event)
+  released = @current.take() else return
+  match released.course {
+    :click | :click_or_drag => hand.click(released.tile)
+    :drag => hand.set_down()
+    :drag_or_nothing | :nothing => {}
+  }
+}
+
+// This is a right click, or a long touch.
+pub fn test_soil(event: PointerEvent) {
+  if strays.is_stray { return }
+  if edit @current is some(current) { current.course = current.course.after_testing() }
+  if tile_of(point_of(event)) is some(tile) { hand.test_soil(tile) }
+}
+
+pub fn cancel() {
+  @current = none
+  hand.put_back()
+}
+
+// A press may not be known for a stray as it goes down, so this is asked each time that it goes on.
+fn cancel_if_stray() {
+  if strays.is_stray and @current is not none { cancel() }
+}
+
+// Takes the cursor to where the pointer now is, and the press too if it's this pointer's.
+fn follow(event: PointerEvent) {
+  point = point_of(event)
+  hover(point)
+  if @current is some(before) and before.pointer_id == event.id {
+    has_left = tile_of(point) != before.tile
+    course = if has_left { before.course.after_leaving() } else { before.course }
+    @current = Press { ..before, course }
+    if course == :drag and before.course != :drag { hand.lift(before.tile) }
+    if course.grips() { hand.point_at(tile_of(point)) }
   }
 }
 
@@ -44,21 +103,10 @@ fn can_grip(tile: Tile, event: PointerEvent) -> Bool {
 // `touch-action` could only hold the page still for the whole hill, which is much of a phone's
 // screen.
 pub fn stop_grips_scrolling(canvas: HTMLCanvasElement) {
-  canvas.on_touchmove(event => if @held?.grips == true { event.prevent_default() }, passive: false)
-}
-
-pub fn slide(event: PointerEvent) {
-  if strays.is_stray and @held is not none { cancel() }
-  point = point_of(event)
-  hover(point)
-  if @held is some(held) and held.pointer_id == event.id {
-    if not held.has_left and tile_of(point) != held.tile {
-      @held = Press { ..held, has_left: true }
-      if held.grips { hand.lift(held.tile) }
-    }
-
-    if held.grips { hand.point_at(tile_of(point)) }
-  }
+  canvas.on_touchmove(
+    event => if @current?.course.grips() == true { event.prevent_default() },
+    passive: false,
+  )
 }
 
 // Only whatever is carrying a piece may move the cursor.
@@ -78,29 +126,6 @@ task keep_cursor_true {
   restart on state.game, hand.lifted
 
   if @resting is some((point, tile)) and tile == hand.cursor { hover(point) }
-}
-
-pub fn release(event: PointerEvent) {
-  if @held?.pointer_id != event.id { return }
-  slide(event)
-  released = @held.take() else return
-  if released.has_left {
-    if released.grips { hand.set_down() }
-  } else if not released.has_tested {
-    hand.click(released.tile)
-  }
-}
-
-pub fn cancel() {
-  @held = none
-  hand.put_back()
-}
-
-// This is a right click, or a long touch, which may go on to be a drag but isn't a click as well.
-pub fn test_soil(event: PointerEvent) {
-  if strays.is_stray { return }
-  if edit @held is some(held) { held.has_tested = true }
-  if tile_of(point_of(event)) is some(tile) { hand.test_soil(tile) }
 }
 
 fn point_of(event: PointerEvent) -> Point { at(event.x, event.y) * (picture_width / event.width) }

@@ -10,9 +10,14 @@ const glide_time = 100.0
 const mouse_reach = 4.0
 const finger_reach = 40.0
 
-// Whether the latest press was meant for something else. This can still turn true just after the
-// hill has heard it go down, so ask before acting on it.
-pub var is_stray = false
+// The signs that a press wasn't meant for the hill.
+data Signs { is_off_hill: Bool = false, follows_stray: Bool = false, stops_glide: Bool = false }
+
+var latest = Signs {}
+
+// Whether the latest press is a stray. The browser can give a sign just after the hill has heard
+// the press go down, so ask again before acting on it.
+pub live is_stray = @latest.is_off_hill or @latest.follows_stray or @latest.stops_glide
 
 data Release { x: F64, y: F64, time: F64 }
 
@@ -20,19 +25,32 @@ data Release { x: F64, y: F64, time: F64 }
 var last_stray: Release? = none
 var last_scroll: F64? = none
 
-// Every press is a stray unless the hill hears it, and passes it here.
-pub fn judge(event: PointerEvent) { @is_stray = follows_stray(event) or stops_glide(event) }
+// The hill calls this as a press goes down on it.
+pub fn judge(event: PointerEvent) {
+  @latest = Signs { follows_stray: follows_stray(event), stops_glide: stops_glide(event) }
+}
 
 pub fn watch(hill: HTMLCanvasElement) {
-  // A handler in the page's markup wouldn't hear a press in a dialog.
-  window.on_pointerdown(event => if event.is_primary { @is_stray = true }, capture: true)
+  // Every press is off the hill until the hill hears it. A handler in the page's markup wouldn't
+  // hear one in a dialog.
+  window.on_pointerdown(
+    event => if event.is_primary { @latest = Signs { is_off_hill: true } },
+    capture: true,
+  )
   window.on_pointerup(event => note_release(event), capture: true)
   window.on_scroll(_ => @last_scroll = window.performance.now())
 
-  // The browser knows how slow this person's double clicks may be. It also knows of a glide that a
-  // busy page hasn't heard of yet, and won't let the page cancel the touch that stops one.
-  hill.on_mousedown(event => if event.detail > 1 and @last_stray is not none { @is_stray = true })
-  hill.on_touchstart(event => if not event.cancelable { @is_stray = true }, passive: false)
+  // The browser knows how slow this person's double clicks may be.
+  hill.on_mousedown(event => if event.detail > 1 and @last_stray is not none {
+    @latest.follows_stray = true
+  })
+
+  // It also knows of a glide that a busy page hasn't heard of yet, and won't let the page cancel
+  // the touch that stops one.
+  hill.on_touchstart(
+    event => if not event.cancelable { @latest.stops_glide = true },
+    passive: false,
+  )
 }
 
 fn note_release(event: browser.PointerEvent) {

@@ -1,8 +1,9 @@
-import test_tabs { css, open_blank_tab, wait }
+import test_tabs { css, wait }
 import ./art/layout { at }
 import ./helpers {
   caption, counts, hillside, hover_tile, nearest_color, open_garden, open_page, open_played,
-  painted_shades, painted_soils, rain, settle, spot, turn_to, use_tool,
+  painted_leaves, painted_peat, painted_shades, painted_soils, rain, score, settle, small_phone,
+  spot, toasts, turn_to, use_tool,
 }
 import ./rules/visitors { visitors }
 
@@ -24,7 +25,7 @@ test "the README's example goes as it says" {
     expect tab.has_text(css(".tester h3"), "{reading},") and counts(tab) == count
   }
 
-  expect tab.texts(css(".score")) == ["1/12"]
+  expect score(tab) == "1/12"
 }
 
 test "each tile is drawn in its own soil, and each bush in its own shade" {
@@ -110,7 +111,7 @@ test "starting over spares changes that another tab makes while the question is 
   first.click("Start over")
   rain(open_page(), 1)
   first.click("Clear it")
-  expect first.is_visible("Winter, year 1") and first.has_text(css(".toast"), "another tab")
+  expect first.is_visible("Winter, year 1") and toasts(first).contains("another tab")
 }
 
 test "two tabs tend the same garden" {
@@ -124,15 +125,11 @@ test "two tabs tend the same garden" {
 
 test "a tool shows a ghost of what it would place, but only while there's one to place" {
   tab = open_page()
-  colors = [("ghost", 0x636479), ("solid", 0x39569b), ("bare", 0x97764f)]
   hover_tile(tab, "C3")
-  settle()
-  expect nearest_color(tab, "C3", [at(0.0, 9.0)], colors) == "ghost"
+  expect painted_peat(tab, "C3") == "ghost"
   use_tool(tab, "Peat bed", "C3")
   hover_tile(tab, "C4")
-  settle()
-  expect nearest_color(tab, "C3", [at(0.0, 9.0)], colors) == "solid"
-  expect nearest_color(tab, "C4", [at(0.0, 9.0)], colors) == "bare"
+  expect painted_peat(tab, "C3 C4") == "solid bare"
 }
 
 test "with animation on, hurried showers end in the right picture" {
@@ -196,12 +193,7 @@ test "it fits a phone, and a finger places a piece once" {
 
 test "on a small phone, every garden's hill, strip, tools and count fit without scrolling" {
   set_time_limit(3m)
-  tab = open_blank_tab()
-  if each(false, true) { tab.add_touch_screen() }
-  tab.set_reduced_motion(true)
-  tab.set_frame_rate(4)
-  tab.resize(390, 667)
-  tab.visit("/")
+  tab = open_page(window: small_phone, has_touch_screen: each(false, true))
   for title in visitors.map(it => it.title) + ["own hill"] {
     turn_to(tab, title)
     rain(tab, 2)
@@ -247,11 +239,10 @@ test "trickles run where the seepage will, and a terrace's wall stands on the ot
 
 test "leaves turn in autumn" {
   tab = open_garden("Soft edges")
-  colors = [("green", 0x3f8248), ("gold", 0xa8823a)]
   use_tool(tab, "Bush", "B3")
   for expected in ["green", "gold"] {
     settle()
-    expect nearest_color(tab, "B3", [at(12.0, -9.0), at(-12.0, -9.0)], colors) == expected
+    expect painted_leaves(tab, "B3") == expected
     rain(tab, 1)
   }
 }

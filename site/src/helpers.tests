@@ -7,18 +7,17 @@ import ./rules/hill { tile_named }
 import ./rules/notebook { Notebook }
 import ./rules/sketch { steps_from }
 
-pub fn hillside() -> Text { css("#hillside") }
+// Opening the page.
 
-// Where a point near a tile's center is, in the canvas's pixels.
-pub fn spot(tab: BrowserTab, tile: Str, offset: Point = Point {}) -> Point {
-  (center_of(tile_named(tile)) + offset) * (tab.bounding_box(hillside()).width / picture_width)
-}
+pub const small_phone = (390, 667)
 
 // The picture is kept still, which makes it quick to paint and steady to read back.
-pub fn open_page() -> BrowserTab {
+pub fn open_page(window: (Int, Int)? = none, has_touch_screen: Bool = false) -> BrowserTab {
   tab = open_blank_tab()
+  if has_touch_screen { tab.add_touch_screen() }
   tab.set_reduced_motion(true)
   tab.set_frame_rate(4)
+  if window is some((width, height)) { tab.resize(width, height) }
   tab.visit("/")
   tab
 }
@@ -29,21 +28,16 @@ pub fn open_garden(title: Str) -> BrowserTab {
   tab
 }
 
-pub fn open_saved(text: Str) -> BrowserTab {
-  tab = open_page()
-  tab.store(:local, "hydrangea-hillside", text)
-  tab.reload()
+pub fn open_on_phone(title: Str) -> BrowserTab {
+  tab = open_page(window: small_phone, has_touch_screen: true)
+  turn_to(tab, title)
   tab
 }
 
-pub fn open_on_phone(title: Str) -> BrowserTab {
-  tab = open_blank_tab()
-  tab.add_touch_screen()
-  tab.set_reduced_motion(true)
-  tab.set_frame_rate(4)
-  tab.resize(390, 667)
-  tab.visit("/")
-  turn_to(tab, title)
+pub fn open_saved(text: Str) -> BrowserTab {
+  tab = open_page()
+  store_save(tab, text)
+  tab.reload()
   tab
 }
 
@@ -54,34 +48,65 @@ pub fn open_played(title: Str, plan: Str) -> BrowserTab {
   open_saved(json.encode(saved))
 }
 
-pub fn date(tab: BrowserTab) -> Text { tab.texts(css(".calendar h2")).join("") }
+// The save.
 
-pub fn go_to(tab: BrowserTab, season: Str) { tab.click(css(".seasons [data-tip='{season}']")) }
+// Players' saves are under this key, so it's spelled out here, and not taken from the page.
+pub const save_key = "hydrangea-hillside"
+pub const unread_key = "{save_key}.unread"
 
-pub fn seasons_that_wait(tab: BrowserTab) -> List<Text> {
-  List
-    .filled_by(9, index => css(".seasons button.waits:nth-of-type({index + 1})"))
-    .filter(button => tab.count(button) == 1)
-    .filter_map(button => tab.attribute(button, "data-tip"))
+pub fn saved_text(tab: BrowserTab) -> Text? { tab.stored(:local, save_key) }
+
+pub fn saved_notebook(tab: BrowserTab) -> Notebook {
+  json.decode<Notebook>(saved_text(tab) else panic("nothing was saved"))
 }
 
-pub fn listed(tab: BrowserTab) -> List<Text> { tab.texts(css(".uses li span")) }
+// Saves as another tab would. One that's frozen, or in the back/forward cache, doesn't hear of it.
+pub fn store_save(tab: BrowserTab, text: Str?, is_heard: Bool = true) {
+  tab.store(:local, save_key, text, is_heard: is_heard)
+}
 
-pub fn toasts(tab: BrowserTab) -> Text { tab.texts(css(".toast")).join(" ") }
+pub fn save_unheard(tab: BrowserTab, saved: Notebook) {
+  store_save(tab, json.encode(saved), is_heard: false)
+}
 
-pub fn reasons_to_wait(tab: BrowserTab) -> List<Text> { tab.texts(css(".uses small")) }
+// Leaves a change in the save, and the tab as though it had never heard of it.
+pub fn miss_change(tab: BrowserTab, make_change: fn()) {
+  stale = saved_text(tab)
+  make_change()
+  newer = saved_text(tab)
+  store_save(tab, stale)
+  store_save(tab, newer, is_heard: false)
+}
+
+// Working on the hill.
+
+pub fn hillside() -> Text { css("#hillside") }
+
+// Where a point near a tile's center is, in the canvas's pixels.
+pub fn spot(tab: BrowserTab, tile: Str, offset: Point = Point {}) -> Point {
+  (center_of(tile_named(tile)) + offset) * (tab.bounding_box(hillside()).width / picture_width)
+}
 
 pub fn turn_to(tab: BrowserTab, title: Str) {
   tab.click("Visitors")
   tab.click(css("dialog button", showing: title))
 }
 
-// Waits for the picture to catch up.
-pub fn settle() { wait(1s) }
+pub fn go_to(tab: BrowserTab, season: Str) { tab.click(css(".seasons [data-tip='{season}']")) }
+
+pub fn rain(tab: BrowserTab, seasons: Int) {
+  for _ in 0..seasons { tab.click("Let it rain") }
+}
 
 pub fn hover_tile(tab: BrowserTab, tile: Str) {
   point = spot(tab, tile)
   tab.point_at(hillside(), point.x, point.y)
+}
+
+// Points so many of the window's pixels from a tile's center.
+pub fn point_beside(tab: BrowserTab, tile: Str, right: F64, up: F64) {
+  center = spot(tab, tile)
+  tab.point_at(hillside(), center.x + right, center.y - up)
 }
 
 pub fn use_tool(tab: BrowserTab, tool: Str, tiles: Str) {
@@ -131,20 +156,43 @@ pub fn tap_tool(tab: BrowserTab, tool: Str, tiles: Str) {
   }
 }
 
-// Points so many of the window's pixels from a tile's center.
-pub fn point_beside(tab: BrowserTab, tile: Str, right: F64, up: F64) {
-  center = spot(tab, tile)
-  tab.point_at(hillside(), center.x + right, center.y - up)
-}
+// Reading what's written.
 
-pub fn rain(tab: BrowserTab, seasons: Int) {
-  for _ in 0..seasons { tab.click("Let it rain") }
-}
+pub fn date(tab: BrowserTab) -> Text { tab.texts(css(".calendar h2")).join("") }
+
+pub fn counts(tab: BrowserTab) -> Text { tab.texts(css(".visit span")).join("; ") }
 
 pub fn caption(tab: BrowserTab, tile: Str) -> Text {
   hover_tile(tab, tile)
   tab.texts(css("figcaption")).join("")
 }
+
+pub fn listed(tab: BrowserTab) -> List<Text> { tab.texts(css(".uses li span")) }
+
+pub fn reasons_to_wait(tab: BrowserTab) -> List<Text> { tab.texts(css(".uses small")) }
+
+pub fn seasons_that_wait(tab: BrowserTab) -> List<Text> {
+  List
+    .filled_by(9, index => css(".seasons button.waits:nth-of-type({index + 1})"))
+    .filter(button => tab.count(button) == 1)
+    .filter_map(button => tab.attribute(button, "data-tip"))
+}
+
+pub fn toasts(tab: BrowserTab) -> Text { tab.texts(css(".toast")).join(" ") }
+
+pub fn score(tab: BrowserTab) -> Text { tab.texts(css(".score")).join("") }
+
+pub fn in_hand(tab: BrowserTab) -> Text {
+  tab.texts(css(".tool[aria-pressed=true] > span")).join("")
+}
+
+// Reading what's painted.
+
+pub const sand = 0xecd9a4
+pub const loam = 0x97764f
+
+// Waits for the picture to catch up.
+pub fn settle() { wait(1s) }
 
 // Which of some named colors is nearest to the average of a few pixels on a tile.
 pub fn nearest_color(tab: BrowserTab, tile: Str, offsets: [Point], colors: [(Str, Int)]) -> Text {
@@ -163,7 +211,7 @@ pub fn nearest_color(tab: BrowserTab, tile: Str, offsets: [Point], colors: [(Str
 }
 
 pub fn painted_soils(tab: BrowserTab, tiles: Str) -> Text {
-  soils = [("sand", 0xecd9a4), ("loam", 0x97764f), ("clay", 0xd2805a)]
+  soils = [("sand", sand), ("loam", loam), ("clay", 0xd2805a)]
   tiles.words().list().map(tile => nearest_color(tab, tile, [at(0.0, 29.0)], soils)).join(" ")
 }
 
@@ -194,11 +242,9 @@ pub fn painted_bubbles(tab: BrowserTab, tiles: Str) -> Text {
   found.join(" ")
 }
 
-pub fn counts(tab: BrowserTab) -> Text { tab.texts(css(".visit span")).join("; ") }
-
 // Those of these tiles whose labels have a tick.
-pub fn ticked(tab: BrowserTab, tiles: Str) -> Text {
-  colors = [("tick", 0x22884a), ("none", 0xecd9a4)]
+pub fn ticked(tab: BrowserTab, tiles: Str, ground: Int = sand) -> Text {
+  colors = [("tick", 0x22884a), ("none", ground)]
   settle()
   names = tiles.words().list()
   names.filter(tile => nearest_color(tab, tile, [at(31.0, 21.0)], colors) == "tick").join(" ")
@@ -214,4 +260,16 @@ pub fn painted_names(tab: BrowserTab, tiles: Str) -> Text {
   })
 
   names.join(" ")
+}
+
+// Whether each of these tiles of loam has a solid peat bed, has the ghost of one, or is bare.
+pub fn painted_peat(tab: BrowserTab, tiles: Str) -> Text {
+  colors = [("ghost", 0x636479), ("solid", 0x39569b), ("bare", loam)]
+  settle()
+  tiles.words().list().map(tile => nearest_color(tab, tile, [at(0.0, 9.0)], colors)).join(" ")
+}
+
+pub fn painted_leaves(tab: BrowserTab, tile: Str) -> Text {
+  colors = [("green", 0x3f8248), ("gold", 0xa8823a)]
+  nearest_color(tab, tile, [at(12.0, -9.0), at(-12.0, -9.0)], colors)
 }

@@ -1,7 +1,6 @@
 import test_tabs { BrowserTab, css }
-import ./art/layout { at }
 import ./helpers {
-  caption, date, hover_tile, listed, nearest_color, open_garden, open_page, open_played,
+  caption, date, hover_tile, listed, open_garden, open_page, open_played, painted_peat,
   painted_shades, rain, settle, toasts, use_tool,
 }
 
@@ -49,14 +48,12 @@ test "M works from a tool's button, and the mouse then leaves the cursor to the 
 test "a carried piece's ghost takes the place of the tool's" {
   set_time_limit(2m)
   tab = open_played("Something blue", "peat C3")
-  colors = [("ghost", 0x636479), ("solid", 0x39569b), ("bare", 0x97764f)]
   hover_tile(tab, "C3")
   for (keys, expected) in [
     ("m right", "ghost"), ("escape", "bare"), ("left m right enter", "solid"),
   ] {
     press_all(tab, keys)
-    settle()
-    expect nearest_color(tab, "C4", [at(0.0, 9.0)], colors) == expected
+    expect painted_peat(tab, "C4") == expected
   }
 }
 

@@ -1,13 +1,11 @@
-import test_tabs { BrowserTab, css, open_blank_tab, wait }
+import test_tabs { BrowserTab, css, wait }
 import ./helpers {
-  caption, carry, counts, date, drag, go_to, hillside, hover_tile, listed, nearest_color,
-  open_garden, open_on_phone, open_played, point_beside, rain, reasons_to_wait, seasons_that_wait,
-  settle, spot, tap_tool, toasts, touch, turn_to, use_tool,
+  caption, carry, counts, date, drag, go_to, hillside, hover_tile, in_hand, listed, miss_change,
+  open_garden, open_on_phone, open_played, painted_peat, point_beside, rain, reasons_to_wait,
+  seasons_that_wait, spot, tap_tool, toasts, touch, turn_to, use_tool,
 }
 
 with test_tabs
-
-fn in_hand(tab: BrowserTab) -> Text { tab.texts(css(".tool[aria-pressed=true] > span")).join("") }
 
 test "a drag moves a piece whatever is in hand, as one use with one Undo" {
   set_time_limit(2m)
@@ -56,13 +54,11 @@ test "a drag that's refused or put back is no use, and a click still takes the p
 test "a dragged piece has a ghost just where it could land" {
   set_time_limit(2m)
   tab = open_played("Something blue", "peat C3")
-  colors = [("ghost", 0x636479), ("solid", 0x39569b), ("bare", 0x97764f)]
   use_tool(tab, "Trowel", "")
   carry(tab, "C3")
   for (tile, expected) in [("C4", "ghost"), ("C5", "bare")] {
     hover_tile(tab, tile)
-    settle()
-    expect nearest_color(tab, "C4", [at(0.0, 9.0)], colors) == expected
+    expect painted_peat(tab, "C4") == expected
   }
 }
 
@@ -143,11 +139,7 @@ test "a move waits while its way is blocked, and is struck out whole" {
 test "a tab that has missed a change moves nothing" {
   set_time_limit(2m)
   tab = open_played("The twins", "peat C3")
-  stale = tab.stored(:local, "hydrangea-hillside")
-  drag(tab, "C3 C4")
-  newer = tab.stored(:local, "hydrangea-hillside")
-  tab.store(:local, "hydrangea-hillside", stale)
-  tab.store(:local, "hydrangea-hillside", newer, is_heard: false)
+  miss_change(tab, () => drag(tab, "C3 C4"))
   drag(tab, "C3 C2")
   expect listed(tab) == ["Peat bed placed on C3", "Peat bed moved from C3 to C4"]
   expect toasts(tab).contains("another tab")

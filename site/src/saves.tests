@@ -5,7 +5,8 @@ import json
 import sha256 { sha256 }
 import test_tabs { css }
 import ./helpers {
-  caption, date, drag, listed, open_garden, open_saved, rain, toasts, turn_to, use_tool,
+  caption, date, drag, listed, open_garden, open_saved, rain, save_key, saved_text, score, toasts,
+  turn_to, use_tool,
 }
 import ./rules/game { Game }
 import ./rules/step { play }
@@ -35,7 +36,7 @@ test "players' saves are at stake: titles are permanent, and each still takes it
 test "players' saves are at stake: an old one opens with every step and rosette" with test_tabs {
   set_time_limit(2m)
   tab = open_saved(old_save.utf8_lossy())
-  expect tab.texts(css(".score")) == ["12/12"]
+  expect score(tab) == "12/12"
   for index, year in [2, 2, 2, 2, 2, 2, 2, 3, 3, 3, 3, 3] {
     tab.click("Visitors")
     tab.click(css(".guest:nth-child({index + 1})"))
@@ -57,7 +58,7 @@ const journals_save: [u8] = embed "saves/2027-01-journals.json"
 test "players' saves are at stake: one with journals opens as it was left" with test_tabs {
   set_time_limit(2m)
   tab = open_saved(journals_save.utf8_lossy())
-  expect tab.texts(css(".score")) == ["1/12"] and date(tab) == "Autumn, year 1"
+  expect score(tab) == "1/12" and date(tab) == "Autumn, year 1"
   expect ["A1", "B3", "C3", "C4"].map(tile => caption(tab, tile)) == [
     "A1: bare loam",
     "B3: a drain on clay",
@@ -73,7 +74,7 @@ test "players' saves are at stake: neither is taken for one that can't be read" 
   tab = open_saved(each(old_save.utf8_lossy(), journals_save.utf8_lossy()))
   expect toasts(tab) == ""
   tab.click("Let it rain")
-  expect tab.stored_keys(:local) == ["hydrangea-hillside"]
+  expect tab.stored_keys(:local) == [save_key]
 }
 
 // Neither save from January has a move in it.
@@ -86,7 +87,7 @@ test "players' saves are at stake: a move is saved in just these words" with tes
   tab = open_garden("The twins")
   use_tool(tab, "Peat bed", "C2")
   drag(tab, "C2 C3")
-  expect tab.stored(:local, "hydrangea-hillside") == save_with_move
+  expect saved_text(tab) == save_with_move
 }
 
 test "players' saves are at stake: one with a move opens, and can be played on" with test_tabs {
@@ -96,7 +97,7 @@ test "players' saves are at stake: one with a move opens, and can be played on" 
   expect listed(tab) == ["Peat bed placed on C2", "Peat bed moved from C2 to C3"]
   use_tool(tab, "Chalk wall", "C4")
   rain(tab, 4)
-  expect tab.texts(css(".score")) == ["1/12"]
+  expect score(tab) == "1/12"
 }
 
 test "starting over leaves an older page's clicks in the save, and none comes back" with test_tabs {
@@ -111,7 +112,7 @@ test "starting over leaves an older page's clicks in the save, and none comes ba
   tab.reload()
   expect date(tab) == "Summer, year 1"
   expect ["C2", "C3"].map(tile => caption(tab, tile)) == ["C2: bare loam", "C3: bare sand"]
-  expect tab.stored(:local, "hydrangea-hillside")
+  expect saved_text(tab)
     == older
       + `,"journals":{"The twins":{"changes":[],"season":0}},"pleased":[],"shows_loss":false}`
 }

@@ -1,7 +1,9 @@
 import json
 import test_tabs { BrowserTab, css, wait }
 import ./helpers {
-  caption, date, open_garden, open_page, open_played, open_saved, rain, turn_to, use_tool,
+  caption, date, in_hand, open_garden, open_page, open_played, open_saved, rain, save_key,
+  save_unheard, saved_notebook, saved_text, score, store_save, toasts, turn_to, unread_key,
+  use_tool,
 }
 import ./rules/notebook { Notebook, SavedJournal }
 import ./rules/schedule { changes_from }
@@ -21,12 +23,12 @@ fn tells_of_loss(tab: BrowserTab) -> Bool {
 }
 
 fn is_still_kept(tab: BrowserTab, text: Str) -> Bool {
-  ["hydrangea-hillside", "hydrangea-hillside.unread"].any(key => tab.stored(:local, key) == text)
+  [save_key, unread_key].any(key => tab.stored(:local, key) == text)
 }
 
 test "a damaged notebook starts a new game, and says so until the first change" {
   tab = open_saved(damaged)
-  expect tells_of_loss(tab) and tab.texts(css(".score")) == ["0/12"]
+  expect tells_of_loss(tab) and score(tab) == "0/12"
   rain(tab, 1)
   expect tab.is_visible("Something blue") and tab.is_visible("Autumn, year 1")
   expect not tells_of_loss(tab) and is_still_kept(tab, damaged)
@@ -40,7 +42,7 @@ test "a save that has a part the game would drop is set aside, however deep that
   use_tool(tab, "Peat bed", "C3")
   use_tool(tab, "Chalk wall", "C4")
   rain(tab, 4)
-  won = tab.stored(:local, "hydrangea-hillside") else panic("nothing was saved")
+  won = saved_text(tab) else panic("nothing was saved")
   for text in [
     won.replace("journals", "jornals"),
     won.replace("pleased", "plaesed"),
@@ -51,12 +53,12 @@ test "a save that has a part the game would drop is set aside, however deep that
     won.replace(`"tile":12`, `"tile":12,"tile":13`),
     won.replace(`"season":4}`, `"season":4},"The twins":{"changes":[],"season":0}`),
   ] {
-    tab.store(:local, "hydrangea-hillside.unread", none)
-    tab.store(:local, "hydrangea-hillside", text, is_heard: false)
+    tab.store(:local, unread_key, none)
+    store_save(tab, text, is_heard: false)
     tab.reload()
-    expect (text, tells_of_loss(tab), tab.texts(css(".score"))) == (text, true, ["0/12"])
+    expect (text, tells_of_loss(tab), score(tab)) == (text, true, "0/12")
     rain(tab, 1)
-    expect tab.stored(:local, "hydrangea-hillside.unread") == text
+    expect tab.stored(:local, unread_key) == text
   }
 }
 
@@ -64,11 +66,11 @@ test "a second damaged save is set aside without losing the first" {
   set_time_limit(2m)
   tab = open_saved(damaged)
   rain(tab, 1)
-  tab.store(:local, "hydrangea-hillside", `{"x":1}`, is_heard: false)
+  store_save(tab, `{"x":1}`, is_heard: false)
   tab.reload()
   rain(tab, 1)
-  expect tab.stored(:local, "hydrangea-hillside.unread") == damaged
-  expect tab.stored(:local, "hydrangea-hillside.unread.2") == `{"x":1}`
+  expect tab.stored(:local, unread_key) == damaged
+  expect tab.stored(:local, "{unread_key}.2") == `{"x":1}`
 }
 
 test "a save that only lacks parts, or has a garden that this page doesn't know, loses nothing" {
@@ -100,7 +102,7 @@ test "whatever the damage, and however it's found, the player is told and the te
     for discovery in Discovery.all {
       for key in tab.stored_keys(:local) { tab.store(:local, key, none) }
       expect not tells_of_loss(tab)
-      tab.store(:local, "hydrangea-hillside", text, is_heard: discovery == :heard)
+      store_save(tab, text, is_heard: discovery == :heard)
       match discovery {
         :on_loading => tab.reload()
         :heard => {}
@@ -116,11 +118,11 @@ test "whatever the damage, and however it's found, the player is told and the te
 
 test "a tab that still has the gardens saves them again, and doesn't call it a new game" {
   tab = open_saved(sound)
-  tab.store(:local, "hydrangea-hillside", damaged, is_heard: each(true, false))
+  store_save(tab, damaged, is_heard: each(true, false))
   expect not tells_of_loss(tab)
   rain(tab, 1)
   tab.reload()
-  expect tab.texts(css(".score")) == ["1/12"] and saved_notebook(tab).older_steps.has("The twins")
+  expect score(tab) == "1/12" and saved_notebook(tab).older_steps.has("The twins")
   expect not tells_of_loss(tab) and is_still_kept(tab, damaged)
 }
 
@@ -182,10 +184,6 @@ test "a refused step in an older save doesn't cost the steps after it" {
   expect tab.is_visible("A rosette for you")
 }
 
-fn saved_notebook(tab: BrowserTab) -> Notebook {
-  json.decode<Notebook>(tab.stored(:local, "hydrangea-hillside") else panic("nothing was saved"))
-}
-
 // The journal of a garden whose seasons were played in order.
 fn journal_for(title: Str, plan: Str, season: Size) -> SavedJournal {
   SavedJournal { changes: changes_from(request_for(title), steps_from(plan)), season }
@@ -209,11 +207,6 @@ test "undoing and starting over cut just the open journal, and going back cuts n
   }
 }
 
-// A tab that's frozen, or in the back/forward cache, doesn't hear what other tabs save.
-fn save_unheard(tab: BrowserTab, saved: Notebook) {
-  tab.store(:local, "hydrangea-hillside", json.encode(saved), is_heard: false)
-}
-
 test "Undo in a tab that has fallen behind catches up, and costs no change" {
   tab = open_garden("own hill")
   rain(tab, 1)
@@ -222,7 +215,7 @@ test "Undo in a tab that has fallen behind catches up, and costs no change" {
   save_unheard(tab, newer)
   tab.click("Undo")
   expect saved_notebook(tab) == newer
-  expect tab.is_visible("Autumn, year 2") and tab.has_text(css(".toast"), "another tab")
+  expect tab.is_visible("Autumn, year 2") and toasts(tab).contains("another tab")
   tab.click("Undo")
   expect tab.is_visible("Summer, year 2")
 }
@@ -271,7 +264,7 @@ test "a tab that has missed only a turn to another season works in the season th
 }
 
 test "a tab that has fallen behind wins a rosette just when it pleases the visitor" {
-  for (shown, missed, score) in [
+  for (shown, missed, expected) in [
     ("peat D4", "peat D4, rain 3", "1/12"),
     ("peat D4, rain 3", "peat C3, rain 3", "0/12"),
   ] {
@@ -281,7 +274,7 @@ test "a tab that has fallen behind wins a rosette just when it pleases the visit
     saved.older_steps["Something blue"] = steps_from(missed)
     save_unheard(tab, saved)
     while not tab.is_disabled("Let it rain") { rain(tab, 1) }
-    expect tab.texts(css(".score")) == [score]
+    expect score(tab) == expected
     tab.close()
   }
 }
@@ -302,7 +295,7 @@ test "the last rosette leads to your own hill" {
   use_tool(tab, "Peat bed", "D4")
   rain(tab, 4)
   tab.click("Go to your own hill")
-  expect tab.texts(css(".score")) == ["12/12"] and tab.count(css(".tool")) == 10
+  expect score(tab) == "12/12" and tab.count(css(".tool")) == 10
 }
 
 test "a garden can be tended for centuries" {
@@ -327,7 +320,7 @@ test "a tool is put down when another tab opens a garden without it" {
   first = open_garden("own hill")
   use_tool(first, "Clay", "")
   _ = open_garden("Soft edges")
-  expect first.texts(css(".tool[aria-pressed=true] > span")) == ["Bush"]
+  expect in_hand(first) == "Bush"
 }
 
 test "random clicks and keys break nothing" {

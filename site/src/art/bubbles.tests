@@ -1,12 +1,10 @@
 import test_tabs { BrowserTab, css }
 import ../helpers {
   caption, counts, date, go_to, open_garden, open_played, painted_bubbles, painted_shades, rain,
-  reasons_to_wait, seasons_that_wait, ticked, use_tool,
+  reasons_to_wait, saved_text, score, seasons_that_wait, ticked, use_tool,
 }
 
 with test_tabs
-
-fn score(tab: BrowserTab) -> Text { tab.texts(css(".score")).join("") }
 
 test "Look ahead follows each change, makes none, and comes true" {
   set_time_limit(2m)
@@ -16,11 +14,11 @@ test "Look ahead follows each change, makes none, and comes true" {
   use_tool(tab, "Chalk wall", "C6")
   expect counts(tab) == "1 of 7 planted in the right soil" and ticked(tab, row) == "F5"
   expect painted_bubbles(tab, "F2 F5") == "none none"
-  saved = tab.stored(:local, "hydrangea-hillside")
+  saved = saved_text(tab)
   tab.click("Look ahead")
   expect counts(tab) == "7 of 7 will bloom as asked" and ticked(tab, row) == row
   expect tab.is_visible("Looking ahead: what will bloom in Summer, year 2")
-  expect score(tab) == "0/12" and tab.stored(:local, "hydrangea-hillside") == saved
+  expect score(tab) == "0/12" and saved_text(tab) == saved
 
   use_tool(tab, "Chalk wall", "C6 C5")
   expect counts(tab) == "4 of 7 will bloom as asked" and ticked(tab, row) == "F2 F3 F4 F7"

@@ -1,13 +1,13 @@
 import test_tabs { BrowserTab, css }
 import ../art/layout { at }
-import ../helpers { nearest_color, open_garden, painted_shades, rain, settle, use_tool }
+import ../helpers { nearest_color, open_garden, painted_shades, rain, sand, settle, use_tool }
 
 with test_tabs
 
 fn forecast_tags(tab: BrowserTab, tiles: Str) -> Text {
   papers = [
     ("blue", 0x1a4bd1), ("sky", 0x8ed1f5), ("lilac", 0xba94e1), ("blush", 0xfcbfc9),
-    ("pink", 0xe81779), ("none", 0xecd9a4),
+    ("pink", 0xe81779), ("none", sand),
   ]
   settle()
   tiles.words().list().map(tile => nearest_color(tab, tile, [at(0.0, -19.0)], papers)).join(" ")
@@ -50,7 +50,7 @@ test "the forecast has a figure on a drain, on a phone too" {
   use_tool(tab, "Terrace", "B4 C4")
   rain(tab, 2)
   tab.resize(each(1280, 360), 740, pixel_ratio: 3.0)
-  papers = [("figure", 0x241f38), ("bare", 0xecd9a4)]
+  papers = [("figure", 0x241f38), ("bare", sand)]
   for expected in ["bare", "figure"] {
     settle()
     expect nearest_color(tab, "B2", [at(-10.0, 26.0)], papers) == expected

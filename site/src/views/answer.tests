@@ -3,8 +3,8 @@ import test_tabs { BrowserTab, css }
 import ../answer
 import ../art/layout { at }
 import ../helpers {
-  go_to, listed, nearest_color, open_garden, open_page, open_played, painted_names, rain, settle,
-  turn_to, use_tool,
+  go_to, listed, loam, nearest_color, open_garden, open_page, open_played, painted_names,
+  painted_peat, rain, saved_notebook, saved_text, settle, store_save, turn_to, use_tool,
 }
 import ../rules/notebook { Notebook }
 import ../rules/visitors { visitors }
@@ -71,9 +71,9 @@ test "however a garden was left, its answer says what it's for, and is one yes a
   )
   tab = open_played("Two weddings", plan)
   if season != "" { go_to(tab, season) }
-  left = tab.stored(:local, "hydrangea-hillside")
+  left = saved_text(tab)
   tab.click("Stuck? Show an answer")
-  expect tab.stored(:local, "hydrangea-hillside") == left
+  expect saved_text(tab) == left
   expect tab.is_visible(offer) == tab.is_enabled("Start over")
   expect tab.texts(css(".answer > *")).first() == "This answer is for a fresh hill."
   if tab.is_visible(offer) {
@@ -81,7 +81,7 @@ test "however a garden was left, its answer says what it's for, and is one yes a
     tab.click("Clear it")
   }
 
-  saved = json.decode<Notebook>(tab.stored(:local, "hydrangea-hillside") else "")
+  saved = saved_notebook(tab)
   expect saved.journal("Two weddings").changes == [] and saved.season("Two weddings") == 0
   expect tab.texts(css(".answer > *")).first() == "This answer is for a fresh hill."
 }
@@ -109,12 +109,9 @@ test "the answer says which way each terrace spills" {
 
 test "the ghosts are those of the present season" {
   tab = open_garden("Clay remembers")
-  colors = [("ghost", 0x636479), ("bare", 0x97764f)]
   tab.click("Stuck? Show an answer")
   for expected in ["ghost bare", "bare ghost"] {
-    settle()
-    seen = ["B3", "D2"].map(tile => nearest_color(tab, tile, [at(0.0, 9.0)], colors))
-    expect seen.join(" ") == expected
+    expect painted_peat(tab, "B3 D2") == expected
     rain(tab, 3)
   }
 }
@@ -151,7 +148,7 @@ test "on a phone, a reading moves over for its tile's name" {
   use_tool(tab, "Peat bed", "D4")
   tab.click("Forecast")
   tab.resize(360, 740, pixel_ratio: 3.0)
-  papers = [("reading", 0x1a4bd1), ("name", 0xffe45c), ("peat", 0x2c1c12), ("loam", 0x97764f)]
+  papers = [("reading", 0x1a4bd1), ("name", 0xffe45c), ("peat", 0x2c1c12), ("loam", loam)]
   for expected in ["reading reading", "name peat"] {
     settle()
     seen = [at(-31.0, -22.5), at(-10.0, -1.0)].map(it => nearest_color(tab, "D4", [it], papers))
@@ -174,23 +171,21 @@ type Arrival = guest_book | heard_from_another_tab | found_on_saving
 test "however a garden comes to be open, its answer waits to be asked for" {
   set_time_limit(2m)
   tab = open_page()
-  colors = [("ghost", 0x636479), ("bare", 0x97764f)]
   tab.click("Stuck? Show an answer")
   elsewhere = json.encode(Notebook { open: "Clay remembers" })
   match each(Arrival.all) {
     :guest_book => turn_to(tab, "Clay remembers")
-    :heard_from_another_tab => tab.store(:local, "hydrangea-hillside", elsewhere)
+    :heard_from_another_tab => store_save(tab, elsewhere)
     :found_on_saving => {
-      tab.store(:local, "hydrangea-hillside", elsewhere, is_heard: false)
+      store_save(tab, elsewhere, is_heard: false)
       rain(tab, 1)
     }
   }
 
   tab.hover("Let it rain")
   for (answers, expected) in [(0, "bare"), (1, "ghost")] {
-    settle()
+    expect painted_peat(tab, "B3") == expected
     expect tab.is_visible("Clay remembers") and tab.count(css(".answer ol")) == answers
-    expect nearest_color(tab, "B3", [at(0.0, 9.0)], colors) == expected
     tab.click(css(".visitor [aria-expanded]"))
   }
 }

@@ -1,7 +1,7 @@
 import test_tabs { BrowserTab, wait }
 import ../art/layout { Point, at }
 import ../helpers {
-  go_to, hillside, nearest_color, open_garden, open_played, rain, settle, spot, use_tool,
+  go_to, hillside, open_garden, open_played, painted_leaves, rain, settle, spot, use_tool,
 }
 
 with test_tabs
@@ -73,12 +73,11 @@ test "a rain into a kept season has its shower, though that season has uses of i
 test "a shower begins in the old season, and ends in the new" {
   set_time_limit(2m)
   tab = open_garden("Soft edges")
-  colors = [("green", 0x3f8248), ("gold", 0xa8823a)]
   use_tool(tab, "Bush", "B3")
   start_moving(tab)
   rain(tab, 1)
   for (pause, expected) in [(600ms, "green"), (1s, "gold")] {
     wait(pause)
-    expect nearest_color(tab, "B3", [at(12.0, -9.0), at(-12.0, -9.0)], colors) == expected
+    expect painted_leaves(tab, "B3") == expected
   }
 }

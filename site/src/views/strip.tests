@@ -1,8 +1,7 @@
-import json
 import test_tabs { BrowserTab, css }
 import ../helpers {
-  caption, date, go_to, open_garden, open_page, open_played, open_saved, rain, seasons_that_wait,
-  use_tool,
+  caption, date, go_to, open_garden, open_page, open_played, open_saved, rain, save_unheard, score,
+  seasons_that_wait, toasts, use_tool,
 }
 import ../rules/notebook { Notebook }
 
@@ -56,22 +55,22 @@ test "a rosette waits until its day is shown" {
   go_to(tab, "Summer, year 1")
   use_tool(tab, "Peat bed", "D4")
   rain(tab, 3)
-  expect tab.texts(css(".score")) == ["0/12"]
+  expect score(tab) == "0/12"
   tab.click(each("Let it rain", "Go to Summer, year 2"))
-  expect tab.is_visible("A rosette for you") and tab.texts(css(".score")) == ["1/12"]
+  expect tab.is_visible("A rosette for you") and score(tab) == "1/12"
   use_tool(tab, "Trowel", "D4")
-  expect tab.has_text(css(".toast"), "This visit is over")
+  expect toasts(tab).contains("This visit is over")
   tab.click("Undo")
-  expect date(tab) == "Summer, year 1" and tab.texts(css(".score")) == ["1/12"]
+  expect date(tab) == "Summer, year 1" and score(tab) == "1/12"
 }
 
 test "a tab that has fallen behind wins no rosette by going to a day that has since gone wrong" {
   tab = open_played("Something blue", "peat D4, rain 4")
   tab.click("Go to Spring, year 1")
   newer = Notebook { older_steps: Map.of(["Something blue"], it => (it, List.filled(4, :rain))) }
-  tab.store(:local, "hydrangea-hillside", json.encode(newer), is_heard: false)
+  save_unheard(tab, newer)
   go_to(tab, "Summer, year 2")
-  expect tab.is_visible("Not quite") and tab.texts(css(".score")) == ["0/12"]
+  expect tab.is_visible("Not quite") and score(tab) == "0/12"
 }
 
 test "an older save opens at its last season, and the forecast leaves out later uses" {

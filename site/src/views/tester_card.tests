@@ -1,7 +1,7 @@
 import test_tabs { css }
 import ../art/layout { at }
 import ../helpers {
-  hillside, hover_tile, nearest_color, open_garden, open_page, rain, settle, use_tool,
+  hillside, hover_tile, loam, nearest_color, open_garden, open_page, rain, settle, use_tool,
 }
 
 with test_tabs
@@ -36,7 +36,7 @@ test "a peat bed's own acid is told apart from the soil's" {
 
 test "with peat on limy soil, the juice and the forecast count the peat, and the scale doesn't" {
   tab = open_page()
-  juices = [("red", 0xd92f3f), ("green", 0x45a650), ("loam", 0x97764f)]
+  juices = [("red", 0xd92f3f), ("green", 0x45a650), ("loam", loam)]
   use_tool(tab, "Peat bed", "F7")
   use_tool(tab, "Tester", "F7")
   settle()
@@ -48,7 +48,7 @@ test "with peat on limy soil, the juice and the forecast count the peat, and the
 
 test "a right click leaves the jar on a tile, where it follows the seasons" {
   tab = open_page()
-  juices = [("red", 0xd92f3f), ("purple", 0x6b3fa8), ("loam", 0x97764f)]
+  juices = [("red", 0xd92f3f), ("purple", 0x6b3fa8), ("loam", loam)]
   use_tool(tab, "Peat bed", "B3")
   hover_tile(tab, "C3")
   tab.right_click(hillside())

@@ -1,7 +1,7 @@
 import test_tabs { css }
 import ../helpers {
-  caption, date, go_to, listed, open_garden, open_played, rain, reasons_to_wait, seasons_that_wait,
-  toasts, use_tool,
+  caption, date, go_to, listed, miss_change, open_garden, open_played, rain, reasons_to_wait,
+  seasons_that_wait, toasts, use_tool,
 }
 
 with test_tabs
@@ -112,14 +112,10 @@ test "your own hill's list of years says where a use waits" {
 test "a tab that has missed a change strikes nothing out" {
   set_time_limit(2m)
   tab = open_played("The twins", "peat C3, chalk C4")
-  stale = tab.stored(:local, "hydrangea-hillside")
-  tab.click("Strike out 1: Peat bed placed on C3")
-  newer = tab.stored(:local, "hydrangea-hillside")
-  tab.store(:local, "hydrangea-hillside", stale)
-  tab.store(:local, "hydrangea-hillside", newer, is_heard: false)
+  miss_change(tab, () => tab.click("Strike out 1: Peat bed placed on C3"))
   tab.click("Strike out 1: Peat bed placed on C3")
   expect listed(tab) == ["Chalk wall placed on C4"]
-  expect tab.has_text(css(".toast"), "another tab")
+  expect toasts(tab).contains("another tab")
 }
 
 test "a click that would change nothing says what's in its way, and isn't listed" {

@@ -1,8 +1,8 @@
 import json
 import test_tabs { BrowserTab, css, role }
 import ../helpers {
-  caption, counts, hillside, nearest_color, open_garden, open_page, painted_names, painted_shades,
-  rain, settle, ticked, use_tool,
+  caption, counts, hillside, loam, nearest_color, open_garden, open_page, painted_names,
+  painted_shades, rain, sand, score, settle, store_save, ticked, toasts, use_tool,
 }
 import ../art/layout { Point, at, picture_width }
 import ../rules/notebook { Notebook }
@@ -26,7 +26,7 @@ test "the first visitor is pleased by following the advice" {
   settle()
   expect painted_shades(tab, "E4 E5 F5") == "blue blue blue"
   expect tab.is_visible("A rosette for you") and tab.is_disabled("Let it rain")
-  expect tab.texts(css(".score")) == ["1/12"]
+  expect score(tab) == "1/12"
   tab.click("Next visitor")
   expect tab.is_visible("Soft edges") and tab.is_visible("Summer, year 1")
 }
@@ -37,7 +37,7 @@ test "a disappointed visitor says why, and going back keeps the first summer's u
   use_tool(tab, "Bush", "E3 E4")
   rain(tab, 4)
   expect tab.is_visible("E3 was to be blush, but it bloomed pink. 2 others missed too.")
-  expect tab.is_visible("1 of 4 bloomed as asked") and tab.texts(css(".score")) == ["0/12"]
+  expect tab.is_visible("1 of 4 bloomed as asked") and score(tab) == "0/12"
   tab.click("Back to the first summer")
   expect tab.is_visible("Summer, year 1") and caption(tab, "D3") == "D3: a chalk wall on sand"
   expect tab.texts(css(".tool b")) == ["2 left", "0 left"]
@@ -46,9 +46,9 @@ test "a disappointed visitor says why, and going back keeps the first summer's u
 test "a refused click is explained, and leaves nothing to undo" {
   tab = open_page()
   use_tool(tab, "Peat bed", "E4")
-  expect tab.has_text(css(".toast"), "has to stay") and tab.is_disabled("Undo")
+  expect toasts(tab).contains("has to stay") and tab.is_disabled("Undo")
   use_tool(tab, "Peat bed", "D4 C3")
-  expect tab.has_text(css(".toast"), "none left") and caption(tab, "C3") == "C3: bare loam"
+  expect toasts(tab).contains("none left") and caption(tab, "C3") == "C3: bare loam"
   use_tool(tab, "Peat bed", "D4 C3")
   expect caption(tab, "C3") == "C3: a peat bed on loam"
 }
@@ -59,7 +59,7 @@ test "a rosette is won once, and kept" {
   rain(tab, 4)
   tab.press("ctrl+z")
   expect tab.is_visible("Spring, year 1")
-  expect tab.texts(css(".score")) == ["1/12"]
+  expect score(tab) == "1/12"
   rain(tab, 1)
   tab.reload()
   tab.click("Visitors")
@@ -68,7 +68,7 @@ test "a rosette is won once, and kept" {
 
 test "the labels move on to the second visit once the first is granted" {
   tab = open_garden("Two weddings")
-  papers = [("blue", 0x1a4bd1), ("pink", 0xe81779), ("sand", 0xecd9a4)]
+  papers = [("blue", 0x1a4bd1), ("pink", 0xe81779), ("sand", sand)]
   expect tab.is_visible(role(:img, "pink at D4, E4, E5"))
   expect tab.is_visible(role(:img, "blue at D4, E4, E5"))
   use_tool(tab, "Drain", "B2")
@@ -80,7 +80,7 @@ test "the labels move on to the second visit once the first is granted" {
   expect nearest_color(tab, "D4", [at(0.0, 31.0)], papers) == "blue"
   expect tab.texts(css(".visit p"))
     == ["Summer, year 2 Granted", "Summer, year 3 0 of 3 planted in the right soil"]
-  expect tab.is_visible("Delighted, and coming back") and tab.texts(css(".score")) == ["0/12"]
+  expect tab.is_visible("Delighted, and coming back") and score(tab) == "0/12"
 }
 
 test "the visitor's boat is on the brook only during the visit" {
@@ -103,19 +103,16 @@ test "the little map has each wish in its place and color" {
 
 test "only the labels that are on course have a tick" {
   tab = open_page()
-  colors = [("tick", 0x22884a), ("none", 0x97764f)]
   use_tool(tab, "Peat bed", "D3")
   rain(tab, 2)
-  settle()
-  expect nearest_color(tab, "E4", [at(31.0, 21.0)], colors) == "tick"
-  expect nearest_color(tab, "E5", [at(31.0, 21.0)], colors) == "none"
+  expect ticked(tab, "E4 E5", ground: loam) == "E4"
 }
 
 test "on the day, the ticks, the count and the complaint follow the flowers and not the soil" {
   set_time_limit(2m)
   (budded_in, swapped_for, count, complaint, ticks) = each(
-    ("Peat bed", "Chalk wall", 6, "B2 was to be pink, but it bloomed blue. 3 others", "none tick"),
-    ("Chalk wall", "Peat bed", 4, "C2 was to be blue, but it bloomed pink. 5 others", "tick none"),
+    ("Peat bed", "Chalk wall", 6, "B2 was to be pink, but it bloomed blue. 3 others", "C3"),
+    ("Chalk wall", "Peat bed", 4, "C2 was to be blue, but it bloomed pink. 5 others", "B2"),
   )
   tab = open_garden("A sailor's jersey")
   use_tool(tab, budded_in, "A2")
@@ -125,10 +122,7 @@ test "on the day, the ticks, the count and the complaint follow the flowers and 
   settle()
   expect tab.texts(css(".visit span")) == ["{count} of 10 bloomed as asked"]
   expect tab.texts(css(".ending p")) == ["{complaint} missed too."]
-
-  colors = [("tick", 0x22884a), ("none", 0xecd9a4)]
-  expect ["B2", "C3"].map(tile => nearest_color(tab, tile, [at(31.0, 21.0)], colors)).join(" ")
-    == ticks
+  expect ticked(tab, "B2 C3") == ticks
 }
 
 test "the last winter's ticks follow each placement and Undo, and then come true" {
@@ -261,7 +255,7 @@ test "at every kind of visit, however it came to be shown, both faces agree" {
   ] {
     var saved = Notebook { open: "Two weddings" }
     saved.older_steps["Two weddings"] = steps_from(plan)
-    tab.store(:local, "hydrangea-hillside", json.encode(saved))
+    store_save(tab, json.encode(saved))
     expect (plan, on_the_request(tab), in_the_boat(tab)) == (plan, face, face)
     tab.reload()
     expect (plan, on_the_request(tab), in_the_boat(tab)) == (plan, face, face)

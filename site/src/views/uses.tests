@@ -1,7 +1,7 @@
 import test_tabs { css }
 import ../helpers {
-  caption, date, go_to, listed, miss_change, open_garden, open_played, rain, reasons_to_wait,
-  seasons_that_wait, toasts, use_tool,
+  caption, counts, date, drag, go_to, listed, miss_change, open_garden, open_played, rain,
+  reasons_to_wait, seasons_that_wait, toasts, use_tool,
 }
 
 with test_tabs
@@ -172,4 +172,55 @@ test "setting a terrace to the right builds one, if the shed has one left" {
   rain(tab, 1)
   expect reasons_to_wait(tab) == ["Waits: there's no terrace left in the shed."]
   expect not caption(tab, "B3").contains("terraced")
+}
+
+test "later moves don't follow a piece, and wait until it's back" {
+  set_time_limit(2m)
+  tab = open_played("Clay remembers", "peat B3, rain 3")
+  tab.click("Look ahead")
+  drag(tab, "B3 D2")
+  rain(tab, 2)
+  drag(tab, "D2 D6")
+  rain(tab, 3)
+  expect tab.is_visible("A rosette for you")
+  drag(tab, "D6 D5")
+  expect toasts(tab).contains("This visit is over") and listed(tab) == []
+
+  go_to(tab, "Summer, year 1")
+  drag(tab, "B3 B2")
+  expect seasons_that_wait(tab) == ["Spring, year 1", "Autumn, year 2"]
+  expect counts(tab) == "1 of 6 will bloom as asked"
+  for (season, tile) in [("Spring, year 1", "B3"), ("Autumn, year 2", "D2")] {
+    go_to(tab, season)
+    expect reasons_to_wait(tab) == ["Waits: there's no peat bed on {tile} to move."]
+  }
+
+  expect ["B2", "D2", "D6"].map(tile => caption(tab, tile))
+    == ["B2: a peat bed on loam", "D2: bare loam", "D6: bare loam"]
+  tab.reload()
+  tab.click("Undo")
+  tab.click("Look ahead")
+  expect date(tab) == "Summer, year 1" and seasons_that_wait(tab) == []
+  expect counts(tab) == "6 of 6 will bloom as asked"
+}
+
+test "a move waits while its way is blocked, and is struck out whole" {
+  set_time_limit(2m)
+  tab = open_played("The twins", "peat C3, rain 1")
+  drag(tab, "C3 C2")
+  go_to(tab, "Summer, year 1")
+  use_tool(tab, "Chalk wall", "C2")
+  go_to(tab, "Autumn, year 1")
+  expect reasons_to_wait(tab)
+    == ["Waits: the tile that it would move to already has something on it."]
+  expect ["C2", "C3"].map(tile => caption(tab, tile))
+    == ["C2: a chalk wall on loam", "C3: a peat bed on sand"]
+
+  go_to(tab, "Summer, year 1")
+  tab.click("Strike out 2: Chalk wall placed on C2")
+  go_to(tab, "Autumn, year 1")
+  expect seasons_that_wait(tab) == []
+  expect ["C2", "C3"].map(tile => caption(tab, tile)) == ["C2: a peat bed on loam", "C3: bare sand"]
+  tab.click("Strike out 1: Peat bed moved from C3 to C2")
+  expect ["C2", "C3"].map(tile => caption(tab, tile)) == ["C2: bare loam", "C3: a peat bed on sand"]
 }

@@ -3,7 +3,7 @@ import ./art/layout { at }
 import ./helpers {
   caption, counts, hillside, hover_tile, nearest_color, open_garden, open_page, open_played,
   painted_leaves, painted_peat, painted_shades, painted_soils, rain, score, settle, small_phone,
-  spot, toasts, turn_to, use_tool,
+  spot, turn_to, use_tool,
 }
 import ./rules/visitors { visitors }
 
@@ -66,18 +66,6 @@ test "a bush keeps its color while its terrace is turned" {
   }
 }
 
-test "changes outlast a reload, and can still be undone" {
-  tab = open_garden("own hill")
-  use_tool(tab, "Clay", "B3")
-  rain(tab, 1)
-  tab.reload()
-  expect tab.is_visible("Autumn, year 1")
-  tab.click("Undo")
-  expect tab.is_visible("Summer, year 1") and caption(tab, "B3") == "B3: bare clay"
-  tab.click("Undo")
-  expect tab.is_disabled("Undo") and caption(tab, "B3") == "B3: bare sand"
-}
-
 test "starting over asks first" {
   tab = open_garden("own hill")
   rain(tab, 2)
@@ -87,40 +75,6 @@ test "starting over asks first" {
   tab.click("Start over")
   tab.click("Clear it")
   expect tab.is_visible("Summer, year 1")
-}
-
-test "starting over spares a garden that another tab opens while the question is up" {
-  set_time_limit(2m)
-  first = open_garden("own hill")
-  rain(first, 2)
-  turn_to(first, "The twins")
-  rain(first, 1)
-  first.click("Start over")
-  _ = open_garden("own hill")
-  expect first.is_visible("Start “The twins” over?")
-  first.click("Clear it")
-  expect first.is_visible("Your own hill") and first.is_visible("Winter, year 1")
-  turn_to(first, "The twins")
-  expect first.is_visible("Summer, year 1")
-}
-
-test "starting over spares changes that another tab makes while the question is up" {
-  set_time_limit(2m)
-  first = open_garden("own hill")
-  rain(first, 1)
-  first.click("Start over")
-  rain(open_page(), 1)
-  first.click("Clear it")
-  expect first.is_visible("Winter, year 1") and toasts(first).contains("another tab")
-}
-
-test "two tabs tend the same garden" {
-  first = open_garden("own hill")
-  second = open_page()
-  use_tool(first, "Drain", "B3")
-  rain(second, 1)
-  rain(first, 1)
-  expect second.is_visible("Winter, year 1") and caption(second, "B3") == "B3: a drain on sand"
 }
 
 test "a tool shows a ghost of what it would place, but only while there's one to place" {

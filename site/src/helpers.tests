@@ -4,8 +4,10 @@ import test_tabs { BrowserTab, css, open_blank_tab, wait }
 import ./art/layout { Point, at, center_of, picture_width }
 import ./art/lettering { bubble_center }
 import ./rules/hill { tile_named }
-import ./rules/notebook { Notebook }
+import ./rules/notebook { Notebook, SavedJournal }
+import ./rules/schedule { changes_from }
 import ./rules/sketch { steps_from }
+import ./rules/visitors { request_for }
 
 // Opening the page.
 
@@ -48,6 +50,9 @@ pub fn open_played(title: Str, plan: Str) -> BrowserTab {
   open_saved(json.encode(saved))
 }
 
+// The parson has been pleased once, and is disappointed by his second year.
+pub const two_weddings = "drain B2, terrace B4 C4, rain 4, trowel B2, drain B4, rain 4"
+
 // The save.
 
 // Players' saves are under this key, so it's spelled out here, and not taken from the page.
@@ -76,6 +81,11 @@ pub fn miss_change(tab: BrowserTab, make_change: fn()) {
   newer = saved_text(tab)
   store_save(tab, stale)
   store_save(tab, newer, is_heard: false)
+}
+
+// The journal of a garden whose seasons were played in order.
+pub fn journal_for(title: Str, plan: Str, season: Size) -> SavedJournal {
+  SavedJournal { changes: changes_from(request_for(title), steps_from(plan)), season }
 }
 
 // Working on the hill.

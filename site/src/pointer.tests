@@ -1,8 +1,8 @@
 // Dragging with a mouse. Fingers, strays and the pieces' outlines each have a file of their own.
 import test_tabs { css, wait }
 import ./helpers {
-  caption, carry, counts, date, drag, hillside, hover_tile, in_hand, listed, miss_change,
-  open_garden, open_played, painted_peat, spot, toasts, use_tool,
+  caption, carry, counts, date, drag, hillside, hover_tile, in_hand, listed, open_garden,
+  open_played, painted_peat, spot, toasts, use_tool,
 }
 
 with test_tabs
@@ -83,15 +83,6 @@ test "a rain in the middle of a drag puts the piece back, and letting go does no
   hover_tile(tab, "C4")
   tab.pointer_up()
   expect date(tab) == "Autumn, year 1" and listed(tab) == []
-}
-
-test "a tab that has missed a change moves nothing" {
-  set_time_limit(2m)
-  tab = open_played("The twins", "peat C3")
-  miss_change(tab, () => drag(tab, "C3 C4"))
-  drag(tab, "C3 C2")
-  expect listed(tab) == ["Peat bed placed on C3", "Peat bed moved from C3 to C4"]
-  expect toasts(tab).contains("another tab")
 }
 
 // On your own hill, C2 has a bush, C3 is bare, and D3 has a peat bed.

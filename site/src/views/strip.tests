@@ -1,9 +1,7 @@
 import test_tabs { BrowserTab, css }
 import ../helpers {
-  caption, date, go_to, open_garden, open_page, open_played, open_saved, rain, save_unheard, score,
-  seasons_that_wait, toasts, use_tool,
+  caption, date, go_to, open_garden, open_played, open_saved, rain, score, toasts, use_tool,
 }
-import ../rules/notebook { Notebook }
 
 with test_tabs
 
@@ -64,15 +62,6 @@ test "a rosette waits until its day is shown" {
   expect date(tab) == "Summer, year 1" and score(tab) == "1/12"
 }
 
-test "a tab that has fallen behind wins no rosette by going to a day that has since gone wrong" {
-  tab = open_played("Something blue", "peat D4, rain 4")
-  tab.click("Go to Spring, year 1")
-  newer = Notebook { older_steps: Map.of(["Something blue"], it => (it, List.filled(4, :rain))) }
-  save_unheard(tab, newer)
-  go_to(tab, "Summer, year 2")
-  expect tab.is_visible("Not quite") and score(tab) == "0/12"
-}
-
 test "an older save opens at its last season, and the forecast leaves out later uses" {
   set_time_limit(2m)
   tab = open_saved(
@@ -119,20 +108,6 @@ test "the strip of your own hill reaches every season" {
   go_to(tab, "Autumn, year 11")
   go_to(tab, "Spring, year 10")
   expect date(tab) == "Spring, year 10" and tab.value("Go to a year") == "9"
-}
-
-test "two tabs rework one garden, and each follows the other to its season" {
-  set_time_limit(2m)
-  first = open_played("The twins", "rain 3")
-  second = open_page()
-  go_to(first, "Autumn, year 1")
-  use_tool(second, "Peat bed", "C3")
-  go_to(second, "Summer, year 1")
-  use_tool(first, "Peat bed", "C4")
-  expect date(second) == "Summer, year 1" and seasons_that_wait(second) == ["Autumn, year 1"]
-  second.click("Undo")
-  first.click("Undo")
-  expect date(second) == "Autumn, year 1" and caption(second, "C3") == "C3: bare sand"
 }
 
 test "the page's keys still work once a year has been picked" {

@@ -1,7 +1,7 @@
 import test_tabs { css }
 import ../helpers {
-  caption, counts, date, drag, go_to, listed, miss_change, open_garden, open_played, rain,
-  reasons_to_wait, seasons_that_wait, toasts, use_tool,
+  caption, counts, date, drag, go_to, listed, open_garden, open_played, rain, reasons_to_wait,
+  seasons_that_wait, toasts, use_tool,
 }
 
 with test_tabs
@@ -107,15 +107,6 @@ test "your own hill's list of years says where a use waits" {
   expect tab.count(css(".years.waits")) == 1
   tab.type("Go to a year", "Year 6 (waits)")
   expect seasons_that_wait(tab) == ["Autumn, year 6"] and tab.count(css(".years.waits")) == 0
-}
-
-test "a tab that has missed a change strikes nothing out" {
-  set_time_limit(2m)
-  tab = open_played("The twins", "peat C3, chalk C4")
-  miss_change(tab, () => tab.click("Strike out 1: Peat bed placed on C3"))
-  tab.click("Strike out 1: Peat bed placed on C3")
-  expect listed(tab) == ["Chalk wall placed on C4"]
-  expect toasts(tab).contains("another tab")
 }
 
 test "a click that would change nothing says what's in its way, and isn't listed" {

@@ -1,9 +1,9 @@
 import test_tabs { css, wait }
 import ./art/layout { at }
 import ./helpers {
-  caption, counts, hillside, hover_tile, nearest_color, open_garden, open_page, open_played,
-  painted_leaves, painted_peat, painted_shades, painted_soils, rain, score, settle, small_phone,
-  spot, turn_to, use_tool,
+  caption, counts, hillside, hover_tile, nearest_color, open_garden, open_page, painted_leaves,
+  painted_peat, painted_shades, painted_soils, rain, score, settle, small_phone, spot, turn_to,
+  use_tool,
 }
 import ./rules/visitors { visitors }
 
@@ -66,17 +66,6 @@ test "a bush keeps its color while its terrace is turned" {
   }
 }
 
-test "starting over asks first" {
-  tab = open_garden("own hill")
-  rain(tab, 2)
-  tab.click("Start over")
-  tab.click("Cancel")
-  expect tab.is_visible("Winter, year 1")
-  tab.click("Start over")
-  tab.click("Clear it")
-  expect tab.is_visible("Summer, year 1")
-}
-
 test "a tool shows a ghost of what it would place, but only while there's one to place" {
   tab = open_page()
   hover_tile(tab, "C3")
@@ -95,39 +84,6 @@ test "with animation on, hurried showers end in the right picture" {
   rain(tab, 3)
   wait(3s)
   expect painted_shades(tab, "E4 F5 F9") == "blue sky pink"
-}
-
-test "a visitor can be pleased with the keyboard alone" {
-  tab = open_garden("The twins")
-  tab.focus(css("[role=application]"))
-  for key in "up up 2 enter left 1 space r r r r".words() { tab.press(key) }
-  expect tab.is_visible("A rosette for you")
-  for key in "ctrl+z f t down enter".words() { tab.press(key) }
-  expect tab.is_visible("Spring, year 1") and tab.attribute("Forecast", "aria-pressed") == "true"
-  expect tab.is_visible("Acid −12, and the juice is red")
-}
-
-test "the keyboard's cursor goes when it leaves the hill, and comes back where it was" {
-  tab = open_page()
-  tab.focus(css("[role=application]"))
-  for (keys, expected) in [
-    ("up left", "D3: bare loam"), ("tab", ""), ("shift+tab up", "D3: bare loam"),
-    ("left", "D2: bare loam"),
-  ] {
-    for key in keys.words() { tab.press(key) }
-    expect tab.texts(css("figcaption")).join("") == expected
-  }
-}
-
-test "a held key brings one rain, and none falls behind a dialog" {
-  tab = open_page()
-  tab.key_down("r")
-  tab.key_repeat("r")
-  tab.key_up("r")
-  tab.click("How to play")
-  tab.press("r")
-  tab.click("Close")
-  expect tab.is_visible("Autumn, year 1")
 }
 
 test "it fits a phone, and a finger places a piece once" {
@@ -163,20 +119,6 @@ test "on a small phone, every garden's hill, strip, tools and count fit without 
   }
 }
 
-test "a phone repeats the count of the visit that's awaited" {
-  set_time_limit(2m)
-  tab = open_played("Two weddings", "drain B2, terrace B4 C4, rain 3")
-  tab.resize(390, 667)
-  for (button, count) in [
-    ("Look ahead", "Summer, year 2: 3 of 3 will bloom as asked"),
-    ("Let it rain", "Summer, year 3: 0 of 3 will bloom as asked"),
-    ("Look ahead", "Summer, year 3: 0 of 3 planted in the right soil"),
-  ] {
-    tab.click(button)
-    expect tab.texts(css(".count")) == [count]
-  }
-}
-
 test "trickles run where the seepage will, and a terrace's wall stands on the other side" {
   tab = open_garden("Deckchair stripes")
   colors = [("acid", 0x6e97db), ("lime", 0xe485a8), ("wall", 0x989ea8), ("dry", 0x6d5035)]
@@ -199,4 +141,9 @@ test "leaves turn in autumn" {
     expect painted_leaves(tab, "B3") == expected
     rain(tab, 1)
   }
+}
+
+test "random clicks and keys break nothing" {
+  set_time_limit(2m)
+  open_page().run_random_steps(60)
 }

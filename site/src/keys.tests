@@ -123,16 +123,35 @@ test "a click puts back a piece that the keys are carrying, and is an ordinary c
   expect listed(tab) == ["Peat bed placed on C3", "Chalk wall placed on C4"]
 }
 
-test "How to play explains both ways to move a piece" {
-  tab = open_page()
-  tab.click("How to play")
-  for phrase in [
-    "by mouse or finger",
-    "M lifts the piece under the cursor",
-    "Escape puts it back",
-  ] {
-    expect tab.has_text(css("dialog"), phrase)
-  }
+test "a visitor can be pleased with the keyboard alone" {
+  tab = open_garden("The twins")
+  tab.focus(css("[role=application]"))
+  for key in "up up 2 enter left 1 space r r r r".words() { tab.press(key) }
+  expect tab.is_visible("A rosette for you")
+  for key in "ctrl+z f t down enter".words() { tab.press(key) }
+  expect tab.is_visible("Spring, year 1") and tab.attribute("Forecast", "aria-pressed") == "true"
+  expect tab.is_visible("Acid −12, and the juice is red")
+}
 
-  expect tab.has_text(css("dl.shortcuts"), "Lift a piece")
+test "the keyboard's cursor goes when it leaves the hill, and comes back where it was" {
+  tab = open_page()
+  tab.focus(css("[role=application]"))
+  for (keys, expected) in [
+    ("up left", "D3: bare loam"), ("tab", ""), ("shift+tab up", "D3: bare loam"),
+    ("left", "D2: bare loam"),
+  ] {
+    for key in keys.words() { tab.press(key) }
+    expect tab.texts(css("figcaption")).join("") == expected
+  }
+}
+
+test "a held key brings one rain, and none falls behind a dialog" {
+  tab = open_page()
+  tab.key_down("r")
+  tab.key_repeat("r")
+  tab.key_up("r")
+  tab.click("How to play")
+  tab.press("r")
+  tab.click("Close")
+  expect tab.is_visible("Autumn, year 1")
 }

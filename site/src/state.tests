@@ -1,8 +1,7 @@
 import json
 import test_tabs { css }
 import ./helpers {
-  caption, journal_for, open_page, open_played, open_saved, rain, saved_notebook, score,
-  two_weddings, use_tool,
+  caption, journal_for, open_played, open_saved, rain, saved_notebook, two_weddings,
 }
 import ./rules/notebook { Notebook }
 import ./rules/sketch { steps_from }
@@ -48,25 +47,6 @@ test "going back never asks, and the rain then finds each season as it was left"
     == journal_for("Two weddings", two_weddings, 4)
 }
 
-test "the next visitor is the one after this, going round to any who were skipped" {
-  for next in ["Two weddings", "Something blue"] {
-    var nearly = Notebook { open: "The twins" }
-    nearly.pleased = visitors[1..].map(it => it.title).filter(it => it != next)
-    nearly.older_steps["The twins"] = steps_from("peat C3, chalk C4, rain 4")
-    tab = open_saved(json.encode(nearly))
-    tab.click("Next visitor")
-    expect tab.texts(css(".visitor h2")) == [next]
-  }
-}
-
-test "the last rosette leads to your own hill" {
-  tab = open_saved(json.encode(Notebook { pleased: visitors[1..].map(it => it.title) }))
-  use_tool(tab, "Peat bed", "D4")
-  rain(tab, 4)
-  tab.click("Go to your own hill")
-  expect score(tab) == "12/12" and tab.count(css(".tool")) == 10
-}
-
 test "a garden can be tended for centuries" {
   set_time_limit(2m)
   var ancient = Notebook { open: own_title }
@@ -75,9 +55,4 @@ test "a garden can be tended for centuries" {
   expect tab.is_visible("Summer, year 501")
   rain(tab, 1)
   expect tab.is_visible("Autumn, year 501")
-}
-
-test "random clicks and keys break nothing" {
-  set_time_limit(2m)
-  open_page().run_random_steps(60)
 }

@@ -59,3 +59,38 @@ test "a right click leaves the jar on a tile, where it follows the seasons" {
   expect nearest_color(tab, "C3", [at(-33.0, 8.0)], juices) == "red"
   expect tab.is_visible("Acid −9, and the juice is red")
 }
+
+test "the forecast for a tested tile comes true" {
+  tab = open_garden("Clay remembers")
+  use_tool(tab, "Peat bed", "B3")
+  use_tool(tab, "Tester", "C3")
+  for (forecast, outcome) in [
+    ("read −1", "Acid −1,"),
+    ("send −1 to D3, then read −2", "Acid −2,"),
+    ("send −1 to D3 and −1 to D4, then read −4 and bud sky", "Acid −4,"),
+    ("send −2 to D3 and −2 to D4, then read −5", "Acid −5,"),
+  ] {
+    expect tab.is_visible("In the next rain it will {forecast}.")
+    rain(tab, 1)
+    expect tab.has_text(css(".tester h3"), outcome)
+  }
+}
+
+test "the forecast tells of the shares that leave the hill" {
+  tab = open_garden("Something blue")
+  use_tool(tab, "Tester", "F1")
+  expect tab.is_visible("In the next rain it will send −6 to the brook, then read −6.")
+
+  drained = open_garden("Too much chalk")
+  use_tool(drained, "Drain", "B3")
+  use_tool(drained, "Tester", "B3")
+  expect drained.is_visible("In the next rain it will send +24 down the drain, then read +24.")
+}
+
+test "there's no forecast once there'll be no more rain" {
+  tab = open_garden("Soft edges")
+  use_tool(tab, "Tester", "C3")
+  expect tab.has_text(css(".tester"), "In the next rain")
+  rain(tab, 4)
+  expect tab.is_disabled("Forecast") and not tab.has_text(css(".tester"), "In the next rain")
+}

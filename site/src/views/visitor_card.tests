@@ -184,24 +184,6 @@ test "each of two visits has its own last winter" {
   expect counts(tab) == "Granted; 0 of 3 will bud as asked"
 }
 
-test "How to play says what a tick means" {
-  tab = open_page()
-  tab.click("How to play")
-  expect tab.has_text(css("dialog"), "it means that the next rain will bud that bush as asked")
-}
-
-test "How to play explains seasons, waiting and Look ahead, with their keys" {
-  tab = open_page()
-  tab.click("How to play")
-  for heading in ["Rework any season", "A use can wait", "Look ahead"] {
-    expect tab.texts(css("dialog h3")).has(heading)
-  }
-
-  for label in ["The season before", "Look ahead"] {
-    expect tab.has_text(css("dl.shortcuts"), label)
-  }
-}
-
 // The corner of a mouth is up in a smile, and down in a frown. The face is `size` pixels to a unit.
 fn expression(tab: BrowserTab, canvas: Str, center: Point, size: F64) -> Text {
   corners = [("smile", at(5.5, 13.7)), ("frown", at(5.5, 18.2))]

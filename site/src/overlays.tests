@@ -1,10 +1,14 @@
 import test_tabs { BrowserTab, css }
-import ../helpers {
-  caption, counts, date, go_to, open_garden, open_played, painted_bubbles, painted_shades, rain,
-  reasons_to_wait, saved_text, score, seasons_that_wait, ticked, use_tool,
+import ./art/layout { at }
+import ./helpers {
+  caption, counts, date, go_to, nearest_color, open_garden, open_played, painted_bubbles,
+  painted_shades, rain, reasons_to_wait, sand, saved_text, score, seasons_that_wait, settle, ticked,
+  use_tool,
 }
 
 with test_tabs
+
+// Look ahead.
 
 test "Look ahead follows each change, makes none, and comes true" {
   set_time_limit(2m)
@@ -102,6 +106,64 @@ test "on your own hill, it shows next summer's flowers" {
   expect painted_bubbles(tab, "B1") == "none"
     and painted_shades(tab, "B1 C2 E2") == "pink pink pink"
 }
+
+// The forecast.
+
+fn forecast_tags(tab: BrowserTab, tiles: Str) -> Text {
+  papers = [
+    ("blue", 0x1a4bd1), ("sky", 0x8ed1f5), ("lilac", 0xba94e1), ("blush", 0xfcbfc9),
+    ("pink", 0xe81779), ("none", sand),
+  ]
+  settle()
+  tiles.words().list().map(tile => nearest_color(tab, tile, [at(0.0, -19.0)], papers)).join(" ")
+}
+
+test "the forecast on the hill follows each change, and the bushes bud as it said" {
+  tab = open_garden("Dusk to dawn")
+  tab.click("Forecast")
+  expect tab.texts(css("figcaption")) == ["The soil in autumn, and the drops on their way"]
+  expect forecast_tags(tab, "D1 D7 F2") == "none none lilac"
+  use_tool(tab, "Peat bed", "C1")
+  use_tool(tab, "Chalk wall", "C6")
+  expect forecast_tags(tab, "D1 D7 E1") == "blue pink none"
+  rain(tab, 2)
+  expect forecast_tags(tab, "F3 F4 F5 F6 F7") == "blue sky lilac blush pink"
+  tab.click("Forecast")
+  rain(tab, 2)
+  expect forecast_tags(tab, "D1") == "none"
+  expect painted_shades(tab, "F3 F4 F5 F6 F7") == "blue sky lilac blush pink"
+}
+
+test "on a phone, the labels leave the forecast's shares showing" {
+  set_time_limit(2m)
+  tab = open_garden("A sailor's jersey")
+  use_tool(tab, "Peat bed", "A2")
+  rain(tab, 1)
+  tab.click("Forecast")
+  tab.resize(360, 740, pixel_ratio: 3.0)
+  settle()
+
+  // This is the paper just beside the top of the 6 that B2 sends to C3.
+  papers = [("share", 0x241f38), ("label", 0xe81779), ("rim", 0xffffff)]
+  expect nearest_color(tab, "B2", [at(18.0, 37.0)], papers) == "share"
+}
+
+test "the forecast has a figure on a drain, on a phone too" {
+  set_time_limit(2m)
+  tab = open_garden("Two weddings")
+  use_tool(tab, "Drain", "B2")
+  use_tool(tab, "Terrace", "B4 C4")
+  rain(tab, 2)
+  tab.resize(each(1280, 360), 740, pixel_ratio: 3.0)
+  papers = [("figure", 0x241f38), ("bare", sand)]
+  for expected in ["bare", "figure"] {
+    settle()
+    expect nearest_color(tab, "B2", [at(-10.0, 26.0)], papers) == expected
+    tab.click("Forecast")
+  }
+}
+
+// The two switches.
 
 fn switches(tab: BrowserTab) -> Text {
   ["Forecast", "Look ahead"].filter(it => tab.attribute(it, "aria-pressed") == "true").join(", ")

@@ -229,9 +229,9 @@ the first summer, with its visits after that and in order, and with flowers only
   change. A slow model of the rules checks each season and Look ahead, on generated changes.
 - Each written answer, followed to the letter on a fresh hill, pleases its visitor with nothing
   refused. Nobody is pleased by bushes and rain alone.
-- The hill, strip, tools and count fit a screen of 390 by 667 pixels in every garden. The forecast's
-  figures, the labels, the tiles' names and the bubbles keep clear of each other, as worked out for
-  DejaVu Sans, a wide font.
+- The hill, strip, tools and count fit a screen of 390 by 667 pixels in every garden. Labels don't
+  cover the forecast's numbers, and a drain's figure, a tile's name and Look ahead's bubbles touch no
+  other writing. That's worked out for DejaVu Sans, a wide font.
 - The rules for pressing are tested, though not their exact times and distances. Scripts check each
   piece's pixels above its tile's center, stop a glide, and imitate a long touch and a restart of
   the graphics. The real restart, in slow/, has to be run by hand.
